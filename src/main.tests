@@ -1,0 +1,25 @@
+// These tests run the real main on a simulated machine.
+import server/scenarios { CommandResult, run_command }
+
+fn with_tool(scene: fn()) {
+  files: [(Str, [u8])] = [("story.txt", "Yes--no.\n"), ("latin1.txt", ['a', '\n', 0xe9])]
+  scenarios.run(main, autostart: false, files: files, scene)
+}
+
+test "reads a file or standard input" with scenarios {
+  with_tool(() => {
+    expect run_command("story.txt") == CommandResult { stdout: "Yes—no.\n" }
+    expect run_command("", input: "Up--down\r\nend") == CommandResult { stdout: "Up—down\r\nend" }
+    expect run_command("-", input: "Up--down") == CommandResult { stdout: "Up—down" }
+    expect run_command("") == CommandResult {}
+  })
+}
+
+test "copy that can't be read prints nothing" with scenarios {
+  with_tool(() => {
+    expect run_command("latin1.txt")
+      == CommandResult { exit_code: 2, stderr: "setpunct: line 2 of the copy isn't UTF-8\n" }
+    expect run_command("none.txt")
+      == CommandResult { exit_code: 2, stderr: "setpunct: \"none.txt\": no such file or folder\n" }
+  })
+}

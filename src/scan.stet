@@ -1,0 +1,37 @@
+// Cuts a story into tokens.
+
+import ./chars { has_at, is_at, skip }
+import ./tokens { Kind, Token }
+
+pub fn scan(story: [Char]) -> List<Token> {
+  var found = List<Token>(), at = 0
+  while at < story.size {
+    (kind, end) = token_at(story, at)
+    found.push(Token { kind, text: story[at..end] })
+    at = end
+  }
+
+  found
+}
+
+// The kind of the token that starts at `at`, and where it ends.
+fn token_at(story: [Char], at: Int) -> (Kind, Int) {
+  first = story[at]
+  if chars.is_letter(first) { return (:word, skip(story, at, chars.is_letter)) }
+  if chars.is_figure(first) { return (:number, number_end(story, at)) }
+  if chars.is_plain_space(first) { return (:space, skip(story, at, chars.is_plain_space)) }
+  if chars.is_fixed_space(first) { return (:fixed_space, at + 1) }
+  if chars.is_line_end(first) { return (:paragraph_end, chars.after_line_end(story, at)) }
+  if first == '-' { return (:hyphens, skip(story, at, c => c == '-')) }
+  (:symbol, at + 1)
+}
+
+// 1,200.50 and 9:30 are each one number.
+fn number_end(story: [Char], start: Int) -> Int {
+  var end = skip(story, start, chars.is_figure)
+  while is_at(story, end, c => c is ',' | '.' | ':') and is_at(story, end + 1, chars.is_figure) {
+    end = skip(story, end + 1, chars.is_figure)
+  }
+
+  end
+}

@@ -1,0 +1,50 @@
+// The words, figures, spaces and marks that a story is cut into.
+
+pub type Kind =
+  | word
+  | number       // digits, with the commas, points and colons between them
+  | space        // ordinary spaces and tabs
+  | fixed_space  // a nonbreaking, thin or other special space that was already in the copy
+  | paragraph_end
+  | hyphens  // one or more
+  | symbol   // any other character
+
+pub data Token { kind: Kind, text: [Char] }
+
+pub fn Token.size(self) -> Size { @text.size }
+
+pub fn Token.spells(self, text: Str) -> Bool {
+  var rest = text
+  @text.all(c => rest.next_char() == c) and rest.is_empty()
+}
+
+// Whether this is one character, and `choices` has it.
+pub fn Token.is_one_of(self, choices: Str) -> Bool {
+  @text is [only] and choices.chars.any(choice => choice == only)
+}
+
+pub fn Token.is_space(self) -> Bool { @kind is :space | :fixed_space }
+
+pub fn Token.is_blank(self) -> Bool { @is_space() or @kind is :paragraph_end }
+
+// A story's tokens, for rules that look at a mark's surroundings.
+pub data Passage { tokens: [Token] }
+
+// Beyond either end of a story there's the end of a paragraph.
+pub fn Passage.at(self, index: Int) -> Token {
+  @tokens.get(index) else Token { kind: :paragraph_end, text: [] }
+}
+
+// The index of the nearest token before `index` that isn't a space.
+pub fn Passage.previous(self, index: Int) -> Int {
+  var at = index - 1
+  while @at(at).is_space() { at -= 1 }
+  at
+}
+
+// The index of the nearest token after `index` that isn't a space.
+pub fn Passage.next(self, index: Int) -> Int {
+  var at = index + 1
+  while @at(at).is_space() { at += 1 }
+  at
+}
