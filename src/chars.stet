@@ -2,14 +2,18 @@
 
 import unicode
 
+pub fn is_ascii_letter(c: Char) -> Bool { c is 'a'..='z' | 'A'..='Z' }
+
 // Accents that are typed after their letter count too, and so does the soft hyphen.
 pub fn is_letter(c: Char) -> Bool {
-  if Int(c) < 128 { return c is 'a'..='z' | 'A'..='Z' }
+  if Int(c) < 128 { return is_ascii_letter(c) }
   unicode.is_letter(c) or c == '\u{ad}' or unicode.category(c) is :nonspacing_mark | :spacing_mark
 }
 
 // Digits, and fractions such as ½.
 pub fn is_figure(c: Char) -> Bool { c is '0'..='9' | '¼'..='¾' | '⅐'..='⅞' }
+
+pub fn is_letter_or_figure(c: Char) -> Bool { is_letter(c) or is_figure(c) }
 
 pub fn is_line_end(c: Char) -> Bool { c is '\n' | '\r' }
 
@@ -42,4 +46,10 @@ pub fn skip(text: [Char], start: Int, test: fn(Char) -> Bool) -> Int {
 // Where the next line starts, given where a line ending starts. That may be LF, CR LF or CR.
 pub fn after_line_end(text: [Char], at: Int) -> Int {
   if has_at(text, at, "\r\n") { at + 2 } else { at + 1 }
+}
+
+pub fn word_set(words: Str) -> Set<Text> {
+  var set = Set<Text>()
+  for word in words.words() { set.add(word) }
+  set
 }

@@ -33,5 +33,7 @@ fn hides_letters(story: Passage, at: Int) -> Bool {
   if before.kind is :number or before.is_one_of(".'’") { return false }
 
   if story.at(at).size() == 3 { return not initial.is_one_of("I") }
-  initial.text[0] is 'b'..='z'
+
+  // Other letters are likelier to be themselves, as in x--the unknown.
+  initial.is_one_of("bcdfhps")
 }

@@ -16,6 +16,7 @@ pub fn print(story: [Token], roles: [Role]) -> List<Char> {
 
   var printed = List<Char>()
   for at, token in story {
+    printed.extend(token.tags)
     if mark_for(token.kind, roles[at]) is some(mark) {
       printed.push(mark)
     } else {

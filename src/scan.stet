@@ -1,16 +1,27 @@
 // Cuts a story into tokens.
 
 import ./chars { has_at, is_at, skip }
+import ./tags
 import ./tokens { Kind, Token }
 
 pub fn scan(story: [Char]) -> List<Token> {
-  var found = List<Token>(), at = 0
+  var found = List<Token>(), tag_finder = tags.Finder.new(story)
+  var start = 0, at = 0  // The tags that no token has taken yet are between these.
   while at < story.size {
-    (kind, end) = token_at(story, at)
-    found.push(Token { kind, text: story[at..end] })
-    at = end
+    if tag_finder.tag_at(at) is some(tag) {
+      at = tag.end
+      kind = tag.acts_as else continue
+      found.push(Token { kind, tags: story[start..at], text: [] })
+    } else {
+      (kind, end) = token_at(story, at)
+      found.push(Token { kind, tags: story[start..at], text: story[at..end] })
+      at = end
+    }
+
+    start = at
   }
 
+  found.push(Token { kind: :paragraph_end, tags: story[start..], text: [] })
   found
 }
 

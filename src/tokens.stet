@@ -5,11 +5,14 @@ pub type Kind =
   | number       // digits, with the commas, points and colons between them
   | space        // ordinary spaces and tabs
   | fixed_space  // a nonbreaking, thin or other special space that was already in the copy
+  | line_break   // a new line within a paragraph
   | paragraph_end
   | hyphens  // one or more
   | symbol   // any other character
 
-pub data Token { kind: Kind, text: [Char] }
+// A token carries the style tags that come just before it, so rules see through them. A token that
+// only stands for a tag such as <p> has no text.
+pub data Token { kind: Kind, tags: [Char], text: [Char] }
 
 pub fn Token.size(self) -> Size { @text.size }
 
@@ -25,14 +28,14 @@ pub fn Token.is_one_of(self, choices: Str) -> Bool {
 
 pub fn Token.is_space(self) -> Bool { @kind is :space | :fixed_space }
 
-pub fn Token.is_blank(self) -> Bool { @is_space() or @kind is :paragraph_end }
+pub fn Token.is_blank(self) -> Bool { @is_space() or @kind is :line_break | :paragraph_end }
 
 // A story's tokens, for rules that look at a mark's surroundings.
 pub data Passage { tokens: [Token] }
 
 // Beyond either end of a story there's the end of a paragraph.
 pub fn Passage.at(self, index: Int) -> Token {
-  @tokens.get(index) else Token { kind: :paragraph_end, text: [] }
+  @tokens.get(index) else Token { kind: :paragraph_end, tags: [], text: [] }
 }
 
 // The index of the nearest token before `index` that isn't a space.

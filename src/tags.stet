@@ -1,0 +1,103 @@
+// Finds style tags: HTML, InDesign tagged text and XPress Tags.
+
+import ./chars { has_at, is_at, skip }
+import ./tokens { Kind }
+
+// `acts_as` is what the tag does to the text around it, if it does more than style it.
+pub data Tag { end: Int, acts_as: Kind? = none }
+
+const paragraph_tags = chars.word_set(
+  "p div li ul ol dd dt blockquote h1 h2 h3 h4 h5 h6 hr table tr td th figcaption parastyle pstyle"
+)
+
+// A search that fails may have read far ahead. It isn't repeated over the same text, so that the
+// time stays in proportion to the story's length.
+pub type Finder { story: [Char], has_comment_end: Bool = true, no_values_before: Int = 0 }
+
+pub fn Finder.new(story: [Char]) -> Finder { Finder { story } }
+
+// The tag that starts at `at`, if one does. Call it with positions in increasing order.
+pub fn Finder.tag_at(edit self, at: Int) -> Tag? {
+  match @story[at] {
+    '\u{feff}' => Tag { end: at + 1 }  // A byte-order mark prints nothing, and has to be kept too.
+    '@' => Tag { end: try paragraph_style_end(@story, at) }
+    '<' if has_at(@story, at, "<!--") => Tag { end: try @comment_end(at) }
+    '<' if is_at(@story, at + 1, begins_tag) => {
+      end = @end_with_values(at) else try plain_end(@story, at)
+      Tag { end, acts_as: effect_of(@story[at..end]) }
+    }
+    else => none
+  }
+}
+
+// XPress Tags have codes such as <$>, <@Bold>, <*C> and <\n>.
+fn begins_tag(c: Char) -> Bool {
+  chars.is_ascii_letter(c) or c is '/' | '!' | '?' | '$' | '@' | '*' | '\\' | '+'
+}
+
+// An XPress paragraph style, such as `@Body Text:`, starts its line.
+pub fn paragraph_style_end(story: [Char], at: Int) -> Int? {
+  starts_line = at == 0 or chars.is_line_end(story[at - 1]) or story[at - 1] == '\u{feff}'
+  if not starts_line or not has_at(story, at, "@") { return none }
+
+  end = skip(story, at + 1, c => chars.is_letter_or_figure(c) or c is ' ' | '-' | '_' | '.' | '$')
+  if has_at(story, end, ":") and not has_at(story, end, "://") { end + 1 } else { none }
+}
+
+fn Finder.comment_end(edit self, start: Int) -> Int? {
+  if not @has_comment_end { return none }
+
+  for at in start + 2..@story.size {
+    if has_at(@story, at, "-->") { return at + 3 }
+  }
+
+  @has_comment_end = false
+  none
+}
+
+// Reads a tag whose quoted values may hold angle brackets, and which may go on over several lines.
+fn Finder.end_with_values(edit self, start: Int) -> Int? {
+  if start < @no_values_before { return none }
+
+  var at = start + 1, awaits_value = false
+  while @story.get(at) is some(c) and c != '<' {
+    if c == '>' { return at + 1 }
+
+    if awaits_value and c is '"' | '\'' {
+      at = skip(@story, at + 1, inner => inner != c) + 1
+      awaits_value = false
+
+      // Otherwise the value was never closed, and that quote belongs to something else.
+      if not is_at(@story, at, after => after.is_space() or after is '>' | '/' | '?') { break }
+    } else if chars.is_line_end(c) {
+      at = skip(@story, at, blank => blank.is_space())
+      if not awaits_value and not resumes_tag(@story, at) { break }
+    } else {
+      at += 1
+      awaits_value = c == '=' or (awaits_value and c.is_space())
+    }
+  }
+
+  @no_values_before = at
+  none
+}
+
+// Whether a line starts with an attribute or a tag's end. If it doesn't, the `<` on the line
+// before was only text.
+fn resumes_tag(story: [Char], at: Int) -> Bool {
+  name_end = skip(story, at, c => chars.is_letter_or_figure(c) or c is '-' | ':')
+  has_at(story, name_end, "=") or has_at(story, at, ">") or has_at(story, at, "/>")
+}
+
+// Reads a tag on one line, without regard to its quotes, which may be unbalanced.
+fn plain_end(story: [Char], start: Int) -> Int? {
+  end = skip(story, start + 1, c => c is not '<' | '>' and not chars.is_line_end(c))
+  if has_at(story, end, ">") { end + 1 } else { none }
+}
+
+fn effect_of(tag: [Char]) -> Kind? {
+  start = if has_at(tag, 1, "/") { 2 } else { 1 }
+  name = Text.from_chars(tag[start..skip(tag, start, chars.is_letter_or_figure)]).lower_ascii()
+  if paragraph_tags.has(name) { return :paragraph_end }
+  if name == "br" or has_at(tag, 0, `<\n>`) { :line_break } else { none }
+}
