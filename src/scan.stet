@@ -1,11 +1,13 @@
 // Cuts a story into tokens.
 
+import ./addresses
 import ./chars { has_at, is_at, skip }
 import ./tags
 import ./tokens { Kind, Token }
 
 pub fn scan(story: [Char]) -> List<Token> {
-  var found = List<Token>(), tag_finder = tags.Finder.new(story)
+  var tag_finder = tags.Finder.new(story), address_finder = addresses.Finder.new(story)
+  var found = List<Token>()
   var start = 0, at = 0  // The tags that no token has taken yet are between these.
   while at < story.size {
     if tag_finder.tag_at(at) is some(tag) {
@@ -13,7 +15,18 @@ pub fn scan(story: [Char]) -> List<Token> {
       kind = tag.acts_as else continue
       found.push(Token { kind, tags: story[start..at], text: [] })
     } else {
-      (kind, end) = token_at(story, at)
+      address_end = if at > start and resumes_address(found, story[at]) {
+        addresses.path_end(story, at)
+      } else {
+        address_finder.address_end(at)
+      }
+
+      (kind, end) = if address_end is some(last) {
+        (Kind.address, last)
+      } else {
+        token_at(story, at)
+      }
+
       found.push(Token { kind, tags: story[start..at], text: story[at..end] })
       at = end
     }
@@ -23,6 +36,11 @@ pub fn scan(story: [Char]) -> List<Token> {
 
   found.push(Token { kind: :paragraph_end, tags: story[start..], text: [] })
   found
+}
+
+// Whether the character after a tag goes on with an address that the tag cut in two, as <wbr> may.
+fn resumes_address(found: [Token], next: Char) -> Bool {
+  found.last()?.kind == :address and (chars.is_letter_or_figure(next) or next == '/')
 }
 
 // The kind of the token that starts at `at`, and where it ends.

@@ -3,6 +3,7 @@
 pub type Kind =
   | word
   | number       // digits, with the commas, points and colons between them
+  | address      // a web or e-mail address
   | space        // ordinary spaces and tabs
   | fixed_space  // a nonbreaking, thin or other special space that was already in the copy
   | line_break   // a new line within a paragraph
