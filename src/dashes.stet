@@ -1,22 +1,48 @@
 // Decides which hyphens are dashes.
 
+import ./figures
 import ./galley { Role }
 import ./tokens { Passage }
 
 pub fn choose(story: Passage, edit roles: [Role]) {
   for at, token in story.tokens {
-    if token.kind is :hyphens { roles[at] = role_of(story, at) }
+    if token.kind is :hyphens and is_dash(story, at) {
+      roles[at] = if spans_figures(story, at) { :en_dash } else { :em_dash }
+    } else if token.spells("-") and spans_amounts(story, at) {
+      roles[at] = :en_dash
+    } else if figures.group_at(story, at) is some(group)
+        and figures.is_score_or_range(story, group) {
+      for hyphen in group.first + 1..group.last by 2 { roles[hyphen] = :en_dash }
+    }
   }
 }
 
-fn role_of(story: Passage, at: Int) -> Role {
+// Whether the hyphens were typed as a dash: doubled, tripled, or with a space on each side.
+fn is_dash(story: Passage, at: Int) -> Bool {
   starts_line = story.at(story.previous(at)).is_blank()
   ends_line = story.at(story.next(at)).is_blank()
   match story.at(at).size() {
-    1 if is_spaced(story, at) and not starts_line => :em_dash
-    2 | 3 if not (starts_line and ends_line) and not hides_letters(story, at) => :em_dash
-    else => :as_typed
+    1 => is_spaced(story, at) and not starts_line
+    2 | 3 => not (starts_line and ends_line) and not hides_letters(story, at)
+    else => false
   }
+}
+
+// As in 10--12 or 9 - 5.
+fn spans_figures(story: Passage, at: Int) -> Bool {
+  (left, right) = (story.at(story.previous(at)), story.at(story.next(at)))
+  if left.kind is not :number or right.kind is not :number { return false }
+
+  is_tight = not story.at(at - 1).is_space() and not story.at(at + 1).is_space()
+  size = story.at(at).size()
+  (size == 1 or (size == 2 and is_tight)) and figures.are_alike(left, right)
+}
+
+// As in $5-$10 or 5%-10%.
+fn spans_amounts(story: Passage, at: Int) -> Bool {
+  left = if story.at(at - 1).is_one_of("%°") { at - 2 } else { at - 1 }
+  right = if story.at(at + 1).is_currency() { at + 2 } else { at + 1 }
+  right - left > 2 and story.at(left).kind is :number and story.at(right).kind is :number
 }
 
 fn is_spaced(story: Passage, at: Int) -> Bool {

@@ -3,11 +3,12 @@
 import ./tokens { Kind, Token }
 
 // What a token does in its sentence.
-pub type Role = as_typed | em_dash
+pub type Role = as_typed | em_dash | en_dash
 
 // The character that's printed in a token's place. Every other token is printed as it was typed.
 table mark_for(kind: Kind, role: Role) -> Char? {
   :hyphens | :em_dash => '—'
+  :hyphens | :en_dash => '–'
   _        | _        => none
 }
 

@@ -1,5 +1,7 @@
 // The words, figures, spaces and marks that a story is cut into.
 
+import unicode
+
 pub type Kind =
   | word
   | number       // digits, with the commas, points and colons between them
@@ -17,6 +19,8 @@ pub data Token { kind: Kind, tags: [Char], text: [Char] }
 
 pub fn Token.size(self) -> Size { @text.size }
 
+pub fn Token.string(self) -> Text { Text.from_chars(@text) }
+
 pub fn Token.spells(self, text: Str) -> Bool {
   var rest = text
   @text.all(c => rest.next_char() == c) and rest.is_empty()
@@ -25,6 +29,17 @@ pub fn Token.spells(self, text: Str) -> Bool {
 // Whether this is one character, and `choices` has it.
 pub fn Token.is_one_of(self, choices: Str) -> Bool {
   @text is [only] and choices.chars.any(choice => choice == only)
+}
+
+// Whether this is one of some lower-case words, however it's capitalized.
+pub fn Token.is_in(self, words: Set<Text>) -> Bool {
+  @kind is :word and words.has(@string().lower_ascii())
+}
+
+pub fn Token.is_capitalized(self) -> Bool { @kind is :word and unicode.is_upper(@text[0]) }
+
+pub fn Token.is_currency(self) -> Bool {
+  @kind is :symbol and unicode.category(@text[0]) is :currency_symbol
 }
 
 pub fn Token.is_space(self) -> Bool { @kind is :space | :fixed_space }

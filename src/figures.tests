@@ -1,0 +1,52 @@
+import ./helpers { is_unchanged, set }
+
+test "scores, votes, records and ranges take an en dash" {
+  printed = each(
+    "The Bears won 21–14.",
+    "won 6–4, 7–6 (7–0), and lost 112–98",
+    "passed the bill 52–48 on a close call: 5–4",
+    "improved to 10–2–1",
+    "in 1941–1945, 2008–09 and mid-1999–2000",
+    "open 9:05–10:30, at 2.5–3.5 percent",
+    "1,000–1,500 people paid $5–$10, or 5%–10% more",
+    "800–1200 words, from 814–1066, for $125–1999",
+    "a class of 10–12-year-olds",
+    "won <b>21</b>–<b>14</b>",
+  )
+
+  expect set(printed.replace("–", "-")) == printed
+}
+
+test "phone numbers keep their hyphens" {
+  expect is_unchanged(
+    each(
+      "reached at 555-1234.",
+      "555-0100",
+      "312-555-0147 or 1-800-555-0199",
+      "(312)800-1200",
+      "Call 800-1200. Phone: 250-5000",
+      "1-800-FLOWERS",
+      "a 9-1-1 tape, or dial 3-1-1",
+    )
+  )
+}
+
+test "dates, codes and fractions keep their hyphens" {
+  expect is_unchanged(
+    each(
+      "2027-01-08, 1-8-2027 and 01-08-27",
+      "born 1-8-27",
+      "Chicago, IL 60611-4066",
+      "ISBN 978-0-306-40615-7",
+      "Ordinance 26-14, No. 4-12, #4-12, 2026-114, 23-1456 and 27-001",
+      "a Boeing 737-800, an F-16-2, an A1-2 and unit 4-12B",
+      "1-1/2 cups",
+      "99999999999999999999999-99999999999999999999999",
+    )
+  )
+}
+
+test "a typed dash between figures is a range only if they're alike" {
+  expect set("pages 10--12, 1999--00, from 9 - 5") == "pages 10–12, 1999–00, from 9 – 5"
+  expect set("in 1990--20 of them, and 5 -- 6 at most") == "in 1990—20 of them, and 5 — 6 at most"
+}
