@@ -3,13 +3,17 @@
 import ./tokens { Kind, Token }
 
 // What a token does in its sentence.
-pub type Role = as_typed | em_dash | en_dash
+pub type Role = as_typed | em_dash | en_dash | opening | closing | apostrophe
 
 // The character that's printed in a token's place. Every other token is printed as it was typed.
 table mark_for(kind: Kind, role: Role) -> Char? {
-  :hyphens | :em_dash => '—'
-  :hyphens | :en_dash => '–'
-  _        | _        => none
+  :hyphens      | :em_dash                => '—'
+  :hyphens      | :en_dash                => '–'
+  :single_quote | :opening                => '‘'
+  :single_quote | :closing or :apostrophe => '’'
+  :double_quote | :opening                => '“'
+  :double_quote | :closing                => '”'
+  _             | _                       => none
 }
 
 pub fn print(story: [Token], roles: [Role]) -> List<Char> {

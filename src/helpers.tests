@@ -1,5 +1,37 @@
+import ./faults
 import ./typeset
 
-pub fn set(typed: Str) -> Text { Text.from_chars(typeset.set_story(typed.char_list())) }
+pub fn set(typed: Str) -> Text {
+  Text.from_chars(typeset.set_story(typed.char_list()).printed)
+}
+
+pub fn reports(typed: Str) -> List<Text> {
+  characters = typed.char_list()
+  faults.describe(characters, typeset.set_story(characters).faults)
+}
 
 pub fn is_unchanged(typed: Str) -> Bool { set(typed) == typed }
+
+// How a reporter would type what's printed.
+pub fn typed_form(printed: Str) -> Text {
+  var typed = ""
+  for c in printed.chars {
+    match c {
+      '‘' | '’' | '′' => typed.push('\'')
+      '“' | '”' | '\u{2033}' => typed.push('"')
+      '–' => typed.push('-')
+      '—' => typed.add("--")
+      else => typed.push_char(c)
+    }
+  }
+
+  typed
+}
+
+// Expects the typed form of `printed` to be set as `printed`, and that to stay so, with no reports.
+pub fn check(printed: Str) {
+  expect set(typed_form(printed)) == printed
+  expect reports(typed_form(printed)) == []
+  expect set(printed) == printed
+  expect reports(printed) == []
+}

@@ -2,6 +2,7 @@
 
 import cli
 import io
+import ./faults
 import ./typeset
 
 // Sets the quotes, dashes and nonbreaking spaces of typed copy, and prints the result.
@@ -14,6 +15,7 @@ Options is cli.Cli { file as "FILE" }
 // Why a run printed no copy, or only some of it.
 type Failure { message: LogLine }
 
+const exit_faults: u8 = 1
 const exit_failed: u8 = 2
 
 // All of the copy is checked before any is set, so that bad input prints nothing.
@@ -30,12 +32,15 @@ fn read_copy(file: cli.FileOrDash?) -> List<Char> {
 }
 
 fn run(options: Options) -> u8 {
-  printed = typeset.set_story(read_copy(options.file))
-  io.write_stdout(Text.from_chars(printed)) catch e {
+  typed = read_copy(options.file)
+  outcome = typeset.set_story(typed)
+  io.write_stdout(Text.from_chars(outcome.printed)) catch e {
     fail Failure { message: "the output is incomplete: {e}" }
   }
 
-  0
+  source = options.file?.file()?.text() else "stdin"
+  for line in faults.describe(typed, outcome.faults) { io.print_error("{source}:{line}") }
+  if outcome.faults.is_empty() { 0 } else { exit_faults }
 }
 
 fn main() -> u8 {

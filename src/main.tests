@@ -2,7 +2,11 @@
 import server/scenarios { CommandResult, run_command }
 
 fn with_tool(scene: fn()) {
-  files: [(Str, [u8])] = [("story.txt", "Yes--no.\n"), ("latin1.txt", ['a', '\n', 0xe9])]
+  files: [(Str, [u8])] = [
+    ("story.txt", "Yes--no.\n"),
+    ("latin1.txt", ['a', '\n', 0xe9]),
+    ("open.txt", "News\nHe said, \"Go.\n"),
+  ]
   scenarios.run(main, autostart: false, files: files, scene)
 }
 
@@ -21,5 +25,18 @@ test "copy that can't be read prints nothing" with scenarios {
       == CommandResult { exit_code: 2, stderr: "setpunct: line 2 of the copy isn't UTF-8\n" }
     expect run_command("none.txt")
       == CommandResult { exit_code: 2, stderr: "setpunct: \"none.txt\": no such file or folder\n" }
+  })
+}
+
+test "copy with a fault is still set, and the fault is reported" with scenarios {
+  with_tool(() => {
+    expect run_command("open.txt") == CommandResult {
+      exit_code: 1,
+      stdout: "News\nHe said, “Go.\n",
+      stderr: "open.txt:2:10: this quotation is never closed: \"Go.\n",
+    }
+
+    expect run_command("", input: "Go.\"").stderr
+      == "stdin:1:4: this closing mark has no opening mark: Go.\"\n"
   })
 }

@@ -13,7 +13,7 @@ pub fn scan(story: [Char]) -> List<Token> {
     if tag_finder.tag_at(at) is some(tag) {
       at = tag.end
       kind = tag.acts_as else continue
-      found.push(Token { kind, tags: story[start..at], text: [] })
+      found.push(Token { kind, tags: story[start..at], text: [], offset: at })
     } else {
       address_end = if at > start and resumes_address(found, story[at]) {
         addresses.path_end(story, at)
@@ -27,14 +27,14 @@ pub fn scan(story: [Char]) -> List<Token> {
         token_at(story, at)
       }
 
-      found.push(Token { kind, tags: story[start..at], text: story[at..end] })
+      found.push(Token { kind, tags: story[start..at], text: story[at..end], offset: at })
       at = end
     }
 
     start = at
   }
 
-  found.push(Token { kind: :paragraph_end, tags: story[start..], text: [] })
+  found.push(Token { kind: :paragraph_end, tags: story[start..], text: [], offset: story.size })
   found
 }
 
@@ -52,6 +52,8 @@ fn token_at(story: [Char], at: Int) -> (Kind, Int) {
   if chars.is_fixed_space(first) { return (:fixed_space, at + 1) }
   if chars.is_line_end(first) { return (:paragraph_end, chars.after_line_end(story, at)) }
   if first == '-' { return (:hyphens, skip(story, at, c => c == '-')) }
+  if first == '\'' { return (:single_quote, at + 1) }
+  if first == '"' { return (:double_quote, at + 1) }
   (:symbol, at + 1)
 }
 

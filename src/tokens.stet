@@ -10,12 +10,14 @@ pub type Kind =
   | fixed_space  // a nonbreaking, thin or other special space that was already in the copy
   | line_break   // a new line within a paragraph
   | paragraph_end
-  | hyphens  // one or more
-  | symbol   // any other character
+  | hyphens       // one or more
+  | single_quote  // straight, since a curly one is a symbol
+  | double_quote
+  | symbol  // any other character
 
 // A token carries the style tags that come just before it, so rules see through them. A token that
-// only stands for a tag such as <p> has no text.
-pub data Token { kind: Kind, tags: [Char], text: [Char] }
+// only stands for a tag such as <p> has no text. `offset` is where the text starts in the story.
+pub data Token { kind: Kind, tags: [Char], text: [Char], offset: Int }
 
 pub fn Token.size(self) -> Size { @text.size }
 
@@ -51,7 +53,7 @@ pub data Passage { tokens: [Token] }
 
 // Beyond either end of a story there's the end of a paragraph.
 pub fn Passage.at(self, index: Int) -> Token {
-  @tokens.get(index) else Token { kind: :paragraph_end, tags: [], text: [] }
+  @tokens.get(index) else Token { kind: :paragraph_end, tags: [], text: [], offset: 0 }
 }
 
 // The index of the nearest token before `index` that isn't a space.

@@ -1,0 +1,74 @@
+import ./helpers { check, reports, set }
+
+test "quotations open and close" {
+  check(
+    each(
+      "“We won,” she said. “It’s over.”",
+      "He called it “a disgrace”, and (“at best”) a “so-so”/“poor” plan.",
+      "“But I—” he began—“no, wait”—and left.",
+      "“... and so on ...” “[The mayor] lied.” “.38s are banned.” “$5?” “—and then”",
+      "He said,“Go.”She went.",
+      "‘Single ones work too,’ he said.",
+      "“” and “ spaced ”",
+    )
+  )
+}
+
+test "quotations nest" {
+  check(
+    each(
+      "“She said, ‘He yelled “Stop!” at me.’”",
+      "“‘Hamlet’ is long,” he said.",
+      "“ ‘Hamlet’ is ‘long.’ ”",
+      "He said—“‘No’ means ‘but I—’”",
+    )
+  )
+}
+
+test "quotations are followed through tags and around addresses" {
+  check(
+    each(
+      "“<i>Hamlet</i>” and <b>“</b>Lear<b>”</b>, <i>Jaws</i>’s shark",
+      "“See example.com/a,” he said, or ‘https://example.com/b’. It’s example.com’s.",
+    )
+  )
+
+  expect set(`"<a href="x" title='y'>Go</a>"`) == `“<a href="x" title='y'>Go</a>”`
+}
+
+test "an apostrophe in a word or after it is no quotation mark" {
+  check(
+    each(
+      "O’Brien didn’t mind the 1990’s, rock’n’roll or Zoë’s café.",
+      "King Jr.’s dream, Yahoo!’s loss and “Jaws”’s shark",
+      "The players’ union was talkin’ to Congress’ staff.",
+      "“The players’ union isn’t ‘Bob’s club,’” he said.",
+    )
+  )
+}
+
+test "curly marks are kept, and pair up with straight ones" {
+  typed = `“One," he said, "two” and ‘three' in the ’90s`
+  expect set(typed) == "“One,” he said, “two” and ‘three’ in the ’90s"
+  expect reports(typed) == []
+}
+
+test "a quotation that's never closed is reported where it began" {
+  expect reports("Fine.\r\nCafé: \"We will fight them on every street in town.\r\nNext.")
+    == [`2:7: this quotation is never closed: "We will fight them on every s`]
+  expect reports(`"He said 'no," I said.`)
+    == [`1:10: this quotation is never closed: 'no," I said.`]
+  expect reports(`"One, he said. "Two."`)
+    == [`1:1: this quotation is never closed: "One, he said. "Two."`]
+  expect reports(`"A 'b`)
+    == [`1:1: this quotation is never closed: "A 'b`, "1:4: this quotation is never closed: 'b"]
+}
+
+test "marks after an unclosed quotation are still set right" {
+  expect set("\"One, he said. \"Two.\"\nA \"b\"") == "“One, he said. “Two.”\nA “b”"
+}
+
+test "a closing mark with nothing to close is reported" {
+  expect reports(`We won," she said.`) == [`1:8: this closing mark has no opening mark: We won,"`]
+  expect reports("a\rNo,' he said.") == ["2:4: this closing mark has no opening mark: No,'"]
+}
