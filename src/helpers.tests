@@ -1,13 +1,11 @@
 import ./faults
 import ./typeset
 
-pub fn set(typed: Str) -> Text {
-  Text.from_chars(typeset.set_story(typed.char_list()).printed)
-}
+pub fn set(typed: Str) -> Text { Text.from_chars(typeset.set_copy(typed.char_list()).printed) }
 
 pub fn reports(typed: Str) -> List<Text> {
   characters = typed.char_list()
-  faults.describe(characters, typeset.set_story(characters).faults)
+  faults.describe(characters, typeset.set_copy(characters).faults)
 }
 
 pub fn is_unchanged(typed: Str) -> Bool { set(typed) == typed }

@@ -33,7 +33,7 @@ fn read_copy(file: cli.FileOrDash?) -> List<Char> {
 
 fn run(options: Options) -> u8 {
   typed = read_copy(options.file)
-  outcome = typeset.set_story(typed)
+  outcome = typeset.set_copy(typed)
   io.write_stdout(Text.from_chars(outcome.printed)) catch e {
     fail Failure { message: "the output is incomplete: {e}" }
   }

@@ -5,11 +5,29 @@ import ./faults { Fault }
 import ./galley { Role }
 import ./quotes
 import ./scan
+import ./stories
 import ./tokens { Passage }
 
 pub data Outcome { printed: List<Char>, faults: List<Fault> }
 
-pub fn set_story(story: [Char]) -> Outcome {
+pub fn set_copy(typed: [Char]) -> Outcome {
+  var whole = Outcome { printed: [], faults: [] }, offset = 0
+  for story in stories.split(typed) {
+    outcome = set_story(story.body)
+    whole.printed.extend(outcome.printed)
+    whole.printed.extend(story.ending)
+    for fault in outcome.faults {
+      whole.faults.push(Fault { ..fault, offset: offset + fault.offset })
+    }
+
+    offset += story.body.size + story.ending.size
+  }
+
+  whole
+}
+
+// This is given nothing of the other stories, so they can't affect it.
+fn set_story(story: [Char]) -> Outcome {
   passage = Passage { tokens: scan.scan(story) }
   var roles = List.filled(passage.tokens.size, Role.as_typed)
   found = quotes.choose(passage, edit roles)

@@ -1,0 +1,24 @@
+import ./helpers { reports, set }
+
+test "a story's ending is kept, and its unclosed quotation stops there" {
+  ending = each("\n###\n", "\n-30-\n", "\r\n  --30-- \r\n", "\n\u{c}")
+  typed = "\"Left open{ending}Stray,\" he said."
+  expect set(typed) == "“Left open{ending}Stray,” he said."
+  expect reports(typed).size == 2
+}
+
+test "a form feed ends a story in the middle of a line" {
+  expect reports("\"One\u{c}two\"").map(line => line.first_bytes(4)) == ["1:1:", "1:9:"]
+}
+
+test "an end mark has to be alone on its line" {
+  expect set("won --30-- to 3\n--30--") == "won —30— to 3\n--30--"
+}
+
+test "an unclosed comment can't swallow the next story" {
+  expect set("<!-- note\n###\n\"Yes\" -->").ends_with("\n###\n“Yes” —>")
+}
+
+test "lines are counted from the start of the copy" {
+  expect reports("One\n###\nTwo\n###\nA \"b") == ["5:3: this quotation is never closed: \"b"]
+}
