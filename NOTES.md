@@ -16,6 +16,6 @@ SPEC.md is a short brief. These are the guesses that the owner should confirm.
 1. No letter or digit of my copy is changed, added, lost or moved.
 2. A web address or a style tag comes out exactly as it went in.
 3. A nonbreaking space never makes a run that's too long for my column.
-4. I'm told about a quotation that was never closed, and where it began.
+4. I'm told about a quotation that was never closed, and where to find it.
 5. Nothing in one story changes how another story is set.
 6. Copy that has been set once doesn't change if it's set again.

@@ -8,6 +8,7 @@ import ./typeset
 // Sets the quotes, dashes and nonbreaking spaces of typed copy, and prints the result.
 data Options {
   file: cli.FileOrDash?,  // the copy, in UTF-8; standard input if there's none
+  wrapped: Bool,  // a paragraph may have several lines, and ends at a blank line or an indent
 }
 
 Options is cli.Cli { file as "FILE" }
@@ -33,7 +34,7 @@ fn read_copy(file: cli.FileOrDash?) -> List<Char> {
 
 fn run(options: Options) -> u8 {
   typed = read_copy(options.file)
-  outcome = typeset.set_copy(typed)
+  outcome = typeset.set_copy(typed, options.wrapped)
   io.write_stdout(Text.from_chars(outcome.printed)) catch e {
     fail Failure { message: "the output is incomplete: {e}" }
   }

@@ -5,7 +5,7 @@ import ./galley { Role }
 import ./readings { Weight }
 import ./tokens { Passage }
 
-// A quotation that's open. `start` is the index of its opening mark.
+// A quotation that's open. `start` is the index of its opening mark in this paragraph.
 type Quotation { weight: Weight, start: Int }
 
 // `open` has the outermost quotation first. Single and double ones alternate in it.
@@ -13,16 +13,42 @@ type Tracker { story: Passage, open: List<Quotation> = [], faults: List<Fault> =
 
 // Returns the story's faults, in order.
 pub fn choose(story: Passage, edit roles: [Role]) -> List<Fault> {
-  var tracker = Tracker { story }
-  for at, token in story.tokens {
+  var tracker = Tracker { story }, at = 0
+  while at < story.tokens.size {
+    token = story.tokens[at]
     if token.kind is :paragraph_end {
-      tracker.end_down_to(0)
-    } else if readings.weight_of(token) is some(weight) {
-      tracker.visit(edit roles, at, weight)
+      at = tracker.next_paragraph(edit roles, at)
+    } else {
+      if readings.weight_of(token) is some(weight) { tracker.visit(edit roles, at, weight) }
+      at += 1
     }
   }
 
   (take tracker.faults).sorted_by(fault => fault.offset)
+}
+
+// A speech that goes on is left open at the end of a paragraph, and the next one repeats its
+// opening mark, and that of each quotation that goes on inside it. Returns the index after those
+// marks.
+fn Tracker.next_paragraph(edit self, edit roles: [Role], paragraph_end: Int) -> Int {
+  var at = paragraph_end
+  while at < @story.tokens.size and @story.at(at).is_blank() { at += 1 }
+
+  var depth = 0
+  while depth < @open.size and @goes_on(@open[depth], at) {
+    roles[at] = :opening
+    @open[depth] = Quotation { weight: @open[depth].weight, start: at }
+    at = @story.next(at)
+    depth += 1
+  }
+
+  @end_down_to(depth)
+  at
+}
+
+fn Tracker.goes_on(self, quotation: Quotation, at: Int) -> Bool {
+  mark = @story.at(at)
+  readings.weight_of(mark) == quotation.weight and not mark.is_one_of("’”")
 }
 
 fn Tracker.visit(edit self, edit roles: [Role], at: Int, weight: Weight) {

@@ -72,3 +72,22 @@ test "a closing mark with nothing to close is reported" {
   expect reports(`We won," she said.`) == [`1:8: this closing mark has no opening mark: We won,"`]
   expect reports("a\rNo,' he said.") == ["2:4: this closing mark has no opening mark: No,'"]
 }
+
+test "a speech goes on over several paragraphs" {
+  check(
+    each(
+      "“First.\n“Second.\n“Last,” he said.\n“New.”",
+      "“First.\r\n\r\n  “Second.”",
+      "<p>“First.</p>\n<p><i></i></p><p><i>“Second.”</i></p>",
+      "@Body:“First.\n@Body:“... second.”",
+      "“She wrote, ‘First.\n“ ‘Second.\n“‘Last.’ I agree.\n“Truly.”",
+    )
+  )
+}
+
+test "a speech that stops without closing is reported in its last paragraph" {
+  expect reports("\"First.\n\"Second.\nHe left.")
+    == [`2:1: this quotation is never closed: "Second.`]
+  expect reports("\"A 'b.\n\"C.\"") == ["1:4: this quotation is never closed: 'b."]
+  expect reports("\"First.\n###\n\"New.\"") == [`1:1: this quotation is never closed: "First.`]
+}

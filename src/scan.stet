@@ -5,7 +5,8 @@ import ./chars { has_at, is_at, skip }
 import ./tags
 import ./tokens { Kind, Token }
 
-pub fn scan(story: [Char]) -> List<Token> {
+// In copy that `is_wrapped`, a paragraph may have several lines.
+pub fn scan(story: [Char], is_wrapped: Bool) -> List<Token> {
   var tag_finder = tags.Finder.new(story), address_finder = addresses.Finder.new(story)
   var found = List<Token>()
   var start = 0, at = 0  // The tags that no token has taken yet are between these.
@@ -24,7 +25,7 @@ pub fn scan(story: [Char]) -> List<Token> {
       (kind, end) = if address_end is some(last) {
         (Kind.address, last)
       } else {
-        token_at(story, at)
+        token_at(story, at, is_wrapped)
       }
 
       found.push(Token { kind, tags: story[start..at], text: story[at..end], offset: at })
@@ -44,17 +45,30 @@ fn resumes_address(found: [Token], next: Char) -> Bool {
 }
 
 // The kind of the token that starts at `at`, and where it ends.
-fn token_at(story: [Char], at: Int) -> (Kind, Int) {
+fn token_at(story: [Char], at: Int, is_wrapped: Bool) -> (Kind, Int) {
   first = story[at]
   if chars.is_letter(first) { return (:word, skip(story, at, chars.is_letter)) }
   if chars.is_figure(first) { return (:number, number_end(story, at)) }
   if chars.is_plain_space(first) { return (:space, skip(story, at, chars.is_plain_space)) }
   if chars.is_fixed_space(first) { return (:fixed_space, at + 1) }
-  if chars.is_line_end(first) { return (:paragraph_end, chars.after_line_end(story, at)) }
   if first == '-' { return (:hyphens, skip(story, at, c => c == '-')) }
   if first == '\'' { return (:single_quote, at + 1) }
   if first == '"' { return (:double_quote, at + 1) }
-  (:symbol, at + 1)
+  if not chars.is_line_end(first) { return (:symbol, at + 1) }
+
+  goes_on = is_wrapped and not starts_paragraph(story, at)
+  (if goes_on { :line_break } else { :paragraph_end }, chars.after_line_end(story, at))
+}
+
+// In wrapped copy, a new paragraph follows a line's end if the next line is blank, has a paragraph
+// style, or is indented further.
+fn starts_paragraph(story: [Char], line_end: Int) -> Bool {
+  this_line = story[..line_end].find_last_where(chars.is_line_end).map(at => at + 1) else 0
+  next_line = chars.after_line_end(story, line_end)
+  text = skip(story, next_line, chars.is_plain_space)
+  is_at(story, text, chars.is_line_end)
+    or tags.paragraph_style_end(story, next_line) is not none
+    or text - next_line > skip(story, this_line, chars.is_plain_space) - this_line
 }
 
 // 1,200.50 and 9:30 are each one number.

@@ -10,10 +10,10 @@ import ./tokens { Passage }
 
 pub data Outcome { printed: List<Char>, faults: List<Fault> }
 
-pub fn set_copy(typed: [Char]) -> Outcome {
+pub fn set_copy(typed: [Char], is_wrapped: Bool = false) -> Outcome {
   var whole = Outcome { printed: [], faults: [] }, offset = 0
   for story in stories.split(typed) {
-    outcome = set_story(story.body)
+    outcome = set_story(story.body, is_wrapped)
     whole.printed.extend(outcome.printed)
     whole.printed.extend(story.ending)
     for fault in outcome.faults {
@@ -27,8 +27,8 @@ pub fn set_copy(typed: [Char]) -> Outcome {
 }
 
 // This is given nothing of the other stories, so they can't affect it.
-fn set_story(story: [Char]) -> Outcome {
-  passage = Passage { tokens: scan.scan(story) }
+fn set_story(story: [Char], is_wrapped: Bool) -> Outcome {
+  passage = Passage { tokens: scan.scan(story, is_wrapped) }
   var roles = List.filled(passage.tokens.size, Role.as_typed)
   found = quotes.choose(passage, edit roles)
   dashes.choose(passage, edit roles)
