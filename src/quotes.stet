@@ -9,7 +9,16 @@ import ./tokens { Passage }
 type Quotation { weight: Weight, start: Int }
 
 // `open` has the outermost quotation first. Single and double ones alternate in it.
-type Tracker { story: Passage, open: List<Quotation> = [], faults: List<Fault> = [] }
+type Tracker {
+  story: Passage,
+  open: List<Quotation> = [],
+  spare_opening: SpareOpening? = none,
+  faults: List<Fault> = [],
+}
+
+// The paragraph's latest apostrophe that could be an opening mark, and how many quotations were
+// open around it.
+type SpareOpening { at: Int, depth: Int }
 
 // Returns the story's faults, in order.
 pub fn choose(story: Passage, edit roles: [Role]) -> List<Fault> {
@@ -31,6 +40,7 @@ pub fn choose(story: Passage, edit roles: [Role]) -> List<Fault> {
 // opening mark, and that of each quotation that goes on inside it. Returns the index after those
 // marks.
 fn Tracker.next_paragraph(edit self, edit roles: [Role], paragraph_end: Int) -> Int {
+  @spare_opening = none
   var at = paragraph_end
   while at < @story.tokens.size and @story.at(at).is_blank() { at += 1 }
 
@@ -57,6 +67,10 @@ fn Tracker.visit(edit self, edit roles: [Role], at: Int, weight: Weight) {
     :closes => @close(edit roles, at, weight)
     :opens_or_closes if @is_innermost(weight) => @close(edit roles, at, weight)
     :opens_or_closes => @begin(edit roles, at, weight)
+    :may_open => {
+      roles[at] = :apostrophe
+      if not @is_innermost(:single) { @spare_opening = SpareOpening { at, depth: @open.size } }
+    }
     :is_only(role) => roles[at] = role
   }
 }
@@ -72,9 +86,13 @@ fn Tracker.begin(edit self, edit roles: [Role], at: Int, weight: Weight) {
 }
 
 fn Tracker.close(edit self, edit roles: [Role], at: Int, weight: Weight) {
-  if weight is :single and not @is_innermost(weight) and @story.at(at - 1).kind is :word {
-    roles[at] = :apostrophe
-    return
+  if weight is :single and not @is_innermost(weight) {
+    if @take_spare_opening() is some(start) {
+      @begin(edit roles, start, weight)
+    } else if @story.at(at - 1).kind is :word {
+      roles[at] = :apostrophe
+      return
+    }
   }
 
   roles[at] = :closing
@@ -84,6 +102,13 @@ fn Tracker.close(edit self, edit roles: [Role], at: Int, weight: Weight) {
   } else {
     @faults.push(Fault { offset: @story.at(at).offset, problem: :never_opened })
   }
+}
+
+// The spare opening mark can be used only within the quotation that it's in.
+fn Tracker.take_spare_opening(edit self) -> Int? {
+  spare = try @spare_opening.take()
+  is_in_later_one = @open.last() is some(innermost) and innermost.start > spare.at
+  if spare.depth == @open.size and not is_in_later_one { spare.at } else { none }
 }
 
 // Ends the quotations that are nested more than `depth` deep, which no mark has closed.

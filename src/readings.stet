@@ -1,6 +1,7 @@
 // Reads one quote mark by its surroundings alone. quotes.stet settles what that leaves in doubt.
 
 import ./chars { word_set }
+import ./elisions
 import ./galley { Role }
 import ./tokens { Passage, Token }
 
@@ -10,6 +11,7 @@ pub type Reading =
   | opens
   | closes
   | opens_or_closes  // it closes a quotation if one is waiting for it
+  | may_open         // it's an apostrophe, unless a closing mark turns up that needs it
   | is_only(Role)    // it's no quotation mark
 
 // Marks that are curly already are never changed, but they count in the nesting.
@@ -61,6 +63,7 @@ pub fn read(story: Passage, roles: [Role], at: Int) -> Reading {
   match by_position(left, right) {
     :opens if mark.spells("’") => :is_only(:apostrophe)
     _ if mark.is_one_of("’”") => :closes
+    :opens if mark.kind is :single_quote => elisions.read(story, at)
     :opens_or_closes if left is :gap and begins_phrase(story, at + 1) => :opens
     reading => reading
   }
@@ -86,11 +89,11 @@ fn begins_phrase(story: Passage, at: Int) -> Bool {
 
 const endings = word_set("s d ll re ve ed ing")
 
-// As in don't, Jan'99, 1990's, Jr.'s or "Jaws"'s.
+// As in don't, rock 'n' roll, Jan'99, 1990's, Jr.'s or "Jaws"'s.
 fn is_within_word(story: Passage, at: Int, left: Left) -> Bool {
   next = story.at(at + 1)
   match left {
-    :word => next.kind is :word | :number | :address
+    :word => next.kind is :word | :number | :address or elisions.is_clipped_and(story, at - 2)
     :number | :punctuation => next.is_in(endings)
     :gap | :joint => false
   }

@@ -1,0 +1,63 @@
+// Reads a single mark that starts a word. It may open a quotation, or stand for something that's
+// left out, as in '90s and 'em.
+
+import ./chars { word_set }
+import ./figures
+import ./readings { Reading }
+import ./tokens { Passage }
+
+const clipped_words =
+  word_set("tis twas twere twill twould em im til neath tween nuff scuse burbs n")
+
+const clipped_or_whole_words = word_set("cause cos cuz till bout round hood sup er")
+const before_letters = word_set("letter the an capital lowercase")
+const ordinal_endings = word_set("st nd rd th")
+const before_years = word_set("the a an in of since by from until and or his her their my our")
+const counted_words = word_set("seconds minutes hours days weeks months years percent times out")
+
+pub fn read(story: Passage, at: Int) -> Reading {
+  if figures.digits(story.at(at + 1)) == 2 { return read_year(story, at) }
+  if is_clipped_and(story, at) { return :is_only(:apostrophe) }
+
+  word = story.at(at + 1)
+  if word.is_in(clipped_or_whole_words) {
+    starts_speech = word.is_capitalized() and story.at(story.previous(at)).is_one_of(",:")
+    return if starts_speech { :opens } else { :may_open }
+  }
+
+  if word.is_in(clipped_words) { :may_open } else { :opens }
+}
+
+// Whether the mark is the first of those in rock 'n' roll, and not in the letter 'n'.
+pub fn is_clipped_and(story: Passage, at: Int) -> Bool {
+  before = story.at(story.previous(at))
+  story.at(at + 1).is_one_of("nN")
+    and readings.weight_of(story.at(at + 2)) == :single
+    and story.at(story.next(at + 2)).kind is :word
+    and before.kind is :word
+    and not before.is_in(before_letters)
+}
+
+fn read_year(story: Passage, at: Int) -> Reading {
+  if story.at(at + 2).is_one_of("sS") { return :is_only(:apostrophe) }
+  if story.at(at + 2).is_in(ordinal_endings) or is_short_title(story, at) {
+    :opens
+  } else {
+    :may_open
+  }
+}
+
+const longest_title = 8  // in tokens after the number, which is four words and their spaces
+
+// '24', '60 Minutes' and '12 Monkeys' are titles, but the '69 Mets' win has two apostrophes.
+fn is_short_title(story: Passage, at: Int) -> Bool {
+  rest = story.tokens[at + 2..].first_items(longest_title + 1)
+  size = rest.find_where(token => token.kind is not :word | :number | :space) else return false
+  if rest[size].kind is not :single_quote or story.at(at + 3 + size).kind is :word { return false }
+
+  words = rest[..size].filter(token => token.kind is :word)
+  first = words.first() else return size == 0
+  first.is_in(counted_words)
+    or (words.all(word => word.is_capitalized())
+      and not story.at(story.previous(at)).is_in(before_years))
+}

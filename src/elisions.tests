@@ -1,0 +1,43 @@
+import ./helpers { check }
+
+test "a shortened year takes an apostrophe" {
+  check(
+    each(
+      "In the ’90s, the mid-’80s and ’08-’09 (’10 too), ’08’s crash hurt.",
+      "’90S MUSIC IS BACK",
+      "“’99 was my year,” said Smith, ’03.",
+      "“He said, ‘Back in ’99 we won.’”",
+      "“In ’99,” he said, “we sang ‘Stop.’”",
+    )
+  )
+}
+
+test "a quotation may start with two digits" {
+  check(
+    each(
+      "He was on ‘24’ and in the ‘60 Minutes’ report, before ‘12 Monkeys’ opened.",
+      "She saw ‘42nd Street’ and gave it a ‘10 out of 10’ review.",
+      "“In ’99 he said, ‘50 of us will go if the rest stay home.’”",
+    )
+  )
+}
+
+test "a clipped word takes an apostrophe" {
+  check(
+    each(
+      "’Tis the season to get ’em, ’cause it’s on ’til May.",
+      "“’Twas rock ’n’ roll,” he said of Guns N’ Roses.",
+      "“He said, ‘’Tis rock ’n’ roll, so get ’em.’”",
+    )
+  )
+}
+
+test "the same words may start a quotation" {
+  check(
+    each(
+      "The form has ‘cause of death’ and ‘round trip’ on it.",
+      "“He said, ‘Cause and “effect” are one.’”",
+      "The letter ‘n’ is worn.",
+    )
+  )
+}
