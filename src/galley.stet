@@ -3,7 +3,7 @@
 import ./tokens { Kind, Token }
 
 // What a token does in its sentence.
-pub type Role = as_typed | em_dash | en_dash | opening | closing | apostrophe
+pub type Role = as_typed | em_dash | en_dash | opening | closing | apostrophe | prime
 
 // The character that's printed in a token's place. Every other token is printed as it was typed.
 table mark_for(kind: Kind, role: Role) -> Char? {
@@ -11,6 +11,8 @@ table mark_for(kind: Kind, role: Role) -> Char? {
   :hyphens      | :en_dash                => '–'
   :single_quote | :opening                => '‘'
   :single_quote | :closing or :apostrophe => '’'
+  :single_quote | :prime                  => '′'
+  :double_quote | :prime                  => '\u{2033}'
   :double_quote | :opening                => '“'
   :double_quote | :closing                => '”'
   _             | _                       => none

@@ -4,6 +4,7 @@ import ./chars { word_set }
 import ./elisions
 import ./galley { Role }
 import ./tokens { Passage, Token }
+import ./trailing
 
 pub type Weight = single | double
 
@@ -12,6 +13,7 @@ pub type Reading =
   | closes
   | opens_or_closes  // it closes a quotation if one is waiting for it
   | may_open         // it's an apostrophe, unless a closing mark turns up that needs it
+  | may_close(Role)  // it has that role, unless a quotation is left with no other end
   | is_only(Role)    // it's no quotation mark
 
 // Marks that are curly already are never changed, but they count in the nesting.
@@ -58,7 +60,14 @@ pub fn read(story: Passage, roles: [Role], at: Int) -> Reading {
   if mark.is_one_of("‘“") { return :opens }
 
   (left, right) = (left_of(story, roles, at), right_of(story, at))
-  if weight_of(mark) == :single and is_within_word(story, at, left) { return :is_only(:apostrophe) }
+  is_single = weight_of(mark) == :single
+  if is_single and is_within_word(story, at, left) { return :is_only(:apostrophe) }
+  if is_single and left is :word { return trailing.read_after_word(story, at) }
+  if is_single and trailing.may_be_abbreviated_possessive(story, at) {
+    return :may_close(:apostrophe)
+  }
+
+  if left is :number { return trailing.read_after_number(story, roles, at) }
 
   match by_position(left, right) {
     :opens if mark.spells("’") => :is_only(:apostrophe)

@@ -1,0 +1,100 @@
+// Reads a mark that ends a word or a figure. It may close a quotation, or be a possessive, as in
+// players', or a measurement, as in 12".
+
+import ./chars { word_set }
+import ./figures
+import ./galley { Role }
+import ./readings { Reading }
+import ./tokens { Passage, Token }
+
+const clipped_words = word_set("o ol an t th po mo fo yo wi lil")
+const articles = word_set("a an another")
+const before_amounts = word_set("the that this about nearly almost only just over")
+const dimensions = word_set("tall high wide long deep thick across apart square of by x")
+
+// Words that often follow a closing mark, and seldom follow a possessive.
+const linking_words = word_set(
+  "a an the and or but as at by for from in of on to with is was are were has had that he she they"
+)
+
+// For a single mark after a word.
+pub fn read_after_word(story: Passage, at: Int) -> Reading {
+  word = story.at(at - 1)
+  lower = word.string().lower_ascii()
+  may_be_possessive = lower.ends_with("s") or lower.ends_with("x") or lower.ends_with("z")
+  may_be_clipped = lower.ends_with("in") or word.is_in(clipped_words)
+  if may_be_possessive or may_be_clipped { :may_close(:apostrophe) } else { :closes }
+}
+
+// As in Warner Bros.' film or the U.S.' role.
+pub fn may_be_abbreviated_possessive(story: Passage, at: Int) -> Bool {
+  word = story.at(at - 2)
+  story.at(at - 1).spells(".")
+    and word.is_capitalized()
+    and word.text.last() is some('s' | 'S')
+    and story.at(story.next(at)).kind is :word
+}
+
+// For either mark after a figure.
+pub fn read_after_number(story: Passage, roles: [Role], at: Int) -> Reading {
+  is_single = readings.weight_of(story.at(at)) == :single
+  is_paired = if is_single { leads_to_inches(story, at) } else { follows_feet(story, roles, at) }
+  if is_paired or story.at(at + 1).kind is :number or story.at(at + 1).is_one_of("x×") {
+    return :is_only(:prime)
+  }
+
+  if may_be_length(story, roles, at - 1) { :may_close(:prime) } else { :closes }
+}
+
+// The first mark of 6' 2" or 6'-2".
+fn leads_to_inches(story: Passage, at: Int) -> Bool {
+  (story.at(at + 1).is_space() or story.at(at + 1).spells("-"))
+    and story.at(at + 2).kind is :number
+    and story.at(at + 2).size() <= 2
+    and story.at(at + 3).kind is :double_quote
+}
+
+// The last mark of 6'2", 6' 2" or 6'2 1/2".
+fn follows_feet(story: Passage, roles: [Role], at: Int) -> Bool {
+  has_fraction = story.at(at - 2).spells("/") and story.at(at - 5).kind is :number
+  inches = if has_fraction { at - 5 } else { at - 1 }
+  is_parted = story.at(inches - 1).is_space() or story.at(inches - 1).spells("-")
+  feet = if is_parted { inches - 2 } else { inches - 1 }
+  story.at(feet).spells("′") or (story.at(feet).kind is :single_quote and roles[feet] is :prime)
+}
+
+// A year, a price, a time or the end of a name such as COVID-19 isn't a length.
+fn may_be_length(story: Passage, roles: [Role], at: Int) -> Bool {
+  (number, before) = (story.at(at), story.at(at - 1))
+  not (is_year(number)
+    or number.text.has(':')
+    or before.is_currency()
+    or (before.kind is :word and not before.is_one_of("xX"))
+    or (before.spells("-") and story.at(at - 2).is_capitalized())
+    or (readings.weight_of(before) == :single and roles[at - 1] is :apostrophe))
+}
+
+fn is_year(number: Token) -> Bool {
+  figures.digits(number) == 4 and number.text is ['1', '6'..='9', ..] | ['2', '0', ..]
+}
+
+// How well a mark that may close a quotation would do so, if no other mark does.
+pub type Fit = poor | fair | good
+
+// `start` is the quotation's opening mark.
+pub fn fit_as_closing(story: Passage, start: Int, at: Int) -> Fit {
+  next = story.at(story.next(at))
+  first = story.at(start + 1)
+  if next.kind is not :word or not first.is_capitalized() { return :good }
+
+  // A title such as "Route 66" or 'Cats' is no speech, so it's likely to end without punctuation.
+  last = story.at(at - 1)
+  if last.kind is not :number {
+    return if last.is_capitalized() or next.is_in(linking_words) { :good } else { :poor }
+  }
+
+  before = story.at(story.previous(at - 1))
+  if before.is_in(articles) { return :poor }
+  if before.is_capitalized() and not before.is_in(before_amounts) { return :good }
+  if next.is_in(dimensions) { :poor } else { :fair }
+}

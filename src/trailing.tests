@@ -1,0 +1,67 @@
+import ./helpers { check, reports, set }
+
+test "feet and inches take primes" {
+  check(
+    each(
+      "He is 6′2\u{2033}, she is 5′ 10\u{2033}, and the door is 6′-8\u{2033} or 6′7 1/2\u{2033}.",
+      "a 12\u{2033} pizza, a 3.5\u{2033} disk, ½\u{2033} pipe, 4–6\u{2033} of snow and a 10′ pole",
+      "an 8\u{2033}x10\u{2033} print, a 5′x7′ rug and a 2x4\u{2033} stud, at 41°52′37\u{2033}N",
+    )
+  )
+}
+
+test "a measurement doesn't close the quotation that it's in" {
+  check(
+    each(
+      "“He is 6′2\u{2033},” she said. “He is 6′2\u{2033}” was all.",
+      "“I ate a 12\u{2033} pizza and a 6\u{2033} sub,” he said.",
+      "“It was 12\u{2033}”",
+      "“He said, ‘Get the 10′ pole. I am 6′ 2\u{2033}.’”",
+      "“We got 12\u{2033} last night.\n“More is coming.”",
+    )
+  )
+}
+
+test "a quotation may end with a figure" {
+  check(
+    each(
+      "He sang “Route 66” on a 12\u{2033} record, then “Summer of ’69” and “Catch-22”.",
+      "He sang “Route 66” twice.\n“It was fine,” he said.",
+      "It was “the worst since 1990” and “not worth $5” or “a 10” of any kind.\n“No.”",
+      "It was “like when I was 12” he said.\n“No.”",
+      "“The 12\u{2033} one is for table 4” he said.",
+      "‘The “Route 66” sign’ and ‘the “Top 40” hits’ ran.",
+      "“Route 66” and ‘wolves’ aside, he said, “One.\n“Two.”",
+      "“Apollo 13”—“a classic”—and ‘Ocean’s 11’ ran.",
+    )
+  )
+}
+
+test "a possessive doesn't close the quotation that it's in, but a plural may" {
+  check(
+    each(
+      "“He said, ‘The players’ union is runnin’ Warner Bros.’ lot.’”",
+      "The ‘wolves’ met the ‘sheep’ and the ‘dogs’ at the players’ gate.",
+      "‘Cats’ opens, and ‘We want results’ is the cry.",
+      "“He called them ‘wolves’” and left.",
+      "The ’69 Mets’ win, the U.S.’ role, and his old ’57 Chevy at his parents’ home",
+      "‘The players’ union met.\n‘We won.’",
+    )
+  )
+}
+
+test "a measurement or a possessive doesn't hide an unclosed quotation" {
+  typed = each(
+    `"He is 6'2" and strong.`,
+    `"I ate a 12" pizza.`,
+    `"We got 12" of snow.`,
+    "'The players' union met.",
+  )
+
+  expect reports(typed) == ["1:1: this quotation is never closed: {typed}"]
+  expect not set(typed).contains("”")
+}
+
+test "a mark after a year or a price is no measurement" {
+  expect reports(`since 1990" or $5"`).size == 2
+}
