@@ -91,3 +91,13 @@ test "a speech that stops without closing is reported in its last paragraph" {
   expect reports("\"A 'b.\n\"C.\"") == ["1:4: this quotation is never closed: 'b."]
   expect reports("\"First.\n###\n\"New.\"") == [`1:1: this quotation is never closed: "First.`]
 }
+
+test "a wire service's doubled singles are double marks" {
+  typed = "``He's 6'2'',\n``and he said `no.''' It's `over,' Bob said."
+  expect set(typed) == "“He’s 6′2\u{2033},\n“and he said ‘no.’” It’s ‘over,’ Bob said."
+  expect reports(typed) == []
+}
+
+test "elsewhere, two singles are a double mark only after a figure" {
+  expect set("a 12'' pizza, and 'keep on truckin''") == "a 12\u{2033} pizza, and ‘keep on truckin’’"
+}

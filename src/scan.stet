@@ -5,10 +5,17 @@ import ./chars { has_at, is_at, skip }
 import ./tags
 import ./tokens { Kind, Token }
 
+type Scanner {
+  story: [Char],
+  is_wrapped: Bool,
+  address_finder: addresses.Finder,
+  has_wire_quotes: Bool = false,
+}
+
 // In copy that `is_wrapped`, a paragraph may have several lines.
 pub fn scan(story: [Char], is_wrapped: Bool) -> List<Token> {
-  var tag_finder = tags.Finder.new(story), address_finder = addresses.Finder.new(story)
-  var found = List<Token>()
+  var scanner = Scanner { story, is_wrapped, address_finder: addresses.Finder.new(story) }
+  var tag_finder = tags.Finder.new(story), found = List<Token>()
   var start = 0, at = 0  // The tags that no token has taken yet are between these.
   while at < story.size {
     if tag_finder.tag_at(at) is some(tag) {
@@ -16,18 +23,7 @@ pub fn scan(story: [Char], is_wrapped: Bool) -> List<Token> {
       kind = tag.acts_as else continue
       found.push(Token { kind, tags: story[start..at], text: [], offset: at })
     } else {
-      address_end = if at > start and resumes_address(found, story[at]) {
-        addresses.path_end(story, at)
-      } else {
-        address_finder.address_end(at)
-      }
-
-      (kind, end) = if address_end is some(last) {
-        (Kind.address, last)
-      } else {
-        token_at(story, at, is_wrapped)
-      }
-
+      (kind, end) = scanner.token_at(at, at > start and found.last()?.kind == :address)
       found.push(Token { kind, tags: story[start..at], text: story[at..end], offset: at })
       at = end
     }
@@ -39,25 +35,39 @@ pub fn scan(story: [Char], is_wrapped: Bool) -> List<Token> {
   found
 }
 
-// Whether the character after a tag goes on with an address that the tag cut in two, as <wbr> may.
-fn resumes_address(found: [Token], next: Char) -> Bool {
-  found.last()?.kind == :address and (chars.is_letter_or_figure(next) or next == '/')
-}
+// The kind of the token that starts at `at`, and where it ends. An address may go on after a tag
+// that's just behind it, as it does after <wbr>.
+fn Scanner.token_at(edit self, at: Int, is_after_tagged_address: Bool) -> (Kind, Int) {
+  (story, first) = (@story, @story[at])
+  if is_after_tagged_address and (chars.is_letter_or_figure(first) or first == '/') {
+    return (:address, addresses.path_end(story, at))
+  }
 
-// The kind of the token that starts at `at`, and where it ends.
-fn token_at(story: [Char], at: Int, is_wrapped: Bool) -> (Kind, Int) {
-  first = story[at]
+  if @address_finder.address_end(at) is some(end) { return (:address, end) }
   if chars.is_letter(first) { return (:word, skip(story, at, chars.is_letter)) }
   if chars.is_figure(first) { return (:number, number_end(story, at)) }
   if chars.is_plain_space(first) { return (:space, skip(story, at, chars.is_plain_space)) }
   if chars.is_fixed_space(first) { return (:fixed_space, at + 1) }
   if first == '-' { return (:hyphens, skip(story, at, c => c == '-')) }
-  if first == '\'' { return (:single_quote, at + 1) }
-  if first == '"' { return (:double_quote, at + 1) }
+  if first is '"' | '\'' | '`' { return @quote_at(at) }
   if not chars.is_line_end(first) { return (:symbol, at + 1) }
 
-  goes_on = is_wrapped and not starts_paragraph(story, at)
+  goes_on = @is_wrapped and not starts_paragraph(story, at)
   (if goes_on { :line_break } else { :paragraph_end }, chars.after_line_end(story, at))
+}
+
+// Wire copy has ``two singles'' for a double mark, and anyone may type inches that way. Of three
+// together, the first closes an inner quotation.
+fn Scanner.quote_at(edit self, at: Int) -> (Kind, Int) {
+  if has_at(@story, at, "\"") { return (:double_quote, at + 1) }
+  if has_at(@story, at, "``") {
+    @has_wire_quotes = true
+    return (:double_quote, at + 2)
+  }
+
+  is_pair = has_at(@story, at, "''") and not has_at(@story, at + 2, "'")
+  may_be_double = @has_wire_quotes or is_at(@story, at - 1, chars.is_figure)
+  if is_pair and may_be_double { (:double_quote, at + 2) } else { (:single_quote, at + 1) }
 }
 
 // In wrapped copy, a new paragraph follows a line's end if the next line is blank, has a paragraph
