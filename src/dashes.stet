@@ -2,18 +2,25 @@
 
 import ./figures
 import ./galley { Role }
+import ./style { ScoreMark }
 import ./tokens { Passage }
 
-pub fn choose(story: Passage, edit roles: [Role]) {
+pub fn choose(story: Passage, scores: ScoreMark, edit roles: [Role]) {
   for at, token in story.tokens {
     if token.kind is :hyphens and is_dash(story, at) {
       roles[at] = if spans_figures(story, at) { :en_dash } else { :em_dash }
-    } else if token.spells("-") and spans_amounts(story, at) {
-      roles[at] = :en_dash
-    } else if figures.group_at(story, at) is some(group)
-        and figures.is_score_or_range(story, group) {
-      for hyphen in group.first + 1..group.last by 2 { roles[hyphen] = :en_dash }
+    } else if scores is :en_dash {
+      choose_between_figures(story, edit roles, at)
     }
+  }
+}
+
+fn choose_between_figures(story: Passage, edit roles: [Role], at: Int) {
+  if story.at(at).spells("-") and spans_amounts(story, at) { roles[at] = :en_dash }
+
+  group = figures.group_at(story, at) else return
+  if figures.is_score_or_range(story, group) {
+    for hyphen in group.first + 1..group.last by 2 { roles[hyphen] = :en_dash }
   }
 }
 

@@ -1,11 +1,15 @@
 import ./faults
+import ./style
 import ./typeset
 
-pub fn set(typed: Str) -> Text { Text.from_chars(typeset.set_copy(typed.char_list()).printed) }
+// `sheet` is the text of a style sheet.
+pub fn set(typed: Str, sheet: Str = "") -> Text {
+  Text.from_chars(typeset.set_copy(typed.char_list(), style.parse(sheet)).printed)
+}
 
 pub fn reports(typed: Str) -> List<Text> {
   characters = typed.char_list()
-  faults.describe(characters, typeset.set_copy(characters).faults)
+  faults.describe(characters, typeset.set_copy(characters, style.built_in()).faults)
 }
 
 pub fn is_unchanged(typed: Str) -> Bool { set(typed) == typed }

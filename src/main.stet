@@ -3,15 +3,17 @@
 import cli
 import io
 import ./faults
+import ./style { Sheet }
 import ./typeset
 
 // Sets the quotes, dashes and nonbreaking spaces of typed copy, and prints the result.
 data Options {
   file: cli.FileOrDash?,  // the copy, in UTF-8; standard input if there's none
+  style: cli.File?,  // the paper's style sheet
   wrapped: Bool,  // a paragraph may have several lines, and ends at a blank line or an indent
 }
 
-Options is cli.Cli { file as "FILE" }
+Options is cli.Cli { file as "FILE", style as "-s --style SHEET" }
 
 // Why a run printed no copy, or only some of it.
 type Failure { message: LogLine }
@@ -32,9 +34,18 @@ fn read_copy(file: cli.FileOrDash?) -> List<Char> {
   text.char_list()
 }
 
+fn read_sheet(file: cli.File?) -> Sheet {
+  named = file else return style.built_in()
+  text = io.read_text(named.path()) catch e { fail Failure { message: "{e}" } }
+  style.parse(text) catch invalid {
+    fail Failure { message: "{named}:{invalid.line_number}: {invalid.mistake.message}" }
+  }
+}
+
 fn run(options: Options) -> u8 {
+  sheet = read_sheet(options.style)
   typed = read_copy(options.file)
-  outcome = typeset.set_copy(typed, options.wrapped)
+  outcome = typeset.set_copy(typed, sheet, options.wrapped)
   io.write_stdout(Text.from_chars(outcome.printed)) catch e {
     fail Failure { message: "the output is incomplete: {e}" }
   }

@@ -5,6 +5,8 @@ fn with_tool(scene: fn()) {
   files: [(Str, [u8])] = [
     ("story.txt", "Yes--no.\n"),
     ("latin1.txt", ['a', '\n', 0xe9]),
+    ("ap.style", "scores = hyphen\n"),
+    ("bad.style", "\ncolumn = wide\n"),
     ("open.txt", "News\nHe said, \"Go.\n"),
   ]
   scenarios.run(main, autostart: false, files: files, scene)
@@ -49,6 +51,24 @@ test "--wrapped lets a quotation run on from line to line" with scenarios {
         == CommandResult { stdout: " “One\n two\nthree.{next}“Four\nfive.”\n" }
       expect run_command("", input: typed).exit_code == 1
       expect run_command("--wrapped", input: "\"One{next}two.\"").exit_code == 1
+    }
+  })
+}
+
+test "--style chooses the paper's style sheet" with scenarios {
+  with_tool(() => {
+    typed = "won 21-14--for $5-$10"
+    expect run_command("", input: typed) == CommandResult { stdout: "won 21–14—for $5–$10" }
+    expect run_command("--style ap.style", input: typed)
+      == CommandResult { stdout: "won 21-14—for $5-$10" }
+    expect run_command("-s bad.style story.txt") == CommandResult {
+      exit_code: 2,
+      stderr: "setpunct: bad.style:2: expected column = and a whole number, 1 or more\n",
+    }
+
+    expect run_command("-s none.style story.txt") == CommandResult {
+      exit_code: 2,
+      stderr: "setpunct: \"none.style\": no such file or folder\n",
     }
   })
 }

@@ -6,14 +6,15 @@ import ./galley { Role }
 import ./quotes
 import ./scan
 import ./stories
+import ./style { Sheet }
 import ./tokens { Passage }
 
 pub data Outcome { printed: List<Char>, faults: List<Fault> }
 
-pub fn set_copy(typed: [Char], is_wrapped: Bool = false) -> Outcome {
+pub fn set_copy(typed: [Char], sheet: Sheet, is_wrapped: Bool = false) -> Outcome {
   var whole = Outcome { printed: [], faults: [] }, offset = 0
   for story in stories.split(typed) {
-    outcome = set_story(story.body, is_wrapped)
+    outcome = set_story(story.body, sheet, is_wrapped)
     whole.printed.extend(outcome.printed)
     whole.printed.extend(story.ending)
     for fault in outcome.faults {
@@ -27,10 +28,10 @@ pub fn set_copy(typed: [Char], is_wrapped: Bool = false) -> Outcome {
 }
 
 // This is given nothing of the other stories, so they can't affect it.
-fn set_story(story: [Char], is_wrapped: Bool) -> Outcome {
+fn set_story(story: [Char], sheet: Sheet, is_wrapped: Bool) -> Outcome {
   passage = Passage { tokens: scan.scan(story, is_wrapped) }
   var roles = List.filled(passage.tokens.size, Role.as_typed)
   found = quotes.choose(passage, edit roles)
-  dashes.choose(passage, edit roles)
+  dashes.choose(passage, sheet.scores, edit roles)
   Outcome { printed: galley.print(passage.tokens, roles), faults: found }
 }

@@ -1,0 +1,32 @@
+test "an empty sheet is the built-in one" {
+  sheet = parse("")
+  expect sheet == built_in()
+  expect sheet.column == 30 and sheet.scores == :en_dash
+  expect sheet.titles.has("Mr.") and sheet.titles.has("Mayor") and sheet.units.has("°F")
+}
+
+test "a sheet replaces, adds and removes" {
+  sheet = parse(
+    "\u{feff}# Ours\r\n\r\ncolumn=18 # narrow\r\nscores = hyphen\ntitles += Ald. Supt.\ntitles-=Mr.\nunits = km/h\nlabels =\n"
+  )
+
+  expect sheet.column == 18 and sheet.scores == :hyphen
+  expect sheet.titles.has("Ald.") and sheet.titles.has("Dr.") and not sheet.titles.has("Mr.")
+  expect sheet.units.keys() == ["km/h"] and sheet.labels.is_empty()
+}
+
+test "a mistake is refused, with its line" {
+  (line, mistake) = each(
+    ("column 30", Mistake.no_equals),
+    ("colum = 30", Mistake.unknown_setting),
+    ("column = 0", Mistake.bad_column),
+    ("column = -3", Mistake.bad_column),
+    ("column += 3", Mistake.bad_column),
+    ("column = 99999999999999999999", Mistake.bad_column),
+    ("scores = dash", Mistake.bad_scores),
+    ("titles = Mr., Mrs.", Mistake.comma),
+  )
+
+  expect parse("# Ours\n{line}") fails Invalid(invalid)
+    and invalid == Invalid { line_number: 2, mistake }
+}

@@ -1,0 +1,22 @@
+# The built-in style sheet. A paper's own sheet starts from these settings.
+
+# The most characters that a nonbreaking space may join into one run.
+column = 30
+
+# What goes between the figures of a score or a range: en-dash or hyphen.
+scores = en-dash
+
+# A title is kept with the name after it.
+titles = Mr. Mrs. Ms. Mx. Dr. Prof. Rev. Msgr. St.
+titles += Gov. Sen. Rep. Gen. Col. Maj. Capt. Lt. Sgt. Cpl. Pvt. Adm. Cmdr. Det.
+titles += President Mayor Judge Justice Officer Pope Rabbi Imam
+
+# A unit is kept with the figure before it.
+units = percent % cents million billion trillion a.m. p.m. degrees °F °C
+units += inch inches in. foot feet ft yard yards mile miles mph acre acres
+units += ounce ounces oz pound pounds lb lbs ton tons gallon gallons
+units += mm cm m km meters kilometers mg g kg ml liters kW MW kWh MB GB
+units += seconds minutes hours
+
+# A label is kept with the figure after it.
+labels = No. Nos. Route Interstate Jan. Feb. March April May June July Aug. Sept. Oct. Nov. Dec.
