@@ -2,8 +2,9 @@ import ./faults
 import ./style
 import ./typeset
 
-// `sheet` is the text of a style sheet.
-pub fn set(typed: Str, sheet: Str = "") -> Text {
+// `sheet` is the text of a style sheet. By default no tie fits, which keeps invisible characters
+// out of the tests that are about other marks.
+pub fn set(typed: Str, sheet: Str = "column = 1") -> Text {
   Text.from_chars(typeset.set_copy(typed.char_list(), style.parse(sheet)).printed)
 }
 

@@ -10,10 +10,13 @@ import ./typeset
 data Options {
   file: cli.FileOrDash?,  // the copy, in UTF-8; standard input if there's none
   style: cli.File?,  // the paper's style sheet
+  column: style.Column?,  // the column's width in characters, in place of the sheet's
   wrapped: Bool,  // a paragraph may have several lines, and ends at a blank line or an indent
 }
 
-Options is cli.Cli { file as "FILE", style as "-s --style SHEET" }
+Options is cli.Cli {
+  file as "FILE", style as "-s --style SHEET", column as "-c --column"
+}
 
 // Why a run printed no copy, or only some of it.
 type Failure { message: LogLine }
@@ -43,7 +46,9 @@ fn read_sheet(file: cli.File?) -> Sheet {
 }
 
 fn run(options: Options) -> u8 {
-  sheet = read_sheet(options.style)
+  var sheet = read_sheet(options.style)
+  if options.column is some(column) { sheet.column = column }
+
   typed = read_copy(options.file)
   outcome = typeset.set_copy(typed, sheet, options.wrapped)
   io.write_stdout(Text.from_chars(outcome.printed)) catch e {

@@ -72,3 +72,13 @@ test "--style chooses the paper's style sheet" with scenarios {
     }
   })
 }
+
+test "--column overrides the sheet's limit" with scenarios {
+  with_tool(() => {
+    expect run_command("--column 9", input: "Mr. Smith")
+      == CommandResult { stdout: "Mr.\u{a0}Smith" }
+    expect run_command("-c 8 -s ap.style", input: "Mr. Smith")
+      == CommandResult { stdout: "Mr. Smith" }
+    expect run_command("--column 0").exit_code == 2
+  })
+}

@@ -7,6 +7,7 @@ import ./quotes
 import ./scan
 import ./stories
 import ./style { Sheet }
+import ./ties
 import ./tokens { Passage }
 
 pub data Outcome { printed: List<Char>, faults: List<Fault> }
@@ -33,5 +34,7 @@ fn set_story(story: [Char], sheet: Sheet, is_wrapped: Bool) -> Outcome {
   var roles = List.filled(passage.tokens.size, Role.as_typed)
   found = quotes.choose(passage, edit roles)
   dashes.choose(passage, sheet.scores, edit roles)
-  Outcome { printed: galley.print(passage.tokens, roles), faults: found }
+  ties.choose(passage, sheet, edit roles)
+  pieces = galley.compose(passage.tokens, roles, sheet.column)
+  Outcome { printed: galley.print(pieces), faults: found }
 }

@@ -1,0 +1,60 @@
+// Finds the spaces at which a line shouldn't break. galley.stet ties those that the column has room
+// for.
+
+import ./chars { word_set }
+import ./figures
+import ./galley { Role }
+import ./style { Sheet }
+import ./tokens { Passage, Token }
+
+const name_particles = word_set("de del della di du da la le van von der al el bin d")
+
+// These show that a title's abbreviation has ended a sentence, as in on Lake Shore Dr. The car.
+const sentence_starters = word_set("the it they she we but and that this there in on at")
+
+// One of a sheet's lists. An entry such as a.m. or km/h is several tokens.
+type Entries { words: read Set<Text>, longest: Int }
+
+fn Entries.new(words: Set<Text>) -> Entries {
+  var longest = 0
+  for word in words { longest = max(longest, word.size) }
+  Entries { words, longest }
+}
+
+type Side = before | after
+
+// Whether the tokens on one side of a space spell an entry.
+fn Entries.has_beside(self, story: Passage, space: Int, side: Side) -> Bool {
+  step = if side is :before { -1 } else { 1 }
+  var text = "", at = space + step
+  while not story.at(at).is_blank() and text.size + story.at(at).size() <= @longest {
+    text.insert(if side is :before { 0 } else { text.size }, story.at(at).string())
+    if @words.has(text) { return true }
+    at += step
+  }
+
+  false
+}
+
+pub fn choose(story: Passage, sheet: Sheet, edit roles: [Role]) {
+  (titles, units, labels) = (Entries(sheet.titles), Entries(sheet.units), Entries(sheet.labels))
+  for at, token in story.tokens {
+    if not token.spells(" ") { continue }
+
+    (before, after) = (story.at(at - 1), story.at(at + 1))
+    is_tie = (begins_name(after) and titles.has_beside(story, at, :before))
+      or (before.kind is :number and units.has_beside(story, at, :after))
+      or (after.kind is :number and labels.has_beside(story, at, :before))
+      or (figures.group_at(story, at + 1) is some(group)
+        and figures.follows_area_code(story, group))
+    if is_tie { roles[at] = :tie }
+  }
+}
+
+fn begins_name(token: Token) -> Bool {
+  if token.is_capitalized() {
+    not token.is_in(sentence_starters)
+  } else {
+    token.is_in(name_particles)
+  }
+}
