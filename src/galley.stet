@@ -32,10 +32,59 @@ fn Piece.ends_run(self) -> Bool {
   @mark is none and @token.kind is :space | :line_break | :paragraph_end
 }
 
+// The width of the run that the pieces end with.
+spec fn last_run_width(pieces: [Piece]) -> Int {
+  claim result >= 0
+
+  last = pieces.last() else return 0
+  if is_break(last) {
+    0
+  } else {
+    last_run_width(pieces[..pieces.size - 1]) + printed_text(last).size
+  }
+}
+
+spec fn last_run_is_tied(pieces: [Piece]) -> Bool {
+  last = pieces.last() else return false
+  not is_break(last) and (last.mark == '\u{a0}' or last_run_is_tied(pieces[..pieces.size - 1]))
+}
+
+// The width of the run that the pieces start with.
+spec fn next_run_width(pieces: [Piece]) -> Int {
+  claim result >= 0
+
+  first = pieces.first() else return 0
+  if is_break(first) { 0 } else { printed_text(first).size + next_run_width(pieces[1..]) }
+}
+
+spec fn printed_text(piece: Piece) -> [Char] {
+  if piece.mark is some(mark) { [mark] } else { piece.token.text }
+}
+
+spec fn is_break(piece: Piece) -> Bool {
+  piece.mark is none and piece.token.kind is :space | :line_break | :paragraph_end
+}
+
+// Wherever you stop reading, a run that has a tie in it hasn't outgrown the column.
+pub spec fn tied_runs_fit(pieces: [Piece], column: Int) -> Bool {
+  every end in 0..=pieces.size {
+    if last_run_is_tied(pieces[..end]) { last_run_width(pieces[..end]) <= column }
+  }
+}
+
 // Gives each token its mark. Ties are made from left to right, wherever the run that results is no
 // wider than the column.
 pub fn compose(story: [Token], roles: [Role], column: Int) -> List<Piece> {
   require roles.size == story.size
+  claim tied_runs_fit(result, column)
+
+  // A tie that's asked for is refused only if its run would be too wide.
+  claim result.size == story.size
+  claim every at in 0..story.size {
+    if roles[at] is :tie and story[at].kind is :space and result[at].mark != '\u{a0}' {
+      last_run_width(result[..at]) + 1 + next_run_width(result[at + 1..]) > column
+    }
+  }
 
   untied = List.filled_by(story.size, at => Piece {
     token: story[at],
@@ -44,6 +93,16 @@ pub fn compose(story: [Token], roles: [Role], column: Int) -> List<Piece> {
 
   var pieces = List<Piece>(), run = 0
   for at, piece in untied {
+    invariant pieces.size == at and run == last_run_width(pieces)
+    invariant tied_runs_fit(pieces, column)
+    invariant if last_run_is_tied(pieces) { run + next_run_width(untied[at..]) <= column }
+    invariant every i in 0..at { only_adds_tie(untied[i], pieces[i]) }
+    invariant every i in 0..at {
+      if roles[i] is :tie and story[i].kind is :space and pieces[i].mark != '\u{a0}' {
+        last_run_width(pieces[..i]) + 1 + next_run_width(untied[i + 1..]) > column
+      }
+    }
+
     is_wanted = roles[at] is :tie and piece.token.kind is :space
     is_tied = is_wanted and run + 1 + first_run_width(untied[at + 1..]) <= column
     chosen = if is_tied { Piece { ..piece, mark: no_break_space } } else { piece }
@@ -51,12 +110,34 @@ pub fn compose(story: [Token], roles: [Role], column: Int) -> List<Piece> {
     pieces.push(chosen)
   }
 
+  prove every i in 0..story.size {
+    next_run_width(untied[i + 1..]) <= next_run_width(pieces[i + 1..])
+  } by {
+    ties_only_widen(untied[i + 1..], pieces[i + 1..])
+  }
+
   pieces
 }
 
+spec fn only_adds_tie(before: Piece, after: Piece) -> Bool {
+  after == before or (is_break(before) and after.token == before.token and after.mark == '\u{a0}')
+}
+
+proof fn ties_only_widen(before: [Piece], after: [Piece]) {
+  require before.size == after.size,
+    every i in 0..before.size { only_adds_tie(before[i], after[i]) }
+  claim next_run_width(before) <= next_run_width(after)
+
+  if before.size > 0 { ties_only_widen(before[1..], after[1..]) }
+}
+
 fn first_run_width(pieces: [Piece]) -> Int {
+  claim result == next_run_width(pieces)
+
   var width = 0
-  for piece in pieces {
+  for at, piece in pieces {
+    invariant width + next_run_width(pieces[at..]) == next_run_width(pieces)
+
     if piece.ends_run() { break }
     width += piece.width()
   }

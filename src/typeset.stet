@@ -30,6 +30,8 @@ pub fn set_copy(typed: [Char], sheet: Sheet, is_wrapped: Bool = false) -> Outcom
 
 // This is given nothing of the other stories, so they can't affect it.
 fn set_story(story: [Char], sheet: Sheet, is_wrapped: Bool) -> Outcome {
+  claim before galley.print(set) { galley.tied_runs_fit(set, sheet.column) }
+
   passage = Passage { tokens: scan.scan(story, is_wrapped) }
   var roles = List.filled(passage.tokens.size, Role.as_typed)
   found = quotes.choose(passage, edit roles)
