@@ -38,6 +38,8 @@ pub fn has_at(text: [Char], at: Int, part: Str) -> Bool {
 
 // Where the characters that pass the test end, starting at `start`.
 pub fn skip(text: [Char], start: Int, test: fn(Char) -> Bool) -> Int {
+  claim result >= start and every at in start..result { 0 <= at < text.size and test(text[at]) }
+
   var at = start
   while at < text.size and test(text[at]) { at += 1 }
   at
@@ -45,7 +47,7 @@ pub fn skip(text: [Char], start: Int, test: fn(Char) -> Bool) -> Int {
 
 // Where the next line starts, given where a line ending starts. That may be LF, CR LF or CR.
 pub fn after_line_end(text: [Char], at: Int) -> Int {
-  if has_at(text, at, "\r\n") { at + 2 } else { at + 1 }
+  if text[at] == '\r' and text.get(at + 1) == '\n' { at + 2 } else { at + 1 }
 }
 
 pub fn word_set(words: Str) -> Set<Text> {

@@ -1,6 +1,7 @@
 // Turns tokens, and the role that was chosen for each, into the text that's printed.
 
-import ./tokens { Kind, Token }
+import ./tokens { Kind, Token, holds_only, typed_text }
+import ./punctuation { is_settable, wording }
 
 // What a token does in its sentence.
 pub type Role = as_typed | em_dash | en_dash | opening | closing | apostrophe | prime | tie
@@ -30,6 +31,18 @@ fn Piece.width(self) -> Size {
 
 fn Piece.ends_run(self) -> Bool {
   @mark is none and @token.kind is :space | :line_break | :paragraph_end
+}
+
+// Only quotes, hyphens and spaces are replaced, and only by marks. So an address never is.
+pub spec fn is_faithful(piece: Piece) -> Bool {
+  if piece.mark is some(mark) {
+    piece.token.kind is :single_quote | :double_quote | :hyphens | :space and is_settable(mark)
+  }
+}
+
+// Tags are always printed as they were typed.
+pub spec fn page_text(pieces: [Piece]) -> [Char] {
+  pieces.flat_map(piece => piece.token.tags + printed_text(piece))
 }
 
 // The width of the run that the pieces end with.
@@ -76,10 +89,11 @@ pub spec fn tied_runs_fit(pieces: [Piece], column: Int) -> Bool {
 // wider than the column.
 pub fn compose(story: [Token], roles: [Role], column: Int) -> List<Piece> {
   require roles.size == story.size
+  claim result.size == story.size
+  claim every at in 0..story.size { result[at].token == story[at] and is_faithful(result[at]) }
   claim tied_runs_fit(result, column)
 
   // A tie that's asked for is refused only if its run would be too wide.
-  claim result.size == story.size
   claim every at in 0..story.size {
     if roles[at] is :tie and story[at].kind is :space and result[at].mark != '\u{a0}' {
       last_run_width(result[..at]) + 1 + next_run_width(result[at + 1..]) > column
@@ -146,6 +160,8 @@ fn first_run_width(pieces: [Piece]) -> Int {
 }
 
 pub fn print(pieces: [Piece]) -> List<Char> {
+  claim result == page_text(pieces)
+
   var printed = List<Char>()
   for piece in pieces {
     printed.extend(piece.token.tags)
@@ -153,4 +169,26 @@ pub fn print(pieces: [Piece]) -> List<Char> {
   }
 
   printed
+}
+
+pub proof fn keeps_wording(story: [Token], pieces: [Piece]) {
+  require pieces.size == story.size
+  require every at in 0..story.size { pieces[at].token == story[at] and is_faithful(pieces[at]) }
+  require every token in story { holds_only(token.kind, token.text) }
+  claim wording(page_text(pieces)) == wording(typed_text(story))
+
+  if story.size > 0 {
+    spec last = story.size - 1
+    spec token = story[last]
+    keeps_wording(story[..last], pieces[..last])
+    if pieces[last].mark is not none {
+      punctuation.marks_have_no_wording(token.text)
+      punctuation.marks_have_no_wording(printed_text(pieces[last]))
+    }
+
+    punctuation.wording_of_join(token.tags, token.text)
+    punctuation.wording_of_join(token.tags, printed_text(pieces[last]))
+    punctuation.wording_of_join(typed_text(story[..last]), token.tags + token.text)
+    punctuation.wording_of_join(page_text(pieces[..last]), token.tags + printed_text(pieces[last]))
+  }
 }

@@ -1,9 +1,9 @@
 // Cuts a story into tokens.
 
 import ./addresses
-import ./chars { has_at, is_at, skip }
+import ./chars { is_at, skip }
 import ./tags
-import ./tokens { Kind, Token }
+import ./tokens { Kind, Token, holds_only, typed_text }
 
 type Scanner {
   story: [Char],
@@ -14,10 +14,17 @@ type Scanner {
 
 // In copy that `is_wrapped`, a paragraph may have several lines.
 pub fn scan(story: [Char], is_wrapped: Bool) -> List<Token> {
+  claim typed_text(result) == story
+  claim every token in result { holds_only(token.kind, token.text) }
+
   var scanner = Scanner { story, is_wrapped, address_finder: addresses.Finder.new(story) }
   var tag_finder = tags.Finder.new(story), found = List<Token>()
   var start = 0, at = 0  // The tags that no token has taken yet are between these.
   while at < story.size {
+    invariant scanner.story == story and 0 <= start <= story.size
+    invariant typed_text(found) == story[..start]
+    invariant every token in found { holds_only(token.kind, token.text) }
+
     if tag_finder.tag_at(at) is some(tag) {
       at = tag.end
       kind = tag.acts_as else continue
@@ -38,6 +45,9 @@ pub fn scan(story: [Char], is_wrapped: Bool) -> List<Token> {
 // The kind of the token that starts at `at`, and where it ends. An address may go on after a tag
 // that's just behind it, as it does after <wbr>.
 fn Scanner.token_at(edit self, at: Int, is_after_tagged_address: Bool) -> (Kind, Int) {
+  claim @story == old @story
+  claim if 0 <= at <= result.1 <= @story.size { holds_only(result.0, @story[at..result.1]) }
+
   (story, first) = (@story, @story[at])
   if is_after_tagged_address and (chars.is_letter_or_figure(first) or first == '/') {
     return (:address, addresses.path_end(story, at))
@@ -59,15 +69,17 @@ fn Scanner.token_at(edit self, at: Int, is_after_tagged_address: Bool) -> (Kind,
 // Wire copy has ``two singles'' for a double mark, and anyone may type inches that way. Of three
 // together, the first closes an inner quotation.
 fn Scanner.quote_at(edit self, at: Int) -> (Kind, Int) {
-  if has_at(@story, at, "\"") { return (:double_quote, at + 1) }
-  if has_at(@story, at, "``") {
+  mark = @story[at]
+  if mark == '"' { return (:double_quote, at + 1) }
+  if @story.get(at + 1) != mark { return (:single_quote, at + 1) }
+  if mark == '`' {
     @has_wire_quotes = true
     return (:double_quote, at + 2)
   }
 
-  is_pair = has_at(@story, at, "''") and not has_at(@story, at + 2, "'")
   may_be_double = @has_wire_quotes or is_at(@story, at - 1, chars.is_figure)
-  if is_pair and may_be_double { (:double_quote, at + 2) } else { (:single_quote, at + 1) }
+  is_double = may_be_double and @story.get(at + 2) != mark
+  if is_double { (:double_quote, at + 2) } else { (:single_quote, at + 1) }
 }
 
 // In wrapped copy, a new paragraph follows a line's end if the next line is blank, has a paragraph

@@ -8,9 +8,17 @@ pub data Story { body: [Char], ending: [Char] }
 
 const end_marks = chars.word_set("### -30- --30--")
 
+pub spec fn joined(stories: [Story]) -> [Char] {
+  stories.flat_map(story => story.body + story.ending)
+}
+
 pub fn split(typed: [Char]) -> List<Story> {
+  claim joined(result) == typed
+
   var found = List<Story>(), start = 0, at = 0
   while at < typed.size {
+    invariant 0 <= start <= at and start <= typed.size and joined(found) == typed[..start]
+
     end = ending_at(typed, at) else {
       at += 1
       continue

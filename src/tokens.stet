@@ -19,6 +19,21 @@ pub type Kind =
 // only stands for a tag such as <p> has no text. `offset` is where the text starts in the story.
 pub data Token { kind: Kind, tags: [Char], text: [Char], offset: Int }
 
+pub spec fn typed_text(tokens: [Token]) -> [Char] {
+  tokens.flat_map(token => token.tags + token.text)
+}
+
+// What may be replaced holds only marks, and what ends a run holds only white space.
+pub spec fn holds_only(kind: Kind, text: [Char]) -> Bool {
+  match kind {
+    :single_quote | :double_quote => every c in text { c is '\'' | '"' | '`' }
+    :hyphens => every c in text { c == '-' }
+    :space => every c in text { c is ' ' | '\t' }
+    :line_break | :paragraph_end => every c in text { c is '\n' | '\r' }
+    :word | :number | :address | :fixed_space | :symbol => true
+  }
+}
+
 pub fn Token.size(self) -> Size { @text.size }
 
 pub fn Token.string(self) -> Text { Text.from_chars(@text) }

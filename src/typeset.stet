@@ -3,6 +3,7 @@
 import ./dashes
 import ./faults { Fault }
 import ./galley { Role }
+import ./punctuation { wording }
 import ./quotes
 import ./scan
 import ./stories
@@ -13,8 +14,13 @@ import ./tokens { Passage }
 pub data Outcome { printed: List<Char>, faults: List<Fault> }
 
 pub fn set_copy(typed: [Char], sheet: Sheet, is_wrapped: Bool = false) -> Outcome {
+  claim wording(result.printed) == wording(typed)
+
   var whole = Outcome { printed: [], faults: [] }, offset = 0
-  for story in stories.split(typed) {
+  all = stories.split(typed)
+  for at, story in all {
+    invariant wording(whole.printed) == wording(stories.joined(all[..at]))
+
     outcome = set_story(story.body, sheet, is_wrapped)
     whole.printed.extend(outcome.printed)
     whole.printed.extend(story.ending)
@@ -30,6 +36,7 @@ pub fn set_copy(typed: [Char], sheet: Sheet, is_wrapped: Bool = false) -> Outcom
 
 // This is given nothing of the other stories, so they can't affect it.
 fn set_story(story: [Char], sheet: Sheet, is_wrapped: Bool) -> Outcome {
+  claim wording(result.printed) == wording(story)
   claim before galley.print(set) { galley.tied_runs_fit(set, sheet.column) }
 
   passage = Passage { tokens: scan.scan(story, is_wrapped) }
@@ -38,5 +45,6 @@ fn set_story(story: [Char], sheet: Sheet, is_wrapped: Bool) -> Outcome {
   dashes.choose(passage, sheet.scores, edit roles)
   ties.choose(passage, sheet, edit roles)
   pieces = galley.compose(passage.tokens, roles, sheet.column)
+  proof galley.keeps_wording(passage.tokens, pieces)
   Outcome { printed: galley.print(pieces), faults: found }
 }
