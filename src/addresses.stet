@@ -32,7 +32,12 @@ fn Finder.email_end(edit self, start: Int) -> Int? {
 
   sign = skip(@story, start, c => is_letter_or_figure(c) or c is '.' | '_' | '+' | '-' | '\'')
   @no_mailbox_before = sign
-  if has_at(@story, sign, "@") { read_host(@story, sign + 1).end } else { none }
+  if not has_at(@story, sign, "@") or not is_at(@story, sign + 1, is_letter_or_figure) {
+    return none
+  }
+
+  host = read_host(@story, sign + 1)
+  host.end else host.read_to
 }
 
 fn Finder.site_end(edit self, start: Int) -> Int? {

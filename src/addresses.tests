@@ -16,6 +16,7 @@ test "an address comes out as it went in, and the text around it is set" {
     "https://example.com/Items('a--b')",
     "https://example.com/<wbr>a--b<wbr>/c--d",
     "o'brien--desk@my--paper.com",
+    "o'neil--x@example.com99",
     "mailto:desk?subject=a--b",
   )
 

@@ -63,7 +63,8 @@ fn hides_letters(story: Passage, at: Int) -> Bool {
 
   // The letter may be the end of something longer, as in it's, p.m or 1990s.
   before = story.at(at - 2)
-  if before.kind is :number or before.is_one_of(".'’") { return false }
+  is_joined = before.is_one_of(".'`’") and story.at(at - 3).kind is :word | :number
+  if before.kind is :number or is_joined { return false }
 
   if story.at(at).size() == 3 { return not initial.is_one_of("I") }
 

@@ -22,6 +22,7 @@ test "a rule or a blank that's drawn with hyphens stays" {
 
 test "hyphens that hide a word's letters stay" {
   expect is_unchanged("d--n that s--- and the F---ing rest")
+  expect set("'f--- it,' and `n---") == "‘f--- it,’ and ’n---"
   expect set("Plan B--a flop--in the 1990s--gone") == "Plan B—a flop—in the 1990s—gone"
   expect set("it’s--well, I---") == "it’s—well, I—"
 }

@@ -9,7 +9,7 @@ import ./tokens { Passage, Token }
 
 const clipped_words = word_set("o ol an t th po mo fo yo wi lil")
 const articles = word_set("a an another")
-const before_amounts = word_set("the that this about nearly almost only just over")
+const before_amounts = word_set("a the that this about nearly almost only just over")
 const dimensions = word_set("tall high wide long deep thick across apart square of by x")
 
 // Words that often follow a closing mark, and seldom follow a possessive.
@@ -83,18 +83,22 @@ pub type Fit = poor | fair | good
 
 // `start` is the quotation's opening mark.
 pub fn fit_as_closing(story: Passage, start: Int, at: Int) -> Fit {
-  next = story.at(story.next(at))
-  first = story.at(start + 1)
-  if next.kind is not :word or not first.is_capitalized() { return :good }
+  (last, next) = (story.at(at - 1), story.at(story.next(at)))
+  if next.kind is not :word { return :good }
 
-  // A title such as "Route 66" or 'Cats' is no speech, so it's likely to end without punctuation.
-  last = story.at(at - 1)
+  before = story.at(story.previous(at - 1))
+  if last.kind is :number and before.is_in(articles) and not next.is_in(linking_words) {
+    return :poor
+  }
+
+  // A few quoted words, or a title such as "Route 66" or 'Cats', may well end without punctuation.
+  // A speech seldom does.
+  first = story.at(start + 1)
+  if first.kind is :word | :number and not first.is_capitalized() { return :good }
   if last.kind is not :number {
     return if last.is_capitalized() or next.is_in(linking_words) { :good } else { :poor }
   }
 
-  before = story.at(story.previous(at - 1))
-  if before.is_in(articles) { return :poor }
   if before.is_capitalized() and not before.is_in(before_amounts) { return :good }
   if next.is_in(dimensions) { :poor } else { :fair }
 }

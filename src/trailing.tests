@@ -17,6 +17,7 @@ test "a measurement doesn't close the quotation that it's in" {
       "“I ate a 12\u{2033} pizza and a 6\u{2033} sub,” he said.",
       "“It was 12\u{2033}”",
       "“He said, ‘Get the 10′ pole. I am 6′ 2\u{2033}.’”",
+      "“‘Then that,’ and a 12\u{2033} pizza.\n“More.”",
       "“We got 12\u{2033} last night.\n“More is coming.”",
     )
   )
