@@ -104,7 +104,8 @@ pub fn path_end(story: [Char], start: Int) -> Int {
   var at = start, end = start
   while story.get(at) is some(c) and not ends_path(c) {
     at += 1
-    if c is '=' | '(' and quoted_value_end(story, at) is some(after_value) {
+    may_start_value = c is '=' | '(' or has_at(story, at - 1, "/'")
+    if may_start_value and quoted_value_end(story, at) is some(after_value) {
       at = after_value
       end = at
     } else if not may_be_punctuation(c) {

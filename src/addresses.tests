@@ -17,6 +17,7 @@ test "an address comes out as it went in, and the text around it is set" {
     "https://example.com/<wbr>a--b<wbr>/c--d",
     "o'brien--desk@my--paper.com",
     "o'neil--x@example.com99",
+    "https://example.com/wiki/'Allo'",
     "mailto:desk?subject=a--b",
   )
 

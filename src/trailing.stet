@@ -10,12 +10,12 @@ import ./tokens { Passage, Token }
 const clipped_words = word_set("o ol an t th po mo fo yo wi lil")
 const articles = word_set("a an another")
 const before_amounts = word_set("a the that this about nearly almost only just over")
+const attributions = word_set("he she they said says")
 const dimensions = word_set("tall high wide long deep thick across apart square of by x")
 
 // Words that often follow a closing mark, and seldom follow a possessive.
-const linking_words = word_set(
-  "a an the and or but as at by for from in of on to with is was are were has had that he she they"
-)
+const linking_words =
+  word_set("a an the and or but as at by for from in of on to with is was are were has had that")
 
 // For a single mark after a word.
 pub fn read_after_word(story: Passage, at: Int) -> Reading {
@@ -84,7 +84,7 @@ pub type Fit = poor | fair | good
 // `start` is the quotation's opening mark.
 pub fn fit_as_closing(story: Passage, start: Int, at: Int) -> Fit {
   (last, next) = (story.at(at - 1), story.at(story.next(at)))
-  if next.kind is not :word { return :good }
+  if next.kind is not :word or next.is_in(attributions) { return :good }
 
   before = story.at(story.previous(at - 1))
   if last.kind is :number and before.is_in(articles) and not next.is_in(linking_words) {

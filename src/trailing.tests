@@ -33,6 +33,7 @@ test "a quotation may end with a figure" {
       "“The 12\u{2033} one is for table 4” he said.",
       "‘The “Route 66” sign’ and ‘the “Top 40” hits’ ran.",
       "“Route 66” and ‘wolves’ aside, he said, “One.\n“Two.”",
+      "‘It was 5’ he said, and ran the 100′ dash.",
       "“Apollo 13”—“a classic”—and ‘Ocean’s 11’ ran.",
     )
   )
