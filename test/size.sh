@@ -1,0 +1,25 @@
+#!/bin/sh
+# Runs the built program on far more copy than a paper prints in a day, and on long stories that
+# would take hours if any search went back over the same text.
+set -eu
+examples=$(dirname "$0")/../examples
+
+repeat() { awk -v count="$1" '{ text = text $0 "\n" } END { while (count--) printf "%s###\n", text }' "$2"; }
+
+repeat 20000 "$examples/copy.txt" > copy
+repeat 20000 "$examples/printed.txt" > expected
+code=0
+"$PROGRAM" --style "$examples/courier.style" copy > out 2> err || code=$?
+[ "$code" = 1 ]
+cmp expected out
+[ "$(wc -l < err)" -eq 20000 ]
+
+for scrap in 'a-' 'a.' '1-' '1.1-' "a'" 'a@' '<!--' '<a x="' '<a x="<a" ' '"a '"'b " '1" ' \
+  'Mr. ' "x.com/='" '\n' '"a\n' '\302\240 '; do
+  awk -v scrap="$scrap" 'BEGIN { for (n = 0; n < 300000; n++) printf "%s", scrap }' > long
+  code=0
+  timeout 60 "$PROGRAM" --wrapped --column 1000000000 long > out 2> err || code=$?
+  if [ "$code" -gt 1 ]; then echo "repeating $scrap ended with code $code"; exit 1; fi
+  tr -cd 'A-Za-z0-9' < long > letters
+  tr -cd 'A-Za-z0-9' < out | cmp letters -
+done
