@@ -19,3 +19,39 @@ SPEC.md is a short brief. These are the guesses that the owner should confirm.
 4. I'm told about a quotation that was never closed, and where to find it.
 5. Nothing in one story changes how another story is set.
 6. Copy that has been set once doesn't change if it's set again.
+
+## Other rules
+Quotes
+- A speech goes on only if the next paragraph repeats its opening mark, and that of each open
+  quotation inside it. If it's never closed, the report points at its last paragraph.
+- A double quotation directly inside a double one counts as the first being left unclosed. The same
+  goes for singles.
+- A closing mark with no opening mark is reported too, unless it could be an apostrophe or a
+  measurement. No missing mark is ever added.
+- Marks that are curly already are trusted and kept, and count in the nesting.
+- A backtick is a single mark. Two backticks open a double quotation, as in wire copy, and from then
+  on in that story two single marks close one. After a figure, two single marks are always a double.
+
+Dashes
+- Two or three hyphens, or one with a space on each side, are an em dash. Between figures of like
+  size, `10--12` and `9 - 5` are an en dash, whatever the sheet says for `scores`.
+- Spaces around a dash stay as they were typed.
+- Hyphens stay in phone numbers, dates, ZIP codes and serial numbers, in words with hidden letters
+  (`d--n`), in runs of four or more, alone on a line, as a list's bullet and as a minus sign.
+
+Nonbreaking spaces
+- Only a single ordinary space is replaced, never a tab, several spaces or a line's end.
+- An area code in brackets is kept with its number, under every sheet.
+- Where a run can't take all of its nonbreaking spaces, the leftmost ones win.
+- A nonbreaking or other special space that was typed is kept, even in a run that's too long, and
+  counts toward its run.
+- A character is a Unicode code point, so an accent that's typed separately counts as one.
+
+Tags and addresses
+- Tags such as `<p>`, `<li>` and `<ParaStyle:…>` end a paragraph, and `<br>` ends a line.
+- E-mail addresses and bare names such as example.com count as web addresses.
+- Hyphens that could be part of an address stay, as in `site--example.com` or `example.com/a--and`.
+- HTML entities such as `&quot;` are kept, and aren't read as marks.
+
+Input
+- Line endings and a byte-order mark are kept. Copy that isn't UTF-8 is refused whole.
