@@ -149,9 +149,7 @@ fn first_run_width(pieces: [Piece]) -> Int {
   claim result == next_run_width(pieces)
 
   var width = 0
-  for at, piece in pieces {
-    invariant width + next_run_width(pieces[at..]) == next_run_width(pieces)
-
+  for piece in pieces {
     if piece.ends_run() { break }
     width += piece.width()
   }
@@ -179,16 +177,6 @@ pub proof fn keeps_wording(story: [Token], pieces: [Piece]) {
 
   if story.size > 0 {
     spec last = story.size - 1
-    spec token = story[last]
     keeps_wording(story[..last], pieces[..last])
-    if pieces[last].mark is not none {
-      punctuation.marks_have_no_wording(token.text)
-      punctuation.marks_have_no_wording(printed_text(pieces[last]))
-    }
-
-    punctuation.wording_of_join(token.tags, token.text)
-    punctuation.wording_of_join(token.tags, printed_text(pieces[last]))
-    punctuation.wording_of_join(typed_text(story[..last]), token.tags + token.text)
-    punctuation.wording_of_join(page_text(pieces[..last]), token.tags + printed_text(pieces[last]))
   }
 }

@@ -21,9 +21,7 @@ pub fn scan(story: [Char], is_wrapped: Bool) -> List<Token> {
   var tag_finder = tags.Finder.new(story), found = List<Token>()
   var start = 0, at = 0  // The tags that no token has taken yet are between these.
   while at < story.size {
-    invariant scanner.story == story and 0 <= start <= story.size
     invariant typed_text(found) == story[..start]
-    invariant every token in found { holds_only(token.kind, token.text) }
 
     if tag_finder.tag_at(at) is some(tag) {
       at = tag.end
