@@ -4,13 +4,13 @@ import ./typeset
 
 // `sheet` is the text of a style sheet. By default no tie fits, which keeps invisible characters
 // out of the tests that are about other marks.
-pub fn set(typed: Str, sheet: Str = "column = 1") -> Text {
-  Text.from_chars(typeset.set_copy(typed.char_list(), style.parse(sheet)).printed)
+pub fn set(typed: Str, sheet: Str = "column = 1", is_wrapped: Bool = false) -> Text {
+  Text.from_chars(typeset.set_copy(typed.char_list(), style.parse(sheet), is_wrapped).printed)
 }
 
-pub fn reports(typed: Str) -> List<Text> {
+pub fn reports(typed: Str, is_wrapped: Bool = false) -> List<Text> {
   characters = typed.char_list()
-  faults.describe(characters, typeset.set_copy(characters, style.built_in()).faults)
+  faults.describe(characters, typeset.set_copy(characters, style.built_in(), is_wrapped).faults)
 }
 
 pub fn is_unchanged(typed: Str) -> Bool { set(typed) == typed }

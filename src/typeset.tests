@@ -31,6 +31,15 @@ table Scrap        | text: Str {
   exchange         | "555"
   line_number      | "1200"
   italic           | "<i>"
+  curly_closing    | "”"
+  curly_single     | "‘"
+  tab              | "\t"
+  blank_line       | "\r\n\r\n"
+  titled_name      | "Mr. Lee"
+  length           | "6 feet"
+  line_tag         | "<br>"
+  paragraph_tag    | "<p>"
+  paragraph_style  | "\n@Body Text:<i>"  // Two slashes just after the colon would make an address.
 }
 
 fn joined(scraps: [Scrap]) -> Text { scraps.map(scrap => "{scrap.text}").join("") }
@@ -45,9 +54,9 @@ test "no text changes its letters or digits, or stops the program" (text: Text, 
   expect faults.describe(text.char_list(), outcome.faults).size == outcome.faults.size
 }
 
-test "every straight quote in text is set" (scraps: List<Scrap>) {
+test "every straight quote in text is set" (scraps: List<Scrap>, is_wrapped: Bool) {
   // A period could make an address, which keeps its quotes.
-  printed = set(joined(scraps.filter(scrap => scrap is not :period)))
+  printed = set(joined(scraps.filter(scrap => scrap is not :period)), is_wrapped: is_wrapped)
   expect not printed.has('"') and not printed.has('\'')
 }
 
@@ -68,29 +77,90 @@ test "a tag or an address is kept, whatever is around it" (
 
 type Width = Int where 1 <= it <= 24
 
-test "a tied run is never wider than the column" (scraps: List<Scrap>, column: Width) {
+// The runs of text that's made of scraps, as a reader sees them.
+fn runs(printed: Str) -> List<Text> {
+  unstyled = printed.replace("<i>", "").replace("@Body Text:", "")
+  lines = unstyled.replace("<br>", "\n").replace("<p>", "\n")
+  lines.split_in(ascii_set(" \t\r\n")).map(run => "{run}")
+}
+
+test "a tied run is never wider than the column" (
+  scraps: List<Scrap>,
+  column: Width,
+  is_wrapped: Bool,
+) {
   // Typed ties stand in as ~, so that only the added ones are nonbreaking spaces.
   typed = joined(scraps).replace("\u{a0}", "~")
-  printed = set(typed, "column = {column}").replace("<i>", "")
-  for run in printed.split_in(ascii_set(" \r\n")) {
+  for run in runs(set(typed, "column = {column}", is_wrapped)) {
     if run.contains("\u{a0}") { expect run.char_count() <= column }
   }
 }
 
-test "a story is set the same whatever comes before or after it" (
-  first: List<Scrap>,
-  second: List<Scrap>,
-) {
-  (one, two) = ("{joined(first)}\n", joined(second))
-  both = "{one}###\n{two}"
-  expect set(both, "") == "{set(one, "")}###\n{set(two, "")}"
-  expect reports(both).size == reports(one).size + reports(two).size
+// Starts from the copy with no ties, and tries in turn each that the widest of columns would get.
+fn with_ties_that_fit(typed: Str, column: Int, is_wrapped: Bool) -> Text {
+  var printed = set(typed, "column = 1", is_wrapped).char_list()
+  for at, wanted in set(typed, "column = 1000000", is_wrapped).char_list() {
+    if printed[at] == wanted { continue }
+
+    printed[at] = '~'
+    fits = runs(Text.from_chars(printed)).all(run => not run.has('~') or run.char_count() <= column)
+    printed[at] = if fits { '\u{a0}' } else { ' ' }
+  }
+
+  Text.from_chars(printed)
 }
 
-test "copy that has been set doesn't change again" (scraps: List<Scrap>, column: Width) {
+test "a tie is left out only if its run would be too wide" (
+  scraps: List<(Scrap, Bool)>,
+  column: Width,
+  is_wrapped: Bool,
+) {
+  typed = joined(scraps.flat_map(((scrap, is_name)) => [
+    scrap,
+    if is_name { :titled_name } else { :length },
+  ]))
+  expect set(typed, "column = {column}", is_wrapped)
+    == with_ties_that_fit(typed, column, is_wrapped)
+}
+
+// Each of these takes one line.
+table Ending | text: Str {
+  hashes     | "###\n"
+  thirty     | "-30-\r\n"
+  dashed     | " \t--30-- \n"
+  form_feed  | "\u{c}\n"
+}
+
+fn moved_down(report: Str, lines: Int) -> Text {
+  (line, rest) = report.cut(':')
+  "{(line.to_int() else panic("a report starts with its line")) + lines}:{rest else ""}"
+}
+
+test "a story is set and reported the same whatever comes before or after it" (
+  first: List<Scrap>,
+  ending: Ending,
+  second: List<Scrap>,
+  column: Width,
+  is_wrapped: Bool,
+) {
+  (one, two, sheet) = ("{joined(first)}\n", joined(second), "column = {column}")
+  both = "{one}{ending.text}{two}"
+  expect set(both, sheet, is_wrapped)
+    == "{set(one, sheet, is_wrapped)}{ending.text}{set(two, sheet, is_wrapped)}"
+
+  lines = one.replace("\r\n", "\n").replace("\r", "\n").count("\n") + 1
+  expect reports(both, is_wrapped)
+    == reports(one, is_wrapped) + reports(two, is_wrapped).map(report => moved_down(report, lines))
+}
+
+test "copy that has been set doesn't change again" (
+  scraps: List<Scrap>,
+  column: Width,
+  is_wrapped: Bool,
+) {
   sheet = "column = {column}"
-  once = set(joined(scraps), sheet)
-  expect set(once, sheet) == once
+  once = set(joined(scraps), sheet, is_wrapped)
+  expect set(once, sheet, is_wrapped) == once
 }
 
 // A writer who knows what each mark means, and so knows how it has to be printed.
