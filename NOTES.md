@@ -7,8 +7,11 @@ SPEC.md is a short brief. These are the guesses that the owner should confirm.
   and at the end of the input.
 - **Where does a paragraph end?** At the end of each line, as in a layout program. Copy that was
   wrapped by hand needs `--wrapped`.
-- **What is a style tag?** Anything in angle brackets, as in HTML, InDesign tagged text and XPress
-  Tags, and `@Name:` at the start of a line. Square brackets are an editor's insertions, and are text.
+- **What is a style tag?** A code in angle brackets, as in HTML, InDesign tagged text and XPress
+  Tags, and `@Name:` or `@Name=[…]` at the start of a line. Other square brackets are an editor's
+  insertions, and are text.
+- **Is a line such as `@mayor's reply--at 9:30` a style or a sentence?** A style, up to its colon,
+  since a tag that's changed does more harm than a mark that's left as typed.
 - **What is a run?** The printed characters between two ordinary spaces or line ends. Tags take no
   room. A hyphen or a dash doesn't end a run, since a layout may not break there.
 
@@ -48,6 +51,8 @@ Nonbreaking spaces
 - A character is a Unicode code point, so an accent that's typed separately counts as one.
 
 Tags and addresses
+- A tag in angle brackets starts with a letter or one of `/!?_$@*\+&`, so `<5--not >6` is text.
+- A style's name may hold anything but a double quote mark, a line's end or one of `:=@<`.
 - Tags such as `<p>`, `<li>` and `<ParaStyle:…>` end a paragraph, and `<br>` ends a line.
 - E-mail addresses and bare names such as example.com count as web addresses.
 - Hyphens that could be part of an address stay, as in `site--example.com` or `example.com/a--and`.

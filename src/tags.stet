@@ -32,16 +32,28 @@ pub fn Finder.tag_at(edit self, at: Int) -> Tag? {
 
 // XPress Tags have codes such as <$>, <@Bold>, <*C> and <\n>.
 fn begins_tag(c: Char) -> Bool {
-  chars.is_ascii_letter(c) or c is '/' | '!' | '?' | '$' | '@' | '*' | '\\' | '+'
+  chars.is_letter(c) or c is '/' | '!' | '?' | '_' | '$' | '@' | '*' | '\\' | '+' | '&'
 }
 
-// An XPress paragraph style, such as `@Body Text:`, starts its line.
+// An XPress paragraph style, such as `@Body Text:`, starts its line. So does a style's definition,
+// such as `@Body Text=[S"","Normal"]`.
 pub fn paragraph_style_end(story: [Char], at: Int) -> Int? {
   starts_line = at == 0 or chars.is_line_end(story[at - 1]) or story[at - 1] == '\u{feff}'
   if not starts_line or not has_at(story, at, "@") { return none }
 
-  end = skip(story, at + 1, c => chars.is_letter_or_figure(c) or c is ' ' | '-' | '_' | '.' | '$')
+  end = skip(story, at + 1, may_be_in_name)
+  if has_at(story, end, "=[") {
+    bracket = skip(story, end + 2, c => c != ']' and (c == '"' or may_be_in_name(c)))
+    return if has_at(story, bracket, "]") { bracket + 1 } else { none }
+  }
+
   if has_at(story, end, ":") and not has_at(story, end, "://") { end + 1 } else { none }
+}
+
+// XPress bars only a straight double mark and `:=@` from a style's name. The marks that a straight
+// one may become are barred here too, so that setting a line can't turn it into a tag.
+fn may_be_in_name(c: Char) -> Bool {
+  c is not ':' | '=' | '@' | '<' | '"' | '“' | '”' | '\u{2033}' and not chars.is_line_end(c)
 }
 
 fn Finder.comment_end(edit self, start: Int) -> Int? {

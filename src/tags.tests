@@ -1,4 +1,4 @@
-import ./helpers { is_unchanged, set }
+import ./helpers { Scrap, is_unchanged, joined, reports, set }
 
 test "a tag comes out as it went in, and the text around it is set" {
   tag = each(
@@ -38,4 +38,94 @@ test "rules see through a tag that only styles" {
 
 test "some tags start a new line" {
   expect is_unchanged("<P>eggs </p><p> - milk <br/> - bread <ParaStyle:List> - jam")
+}
+
+test "a paragraph style's name may have punctuation" {
+  tag = each(
+    "@Editor's Note:",
+    "@Q&A - Body:",
+    "@Head (2--col):",
+    "@By/Mr. Lee:",
+    `@Body=[S"","Body"]`,
+  )
+  expect set("{tag}\"Yes--no\"", "") == "{tag}“Yes—no”"
+}
+
+test "a line that starts with a handle is text if no style could have that name" {
+  expect set(`@mayor said "no"--at 9:30`) == "@mayor said “no”—at 9:30"
+  expect set("@mayor--see <CharStyle:A - B>") == "@mayor—see <CharStyle:A - B>"
+  expect set("@mayor--see https://a/b--c") == "@mayor—see https://a/b--c"
+}
+
+// What the text inside a tag is made of. Most of these would be set if they were copy.
+type Filling = ascii(Printable) | scrap(Scrap)
+type Printable = u8 where ' ' <= it <= '~'
+
+// `barred` has the characters that the tag's syntax doesn't allow there.
+fn filled(fillings: [Filling], barred: Str) -> Text {
+  text = fillings.map(filling => match filling {
+    :ascii(byte) => "{Char(byte)}"
+    :scrap(scrap) => "{scrap.text}"
+  })
+
+  Text.from_chars(text.join("").char_list().filter(c => not barred.char_list().has(c)))
+}
+
+table Opener   | text: Str {
+  html         | "<a"
+  closing      | "</"
+  xml          | "<_x"
+  accented     | "<é"
+  doctype      | "<!D"
+  instruction  | "<?xml"
+  indesign     | "<CharStyle:"
+  xpress_style | "<@"
+  xpress_plain | "<$"
+  xpress_rule  | "<*"
+  xpress_char  | "<\\"
+  xpress_raise | "<+"
+  xpress_box   | "<&"
+}
+
+data Attribute { starts_line: Bool, is_single: Bool, value: List<Filling> }
+
+fn Attribute.text(self) -> Text {
+  quote = if @is_single { "'" } else { "\"" }
+  "{if @starts_line { "\n" } else { " " }}data-x={quote}{filled(@value, quote)}{quote}"
+}
+
+type Sample =
+  | paragraph_style(List<Filling>)
+  | definition(List<Filling>, List<Filling>)
+  | code(Opener, List<Filling>)
+  | element(List<Attribute>)
+  | comment(List<Filling>)
+
+fn Sample.text(self) -> Text {
+  barred_in_name = "\"“”:=@<\r\n"
+  match self {
+    :paragraph_style(name) => "\n@{filled(name, barred_in_name)}:"
+    :definition(name, parent) =>
+      "\n@{filled(name, barred_in_name)}=[S\"{filled(parent, "{barred_in_name}]")}\",\"\"]"
+    :code(opener, rest) => "{opener.text}{filled(rest, "<>\r\n")}>"
+    :element(attributes) => "<span{attributes.map(attribute => attribute.text()).join("")}>"
+    :comment(text) => "<!-- {filled(text, "").replace("->", "- >")} -->"
+  }
+}
+
+test "any tag is kept, and hides nothing that's around it" (sample: Sample, is_wrapped: Bool) {
+  tag = sample.text()
+  expect set("yes--{tag}no--way", "", is_wrapped) == "yes—{tag}no—way"
+  expect reports("yes--{tag}no--way", is_wrapped) == []
+}
+
+test "any tag is kept, whatever is around it" (
+  before: List<Scrap>,
+  sample: Sample,
+  after: List<Scrap>,
+  is_wrapped: Bool,
+) {
+  // Without the word, two slashes could follow a style's colon, and make it an address's.
+  tag = sample.text()
+  expect set("{joined(before)}{tag}a{joined(after)}", "", is_wrapped).contains(tag)
 }

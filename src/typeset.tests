@@ -1,48 +1,6 @@
 // Tries the rules in NOTES.md on generated copy. Nothing here uses the program's own tokens.
 import unicode
-import ./helpers { reports, set, typed_form }
-
-// Scraps that are put together at random, to make copy that's as awkward as can be.
-table Scrap        | text: Str {
-  double           | "\""
-  single           | "'"
-  backtick         | "`"
-  curly_opening    | "“"
-  curly_apostrophe | "’"
-  hyphen           | "-"
-  dash             | "--"
-  space            | " "
-  typed_tie        | "\u{a0}"
-  line             | "\n"
-  carriage_return  | "\r"
-  period           | "."
-  comma            | ","
-  slash            | "/"
-  bracket          | "("
-  dollar           | "$"
-  title            | "Mr. "
-  name             | "Émile"
-  unit             | " feet"
-  plural           | "dogs"
-  clipped          | "em"
-  letter           | "n"
-  digit            | "6"
-  year             | "99"
-  exchange         | "555"
-  line_number      | "1200"
-  italic           | "<i>"
-  curly_closing    | "”"
-  curly_single     | "‘"
-  tab              | "\t"
-  blank_line       | "\r\n\r\n"
-  titled_name      | "Mr. Lee"
-  length           | "6 feet"
-  line_tag         | "<br>"
-  paragraph_tag    | "<p>"
-  paragraph_style  | "\n@Body Text:<i>"  // Two slashes just after the colon would make an address.
-}
-
-fn joined(scraps: [Scrap]) -> Text { scraps.map(scrap => "{scrap.text}").join("") }
+import ./helpers { Scrap, joined, reports, set, typed_form }
 
 fn letters_and_digits(text: Str) -> List<Char> {
   text.char_list().filter(c => unicode.is_letter(c) or unicode.is_digit(c))
