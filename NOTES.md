@@ -54,7 +54,8 @@ Tags and addresses
 - A tag in angle brackets starts with a letter or one of `/!?_$@*\+&`, so `<5--not >6` is text.
 - A style's name may hold anything but a double quote mark, a line's end or one of `:=@<`.
 - Tags such as `<p>`, `<li>` and `<ParaStyle:…>` end a paragraph, and `<br>` ends a line.
-- E-mail addresses and bare names such as example.com count as web addresses.
+- E-mail addresses and bare names such as example.com count as web addresses. Before its `@`, an
+  e-mail address may have letters, digits and `._+-'&=%`.
 - Hyphens that could be part of an address stay, as in `site--example.com` or `example.com/a--and`.
 - HTML entities such as `&quot;` are kept, and aren't read as marks.
 

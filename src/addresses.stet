@@ -20,17 +20,22 @@ pub fn Finder.address_end(edit self, at: Int) -> Int? {
 }
 
 fn has_scheme(story: [Char], at: Int) -> Bool {
-  colon = skip(story, at, chars.is_ascii_letter)
-  if colon == at or not has_at(story, colon, ":") { return false }
+  letters = skip(story, at, chars.is_letter)
+  colon = skip(story, letters, chars.is_figure)  // as in s3://
+  if letters == at or not has_at(story, colon, ":") { return false }
 
   scheme = Text.from_chars(story[at..colon]).lower_ascii()
   has_at(story, colon, "://") or scheme == "mailto" or has_at(story, at, "tel:")
 }
 
+fn may_be_in_mailbox(c: Char) -> Bool {
+  is_letter_or_figure(c) or c is '.' | '_' | '+' | '-' | '\'' | '&' | '=' | '%'
+}
+
 fn Finder.email_end(edit self, start: Int) -> Int? {
   if start < @no_mailbox_before { return none }
 
-  sign = skip(@story, start, c => is_letter_or_figure(c) or c is '.' | '_' | '+' | '-' | '\'')
+  sign = skip(@story, start, may_be_in_mailbox)
   @no_mailbox_before = sign
   if not has_at(@story, sign, "@") or not is_at(@story, sign + 1, is_letter_or_figure) {
     return none
@@ -81,13 +86,18 @@ fn label_end(story: [Char], start: Int) -> Int {
 fn domain_end(story: [Char], start: Int, end: Int) -> Int? {
   if has_at(story, start, "xn--") { return end }
 
-  letters = skip(story, start, chars.is_letter)
-  if letters - start >= 2 and (letters == end or story[letters] == '-') { letters } else { none }
+  is_named = skip(story, start, chars.is_letter) - start >= 2
+  if is_named { skip(story, start, is_letter_or_figure) } else { none }
 }
 
 fn starts_path(story: [Char], at: Int) -> Bool {
-  has_at(story, at, "/")
-    or (is_at(story, at, c => c is '?' | '#' | ':') and is_at(story, at + 1, is_letter_or_figure))
+  match story.get(at) {
+    some('/') => true
+    some('#') => is_at(story, at + 1, c => not ends_path(c))
+    some('?') => is_at(story, at + 1, c => is_letter_or_figure(c) or c is '_' | '&' | '%')
+    some(':') => is_at(story, at + 1, c => is_letter_or_figure(c) or c == '/')
+    else => false
+  }
 }
 
 fn ends_path(c: Char) -> Bool {

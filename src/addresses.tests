@@ -1,4 +1,4 @@
-import ./helpers { is_unchanged, set }
+import ./helpers { Scrap, is_unchanged, joined, reports, set }
 
 test "an address comes out as it went in, and the text around it is set" {
   address = each(
@@ -19,6 +19,10 @@ test "an address comes out as it went in, and the text around it is set" {
     "o'neil--x@example.com99",
     "https://example.com/wiki/'Allo'",
     "mailto:desk?subject=a--b",
+    "s3://a--b/c--d",
+    "example.com#!/a--b",
+    "example.com?_a--b",
+    "r--d&sales=x%y@example.com",
   )
 
   expect set("See -- {address} -- now") == "See — {address} — now"
@@ -35,4 +39,101 @@ test "a dash may touch an address where it can't be part of it" {
 test "abbreviations and decimals aren't addresses" {
   expect set("the U.S.--and at 9 p.m.--saw...well--3.5--up")
     == "the U.S.—and at 9 p.m.—saw...well—3.5—up"
+}
+
+test "an address may touch the text around it" {
+  expect is_unchanged(
+    each(
+      "请见http://localhost/a--b",
+      "see.http://localhost/a--b",
+      "21-14.com1200",
+      "555,7.com?&--z",
+    )
+  )
+}
+
+// The parts of addresses, after RFC 3986. Most would be set if they were copy.
+table Label  | text: Str {
+  plain      | "news"
+  doubled    | "a--b"
+  score      | "21-14"
+  figure     | "7"
+  accented   | "bücher"
+  encoded    | "xn--p1ai"
+  underscore | "a_b"
+}
+
+type Domain = com | museum | uk | xn
+
+// `first` is apart so that a host always has a label.
+data Host { first: Label, more: List<Label>, domain: Domain? }
+
+fn Host.name(self) -> Text { ([@first] + @more).map(label => "{label.text}").join(".") }
+
+// With no scheme, only a top-level domain shows that this is a host.
+fn Host.full_name(self) -> Text {
+  "{@name()}.{if @domain is :xn { "xn--p1ai" } else { (@domain else :com).name }}"
+}
+
+table Scheme | text: Str {
+  https      | "https://"
+  capitals   | "HTTP://"
+  figure     | "s3://"
+  compound   | "git+ssh://"
+  with_user  | "ftp://o'neil--x:21-14@"
+}
+
+table PathStart | text: Str {
+  path          | "/"
+  port          | ":8080/"
+  query         | "?q="
+  private_query | "?_"
+  empty_query   | "?&"
+  fragment      | "#"
+  route         | "#!/"
+}
+
+const in_paths = "abZ09-._~!$&'()*+,;=:@/?#%[]"
+const in_mailboxes = "abZ09-._+'&=%"
+
+// Picks a character from `choices` for each number, or else something that the rules would set.
+fn spelled(picks: [u8], choices: Str) -> Text {
+  parts = choices.char_list().map(c => "{c}") + ["--", "---", "21-14", "'s", "6'2", "''"]
+  picks.map(pick => parts[Int(pick) % parts.size]).join("")
+}
+
+type Sample =
+  | url(Scheme, Host, PathStart, List<u8>)
+  | site(Host)
+  | page(Host, PathStart, List<u8>)
+  | email(List<u8>, Host)
+
+// A path ends with a letter here, since a period or a quote there would be the sentence's.
+fn Sample.text(self) -> Text {
+  match self {
+    :url(scheme, host, start, path) => {
+      name = if host.domain is none { host.name() } else { host.full_name() }
+      "{scheme.text}{name}{start.text}{spelled(path, in_paths)}z"
+    }
+    :site(host) => host.full_name()
+    :page(host, start, path) => "{host.full_name()}{start.text}{spelled(path, in_paths)}z"
+    :email(mailbox, host) => "a{spelled(mailbox, in_mailboxes)}@{host.full_name()}"
+  }
+}
+
+test "any address is kept, and hides nothing that's around it" (sample: Sample) {
+  address = sample.text()
+  typed = "See -- \"{address}\" or ({address}), 'now' -- {address}."
+  expect set(typed, "") == "See — “{address}” or ({address}), ‘now’ — {address}."
+  expect reports(typed) == []
+}
+
+test "any address is kept, whatever is around it" (
+  before: List<Scrap>,
+  sample: Sample,
+  after: List<Scrap>,
+  is_wrapped: Bool,
+) {
+  address = sample.text()
+  expect set("{joined(before)}{address}{joined(after)}", "", is_wrapped).contains(address)
 }

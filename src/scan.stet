@@ -53,7 +53,7 @@ fn Scanner.token_at(edit self, at: Int, is_after_tagged_address: Bool) -> (Kind,
 
   if @address_finder.address_end(at) is some(end) { return (:address, end) }
   if chars.is_letter(first) { return (:word, skip(story, at, chars.is_letter)) }
-  if chars.is_figure(first) { return (:number, number_end(story, at)) }
+  if chars.is_figure(first) { return @number_at(at) }
   if chars.is_plain_space(first) { return (:space, skip(story, at, chars.is_plain_space)) }
   if chars.is_fixed_space(first) { return (:fixed_space, at + 1) }
   if first == '-' { return (:hyphens, skip(story, at, c => c == '-')) }
@@ -91,12 +91,15 @@ fn starts_paragraph(story: [Char], line_end: Int) -> Bool {
     or text - next_line > skip(story, this_line, chars.is_plain_space) - this_line
 }
 
-// 1,200.50 and 9:30 are each one number.
-fn number_end(story: [Char], start: Int) -> Int {
+// 1,200.50 and 9:30 are each one number. But an address may start after the comma or the colon, as
+// in 5,7.com, and then the figures before it are taken to belong to it.
+fn Scanner.number_at(edit self, start: Int) -> (Kind, Int) {
+  story = @story
   var end = skip(story, start, chars.is_figure)
   while is_at(story, end, c => c is ',' | '.' | ':') and is_at(story, end + 1, chars.is_figure) {
+    if @address_finder.address_end(end + 1) is some(address_end) { return (:address, address_end) }
     end = skip(story, end + 1, chars.is_figure)
   }
 
-  end
+  (:number, end)
 }
