@@ -12,6 +12,9 @@ SPEC.md is a short brief. These are the guesses that the owner should confirm.
   insertions, and are text.
 - **Is a line such as `@mayor's reply--at 9:30` a style or a sentence?** A style, up to its colon,
   since a tag that's changed does more harm than a mark that's left as typed.
+- **May a second pass differ after a tag whose quoted value is never closed?** Rules 2 and 6 collide
+  there. Setting `<a x="1>" <b y=" >">` curls the stray mark, which leaves a well-formed tag that
+  ends somewhere else, and a second pass has to respect that one. Rule 2 wins.
 - **What is a run?** The printed characters between two ordinary spaces or line ends. Tags take no
   room. A hyphen or a dash doesn't end a run, since a layout may not break there.
 
@@ -52,6 +55,7 @@ Nonbreaking spaces
 
 Tags and addresses
 - A tag in angle brackets starts with a letter or one of `/!?_$@*\+&`, so `<5--not >6` is text.
+- A comment that's never closed by `-->` ends at its first `>`, as any other tag does.
 - A style's name may hold anything but a double quote mark, a line's end or one of `:=@<`.
 - Tags such as `<p>`, `<li>` and `<ParaStyle:…>` end a paragraph, and `<br>` ends a line.
 - E-mail addresses and bare names such as example.com count as web addresses. Before its `@`, an

@@ -18,10 +18,11 @@ pub fn Finder.new(story: [Char]) -> Finder { Finder { story } }
 
 // The tag that starts at `at`, if one does. Call it with positions in increasing order.
 pub fn Finder.tag_at(edit self, at: Int) -> Tag? {
-  match @story[at] {
+  first = @story[at]
+  match first {
     '\u{feff}' => Tag { end: at + 1 }  // A byte-order mark prints nothing, and has to be kept too.
     '@' => Tag { end: try paragraph_style_end(@story, at) }
-    '<' if has_at(@story, at, "<!--") => Tag { end: try @comment_end(at) }
+    '<' if has_at(@story, at, "<!--") and @comment_end(at) is some(end) => Tag { end }
     '<' if is_at(@story, at + 1, begins_tag) => {
       end = @end_with_values(at) else try plain_end(@story, at)
       Tag { end, acts_as: effect_of(@story[at..end]) }
@@ -76,11 +77,13 @@ fn Finder.end_with_values(edit self, start: Int) -> Int? {
     if c == '>' { return at + 1 }
 
     if awaits_value and c is '"' | '\'' {
-      at = skip(@story, at + 1, inner => inner != c) + 1
+      value = @story[at..skip(@story, at + 1, inner => inner != c)]
+      at += value.size + 1
       awaits_value = false
 
       // Otherwise the value was never closed, and that quote belongs to something else.
-      if not is_at(@story, at, after => after.is_space() or after is '>' | '/' | '?') { break }
+      is_closed = not value.has('>') or is_at(@story, at, after => after.is_space())
+      if not is_closed and not ends_tag(@story, at) { break }
     } else if chars.is_line_end(c) {
       at = skip(@story, at, blank => blank.is_space())
       if not awaits_value and not resumes_tag(@story, at) { break }
@@ -94,11 +97,15 @@ fn Finder.end_with_values(edit self, start: Int) -> Int? {
   none
 }
 
+fn ends_tag(story: [Char], at: Int) -> Bool {
+  has_at(story, at, ">") or has_at(story, at, "/>") or has_at(story, at, "?>")
+}
+
 // Whether a line starts with an attribute or a tag's end. If it doesn't, the `<` on the line
 // before was only text.
 fn resumes_tag(story: [Char], at: Int) -> Bool {
   name_end = skip(story, at, c => chars.is_letter_or_figure(c) or c is '-' | ':')
-  has_at(story, name_end, "=") or has_at(story, at, ">") or has_at(story, at, "/>")
+  has_at(story, name_end, "=") or ends_tag(story, at)
 }
 
 // Reads a tag on one line, without regard to its quotes, which may be unbalanced.

@@ -8,6 +8,8 @@ test "a tag comes out as it went in, and the text around it is set" {
     `<a title="1 > 0 -- <b>yes</b>" alt = 'a > -- b'>`,
     "<a\n  href=\"a--b\"\r\n  title=\"one --\ntwo\"\n>",
     `<a title="never -- closed>`,
+    "<a\nhref=\"a--b\"title=\"c--d\">",
+    "<!-- half\nclosed=\"yes\">",
     "<!-- the desk's note -- <b> \"cut\"\nthis -->",
     "<CharStyle:Agate - 6 pt>",
     `<f"Times--Bold">`,
@@ -16,6 +18,15 @@ test "a tag comes out as it went in, and the text around it is set" {
   )
 
   expect set("yes--{tag}no--{tag}") == "yes—{tag}no—{tag}"
+}
+
+test "a comment that's never closed ends at its bracket, as any tag would" {
+  expect set("yes--<!-- a -- b>no--") == "yes—<!-- a -- b>no—"
+  expect set("Mr. Lee<!--note>", "column = 7") == "Mr.\u{a0}Lee<!--note>"
+}
+
+test "a value that's never closed doesn't reach to the next tag's value" {
+  expect set(`<a href="x>Go--now <a href="/y">`) == `<a href="x>Go—now <a href="/y">`
 }
 
 test "a paragraph style starts its line" {

@@ -121,6 +121,29 @@ test "copy that has been set doesn't change again" (
   expect set(once, sheet, is_wrapped) == once
 }
 
+// Parts of tags. None is a value that's left open, which is an open question in NOTES.md.
+table Fragment | text: Str {
+  nothing      | ""
+  name         | "Mr. Lee"
+  comment      | "<!--"
+  element      | "<a "
+  value        | "x=\"a\""
+  tag_end      | ">"
+  style        | "\n@"
+  style_end    | ":"
+}
+
+test "copy with broken tags doesn't change again" (
+  scraps: List<(Scrap, Fragment)>,
+  column: Width,
+  is_wrapped: Bool,
+) {
+  sheet = "column = {column}"
+  typed = scraps.map(((scrap, fragment)) => "{scrap.text}{fragment.text}").join("")
+  once = set(typed, sheet, is_wrapped)
+  expect set(once, sheet, is_wrapped) == once
+}
+
 // A writer who knows what each mark means, and so knows how it has to be printed.
 table Phrase  | text: Str {
   contraction | "it’s O’Brien"
