@@ -47,6 +47,7 @@ Dashes
 
 Nonbreaking spaces
 - Only a single ordinary space is replaced, never a tab, several spaces or a line's end.
+- A sheet's word matches whether its quotes and hyphens, or the copy's, are straight or set.
 - An area code in brackets is kept with its number, under every sheet.
 - Where a run can't take all of its nonbreaking spaces, the leftmost ones win.
 - A nonbreaking or other special space that was typed is kept, even in a run that's too long, and

@@ -83,6 +83,22 @@ fn change_list(edit list: Set<Text>, operator: Operator, words: Str) {
   if words.has(',') { fail Mistake.comma }
   if operator is :replace { list = Set() }
   for word in words.words() {
-    if operator is :remove { list.swap_remove(word) } else { list.add(word) }
+    entry = with_plain_marks(word)
+    if operator is :remove { list.swap_remove(entry) } else { list.add(entry) }
   }
+}
+
+// A list's words are compared in this form, which is the same before and after they've been set.
+pub fn with_plain_marks(word: Str) -> Text {
+  var plain = ""
+  for c in word.chars {
+    match c {
+      '\'' | '`' | '‘' | '’' | '′' => plain.push('\'')
+      '"' | '“' | '”' | '\u{2033}' => plain.add("''")
+      '-' | '–' | '—' => if not plain.ends_with("-") { plain.push('-') }
+      else => plain.push_char(c)
+    }
+  }
+
+  plain
 }

@@ -27,8 +27,11 @@ type Side = before | after
 fn Entries.has_beside(self, story: Passage, space: Int, side: Side) -> Bool {
   step = if side is :before { -1 } else { 1 }
   var text = "", at = space + step
-  while not story.at(at).is_blank() and text.size + story.at(at).size() <= @longest {
-    text.insert(if side is :before { 0 } else { text.size }, story.at(at).string())
+  while not story.at(at).is_blank() {
+    part = style.with_plain_marks(story.at(at).string())
+    if text.size + part.size > @longest { break }
+
+    text.insert(if side is :before { 0 } else { text.size }, part)
     if @words.has(text) { return true }
     at += step
   }

@@ -22,6 +22,12 @@ test "the paper's sheet says what's tied" {
   check("Ald.~Ray, Mr. Fox, 5~km/h, 5 feet, Ward~5", "titles = Ald.\nunits = km/h\nlabels += Ward")
 }
 
+test "a sheet's word matches whether its marks or the copy's are straight or set" {
+  sheet = "units += {each("o'clock", "o’clock")}"
+  expect set("5 {each("o'clock", "o’clock")}", sheet) == "5\u{a0}o’clock"
+  expect set("5 o'clock", "units += o'clock\nunits -= o’clock") == "5 o’clock"
+}
+
 test "a run may fill the column, but not exceed it" {
   check("Mr.~Smith", "column = 9")
   check("Mr. Smith", "column = 8")

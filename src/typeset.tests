@@ -121,6 +121,17 @@ test "copy that has been set doesn't change again" (
   expect set(once, sheet, is_wrapped) == once
 }
 
+test "copy doesn't change again under a sheet whose words have marks" (
+  word: List<Scrap>,
+  is_sheet_set: Bool,
+) {
+  typed = joined(word.first_items(4)).replace(",", "").words().list().join("")
+  entry = if is_sheet_set { set("x{typed}") } else { "x{typed}" }
+  sheet = "titles += {entry}\nunits += {entry}"
+  once = set("x{typed} Lee, 6 x{typed}", sheet)
+  expect set(once, sheet) == once
+}
+
 // Parts of tags. None is a value that's left open, which is an open question in NOTES.md.
 table Fragment | text: Str {
   nothing      | ""
