@@ -34,6 +34,8 @@ Quotes
   goes for singles.
 - A closing mark with no opening mark is reported too, unless it could be an apostrophe or a
   measurement. No missing mark is ever added.
+- A report's column counts the typed characters of its line, tags included, from 1. A byte-order
+  mark at the start of the copy takes none, and a form feed starts no new line.
 - Marks that are curly already are trusted and kept, and count in the nesting.
 - A backtick is a single mark. Two backticks open a double quotation, as in wire copy, and from then
   on in that story two single marks close one. After a figure, two single marks are always a double.

@@ -15,7 +15,8 @@ const excerpt_size = 30
 // One line for each fault, such as `3:12: this quotation is never closed: "We will`. The faults
 // have to be in order.
 pub fn describe(typed: [Char], faults: [Fault]) -> List<Text> {
-  var lines = List<Text>(), line_number = 1, line_start = 0, at = 0
+  var lines = List<Text>(), line_number = 1, at = 0
+  var line_start = if typed.first() == '\u{feff}' { 1 } else { 0 }
   for fault in faults {
     while at < fault.offset {
       if chars.is_line_end(typed[at]) {

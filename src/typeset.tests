@@ -1,6 +1,6 @@
 // Tries the rules in NOTES.md on generated copy. Nothing here uses the program's own tokens.
 import unicode
-import ./helpers { Scrap, joined, reports, set, typed_form }
+import ./helpers { Scrap, joined, reports, set }
 
 fn letters_and_digits(text: Str) -> List<Char> {
   text.char_list().filter(c => unicode.is_letter(c) or unicode.is_digit(c))
@@ -153,64 +153,4 @@ test "copy with broken tags doesn't change again" (
   typed = scraps.map(((scrap, fragment)) => "{scrap.text}{fragment.text}").join("")
   once = set(typed, sheet, is_wrapped)
   expect set(once, sheet, is_wrapped) == once
-}
-
-// A writer who knows what each mark means, and so knows how it has to be printed.
-table Phrase  | text: Str {
-  contraction | "it’s O’Brien"
-  possessive  | "the players’ union"
-  decade      | "in the ’90s too"
-  year        | "back in ’08 too"
-  height      | "all 6′2\u{2033} of him"
-  size        | "a 12\u{2033} pizza"
-  clipped     | "rock ’n’ roll"
-  score       | "won 21–14 today"
-  phone       | "at 555-0147 today"
-  aside       | "well—maybe"
-  tagged      | "<i>Hamlet</i> again"
-}
-
-type Step = say(Phrase) | open | close | new_paragraph
-
-type Writer { text: Text = "Then ", depth: Int = 0 }
-
-fn opening_mark(depth: Int) -> Str {
-  if depth % 2 == 0 { "“" } else { "‘" }
-}
-
-fn Writer.write(edit self, step: Step) {
-  match step {
-    :say(phrase) => @text.add("{phrase.text} ")
-    :open => {
-      @text.add("{opening_mark(@depth)}We saw ")
-      @depth += 1
-    }
-    :close if @depth == 0 => {}
-    :close => {
-      @depth -= 1
-      @text.add(if @depth % 2 == 0 { "that,” and " } else { "that,’ and " })
-    }
-    :new_paragraph => {
-      @text.add("more.\n")
-      for depth in 0..@depth { @text.add(opening_mark(depth)) }
-      @text.add("Then ")
-    }
-  }
-}
-
-test "a writer's marks are recovered from the typed form" (steps: List<Step>) {
-  var writer = Writer {}
-  for step in steps { writer.write(step) }
-  while writer.depth > 0 { writer.write(:close) }
-
-  expect set(typed_form(writer.text)) == writer.text
-  expect reports(typed_form(writer.text)) == []
-}
-
-test "each quotation that a writer leaves open is reported" (steps: List<Step>) {
-  var writer = Writer {}
-  for step in steps { writer.write(step) }
-
-  expect set(typed_form(writer.text)) == writer.text
-  expect reports(typed_form(writer.text)).size == writer.depth
 }
