@@ -1,6 +1,6 @@
 // Turns tokens, and the role that was chosen for each, into the text that's printed.
 
-import ./tokens { Kind, Token, holds_only, typed_text }
+import ./tokens { Kind, Token, typed_text }
 import ./punctuation { is_settable, wording }
 
 // What a token does in its sentence.
@@ -172,7 +172,6 @@ pub fn print(pieces: [Piece]) -> List<Char> {
 pub proof fn keeps_wording(story: [Token], pieces: [Piece]) {
   require pieces.size == story.size
   require every at in 0..story.size { pieces[at].token == story[at] and is_faithful(pieces[at]) }
-  require every token in story { holds_only(token.kind, token.text) }
   claim wording(page_text(pieces)) == wording(typed_text(story))
 
   if story.size > 0 {

@@ -16,8 +16,43 @@ pub type Reading =
   | may_close(Role)  // it has that role, unless a quotation is left with no other end
   | is_only(Role)    // it's no quotation mark
 
+pub spec fn is_mark_of(token: Token, weight: Weight) -> Bool {
+  match weight {
+    :single => token.kind is :single_quote or (token.kind is :symbol and token.text is ['‘' | '’'])
+    :double => token.kind is :double_quote or (token.kind is :symbol and token.text is ['“' | '”'])
+  }
+}
+
+pub spec fn is_mark(token: Token) -> Bool {
+  is_mark_of(token, :single) or is_mark_of(token, :double)
+}
+
+// The roles that a quote mark can have. One that's curly already has to face the right way.
+pub spec fn may_have_role(mark: Token, role: Role) -> Bool {
+  is_curled_open = mark.text is ['‘' | '“']
+  match role {
+    :opening => is_mark(mark) and (is_curled_open or mark.kind is not :symbol)
+    :closing | :prime => is_mark(mark) and not is_curled_open
+    :apostrophe => is_mark_of(mark, :single) and not is_curled_open
+    :as_typed | :em_dash | :en_dash | :tie => false
+  }
+}
+
+pub spec fn is_possible(reading: Reading, mark: Token) -> Bool {
+  match reading {
+    :opens => may_have_role(mark, :opening)
+    :closes => may_have_role(mark, :closing)
+    :opens_or_closes => may_have_role(mark, :opening) and may_have_role(mark, :closing)
+    :may_open => may_have_role(mark, :opening) and may_have_role(mark, :apostrophe)
+    :may_close(role) | :is_only(role) => role is :apostrophe | :prime and may_have_role(mark, role)
+  }
+}
+
 // Marks that are curly already are never changed, but they count in the nesting.
 pub fn weight_of(token: Token) -> Weight? {
+  claim (result == :single) == is_mark_of(token, :single)
+  claim (result == :double) == is_mark_of(token, :double)
+
   match token.kind {
     :single_quote => :single
     :double_quote => :double
@@ -56,6 +91,10 @@ fn right_of(story: Passage, at: Int) -> Right {
 
 // `roles` has to hold what was chosen for the marks before this one.
 pub fn read(story: Passage, roles: [Role], at: Int) -> Reading {
+  claim if 0 <= at < story.tokens.size and is_mark(story.tokens[at]) {
+    is_possible(result, story.tokens[at])
+  }
+
   mark = story.at(at)
   if mark.is_one_of("‘“") { return :opens }
 

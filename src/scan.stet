@@ -15,28 +15,34 @@ type Scanner {
 // In copy that `is_wrapped`, a paragraph may have several lines.
 pub fn scan(story: [Char], is_wrapped: Bool) -> List<Token> {
   claim typed_text(result) == story
-  claim every token in result { holds_only(token.kind, token.text) }
+  claim result.last()?.kind == :paragraph_end
+  claim every at, token in result {
+    token.offset == typed_text(result[..at]).size + token.tags.size
+  }
 
   var scanner = Scanner { story, is_wrapped, address_finder: addresses.Finder.new(story) }
   var tag_finder = tags.Finder.new(story), found = List<Token>()
   var start = 0, at = 0  // The tags that no token has taken yet are between these.
   while at < story.size {
     invariant typed_text(found) == story[..start]
+    invariant every i, token in found {
+      token.offset == typed_text(found[..i]).size + token.tags.size
+    }
 
     if tag_finder.tag_at(at) is some(tag) {
       at = tag.end
       kind = tag.acts_as else continue
-      found.push(Token { kind, tags: story[start..at], text: [], offset: at })
+      found.push(Token(kind, story[start..at], [], at))
     } else {
       (kind, end) = scanner.token_at(at, at > start and found.last()?.kind == :address)
-      found.push(Token { kind, tags: story[start..at], text: story[at..end], offset: at })
+      found.push(Token(kind, story[start..at], story[at..end], at))
       at = end
     }
 
     start = at
   }
 
-  found.push(Token { kind: :paragraph_end, tags: story[start..], text: [], offset: story.size })
+  found.push(Token(:paragraph_end, story[start..], [], story.size))
   found
 }
 

@@ -17,22 +17,42 @@ pub type Kind =
 
 // A token carries the style tags that come just before it, so rules see through them. A token that
 // only stands for a tag such as <p> has no text. `offset` is where the text starts in the story.
-pub data Token { kind: Kind, tags: [Char], text: [Char], offset: Int }
+pub type Token {
+  pub readonly kind: Kind,
+  pub readonly tags: [Char],
+  pub readonly text: [Char],
+  pub readonly offset: Int,
+}
+  claim holds_only(@kind, @text)
+
+pub fn Token.new(kind: Kind, tags: [Char], text: [Char], offset: Int) -> Token {
+  proved require holds_only(kind, text)
+
+  Token { kind, tags, text, offset }
+}
 
 pub spec fn typed_text(tokens: [Token]) -> [Char] {
   tokens.flat_map(token => token.tags + token.text)
 }
 
-// What may be replaced holds only marks, and what ends a run holds only white space.
+// What may be replaced holds only marks, and what ends a run holds only white space. Outside an
+// address, no quote mark or white space is hidden in any other token.
 pub spec fn holds_only(kind: Kind, text: [Char]) -> Bool {
   match kind {
-    :single_quote | :double_quote => every c in text { c is '\'' | '"' | '`' }
-    :hyphens => every c in text { c == '-' }
-    :space => every c in text { c is ' ' | '\t' }
+    :single_quote => text is ['\'' | '`']
+    :double_quote => text is ['"'] | ['\'', '\''] | ['`', '`']
+    :hyphens => text.size > 0 and every c in text { c == '-' }
+    :space => text.size > 0 and every c in text { c is ' ' | '\t' }
     :line_break | :paragraph_end => every c in text { c is '\n' | '\r' }
-    :word | :number | :address | :fixed_space | :symbol => true
+    :word | :number | :fixed_space => every c in text {
+      not has_own_kind(c) and c is not '‘' | '’' | '“' | '”'
+    }
+    :symbol => text is [c] and not has_own_kind(c)
+    :address => true
   }
 }
+
+spec fn has_own_kind(c: Char) -> Bool { c is '\'' | '`' | '"' | ' ' | '\t' | '\n' | '\r' }
 
 pub fn Token.size(self) -> Size { @text.size }
 
