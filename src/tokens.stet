@@ -100,6 +100,9 @@ pub fn Passage.previous(self, index: Int) -> Int {
 
 // The index of the nearest token after `index` that isn't a space.
 pub fn Passage.next(self, index: Int) -> Int {
+  claim result > index
+  claim every at in index + 1..result { @tokens.get(at)?.kind is some(:space | :fixed_space) }
+
   var at = index + 1
   while @at(at).is_space() { at += 1 }
   at

@@ -46,5 +46,5 @@ fn set_story(story: [Char], sheet: Sheet, is_wrapped: Bool) -> Outcome {
   ties.choose(passage, sheet, edit roles)
   pieces = galley.compose(passage.tokens, roles, sheet.column)
   proof galley.keeps_wording(passage.tokens, pieces)
-  Outcome { printed: galley.print(pieces), faults: found }
+  Outcome { printed: galley.print(pieces), faults: found.faults }
 }
