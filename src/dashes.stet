@@ -1,12 +1,24 @@
 // Decides which hyphens are dashes.
 
 import ./figures
-import ./galley { Role }
+import ./galley { Role, is_short_enough }
 import ./style { ScoreMark }
-import ./tokens { Passage }
+import ./tokens { Passage, Token }
+
+pub spec fn only_adds_dashes(story: [Token], before: [Role], after: [Role]) -> Bool {
+  after.size == before.size == story.size and every at, token in story {
+    after[at] == before[at]
+      or (after[at] is :em_dash | :en_dash and is_short_enough(token, after[at]))
+  }
+}
 
 pub fn choose(story: Passage, scores: ScoreMark, edit roles: [Role]) {
+  proved require roles.size == story.tokens.size
+  claim only_adds_dashes(story.tokens, old roles, roles)
+
   for at, token in story.tokens {
+    invariant only_adds_dashes(story.tokens, old roles, roles)
+
     if token.kind is :hyphens and is_dash(story, at) {
       roles[at] = if spans_figures(story, at) { :en_dash } else { :em_dash }
     } else if scores is :en_dash {
@@ -16,6 +28,9 @@ pub fn choose(story: Passage, scores: ScoreMark, edit roles: [Role]) {
 }
 
 fn choose_between_figures(story: Passage, edit roles: [Role], at: Int) {
+  proved require roles.size == story.tokens.size
+  claim only_adds_dashes(story.tokens, old roles, roles)
+
   if story.at(at).spells("-") and spans_amounts(story, at) { roles[at] = :en_dash }
 
   group = figures.group_at(story, at) else return

@@ -18,6 +18,10 @@ pub data Group { first: Int, last: Int }
 
 // The group that starts at `at`, if one does.
 pub fn group_at(story: Passage, at: Int) -> Group? {
+  claim if result is some(group) {
+    every hyphen in group.first + 1..group.last by 2 { story.at(hyphen).text is ['-'] }
+  }
+
   if not is_joined(story, at) or is_joined(story, at - 2) { return none }
 
   var last = at + 2

@@ -1,7 +1,7 @@
 // Turns tokens, and the role that was chosen for each, into the text that's printed.
 
 import ./tokens { Kind, Token, typed_text }
-import ./punctuation { is_settable, wording }
+import ./punctuation { is_set_from, may_become }
 
 // What a token does in its sentence.
 pub type Role = as_typed | em_dash | en_dash | opening | closing | apostrophe | prime | tie
@@ -33,10 +33,21 @@ fn Piece.ends_run(self) -> Bool {
   @mark is none and @token.kind is :space | :line_break | :paragraph_end
 }
 
-// Only quotes, hyphens and spaces are replaced, and only by marks. So an address never is.
+// Only quotes, hyphens and spaces are replaced, and only by their own marks. So an address never
+// is.
 pub spec fn is_faithful(piece: Piece) -> Bool {
   if piece.mark is some(mark) {
-    piece.token.kind is :single_quote | :double_quote | :hyphens | :space and is_settable(mark)
+    piece.token.kind is :single_quote | :double_quote | :hyphens | :space
+      and may_become(piece.token.text, mark)
+  }
+}
+
+// A dash takes the place of up to three hyphens, and a tie of one space.
+pub spec fn is_short_enough(token: Token, role: Role) -> Bool {
+  match role {
+    :em_dash | :en_dash => token.text is ['-'] | ['-', '-'] | ['-', '-', '-']
+    :tie => token.text is [' ']
+    :as_typed | :opening | :closing | :apostrophe | :prime => true
   }
 }
 
@@ -89,6 +100,7 @@ pub spec fn tied_runs_fit(pieces: [Piece], column: Int) -> Bool {
 // wider than the column.
 pub fn compose(story: [Token], roles: [Role], column: Int) -> List<Piece> {
   require roles.size == story.size
+  proved require every at in 0..story.size { is_short_enough(story[at], roles[at]) }
   claim result.size == story.size
   claim every at in 0..story.size { result[at].token == story[at] and is_faithful(result[at]) }
   claim tied_runs_fit(result, column)
@@ -169,13 +181,21 @@ pub fn print(pieces: [Piece]) -> List<Char> {
   printed
 }
 
-pub proof fn keeps_wording(story: [Token], pieces: [Piece]) {
+pub proof fn page_is_set_from(story: [Token], pieces: [Piece]) {
   require pieces.size == story.size
   require every at in 0..story.size { pieces[at].token == story[at] and is_faithful(pieces[at]) }
-  claim wording(page_text(pieces)) == wording(typed_text(story))
+  claim is_set_from(typed_text(story), page_text(pieces))
 
   if story.size > 0 {
     spec last = story.size - 1
-    keeps_wording(story[..last], pieces[..last])
+    spec (typed, printed, token) =
+      (typed_text(story[..last]), page_text(pieces[..last]), story[last])
+    page_is_set_from(story[..last], pieces[..last])
+    punctuation.copying_is_setting(typed, printed, token.tags)
+    if pieces[last].mark is some(mark) {
+      punctuation.settings_join(typed + token.tags, printed + token.tags, token.text, [mark])
+    } else {
+      punctuation.copying_is_setting(typed + token.tags, printed + token.tags, token.text)
+    }
   }
 }

@@ -96,6 +96,11 @@ pub fn read(story: Passage, roles: [Role], at: Int) -> Reading {
   }
 
   mark = story.at(at)
+
+  // These say once what the tests below mean, which keeps the proof quick.
+  prove mark.is_one_of("‘“") == (mark.text is ['‘' | '“'])
+  prove mark.is_one_of("’”") == (mark.text is ['’' | '”'])
+
   if mark.is_one_of("‘“") { return :opens }
 
   (left, right) = (left_of(story, roles, at), right_of(story, at))
@@ -109,7 +114,7 @@ pub fn read(story: Passage, roles: [Role], at: Int) -> Reading {
   if left is :number { return trailing.read_after_number(story, roles, at) }
 
   match by_position(left, right) {
-    :opens if mark.spells("’") => :is_only(:apostrophe)
+    :opens if mark.text is ['’'] => :is_only(:apostrophe)
     _ if mark.is_one_of("’”") => :closes
     :opens if mark.kind is :single_quote => elisions.read(story, at)
     :opens_or_closes if left is :gap and begins_phrase(story, at + 1) => :opens

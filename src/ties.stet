@@ -40,6 +40,11 @@ fn Entries.has_beside(self, story: Passage, space: Int, side: Side) -> Bool {
 }
 
 pub fn choose(story: Passage, sheet: Sheet, edit roles: [Role]) {
+  proved require roles.size == story.tokens.size
+  claim every at, token in story.tokens {
+    roles[at] == (old roles)[at] or (roles[at] is :tie and token.text is [' '])
+  }
+
   (titles, units, labels) = (Entries(sheet.titles), Entries(sheet.units), Entries(sheet.labels))
   for at, token in story.tokens {
     if not token.spells(" ") { continue }

@@ -59,8 +59,19 @@ pub fn Token.size(self) -> Size { @text.size }
 pub fn Token.string(self) -> Text { Text.from_chars(@text) }
 
 pub fn Token.spells(self, text: Str) -> Bool {
+  claim if result and text.size == 1 { @text is [only] and Int(only) == text[0] }
+
   var rest = text
-  @text.all(c => rest.next_char() == c) and rest.is_empty()
+  for at, c in @text {
+    invariant if at == 0 { rest == text }
+    invariant if at > 0 and text.size == 1 {
+      at == 1 and rest.is_empty() and Int(@text[0]) == text[0]
+    }
+
+    if rest.next_char() != c { return false }
+  }
+
+  rest.is_empty()
 }
 
 // Whether this is one character, and `choices` has it.
