@@ -39,6 +39,7 @@ pub fn has_at(text: [Char], at: Int, part: Str) -> Bool {
 // Where the characters that pass the test end, starting at `start`.
 pub fn skip(text: [Char], start: Int, test: fn(Char) -> Bool) -> Int {
   claim result >= start and every at in start..result { 0 <= at < text.size and test(text[at]) }
+  claim result >= text.size or not test(text[result])
 
   var at = start
   while at < text.size and test(text[at]) { at += 1 }
