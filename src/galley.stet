@@ -96,6 +96,15 @@ pub spec fn tied_runs_fit(pieces: [Piece], column: Int) -> Bool {
   }
 }
 
+// A tie that's asked for is refused only if its run would be too wide.
+pub spec fn ties_all_that_fit(pieces: [Piece], roles: [Role], column: Int) -> Bool {
+  roles.size == pieces.size and every at, piece in pieces {
+    if roles[at] is :tie and piece.token.kind is :space and piece.mark != '\u{a0}' {
+      last_run_width(pieces[..at]) + 1 + next_run_width(pieces[at + 1..]) > column
+    }
+  }
+}
+
 // Gives each token its mark. Ties are made from left to right, wherever the run that results is no
 // wider than the column.
 pub fn compose(story: [Token], roles: [Role], column: Int) -> List<Piece> {
@@ -104,13 +113,7 @@ pub fn compose(story: [Token], roles: [Role], column: Int) -> List<Piece> {
   claim result.size == story.size
   claim every at in 0..story.size { result[at].token == story[at] and is_faithful(result[at]) }
   claim tied_runs_fit(result, column)
-
-  // A tie that's asked for is refused only if its run would be too wide.
-  claim every at in 0..story.size {
-    if roles[at] is :tie and story[at].kind is :space and result[at].mark != '\u{a0}' {
-      last_run_width(result[..at]) + 1 + next_run_width(result[at + 1..]) > column
-    }
-  }
+  claim ties_all_that_fit(result, roles, column)
 
   untied = List.filled_by(story.size, at => Piece {
     token: story[at],

@@ -3,6 +3,7 @@
 import ./dashes
 import ./faults { Fault }
 import ./galley { Role }
+import ./promises { Part, Working }
 import ./punctuation { is_set_from, wording }
 import ./quotes
 import ./scan
@@ -11,29 +12,57 @@ import ./style { Sheet }
 import ./ties
 import ./tokens { Passage }
 
-pub data Outcome { printed: List<Char>, faults: List<Fault> }
+pub data Outcome { printed: List<Char>, faults: List<Fault>, parts: ProofOnly<List<Part>> }
+
+// The faults' offsets count from the start of the story.
+pub data SetStory { printed: List<Char>, faults: List<Fault>, working: ProofOnly<Working> }
 
 pub fn set_copy(typed: [Char], sheet: Sheet, is_wrapped: Bool = false) -> Outcome {
+  // Nothing changes but by one of the listed replacements, so no letter or digit does.
   claim is_set_from(typed, result.printed)
   claim wording(result.printed) == wording(typed) by {
     punctuation.setting_keeps_wording(typed, result.printed)
   }
 
-  var whole = Outcome { printed: [], faults: [] }, offset = 0
+  // The result is that of setting each story by itself, and nothing more.
+  claim result.parts.map(part => part.story) == stories.split(typed)
+  claim every part in result.parts { part.set == set_story(part.story.body, sheet, is_wrapped) }
+  claim result.printed == promises.printed_in_turn(result.parts)
+  claim result.faults.map(fault => (fault.offset, fault.problem))
+    == promises.faults_in_turn(result.parts)
+
+  // Whatever the scanner takes for a tag or an address is printed as it was typed.
+  claim every part in result.parts {
+    promises.keeps_tags_and_addresses(part.set, scan.scan(part.story.body, is_wrapped))
+  }
+
+  // No tie overfills the column, and none is refused for another reason.
+  claim every part in result.parts { promises.respects_column(part.set, sheet.column) }
+
+  var whole = Outcome { printed: [], faults: [], parts: proof_only([]) }, offset = 0
   all = stories.split(typed)
   for at, story in all {
     invariant is_set_from(stories.joined(all[..at]), whole.printed)
-
-    outcome = set_story(story.body, sheet, is_wrapped)
-    spec done = stories.joined(all[..at])
-    proof punctuation.settings_join(done, whole.printed, story.body, outcome.printed)
-    whole.printed.extend(outcome.printed)
-    proof punctuation.copying_is_setting(done + story.body, whole.printed, story.ending)
-    whole.printed.extend(story.ending)
-    for fault in outcome.faults {
-      whole.faults.push(Fault { ..fault, offset: offset + fault.offset })
+    invariant whole.parts.size == at and every i in 0..at { whole.parts[i].story == all[i] }
+    invariant every part in whole.parts {
+      part.set == set_story(part.story.body, sheet, is_wrapped)
+        and promises.keeps_tags_and_addresses(part.set, scan.scan(part.story.body, is_wrapped))
+        and promises.respects_column(part.set, sheet.column)
     }
 
+    invariant whole.printed == promises.printed_in_turn(whole.parts)
+    invariant whole.faults.map(fault => (fault.offset, fault.problem))
+      == promises.faults_in_turn(whole.parts)
+    invariant offset == whole.parts.sum(part => part.story.body.size + part.story.ending.size)
+
+    set = set_story(story.body, sheet, is_wrapped)
+    spec done = stories.joined(all[..at])
+    proof punctuation.settings_join(done, whole.printed, story.body, set.printed)
+    whole.printed.extend(set.printed)
+    proof punctuation.copying_is_setting(done + story.body, whole.printed, story.ending)
+    whole.printed.extend(story.ending)
+    whole.faults.append(set.faults.map(fault => Fault { ..fault, offset: offset + fault.offset }))
+    whole.parts = proof_only(whole.parts + [Part { story, set }])
     offset += story.body.size + story.ending.size
   }
 
@@ -41,9 +70,10 @@ pub fn set_copy(typed: [Char], sheet: Sheet, is_wrapped: Bool = false) -> Outcom
 }
 
 // This is given nothing of the other stories, so they can't affect it.
-fn set_story(story: [Char], sheet: Sheet, is_wrapped: Bool) -> Outcome {
+fn set_story(story: [Char], sheet: Sheet, is_wrapped: Bool) -> SetStory {
   claim is_set_from(story, result.printed)
-  claim before galley.print(set) { galley.tied_runs_fit(set, sheet.column) }
+  claim promises.keeps_tags_and_addresses(result, scan.scan(story, is_wrapped))
+  claim promises.respects_column(result, sheet.column)
 
   passage = Passage { tokens: scan.scan(story, is_wrapped) }
   var roles = List.filled(passage.tokens.size, Role.as_typed)
@@ -52,5 +82,9 @@ fn set_story(story: [Char], sheet: Sheet, is_wrapped: Bool) -> Outcome {
   ties.choose(passage, sheet, edit roles)
   pieces = galley.compose(passage.tokens, roles, sheet.column)
   proof galley.page_is_set_from(passage.tokens, pieces)
-  Outcome { printed: galley.print(pieces), faults: found.faults }
+  SetStory {
+    printed: galley.print(pieces),
+    faults: found.faults,
+    working: proof_only(Working { pieces, roles }),
+  }
 }
