@@ -10,6 +10,13 @@ pub table Problem | message: Str {
 // `offset` counts the characters before the mark that's at fault.
 pub data Fault { offset: Int, problem: Problem }
 
+// Whether the faults are in the order of the copy, and each is at one of its quote marks.
+pub spec fn are_at_marks(faults: [Fault], typed: [Char]) -> Bool {
+  (every fault in faults {
+    typed.get(fault.offset) is some('\'' | '"' | '`' | '‘' | '’' | '“' | '”')
+  }) and every i in 1..faults.size { faults[i - 1].offset <= faults[i].offset }
+}
+
 const excerpt_size = 30
 
 // One line for each fault, such as `3:12: this quotation is never closed: "We will`. The faults

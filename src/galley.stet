@@ -81,7 +81,7 @@ spec fn next_run_width(pieces: [Piece]) -> Int {
   if is_break(first) { 0 } else { printed_text(first).size + next_run_width(pieces[1..]) }
 }
 
-spec fn printed_text(piece: Piece) -> [Char] {
+pub spec fn printed_text(piece: Piece) -> [Char] {
   if piece.mark is some(mark) { [mark] } else { piece.token.text }
 }
 
@@ -112,6 +112,10 @@ pub fn compose(story: [Token], roles: [Role], column: Int) -> List<Piece> {
   proved require every at in 0..story.size { is_short_enough(story[at], roles[at]) }
   claim result.size == story.size
   claim every at in 0..story.size { result[at].token == story[at] and is_faithful(result[at]) }
+  claim every at in 0..story.size {
+    roles[at] is :tie or result[at].mark == mark_for(story[at].kind, roles[at])
+  }
+
   claim tied_runs_fit(result, column)
   claim ties_all_that_fit(result, roles, column)
 
@@ -126,6 +130,7 @@ pub fn compose(story: [Token], roles: [Role], column: Int) -> List<Piece> {
     invariant tied_runs_fit(pieces, column)
     invariant if last_run_is_tied(pieces) { run + next_run_width(untied[at..]) <= column }
     invariant every i in 0..at { only_adds_tie(untied[i], pieces[i]) }
+    invariant every i in 0..at { roles[i] is :tie or pieces[i] == untied[i] }
     invariant every i in 0..at {
       if roles[i] is :tie and story[i].kind is :space and pieces[i].mark != '\u{a0}' {
         last_run_width(pieces[..i]) + 1 + next_run_width(untied[i + 1..]) > column

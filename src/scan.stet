@@ -3,7 +3,7 @@
 import ./addresses
 import ./chars { is_at, skip }
 import ./tags
-import ./tokens { Kind, Token, holds_only, typed_text }
+import ./tokens { Kind, Token, are_in_place, holds_only }
 
 type Scanner {
   story: [Char],
@@ -14,20 +14,14 @@ type Scanner {
 
 // In copy that `is_wrapped`, a paragraph may have several lines.
 pub fn scan(story: [Char], is_wrapped: Bool) -> List<Token> {
-  claim typed_text(result) == story
+  claim are_in_place(result, story)
   claim result.last()?.kind == :paragraph_end
-  claim every at, token in result {
-    token.offset == typed_text(result[..at]).size + token.tags.size
-  }
 
   var scanner = Scanner { story, is_wrapped, address_finder: addresses.Finder.new(story) }
   var tag_finder = tags.Finder.new(story), found = List<Token>()
   var start = 0, at = 0  // The tags that no token has taken yet are between these.
   while at < story.size {
-    invariant typed_text(found) == story[..start]
-    invariant every i, token in found {
-      token.offset == typed_text(found[..i]).size + token.tags.size
-    }
+    invariant are_in_place(found, story[..start])
 
     if tag_finder.tag_at(at) is some(tag) {
       at = tag.end

@@ -35,6 +35,15 @@ pub spec fn typed_text(tokens: [Token]) -> [Char] {
   tokens.flat_map(token => token.tags + token.text)
 }
 
+// Whether the tokens spell the story, and each one's offset is where its text starts.
+pub spec fn are_in_place(tokens: [Token], story: [Char]) -> Bool {
+  typed_text(tokens) == story and every at, token in tokens {
+    token.offset == typed_text(tokens[..at]).size + token.tags.size
+      and token.offset + token.text.size <= story.size
+      and story[token.offset..token.offset + token.text.size] == token.text
+  }
+}
+
 // What may be replaced holds only marks, and what ends a run holds only white space. Outside an
 // address, no quote mark or white space is hidden in any other token.
 pub spec fn holds_only(kind: Kind, text: [Char]) -> Bool {

@@ -1,7 +1,7 @@
 // Sets the punctuation of copy.
 
 import ./dashes
-import ./faults { Fault }
+import ./faults { Fault, are_at_marks }
 import ./galley { Role }
 import ./promises { Part, Working }
 import ./punctuation { is_set_from, wording }
@@ -39,6 +39,13 @@ pub fn set_copy(typed: [Char], sheet: Sheet, is_wrapped: Bool = false) -> Outcom
   // No tie overfills the column, and none is refused for another reason.
   claim every part in result.parts { promises.respects_column(part.set, sheet.column) }
 
+  // Each opening mark that's printed is closed, or goes on in the next paragraph, or is reported.
+  claim every part in result.parts {
+    promises.reports_unclosed(part.set, part.story.body, scan.scan(part.story.body, is_wrapped))
+  }
+
+  claim are_at_marks(result.faults, typed)
+
   var whole = Outcome { printed: [], faults: [], parts: proof_only([]) }, offset = 0
   all = stories.split(typed)
   for at, story in all {
@@ -48,12 +55,20 @@ pub fn set_copy(typed: [Char], sheet: Sheet, is_wrapped: Bool = false) -> Outcom
       part.set == set_story(part.story.body, sheet, is_wrapped)
         and promises.keeps_tags_and_addresses(part.set, scan.scan(part.story.body, is_wrapped))
         and promises.respects_column(part.set, sheet.column)
+        and promises.reports_unclosed(
+          part.set,
+          part.story.body,
+          scan.scan(part.story.body, is_wrapped),
+        )
     }
 
     invariant whole.printed == promises.printed_in_turn(whole.parts)
     invariant whole.faults.map(fault => (fault.offset, fault.problem))
       == promises.faults_in_turn(whole.parts)
     invariant offset == whole.parts.sum(part => part.story.body.size + part.story.ending.size)
+
+    invariant offset == stories.joined(all[..at]).size
+    invariant are_at_marks(whole.faults, stories.joined(all[..at]))
 
     set = set_story(story.body, sheet, is_wrapped)
     spec done = stories.joined(all[..at])
@@ -74,6 +89,8 @@ fn set_story(story: [Char], sheet: Sheet, is_wrapped: Bool) -> SetStory {
   claim is_set_from(story, result.printed)
   claim promises.keeps_tags_and_addresses(result, scan.scan(story, is_wrapped))
   claim promises.respects_column(result, sheet.column)
+  claim promises.reports_unclosed(result, story, scan.scan(story, is_wrapped))
+  claim are_at_marks(result.faults, story)
 
   passage = Passage { tokens: scan.scan(story, is_wrapped) }
   var roles = List.filled(passage.tokens.size, Role.as_typed)
@@ -85,6 +102,6 @@ fn set_story(story: [Char], sheet: Sheet, is_wrapped: Bool) -> SetStory {
   SetStory {
     printed: galley.print(pieces),
     faults: found.faults,
-    working: proof_only(Working { pieces, roles }),
+    working: proof_only(Working { pieces, roles, ends: found.ends }),
   }
 }
