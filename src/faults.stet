@@ -19,28 +19,77 @@ pub spec fn are_at_marks(faults: [Fault], typed: [Char]) -> Bool {
 
 const excerpt_size = 30
 
-// One line for each fault, such as `3:12: this quotation is never closed: "We will`. The faults
-// have to be in order.
-pub fn describe(typed: [Char], faults: [Fault]) -> List<Text> {
-  var lines = List<Text>(), line_number = 1, at = 0
-  var line_start = if typed.first() == '\u{feff}' { 1 } else { 0 }
-  for fault in faults {
-    while at < fault.offset {
-      if chars.is_line_end(typed[at]) {
-        at = chars.after_line_end(typed, at)
-        line_start = at
-        line_number += 1
-      } else {
-        at += 1
-      }
-    }
+// Both count from 1.
+data Place { line: Int, column: Int }
 
-    column = fault.offset - line_start + 1
-    shown = excerpt(fault.problem, typed[line_start..], column - 1)
-    lines.push("{line_number}:{column}: {fault.problem.message}: {Text.from_chars(shown)}")
+// Whether the character at `at` is the last of an LF, a CR LF or a CR.
+spec fn ends_line(typed: [Char], at: Int) -> Bool {
+  typed.get(at) == '\n' or (typed.get(at) == '\r' and typed.get(at + 1) != '\n')
+}
+
+// Where an editor shows the character at `offset`.
+spec fn is_place_of(place: Place, typed: [Char], offset: Int) -> Bool {
+  start = offset - place.column + 1
+  first_start = if typed.first() == '\u{feff}' and offset > 0 { 1 } else { 0 }
+  place.line == 1 + range_list(0, offset).count(at => ends_line(typed, at))
+    and first_start <= start <= offset
+    and (start == first_start or ends_line(typed, start - 1))
+    and every at in start..offset { not ends_line(typed, at) }
+}
+
+spec fn is_report_of(line: Str, fault: Fault, place: Place) -> Bool {
+  line.starts_with("{place.line}:{place.column}: {fault.problem.message}: ")
+}
+
+// One line for each fault, such as `3:12: this quotation is never closed: "We will`.
+pub fn describe(typed: [Char], faults: [Fault]) -> List<Text> {
+  proved require are_at_marks(faults, typed)
+  claim result.size == faults.size
+  claim every i in 0..faults.size {
+    any place: Place {
+      is_place_of(place, typed, faults[i].offset) and is_report_of(result[i], faults[i], place)
+    }
   }
 
-  lines
+  places = locate(typed, faults)
+  List.filled_by(faults.size, i => report(typed, faults[i], places[i]))
+}
+
+fn locate(typed: [Char], faults: [Fault]) -> List<Place> {
+  proved require are_at_marks(faults, typed)
+  claim result.size == faults.size
+  claim every i in 0..faults.size { is_place_of(result[i], typed, faults[i].offset) }
+
+  var places = List<Place>(), place = Place { line: 1, column: 1 }, at = 0
+  for index, fault in faults {
+    invariant places.size == index and at == if index == 0 { 0 } else { faults[index - 1].offset }
+    invariant is_place_of(place, typed, at)
+    invariant every i in 0..index { is_place_of(places[i], typed, faults[i].offset) }
+
+    while at < fault.offset {
+      invariant 0 <= at <= fault.offset and is_place_of(place, typed, at)
+
+      if chars.is_line_end(typed[at]) and chars.after_line_end(typed, at) == at + 1 {
+        place = Place { line: place.line + 1, column: 1 }
+      } else if at > 0 or typed[at] != '\u{feff}' {
+        place.column += 1
+      }
+
+      at += 1
+    }
+
+    places.push(place)
+  }
+
+  places
+}
+
+fn report(typed: [Char], fault: Fault, place: Place) -> Text {
+  claim is_report_of(result, fault, place)
+
+  before = place.column - 1
+  shown = excerpt(fault.problem, typed[fault.offset - before..], before)
+  "{place.line}:{place.column}: {fault.problem.message}: {Text.from_chars(shown)}"
 }
 
 // The start of what an opening mark quotes, or the end of what a closing mark does.
