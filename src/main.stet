@@ -46,6 +46,23 @@ fn read_sheet(file: cli.File?) -> Sheet {
 }
 
 fn run(options: Options) -> u8 {
+  // What's printed is the copy that was read, set as the options ask.
+  claim before typeset.set_copy(typed, sheet, is_wrapped) {
+    is_wrapped == options.wrapped
+      and (any read_copy(_) returned contents { typed == contents })
+      and any read_sheet(_) returned given {
+        identical(sheet, Sheet { ..given, column: options.column else given.column })
+      }
+  }
+
+  claim if succeeds {
+    any typeset.set_copy(_, _, _) returned outcome {
+      io.printed() == Text.from_chars(outcome.printed).bytes
+        and result == if outcome.faults.is_empty() { 0 } else { 1 }
+        and io.print_error.calls.size == outcome.faults.size
+    }
+  }
+
   var sheet = read_sheet(options.style)
   if options.column is some(column) { sheet.column = column }
 
