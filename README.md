@@ -37,23 +37,47 @@ replaces it, `+=` adds to it and `-=` takes from it. Capitals matter.
 
 ## What's proved
 
-For any copy and any style sheet:
+These hold for any copy and any style sheet, with or without `--wrapped`, in any run that finishes.
+The claims are on `set_copy` in src/typeset.stet, and are about the text and the faults that it
+returns. The one about where stories are cut is on `stories.split`.
 
-- Apart from quote marks, primes, hyphens, dashes and spaces, the copy that's set has exactly the
-  characters that were typed, in the same order. So no letter or digit changes.
-- Whatever was recognized as a style tag or a web address is printed as it was typed. Recognizing
-  them is only tested.
-- A run that's given a nonbreaking space is no wider than the column, counting the printed
-  characters outside tags. A nonbreaking space that a rule asks for is left out only if it would
-  break that limit.
+- **Only marks change.** The printed copy is the typed copy with only these replacements: a straight
+  quote by a curly mark or a prime of the same weight (a doubled single may become one double), one
+  to three hyphens by a dash, and one space by a nonbreaking one. Nothing else is changed, added,
+  lost or moved, not even a space.
+- **Tags and addresses are kept.** Whatever was recognized as a style tag or a web address is printed
+  in its place, as it was typed. Outside them, no straight quote is left. Recognizing them is only
+  tested.
+- **The column isn't overfilled.** A run that's given a nonbreaking space is no wider than the column,
+  counting the printed characters outside tags. One that a rule asks for is left out only if it would
+  break that limit. Which tags end a line, and so a run, is only tested.
+- **An unclosed quotation is reported.** Each opening mark that's printed outside a tag or an address
+  has a closing mark of its weight later in its paragraph, or is repeated at the head of the next
+  paragraph, or is reported as never closed. No mark does that for two quotations. Whether a mark
+  should open, close or be an apostrophe is only tested, and so is finding a paragraph's end.
+- **Stories don't affect each other.** The copy is cut at every form feed and end line, and nowhere
+  else. The printed text and the faults are exactly those of setting each story by itself.
+
+Two more are on `faults.describe`, and on `run` in src/main.stet:
+
+- **A report says where.** Reports are in order, and each starts with the line and column at which
+  a quote mark was typed, and then what's wrong. For an unclosed quotation, that's its opening mark.
+- **The command prints what was set.** It sets the copy with the sheet and the options that it read.
+  Unless it fails, it prints exactly the result, writes one message for each fault, and exits with 0
+  if there was none and with 1 otherwise.
 
 ## What's only tested
 
 - Which mark each quote or hyphen becomes, and which spaces should be nonbreaking. There are
   examples, and generated speeches whose right marks are known.
-- That an unclosed quotation is reported, that one story can't affect another, and that setting
-  copy twice changes nothing more. These are tried on generated copy too.
-- Reading the options, the sheet and the copy, and writing the result.
+- That sound quotations aren't reported, and that a stray closing mark is. Those speeches have known
+  faults too, and each report's line and column is checked.
+- Recognizing tags and addresses. Both are generated from their syntax, and put in generated copy.
+- That setting copy twice changes nothing more, on generated copy, sheets and broken tags. NOTES.md
+  has the one exception that's known.
+- That the program neither crashes nor takes too long.
+- Reading the options, the sheet and the copy, the excerpt in a report, and that the messages written
+  are those reports.
 
 ## What it can't tell
 
@@ -65,6 +89,8 @@ Some copy reads two ways, so a proofreader is still needed.
   closing mark, that isn't reported either. The same goes for a possessive, as in `'the players' union`.
 - A phone number with round figures and no word such as "call" before it, like 800-1200, is taken
   for a range.
+- A line that starts with a handle and reaches a colon, like `@mayor's reply--at 9:30`, is taken to
+  start with a paragraph style. Its marks are left as typed up to the colon, and aren't reported.
 
 It sets about 30 MB of copy a second. It holds the copy in memory, at about 9 bytes a character,
 and about 70 for the story that it's working on.
