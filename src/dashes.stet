@@ -17,8 +17,6 @@ pub fn choose(story: Passage, scores: ScoreMark, edit roles: [Role]) {
   claim only_adds_dashes(story.tokens, old roles, roles)
 
   for at, token in story.tokens {
-    invariant only_adds_dashes(story.tokens, old roles, roles)
-
     if token.kind is :hyphens and is_dash(story, at) {
       roles[at] = if spans_figures(story, at) { :en_dash } else { :em_dash }
     } else if scores is :en_dash {

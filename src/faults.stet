@@ -64,11 +64,8 @@ fn locate(typed: [Char], faults: [Fault]) -> List<Place> {
   for index, fault in faults {
     invariant places.size == index and at == if index == 0 { 0 } else { faults[index - 1].offset }
     invariant is_place_of(place, typed, at)
-    invariant every i in 0..index { is_place_of(places[i], typed, faults[i].offset) }
 
     while at < fault.offset {
-      invariant 0 <= at <= fault.offset and is_place_of(place, typed, at)
-
       if chars.is_line_end(typed[at]) and chars.after_line_end(typed, at) == at + 1 {
         place = Place { line: place.line + 1, column: 1 }
       } else if at > 0 or typed[at] != '\u{feff}' {

@@ -127,7 +127,6 @@ pub fn compose(story: [Token], roles: [Role], column: Int) -> List<Piece> {
   var pieces = List<Piece>(), run = 0
   for at, piece in untied {
     invariant pieces.size == at and run == last_run_width(pieces)
-    invariant tied_runs_fit(pieces, column)
     invariant if last_run_is_tied(pieces) { run + next_run_width(untied[at..]) <= column }
     invariant every i in 0..at { only_adds_tie(untied[i], pieces[i]) }
     invariant every i in 0..at { roles[i] is :tie or pieces[i] == untied[i] }
@@ -200,9 +199,7 @@ pub proof fn page_is_set_from(story: [Token], pieces: [Piece]) {
       (typed_text(story[..last]), page_text(pieces[..last]), story[last])
     page_is_set_from(story[..last], pieces[..last])
     punctuation.copying_is_setting(typed, printed, token.tags)
-    if pieces[last].mark is some(mark) {
-      punctuation.settings_join(typed + token.tags, printed + token.tags, token.text, [mark])
-    } else {
+    if pieces[last].mark is none {
       punctuation.copying_is_setting(typed + token.tags, printed + token.tags, token.text)
     }
   }

@@ -48,9 +48,8 @@ pub fn choose(story: Passage, edit roles: [Role]) -> Findings {
 
   var tracker = Tracker { story, ends: proof_only(story.tokens.map(_ => none)) }, at = 0
   while at < story.tokens.size {
-    invariant 0 <= at <= story.tokens.size
+    // Each opening mark so far is answered, reported or still open, and none is open at the end.
     invariant tracker.is_sound(roles) and tracker.is_pending_at(at)
-    invariant is_read_to(story.tokens, roles, at)
     invariant at < story.tokens.size or tracker.open.is_empty()
 
     token = story.tokens[at]
@@ -80,12 +79,7 @@ fn Tracker.next_paragraph(edit self, edit roles: [Role], end: Int) -> Int {
   @end_those_over(edit roles)
 
   var at = end
-  while at < @story.tokens.size and @story.at(at).is_blank() {
-    invariant end <= at <= story.size
-    invariant every i in end..at { is_gap_or_mark(story[i]) and not is_mark(story[i]) }
-
-    at += 1
-  }
+  while at < @story.tokens.size and @story.at(at).is_blank() { at += 1 }
 
   var depth = 0
   while depth < @open.size and @goes_on(@open[depth], at) {
@@ -114,14 +108,8 @@ fn Tracker.end_those_over(edit self, edit roles: [Role]) {
 
   all = @open.take()
   for index, quotation in all {
-    invariant @has_valid_record(roles) and reads_nothing(old roles, roles)
     invariant are_open(@story.tokens, roles, @open) and are_open(@story.tokens, roles, all[index..])
     invariant every kept in @open { all[..index].has(kept) }
-    invariant every kept in @open {
-      every i in index..all.size {
-        if all[i].spare_closing is some(spare) { not has_spare_at(kept, spare.at) }
-      }
-    }
 
     invariant every i in 0..roles.size {
       if roles[i] is :opening { (old roles)[i] is :opening }
@@ -270,10 +258,6 @@ fn Tracker.end_down_to(edit self, edit roles: [Role], depth: Int) {
 
   while @open.size > depth and @open.pop() is some(quotation) {
     invariant @is_sound(roles) and reads_nothing(old roles, roles)
-    invariant depth <= @open.size <= old @open.size and @open == (old @open)[..@open.size]
-    invariant every i in 0..roles.size {
-      roles[i] == (old roles)[i] or any other in old @open { has_spare_at(other, i) }
-    }
 
     @end(edit roles, quotation)
   }

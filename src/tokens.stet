@@ -72,7 +72,6 @@ pub fn Token.spells(self, text: Str) -> Bool {
 
   var rest = text
   for at, c in @text {
-    invariant if at == 0 { rest == text }
     invariant if at > 0 and text.size == 1 {
       at == 1 and rest.is_empty() and Int(@text[0]) == text[0]
     }

@@ -49,24 +49,10 @@ pub fn set_copy(typed: [Char], sheet: Sheet, is_wrapped: Bool = false) -> Outcom
   var whole = Outcome { printed: [], faults: [], parts: proof_only([]) }, offset = 0
   all = stories.split(typed)
   for at, story in all {
-    invariant is_set_from(stories.joined(all[..at]), whole.printed)
-    invariant whole.parts.size == at and every i in 0..at { whole.parts[i].story == all[i] }
-    invariant every part in whole.parts {
-      part.set == set_story(part.story.body, sheet, is_wrapped)
-        and promises.keeps_tags_and_addresses(part.set, scan.scan(part.story.body, is_wrapped))
-        and promises.respects_column(part.set, sheet.column)
-        and promises.reports_unclosed(
-          part.set,
-          part.story.body,
-          scan.scan(part.story.body, is_wrapped),
-        )
-    }
-
     invariant whole.printed == promises.printed_in_turn(whole.parts)
     invariant whole.faults.map(fault => (fault.offset, fault.problem))
       == promises.faults_in_turn(whole.parts)
     invariant offset == whole.parts.sum(part => part.story.body.size + part.story.ending.size)
-
     invariant offset == stories.joined(all[..at]).size
     invariant are_at_marks(whole.faults, stories.joined(all[..at]))
 
