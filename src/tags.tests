@@ -20,6 +20,21 @@ test "a tag comes out as it went in, and the text around it is set" {
   expect set("yes--{tag}no--{tag}") == "yes—{tag}no—{tag}"
 }
 
+test "a tag may be wrapped before any of its parts" {
+  expect is_unchanged(
+    each(
+      "<iframe src=\"a--b\"\n  allowfullscreen>",
+      "<input\n  disabled\n  value=\"a--b\">",
+      "<img src=\"a\"\n  photo_id=\"21-14\"\n  alt = \"b\">",
+      "<!DOCTYPE nitf PUBLIC \"-//IPTC//DTD NITF 3.4//EN\"\n  \"nitf.dtd\">",
+    )
+  )
+}
+
+test "a broken tag doesn't expose a sound one after it" {
+  expect is_unchanged("<a href=\"x>Go <a\n  href=\"a--b\">")
+}
+
 test "a comment that's never closed ends at its bracket, as any tag would" {
   expect set("yes--<!-- a -- b>no--") == "yes—<!-- a -- b>no—"
   expect set("Mr. Lee<!--note>", "column = 7") == "Mr.\u{a0}Lee<!--note>"
