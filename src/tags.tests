@@ -113,11 +113,36 @@ table Opener   | text: Str {
   xpress_box   | "<&"
 }
 
-data Attribute { starts_line: Bool, is_single: Bool, value: List<Filling> }
+table Gap  | text: Str {
+  space    | " "
+  line     | "\n"
+  indented | " \r\n\t"
+}
+
+table Name   | text: Str {
+  plain      | "hidden"
+  hyphenated | "data-x"
+  prefixed   | "xml:lang"
+  underscore | "photo_id"
+  dotted     | "date.2"
+}
+
+// The gaps are those before and after the equals sign.
+type Value = absent | bare | quoted(Gap?, Gap?, is_single: Bool, List<Filling>)
+
+data Attribute { gap: Gap, name: Name, value: Value }
 
 fn Attribute.text(self) -> Text {
-  quote = if @is_single { "'" } else { "\"" }
-  "{if @starts_line { "\n" } else { " " }}data-x={quote}{filled(@value, quote)}{quote}"
+  value = match @value {
+    :absent => ""
+    :bare => "=21-14"
+    :quoted(before, after, is_single, text) => {
+      quote = if is_single { "'" } else { "\"" }
+      "{before?.text else ""}={after?.text else ""}{quote}{filled(text, quote)}{quote}"
+    }
+  }
+
+  "{@gap.text}{@name.text}{value}"
 }
 
 type Sample =
@@ -125,6 +150,7 @@ type Sample =
   | definition(List<Filling>, List<Filling>)
   | code(Opener, List<Filling>)
   | element(List<Attribute>)
+  | doctype(Gap, List<(Gap, List<Filling>)>)
   | comment(List<Filling>)
 
 fn Sample.text(self) -> Text {
@@ -135,6 +161,10 @@ fn Sample.text(self) -> Text {
       "\n@{filled(name, barred_in_name)}=[S\"{filled(parent, "{barred_in_name}]")}\",\"\"]"
     :code(opener, rest) => "{opener.text}{filled(rest, "<>\r\n")}>"
     :element(attributes) => "<span{attributes.map(attribute => attribute.text()).join("")}>"
+    :doctype(gap, ids) => {
+      quoted = ids.map(((before, id)) => "{before.text}\"{filled(id, "\"<>")}\"")
+      "<!DOCTYPE html{gap.text}PUBLIC{quoted.join("")}>"
+    }
     :comment(text) => "<!-- {filled(text, "").replace("->", "- >")} -->"
   }
 }
@@ -154,4 +184,10 @@ test "any tag is kept, whatever is around it" (
   // Without the word, two slashes could follow a style's colon, and make it an address's.
   tag = sample.text()
   expect set("{joined(before)}{tag}a{joined(after)}", "", is_wrapped).contains(tag)
+}
+
+test "any element is kept after a tag whose value is never closed" (attributes: List<Attribute>) {
+  tag = Sample.element(attributes).text()
+  expect set("<a href={each("\"", "'")}x>Go <b\nid=\"a\" class='b'>{tag}").ends_with(tag)
+  if not tag.has('\'') { expect set("<a href='x>Go {tag} players' <i>").contains(tag) }
 }
