@@ -58,6 +58,8 @@ Nonbreaking spaces
 
 Tags and addresses
 - A tag in angle brackets starts with a letter or one of `/!?_$@*\+&`, so `<5--not >6` is text.
+- A tag may go on over several lines if it has an attribute with a value, or is a comment or a
+  declaration such as `<!DOCTYPE …>`.
 - A comment that's never closed by `-->` ends at its first `>`, as any other tag does.
 - A style's name may hold anything but a double quote mark, a line's end or one of `:=@<`.
 - Tags such as `<p>`, `<li>` and `<ParaStyle:…>` end a paragraph, and `<br>` ends a line.

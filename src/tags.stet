@@ -12,7 +12,7 @@ const paragraph_tags = chars.word_set(
 
 // A search that fails may have read far ahead. It isn't repeated over the same text, so that the
 // time stays in proportion to the story's length.
-pub type Finder { story: [Char], has_comment_end: Bool = true, no_values_before: Int = 0 }
+pub type Finder { story: [Char], has_comment_end: Bool = true, value_ends: Set<Int> = Set() }
 
 pub fn Finder.new(story: [Char]) -> Finder { Finder { story } }
 
@@ -70,9 +70,7 @@ fn Finder.comment_end(edit self, start: Int) -> Int? {
 
 // Reads a tag whose quoted values may hold angle brackets, and which may go on over several lines.
 fn Finder.end_with_values(edit self, start: Int) -> Int? {
-  if start < @no_values_before { return none }
-
-  var at = start + 1, awaits_value = false
+  var at = start + 1, awaits_value = false, has_value = false
   while @story.get(at) is some(c) and c != '<' {
     if c == '>' { return at + 1 }
 
@@ -84,16 +82,18 @@ fn Finder.end_with_values(edit self, start: Int) -> Int? {
       // Otherwise the value was never closed, and that quote belongs to something else.
       is_closed = not value.has('>') or is_at(@story, at, after => after.is_space())
       if not is_closed and not ends_tag(@story, at) { break }
-    } else if chars.is_line_end(c) {
-      at = skip(@story, at, blank => blank.is_space())
-      if not awaits_value and not resumes_tag(@story, at) { break }
+
+      // An earlier search that got this far has failed, and this one would go the same way.
+      if not @value_ends.add(at) { break }
+    } else if chars.is_line_end(c) and not awaits_value {
+      at = try after_wrapped_names(@story, at, has_value)
     } else {
       at += 1
+      has_value = has_value or c == '='
       awaits_value = c == '=' or (awaits_value and c.is_space())
     }
   }
 
-  @no_values_before = at
   none
 }
 
@@ -101,16 +101,24 @@ fn ends_tag(story: [Char], at: Int) -> Bool {
   has_at(story, at, ">") or has_at(story, at, "/>") or has_at(story, at, "?>")
 }
 
-// Whether a line starts with an attribute or a tag's end. If it doesn't, the `<` on the line
-// before was only text.
-fn resumes_tag(story: [Char], at: Int) -> Bool {
-  name_end = skip(story, at, c => chars.is_letter_or_figure(c) or c is '-' | ':')
-  has_at(story, name_end, "=") or ends_tag(story, at)
+// A tag goes on past a line's end only if attributes' names follow, up to a value or the tag's end.
+// Bare names could be a sentence's words, so they count only in a tag that has a value too.
+fn after_wrapped_names(story: [Char], line_end: Int, has_value: Bool) -> Int? {
+  names = skip(story, line_end, c => c.is_space())
+  end = skip(story, names, c => c.is_space() or may_be_in_attribute_name(c))
+  is_last = ends_tag(story, end) and (has_value or end == names)
+  if is_last or has_at(story, end, "=") { end } else { none }
 }
 
-// Reads a tag on one line, without regard to its quotes, which may be unbalanced.
+fn may_be_in_attribute_name(c: Char) -> Bool {
+  chars.is_letter_or_figure(c) or c is '-' | ':' | '_' | '.'
+}
+
+// Reads a tag without regard to its quotes, which may be unbalanced. It has to be on one line,
+// unless it's a declaration such as <!DOCTYPE …>.
 fn plain_end(story: [Char], start: Int) -> Int? {
-  end = skip(story, start + 1, c => c is not '<' | '>' and not chars.is_line_end(c))
+  may_wrap = has_at(story, start, "<!") and is_at(story, start + 2, chars.is_letter)
+  end = skip(story, start + 1, c => c is not '<' | '>' and (may_wrap or not chars.is_line_end(c)))
   if has_at(story, end, ">") { end + 1 } else { none }
 }
 
