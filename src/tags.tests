@@ -77,6 +77,17 @@ test "a paragraph style's name may have punctuation" {
   expect set("{tag}\"Yes--no\"", "") == "{tag}“Yes—no”"
 }
 
+test "InDesign's and XPress's definitions, escapes and codes are kept" {
+  expect is_unchanged(
+    each(
+      "<DefineParaStyle:Editor's Note - Body=<Nextstyle:Body><cFont:Times>>",
+      `<ParaStyle:Head \> Deck - Two>`,
+      `@Editor's Note - 2=<Bf"Times">`,
+      `<-f"Times">`,
+    )
+  )
+}
+
 test "a line that starts with a handle is text if no style could have that name" {
   expect set(`@mayor said "no"--at 9:30`) == "@mayor said “no”—at 9:30"
   expect set("@mayor--see <CharStyle:A - B>") == "@mayor—see <CharStyle:A - B>"
