@@ -121,6 +121,7 @@ table Opener   | text: Str {
   xpress_rule  | "<*"
   xpress_char  | "<\\"
   xpress_raise | "<+"
+  xpress_lower | "<-f"
   xpress_box   | "<&"
 }
 
@@ -159,6 +160,8 @@ fn Attribute.text(self) -> Text {
 type Sample =
   | paragraph_style(List<Filling>)
   | definition(List<Filling>, List<Filling>)
+  | character_definition(List<Filling>)
+  | indesign_style(List<Filling>, is_definition: Bool)
   | code(Opener, List<Filling>)
   | element(List<Attribute>)
   | doctype(Gap, List<(Gap, List<Filling>)>)
@@ -170,6 +173,11 @@ fn Sample.text(self) -> Text {
     :paragraph_style(name) => "\n@{filled(name, barred_in_name)}:"
     :definition(name, parent) =>
       "\n@{filled(name, barred_in_name)}=[S\"{filled(parent, "{barred_in_name}]")}\",\"\"]"
+    :character_definition(name) => "\n@{filled(name, barred_in_name)}=<Bf\"Times\">"
+    :indesign_style(name, is_definition) => {
+      escaped = filled(name, "\r\n").replace(`\`, `\\`).replace("<", `\<`).replace(">", `\>`)
+      if is_definition { "<DefineCharStyle:{escaped}=<cFont:Times>>" } else { "<cstyle:{escaped}>" }
+    }
     :code(opener, rest) => "{opener.text}{filled(rest, "<>\r\n")}>"
     :element(attributes) => "<span{attributes.map(attribute => attribute.text()).join("")}>"
     :doctype(gap, ids) => {
