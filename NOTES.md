@@ -8,8 +8,8 @@ SPEC.md is a short brief. These are the guesses that the owner should confirm.
 - **Where does a paragraph end?** At the end of each line, as in a layout program. Copy that was
   wrapped by hand needs `--wrapped`.
 - **What is a style tag?** A code in angle brackets, as in HTML, InDesign tagged text and XPress
-  Tags, and `@Name:` or `@Name=[…]` at the start of a line. Other square brackets are an editor's
-  insertions, and are text.
+  Tags, and `@Name:`, `@Name=[…]` or `@Name=<…>` at the start of a line. Other square brackets are
+  an editor's insertions, and are text.
 - **Is a line such as `@mayor's reply--at 9:30` a style or a sentence?** A style, up to its colon,
   since a tag that's changed does more harm than a mark that's left as typed.
 - **May a second pass differ after a tag whose quoted value is never closed?** Rules 2 and 6 collide
@@ -57,7 +57,8 @@ Nonbreaking spaces
 - A character is a Unicode code point, so an accent that's typed separately counts as one.
 
 Tags and addresses
-- A tag in angle brackets starts with a letter or one of `/!?_$@*\+&`, so `<5--not >6` is text.
+- A tag in angle brackets starts with a letter, a hyphen and a letter, or one of `/!?_$@*\+&`, so
+  `<5--not >6` is text.
 - A tag may go on over several lines if it has an attribute with a value, or is a comment or a
   declaration such as `<!DOCTYPE …>`.
 - A comment that's never closed by `-->` ends at its first `>`, as any other tag does.

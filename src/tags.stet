@@ -12,7 +12,12 @@ const paragraph_tags = chars.word_set(
 
 // A search that fails may have read far ahead. It isn't repeated over the same text, so that the
 // time stays in proportion to the story's length.
-pub type Finder { story: [Char], has_comment_end: Bool = true, value_ends: Set<Int> = Set() }
+pub type Finder {
+  story: [Char],
+  has_comment_end: Bool = true,
+  value_ends: Set<Int> = Set(),
+  no_indesign_before: Int = 0,
+}
 
 pub fn Finder.new(story: [Char]) -> Finder { Finder { story } }
 
@@ -23,21 +28,29 @@ pub fn Finder.tag_at(edit self, at: Int) -> Tag? {
     '\u{feff}' => Tag { end: at + 1 }  // A byte-order mark prints nothing, and has to be kept too.
     '@' => Tag { end: try paragraph_style_end(@story, at) }
     '<' if has_at(@story, at, "<!--") and @comment_end(at) is some(end) => Tag { end }
-    '<' if is_at(@story, at + 1, begins_tag) => {
-      end = @end_with_values(at) else try plain_end(@story, at)
+    '<' if begins_tag(@story, at + 1) => {
+      end = try @bracketed_end(at)
       Tag { end, acts_as: effect_of(@story[at..end]) }
     }
     else => none
   }
 }
 
-// XPress Tags have codes such as <$>, <@Bold>, <*C> and <\n>.
-fn begins_tag(c: Char) -> Bool {
-  chars.is_letter(c) or c is '/' | '!' | '?' | '_' | '$' | '@' | '*' | '\\' | '+' | '&'
+// XPress Tags have codes such as <$>, <@Bold>, <*C>, <\n> and <-z8>.
+fn begins_tag(story: [Char], at: Int) -> Bool {
+  is_at(story, at, c => c is '/' | '!' | '?' | '_' | '$' | '@' | '*' | '\\' | '+' | '&')
+    or is_at(story, if has_at(story, at, "-") { at + 1 } else { at }, chars.is_letter)
+}
+
+// A tag such as <o:p …> could be XML's or InDesign's, and the longer reading is the safe one.
+fn Finder.bracketed_end(edit self, start: Int) -> Int? {
+  usual = @end_with_values(start) else plain_end(@story, start)
+  indesign = @indesign_end(start) else return usual
+  max(indesign, usual else indesign)
 }
 
 // An XPress paragraph style, such as `@Body Text:`, starts its line. So does a style's definition,
-// such as `@Body Text=[S"","Normal"]`.
+// such as `@Body Text=[S"","Normal"]` or `@Lead In=<B>`.
 pub fn paragraph_style_end(story: [Char], at: Int) -> Int? {
   starts_line = at == 0 or chars.is_line_end(story[at - 1]) or story[at - 1] == '\u{feff}'
   if not starts_line or not has_at(story, at, "@") { return none }
@@ -48,7 +61,8 @@ pub fn paragraph_style_end(story: [Char], at: Int) -> Int? {
     return if has_at(story, bracket, "]") { bracket + 1 } else { none }
   }
 
-  if has_at(story, end, ":") and not has_at(story, end, "://") { end + 1 } else { none }
+  is_applied = has_at(story, end, ":") and not has_at(story, end, "://")
+  if is_applied or has_at(story, end, "=<") { end + 1 } else { none }
 }
 
 // XPress bars only a straight double mark and `:=@` from a style's name. The marks that a straight
@@ -112,6 +126,21 @@ fn after_wrapped_names(story: [Char], line_end: Int, has_value: Bool) -> Int? {
 
 fn may_be_in_attribute_name(c: Char) -> Bool {
   chars.is_letter_or_figure(c) or c is '-' | ':' | '_' | '.'
+}
+
+// InDesign escapes a bracket in a name with a backslash. A definition, such as
+// <DefineParaStyle:Body=<cFont:Times>>, is read as far as the tags that are nested in it.
+fn Finder.indesign_end(edit self, start: Int) -> Int? {
+  var at = skip(@story, start + 1, chars.is_ascii_letter)
+  if start < @no_indesign_before or not has_at(@story, at, ":") { return none }
+
+  while @story.get(at) is some(c) and c != '<' and not chars.is_line_end(c) {
+    if c == '>' or has_at(@story, at, "=<") { return at + 1 }
+    at += if c == '\\' and is_at(@story, at + 1, next => next is '<' | '>' | '\\') { 2 } else { 1 }
+  }
+
+  @no_indesign_before = at
+  none
 }
 
 // Reads a tag without regard to its quotes, which may be unbalanced. It has to be on one line,
