@@ -52,6 +52,11 @@ test "an address may touch the text around it" {
   )
 }
 
+test "a host needs no scheme if it has a port and a path, or ends with the root's dot" {
+  expect is_unchanged(each("localhost:80/a--b", "example.com./2026-27", "example.com.:80/a--b"))
+  expect set("at example.com.--or so--at 9:30/10--late") == "at example.com.—or so—at 9:30/10—late"
+}
+
 // The parts of addresses, after RFC 3986. Most would be set if they were copy.
 table Label  | text: Str {
   plain      | "news"
