@@ -111,6 +111,8 @@ type Sample =
   | url(Scheme, Host, PathStart, List<u8>)
   | site(Host)
   | page(Host, PathStart, List<u8>)
+  | rooted_page(Host, has_port: Bool, List<u8>)
+  | local_page(Label, port: u16, List<u8>)
   | email(List<u8>, Host)
 
 // A path ends with a letter here, since a period or a quote there would be the sentence's.
@@ -122,6 +124,9 @@ fn Sample.text(self) -> Text {
     }
     :site(host) => host.full_name()
     :page(host, start, path) => "{host.full_name()}{start.text}{spelled(path, in_paths)}z"
+    :rooted_page(host, has_port, path) =>
+      "{host.full_name()}.{if has_port { ":8080" } else { "" }}/{spelled(path, in_paths)}z"
+    :local_page(label, port, path) => "x{label.text}:{port}/{spelled(path, in_paths)}z"
     :email(mailbox, host) => "a{spelled(mailbox, in_mailboxes)}@{host.full_name()}"
   }
 }
