@@ -66,6 +66,7 @@ Tags and addresses
 - Tags such as `<p>`, `<li>` and `<ParaStyle:…>` end a paragraph, and `<br>` ends a line.
 - E-mail addresses and bare names such as example.com count as web addresses. Before its `@`, an
   e-mail address may have letters, digits and `._+-'&=%`.
+- With no scheme, a host of one word counts only before a port and a path, as in `intranet:80/a`.
 - Hyphens that could be part of an address stay, as in `site--example.com` or `example.com/a--and`.
 - HTML entities such as `&quot;` are kept, and aren't read as marks.
 

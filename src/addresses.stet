@@ -65,11 +65,22 @@ fn read_host(story: [Char], start: Int) -> HostSearch {
     labels += 1
     if labels > 1 { end = domain_end(story, label, at) else end }
     if labels >= 4 and starts_path(story, at) { end = at }  // as in 10.0.0.1/status
+    if has_port_and_path(story, at) and story[start..at].any(chars.is_letter) { end = at }
     if not has_at(story, at, ".") { break }
+
     at += 1
+    is_root_dot = end == at - 1 and (has_at(story, at, "/") or has_port_and_path(story, at))
+    if is_root_dot { end = at }
   }
 
   HostSearch { end, read_to: at }
+}
+
+// As after the name in localhost:80/status.
+fn has_port_and_path(story: [Char], at: Int) -> Bool {
+  has_at(story, at, ":")
+    and is_at(story, at + 1, chars.is_figure)
+    and has_at(story, skip(story, at + 1, chars.is_figure), "/")
 }
 
 fn label_end(story: [Char], start: Int) -> Int {
