@@ -57,6 +57,24 @@ test "a host needs no scheme if it has a port and a path, or ends with the root'
   expect set("at example.com.--or so--at 9:30/10--late") == "at example.com.—or so—at 9:30/10—late"
 }
 
+test "a tag inside an address doesn't end it" {
+  expect is_unchanged(
+    each(
+      "www<wbr>.example<wbr>.com<wbr>/2026-27",
+      "https://example.com/a<wbr>--b<wbr>?q=it's",
+      "www.<b>Courier</b>.com/rams--tickets",
+      "o'neil<i>@example.com</i>",
+    )
+  )
+}
+
+test "a tag parts an address from a dash or a quote that's beside it" {
+  expect set("online--<u>example.com/a</u>--free, 'Go'--'<u>desk@example.com</u>'")
+    == "online—<u>example.com/a</u>—free, ‘Go’—‘<u>desk@example.com</u>’"
+  expect set("(<u>example.com/a</u>)--and <u>example.com/a</u>'s, example.com/a<br>yes--no")
+    == "(<u>example.com/a</u>)—and <u>example.com/a</u>’s, example.com/a<br>yes—no"
+}
+
 // The parts of addresses, after RFC 3986. Most would be set if they were copy.
 table Label  | text: Str {
   plain      | "news"
