@@ -165,3 +165,32 @@ test "any address is kept, whatever is around it" (
   address = sample.text()
   expect set("{joined(before)}{address}{joined(after)}", "", is_wrapped).contains(address)
 }
+
+table Inserted   | text: Str              | is_styling: Bool {
+  html_break     | "<wbr>"                | false
+  xml_break      | "<WBR />"              | false
+  indesign_break | "<0x200B>"             | false
+  xpress_break   | `<\d>`                 | false
+  bold           | "<b>"                  | true
+  end_and_start  | "</b><span id='a--b'>" | true
+}
+
+// A place to break may go anywhere. A change of style goes where a part of the address starts or
+// ends, since beside a dash or a quote it shows that the mark is the sentence's.
+test "any address is kept with tags inside it" (sample: Sample, picks: List<(u8, Inserted)>) {
+  plain = sample.text().char_list()
+  var address = ""
+  for at, c in plain {
+    is_between_parts = at > 0
+      and plain[at - 1] is not '-' | '\''
+      and is_at(plain, if c is '.' | '/' | '@' | '?' { at + 1 } else { at }, is_letter_or_figure)
+    for (place, tag) in picks {
+      is_allowed = is_between_parts or not tag.is_styling
+      if Int(place) % plain.size == at and is_allowed { address.add(tag.text) }
+    }
+
+    address.push_char(c)
+  }
+
+  expect set("See -- \"{address}\" -- now", "") == "See — “{address}” — now"
+}
