@@ -67,6 +67,8 @@ Tags and addresses
 - E-mail addresses and bare names such as example.com count as web addresses. Before its `@`, an
   e-mail address may have letters, digits and `._+-'&=%`.
 - With no scheme, a host of one word counts only before a port and a path, as in `intranet:80/a`.
+- An address goes on through a place to break, such as `<wbr>`. It goes on through a change of style
+  too, unless a dash or a quote is there, as in `<u>example.com/a</u>--free`.
 - Hyphens that could be part of an address stay, as in `site--example.com` or `example.com/a--and`.
 - HTML entities such as `&quot;` are kept, and aren't read as marks.
 

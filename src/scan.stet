@@ -4,11 +4,14 @@ import ./addresses
 import ./chars { is_at, skip }
 import ./tags
 import ./tokens { Kind, Token, are_in_place, holds_only }
+import ./untagged { Untagged }
 
 type Scanner {
   story: [Char],
   is_wrapped: Bool,
+  plain: read Untagged,
   address_finder: addresses.Finder,
+  address_end: Int = 0,  // that of the latest address
   has_wire_quotes: Bool = false,
 }
 
@@ -17,18 +20,36 @@ pub fn scan(story: [Char], is_wrapped: Bool) -> List<Token> {
   claim are_in_place(result, story)
   claim result.last()?.kind == :paragraph_end
 
-  var scanner = Scanner { story, is_wrapped, address_finder: addresses.Finder.new(story) }
-  var tag_finder = tags.Finder.new(story), found = List<Token>()
+  all_tags = tags.find_all(story)
+  plain = Untagged(story, all_tags)
+  address_finder = addresses.Finder.new(plain.text)
+  var scanner = Scanner { story, is_wrapped, plain, address_finder }
+  var found = List<Token>(), tags_read = 0
   var start = 0, at = 0  // The tags that no token has taken yet are between these.
   while at < story.size {
     invariant are_in_place(found, story[..start])
 
-    if tag_finder.tag_at(at) is some(tag) {
+    next_tag = all_tags.get(tags_read)
+    if next_tag is some(tag) and tag.start == at {
+      tags_read += 1
       at = tag.end
-      kind = tag.acts_as else continue
+      kind: Kind = match tag.effect {
+        :styles | :allows_break => continue
+        :ends_line => :line_break
+        :ends_paragraph => :paragraph_end
+      }
+
       found.push(Token(kind, story[start..at], [], at))
     } else {
-      (kind, end) = scanner.token_at(at, at > start and found.last()?.kind == :address)
+      (kind, whole_end) = scanner.token_at(at)
+
+      // An address with tags inside it has a token for each piece between them.
+      end = if kind is :address {
+        min(whole_end, next_tag?.start else whole_end)
+      } else {
+        whole_end
+      }
+
       found.push(Token(kind, story[start..at], story[at..end], at))
       at = end
     }
@@ -40,18 +61,13 @@ pub fn scan(story: [Char], is_wrapped: Bool) -> List<Token> {
   found
 }
 
-// The kind of the token that starts at `at`, and where it ends. An address may go on after a tag
-// that's just behind it, as it does after <wbr>.
-fn Scanner.token_at(edit self, at: Int, is_after_tagged_address: Bool) -> (Kind, Int) {
+// The kind of the token that starts at `at`, and where it ends.
+fn Scanner.token_at(edit self, at: Int) -> (Kind, Int) {
   claim @story == old @story
   claim if 0 <= at <= result.1 <= @story.size { holds_only(result.0, @story[at..result.1]) }
 
   (story, first) = (@story, @story[at])
-  if is_after_tagged_address and (chars.is_letter_or_figure(first) or first == '/') {
-    return (:address, addresses.path_end(story, at))
-  }
-
-  if @address_finder.address_end(at) is some(end) { return (:address, end) }
+  if @is_in_address(at) { return (:address, @address_end) }
   if chars.is_letter(first) { return (:word, skip(story, at, chars.is_letter)) }
   if chars.is_figure(first) { return @number_at(at) }
   if chars.is_plain_space(first) { return (:space, skip(story, at, chars.is_plain_space)) }
@@ -62,6 +78,15 @@ fn Scanner.token_at(edit self, at: Int, is_after_tagged_address: Bool) -> (Kind,
 
   goes_on = @is_wrapped and not starts_paragraph(story, at)
   (if goes_on { :line_break } else { :paragraph_end }, chars.after_line_end(story, at))
+}
+
+// Call it with positions in increasing order.
+fn Scanner.is_in_address(edit self, at: Int) -> Bool {
+  if at >= @address_end and @address_finder.address_end(@plain.to_text(at)) is some(end) {
+    @address_end = @plain.to_story(end - 1) + 1
+  }
+
+  at < @address_end
 }
 
 // Wire copy has ``two singles'' for a double mark, and anyone may type inches that way. Of three
@@ -97,7 +122,7 @@ fn Scanner.number_at(edit self, start: Int) -> (Kind, Int) {
   story = @story
   var end = skip(story, start, chars.is_figure)
   while is_at(story, end, c => c is ',' | '.' | ':') and is_at(story, end + 1, chars.is_figure) {
-    if @address_finder.address_end(end + 1) is some(address_end) { return (:address, address_end) }
+    if @is_in_address(end + 1) { return (:address, @address_end) }
     end = skip(story, end + 1, chars.is_figure)
   }
 

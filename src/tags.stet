@@ -1,10 +1,11 @@
 // Finds style tags: HTML, InDesign tagged text and XPress Tags.
 
 import ./chars { has_at, is_at, skip }
-import ./tokens { Kind }
 
-// `acts_as` is what the tag does to the text around it, if it does more than style it.
-pub data Tag { end: Int, acts_as: Kind? = none }
+// What a tag does to the text around it.
+pub type Effect = styles | allows_break | ends_line | ends_paragraph
+
+pub data Tag { start: Int, end: Int, effect: Effect }
 
 const paragraph_tags = chars.word_set(
   "p div li ul ol dd dt blockquote h1 h2 h3 h4 h5 h6 hr table tr td th figcaption parastyle pstyle"
@@ -12,34 +13,46 @@ const paragraph_tags = chars.word_set(
 
 // A search that fails may have read far ahead. It isn't repeated over the same text, so that the
 // time stays in proportion to the story's length.
-pub type Finder {
+type Finder {
   story: [Char],
   has_comment_end: Bool = true,
   value_ends: Set<Int> = Set(),
   no_indesign_before: Int = 0,
 }
 
-pub fn Finder.new(story: [Char]) -> Finder { Finder { story } }
+pub fn find_all(story: [Char]) -> List<Tag> {
+  var finder = Finder { story }, found = List<Tag>(), at = 0
+  while at < story.size {
+    if finder.tag_end(at) is some(end) {
+      found.push(Tag { start: at, end, effect: effect_of(story[at..end]) })
+      at = end
+    } else {
+      at += 1
+    }
+  }
 
-// The tag that starts at `at`, if one does. Call it with positions in increasing order.
-pub fn Finder.tag_at(edit self, at: Int) -> Tag? {
+  found
+}
+
+// The end of the tag that starts at `at`, if one does.
+fn Finder.tag_end(edit self, at: Int) -> Int? {
   first = @story[at]
   match first {
-    '\u{feff}' => Tag { end: at + 1 }  // A byte-order mark prints nothing, and has to be kept too.
-    '@' => Tag { end: try paragraph_style_end(@story, at) }
-    '<' if has_at(@story, at, "<!--") and @comment_end(at) is some(end) => Tag { end }
-    '<' if begins_tag(@story, at + 1) => {
-      end = try @bracketed_end(at)
-      Tag { end, acts_as: effect_of(@story[at..end]) }
-    }
+    '\u{feff}' => at + 1  // A byte-order mark prints nothing, and has to be kept too.
+    '@' => paragraph_style_end(@story, at)
+    '<' if has_at(@story, at, "<!--") and @comment_end(at) is some(end) => end
+    '<' if begins_tag(@story, at + 1) => @bracketed_end(at)
     else => none
   }
 }
 
-// XPress Tags have codes such as <$>, <@Bold>, <*C>, <\n> and <-z8>.
+// XPress Tags have codes such as <$>, <@Bold>, <*C>, <\n> and <-z8>. InDesign has codes for
+// characters.
 fn begins_tag(story: [Char], at: Int) -> Bool {
   is_at(story, at, c => c is '/' | '!' | '?' | '_' | '$' | '@' | '*' | '\\' | '+' | '&')
     or is_at(story, if has_at(story, at, "-") { at + 1 } else { at }, chars.is_letter)
+    or has_at(story, at, "0x200B>")
+    or has_at(story, at, "0x00AD>")
 }
 
 // A tag such as <o:p …> could be XML's or InDesign's, and the longer reading is the safe one.
@@ -151,9 +164,16 @@ fn plain_end(story: [Char], start: Int) -> Int? {
   if has_at(story, end, ">") { end + 1 } else { none }
 }
 
-fn effect_of(tag: [Char]) -> Kind? {
+fn effect_of(tag: [Char]) -> Effect {
+  if not has_at(tag, 0, "<") { return :styles }
+
   start = if has_at(tag, 1, "/") { 2 } else { 1 }
-  name = Text.from_chars(tag[start..skip(tag, start, chars.is_letter_or_figure)]).lower_ascii()
-  if paragraph_tags.has(name) { return :paragraph_end }
-  if name == "br" or has_at(tag, 0, `<\n>`) { :line_break } else { none }
+  end = skip(tag, if has_at(tag, 1, `\`) { 2 } else { start }, chars.is_letter_or_figure)
+  name = Text.from_chars(tag[start..end]).lower_ascii()
+  match name {
+    "br" | `\n` => :ends_line
+    "wbr" | "0x200b" | "0x00ad" | `\d` | `\h` => :allows_break
+    _ if paragraph_tags.has(name) => :ends_paragraph
+    else => :styles
+  }
 }
