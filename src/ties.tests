@@ -48,3 +48,9 @@ test "a nonbreaking space that was typed is kept, and counts in its run" {
   expect set("Mr. Al\u{a0}Lee", "column = 9") == "Mr. Al\u{a0}Lee"
   expect set("Mr. Al\u{a0}Lee", "column = 10") == "Mr.\u{a0}Al\u{a0}Lee"
 }
+
+test "a code that prints a character takes room in its run" {
+  code = each(`<\#233>`, "<0x00E9>")
+  check("Mr. Jos{code} left", "column = 7")
+  check("Mr.~Jos{code} left", "column = 8")
+}
