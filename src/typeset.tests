@@ -37,7 +37,8 @@ type Width = Int where 1 <= it <= 24
 
 // The runs of text that's made of scraps, as a reader sees them.
 fn runs(printed: Str) -> List<Text> {
-  unstyled = printed.replace("<i>", "").replace("@Body Text:", "")
+  decoded = printed.replace(`<\#233>`, "é").replace("<0x00E9>", "é")
+  unstyled = decoded.replace("<i>", "").replace("<wbr>", "").replace("@Body Text:", "")
   lines = unstyled.replace("<br>", "\n").replace("<p>", "\n")
   lines.split_in(ascii_set(" \t\r\n")).map(run => "{run}")
 }
