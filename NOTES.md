@@ -16,7 +16,8 @@ SPEC.md is a short brief. These are the guesses that the owner should confirm.
   there. Setting `<a x="1>" <b y=" >">` curls the stray mark, which leaves a well-formed tag that
   ends somewhere else, and a second pass has to respect that one. Rule 2 wins.
 - **What is a run?** The printed characters between two ordinary spaces or line ends. Tags take no
-  room. A hyphen or a dash doesn't end a run, since a layout may not break there.
+  room, but for a character's code such as `<0x00E9>` or `<\#233>`, which counts as one. A hyphen or
+  a dash doesn't end a run, since a layout may not break there.
 
 ## Rules that must always hold
 1. No letter or digit of my copy is changed, added, lost or moved.

@@ -49,8 +49,9 @@ returns. The one about where stories are cut is on `stories.split`.
   in its place, as it was typed. Outside them, no straight quote is left. Recognizing them is only
   tested.
 - **The column isn't overfilled.** A run that's given a nonbreaking space is no wider than the column,
-  counting the printed characters outside tags. One that a rule asks for is left out only if it would
-  break that limit. Which tags end a line, and so a run, is only tested.
+  counting the printed characters outside tags, and one for each character's code. One that a rule
+  asks for is left out only if it would break that limit. Which tags are such codes, and which end a
+  line and so a run, is only tested.
 - **An unclosed quotation is reported.** Each opening mark that's printed outside a tag or an address
   has a closing mark of its weight later in its paragraph, or is repeated at the head of the next
   paragraph, or is reported as never closed. No mark does that for two quotations. Whether a mark

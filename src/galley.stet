@@ -24,9 +24,9 @@ const no_break_space = '\u{a0}'
 // A token, and the character that's printed in place of its text, if one is.
 pub data Piece { token: read Token, mark: Char? }
 
-// In characters. Tags take no room.
+// In characters. Only a tag that stands for one takes room.
 fn Piece.width(self) -> Size {
-  if @mark is none { @token.text.size } else { 1 }
+  if @mark is none and @token.kind is not :coded { @token.text.size } else { 1 }
 }
 
 fn Piece.ends_run(self) -> Bool {
@@ -64,7 +64,7 @@ spec fn last_run_width(pieces: [Piece]) -> Int {
   if is_break(last) {
     0
   } else {
-    last_run_width(pieces[..pieces.size - 1]) + printed_text(last).size
+    last_run_width(pieces[..pieces.size - 1]) + printed_width(last)
   }
 }
 
@@ -78,11 +78,15 @@ spec fn next_run_width(pieces: [Piece]) -> Int {
   claim result >= 0
 
   first = pieces.first() else return 0
-  if is_break(first) { 0 } else { printed_text(first).size + next_run_width(pieces[1..]) }
+  if is_break(first) { 0 } else { printed_width(first) + next_run_width(pieces[1..]) }
 }
 
 pub spec fn printed_text(piece: Piece) -> [Char] {
   if piece.mark is some(mark) { [mark] } else { piece.token.text }
+}
+
+spec fn printed_width(piece: Piece) -> Int {
+  if piece.token.kind is :coded { 1 } else { printed_text(piece).size }
 }
 
 spec fn is_break(piece: Piece) -> Bool {

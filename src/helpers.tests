@@ -74,9 +74,9 @@ pub table Scrap    | text: Str {
   blank_line       | "\r\n\r\n"
   titled_name      | "Mr. Lee"
   length           | "6 feet"
-  xpress_letter | `<\#233>`
-  indesign_letter | "<0x00E9>"
-  place_to_break | "<wbr>"
+  xpress_letter    | `<\#233>`
+  indesign_letter  | "<0x00E9>"
+  place_to_break   | "<wbr>"
   line_tag         | "<br>"
   paragraph_tag    | "<p>"
   paragraph_style  | "\n@Body Text:<i>"  // Two slashes just after the colon would make an address.

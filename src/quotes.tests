@@ -36,6 +36,11 @@ test "quotations are followed through tags and around addresses" {
   expect set(`"<a href="x" title='y'>Go</a>"`) == `“<a href="x" title='y'>Go</a>”`
 }
 
+test "a coded character beside a mark may be a letter or a dash" {
+  (letter, dash) = each((`<\#201>`, `<\_>`), ("<0x00C9>", "<0x2014>"))
+  check("He said{dash}‘L’{letter}mile is at the CAF{letter}’s door’{dash}and—“{letter}mile left.”")
+}
+
 test "an apostrophe in a word or after it is no quotation mark" {
   check(
     each(

@@ -66,7 +66,8 @@ pub fn weight_of(token: Token) -> Weight? {
 type Left = gap | joint | word | number | punctuation
 
 // What comes just after a mark. `start` is what a phrase may begin with, and `end` what it can't.
-type Right = start | end | quote
+// Another quote mark, or a coded character, could be either.
+type Right = start | end | either
 
 fn left_of(story: Passage, roles: [Role], at: Int) -> Left {
   token = story.at(at - 1)
@@ -82,7 +83,7 @@ fn left_of(story: Passage, roles: [Role], at: Int) -> Left {
 
 fn right_of(story: Passage, at: Int) -> Right {
   token = story.at(at + 1)
-  if weight_of(token) is not none { return :quote }
+  if weight_of(token) is not none or token.kind is :coded { return :either }
 
   is_start =
     token.kind is :word | :number | :address or token.is_currency() or token.is_one_of("#@¿¡")
@@ -123,12 +124,12 @@ pub fn read(story: Passage, roles: [Role], at: Int) -> Reading {
 }
 
 table by_position(left: Left, right: Right) -> Reading {
-  :gap   | :end   => :opens_or_closes
-  :gap   | _      => :opens
-  :joint | :start => :opens
-  :joint | :quote => :opens_or_closes
-  _      | :start => :opens_or_closes
-  _      | _      => :closes
+  :gap   | :end    => :opens_or_closes
+  :gap   | _       => :opens
+  :joint | :start  => :opens
+  :joint | :either => :opens_or_closes
+  _      | :start  => :opens_or_closes
+  _      | _       => :closes
 }
 
 // A bracket, a dash or an ellipsis may follow either a closing mark or, after a space, an opening

@@ -35,6 +35,7 @@ pub fn scan(story: [Char], is_wrapped: Bool) -> List<Token> {
       at = tag.end
       kind: Kind = match tag.effect {
         :styles | :allows_break => continue
+        :prints_character => :coded
         :ends_line => :line_break
         :ends_paragraph => :paragraph_end
       }

@@ -3,7 +3,7 @@
 import ./chars { has_at, is_at, skip }
 
 // What a tag does to the text around it.
-pub type Effect = styles | allows_break | ends_line | ends_paragraph
+pub type Effect = styles | allows_break | prints_character | ends_line | ends_paragraph
 
 pub data Tag { start: Int, end: Int, effect: Effect }
 
@@ -51,8 +51,7 @@ fn Finder.tag_end(edit self, at: Int) -> Int? {
 fn begins_tag(story: [Char], at: Int) -> Bool {
   is_at(story, at, c => c is '/' | '!' | '?' | '_' | '$' | '@' | '*' | '\\' | '+' | '&')
     or is_at(story, if has_at(story, at, "-") { at + 1 } else { at }, chars.is_letter)
-    or has_at(story, at, "0x200B>")
-    or has_at(story, at, "0x00AD>")
+    or has_at(story, at, "0x")
 }
 
 // A tag such as <o:p …> could be XML's or InDesign's, and the longer reading is the safe one.
@@ -171,8 +170,9 @@ fn effect_of(tag: [Char]) -> Effect {
   end = skip(tag, if has_at(tag, 1, `\`) { 2 } else { start }, chars.is_letter_or_figure)
   name = Text.from_chars(tag[start..end]).lower_ascii()
   match name {
-    "br" | `\n` => :ends_line
+    "br" | "0x000a" | `\n` => :ends_line
     "wbr" | "0x200b" | "0x00ad" | `\d` | `\h` => :allows_break
+    _ if name.starts_with("0x") or name.starts_with(`\`) => :prints_character
     _ if paragraph_tags.has(name) => :ends_paragraph
     else => :styles
   }

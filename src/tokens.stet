@@ -13,6 +13,7 @@ pub type Kind =
   | hyphens       // one or more
   | single_quote  // straight, since a curly one is a symbol
   | double_quote
+  | coded   // one character that a tag stands for, such as <0x00E9>
   | symbol  // any other character
 
 // A token carries the style tags that come just before it, so rules see through them. A token that
@@ -57,6 +58,7 @@ pub spec fn holds_only(kind: Kind, text: [Char]) -> Bool {
       not has_own_kind(c) and c is not '‘' | '’' | '“' | '”'
     }
     :symbol => text is [c] and not has_own_kind(c)
+    :coded => text.is_empty()
     :address => true
   }
 }

@@ -23,7 +23,12 @@ pub fn read_after_word(story: Passage, at: Int) -> Reading {
   lower = word.string().lower_ascii()
   may_be_possessive = lower.ends_with("s") or lower.ends_with("x") or lower.ends_with("z")
   may_be_clipped = lower.ends_with("in") or word.is_in(clipped_words)
-  if may_be_possessive or may_be_clipped { :may_close(:apostrophe) } else { :closes }
+  may_be_mid_word = story.at(at + 1).kind is :coded
+  if may_be_possessive or may_be_clipped or may_be_mid_word {
+    :may_close(:apostrophe)
+  } else {
+    :closes
+  }
 }
 
 // As in Warner Bros.' film or the U.S.' role.
