@@ -30,3 +30,8 @@ test "a mistake is refused, with its line" {
   expect parse("# Ours\n{line}") fails Invalid(invalid)
     and invalid == Invalid { line_number: 2, mistake }
 }
+
+test "a sheet's lines may end as the copy's may" {
+  sheet = parse("# Ours\ntitles = Ald.\ncolumn = 18\n".replace("\n", each("\n", "\r\n", "\r")))
+  expect sheet.column == 18 and sheet.titles.keys() == ["Ald."]
+}
