@@ -35,3 +35,29 @@ test "a sheet's lines may end as the copy's may" {
   sheet = parse("# Ours\ntitles = Ald.\ncolumn = 18\n".replace("\n", each("\n", "\r\n", "\r")))
   expect sheet.column == 18 and sheet.titles.keys() == ["Ald."]
 }
+
+table Line | text: Str {
+  comment  | "# Ours"
+  blank    | " "
+  column   | "column = 18 # narrow"
+  titles   | "titles = Ald. Supt."
+  units    | "units -= feet"
+  mistake  | "scores"
+}
+
+table LineEnd | text: Str {
+  unix        | "\n"
+  windows     | "\r\n"
+  old_mac     | "\r"
+}
+
+type Parsed = valid(Sheet) | invalid(Invalid)
+
+fn parsed(text: Str) -> Parsed {
+  Parsed.valid(parse(text)) catch invalid { :invalid(invalid) }
+}
+
+test "how lines end changes neither a sheet nor its mistake" (lines: List<(Line, LineEnd)>) {
+  expect parsed(lines.map(((line, end)) => "{line.text}{end.text}").join(""))
+    == parsed(lines.map(((line, _)) => "{line.text}\n").join(""))
+}
