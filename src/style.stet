@@ -34,7 +34,7 @@ pub fn built_in() -> Sheet {
 pub fn parse(text: Str) -> Sheet { amended(built_in(), text) }
 
 fn amended(take sheet: Sheet, text: Str) -> Sheet {
-  for index, line in text.lines() {
+  for index, line in text.replace("\r\n", "\n").replace("\r", "\n").lines() {
     setting = without_comment(line)
     if setting.is_empty() { continue }
     sheet.apply(setting.join(" ")) catch mistake {
