@@ -22,3 +22,59 @@ test "bullets and rules stay in wrapped copy" {
   typed = "Buy\n- eggs\n- milk\n---\nThen go"
   expect set(typed, is_wrapped: true) == typed
 }
+
+// Each rule that looks past a space has a phrase here. No word is a lone hyphen, which is a bullet
+// at the start of a line.
+const phrases: List<Text> = [
+  `"We`,
+  `'We`,
+  `"we`,
+  `so,"`,
+  `so,'`,
+  `"`,
+  `'`,
+  `a 12" pizza`,
+  `got 12" of`,
+  `Route 66" twice`,
+  `6' 2" and`,
+  `6' 2 1/2" and`,
+  "players' union",
+  "Bros.' film",
+  "rock 'n' roll",
+  "said, 'Cause",
+  "'10 out of 10' ran",
+  "the '69 Mets' win",
+  "Call 800-1200",
+  "(312) 800-1200",
+  "from 814-1066",
+  "No. 4-12",
+  "born 1-8-27",
+  "10-- 12",
+  "yes --no",
+]
+
+table Gap     | text: Str {
+  space       | " "
+  unix        | "\n"
+  windows     | "\r\n"
+  after_space | " \n"
+}
+
+fn problems(typed: Str) -> List<Bool> {
+  reports(typed, true).map(report => report.contains("is never closed"))
+}
+
+test "where a paragraph is wrapped changes none of its marks or faults" (
+  picks: List<(u8, [Gap; 5])>,
+) {
+  var flat = "", wrapped = ""
+  for (pick, gaps) in picks {
+    for index, word in phrases[Int(pick) % phrases.size].words().list() {
+      flat.add("{word} ")
+      wrapped.add("{word}{gaps[index].text}")
+    }
+  }
+
+  expect set(wrapped, is_wrapped: true).words().list() == set(flat).words().list()
+  expect problems(wrapped) == problems(flat)
+}
