@@ -39,13 +39,21 @@ fn choose_between_figures(story: Passage, edit roles: [Role], at: Int) {
 
 // Whether the hyphens were typed as a dash: doubled, tripled, or with a space on each side.
 fn is_dash(story: Passage, at: Int) -> Bool {
-  starts_line = story.at(story.previous(at)).is_blank()
-  ends_line = story.at(story.next(at)).is_blank()
+  starts_line = has_line_end(story, story.previous(at), at)
+  ends_line = has_line_end(story, at, story.next(at))
   match story.at(at).size() {
     1 => is_spaced(story, at) and not starts_line
     2 | 3 => not (starts_line and ends_line) and not hides_letters(story, at)
     else => false
   }
+}
+
+fn has_line_end(story: Passage, first: Int, last: Int) -> Bool {
+  for at in first..=last {
+    if story.at(at).kind is :wrap | :line_break | :paragraph_end { return true }
+  }
+
+  false
 }
 
 // As in 10--12 or 9 - 5.

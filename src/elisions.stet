@@ -4,7 +4,7 @@
 import ./chars { word_set }
 import ./figures
 import ./readings { Reading }
-import ./tokens { Passage }
+import ./tokens { Passage, Token }
 
 const clipped_words =
   word_set("tis twas twere twill twould em im til neath tween nuff scuse burbs n")
@@ -47,16 +47,20 @@ fn read_year(story: Passage, at: Int) -> Reading {
   }
 }
 
-const longest_title = 8  // in tokens after the number, which is four words and their spaces
+const longest_title = 4  // in words and figures after the number
 
 // '24', '60 Minutes' and '12 Monkeys' are titles, but the '69 Mets' win has two apostrophes.
 fn is_short_title(story: Passage, at: Int) -> Bool {
-  rest = story.tokens[at + 2..].first_items(longest_title + 1)
-  size = rest.find_where(token => token.kind is not :word | :number | :space) else return false
-  if rest[size].kind is not :single_quote or story.at(at + 3 + size).kind is :word { return false }
+  var words = List<Token>(), end = story.next(at + 1)
+  for _ in 0..longest_title {
+    if story.at(end).kind is not :word | :number { break }
+    if story.at(end).kind is :word { words.push(story.at(end)) }
+    end = story.next(end)
+  }
 
-  words = rest[..size].filter(token => token.kind is :word)
-  first = words.first() else return size == 0
+  if story.at(end).kind is not :single_quote or story.at(end + 1).kind is :word { return false }
+
+  first = words.first() else return end == at + 2
   first.is_in(counted_words)
     or (words.all(word => word.is_capitalized())
       and not story.at(story.previous(at)).is_in(before_years))

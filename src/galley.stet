@@ -30,7 +30,7 @@ fn Piece.width(self) -> Size {
 }
 
 fn Piece.ends_run(self) -> Bool {
-  @mark is none and @token.kind is :space | :line_break | :paragraph_end
+  @mark is none and @token.kind is :space | :wrap | :line_break | :paragraph_end
 }
 
 // Only quotes, hyphens and spaces are replaced, and only by their own marks. So an address never
@@ -90,7 +90,7 @@ spec fn printed_width(piece: Piece) -> Int {
 }
 
 spec fn is_break(piece: Piece) -> Bool {
-  piece.mark is none and piece.token.kind is :space | :line_break | :paragraph_end
+  piece.mark is none and piece.token.kind is :space | :wrap | :line_break | :paragraph_end
 }
 
 // Wherever you stop reading, a run that has a tie in it hasn't outgrown the column.

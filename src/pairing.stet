@@ -25,7 +25,7 @@ pub spec fn heads_next_paragraph(story: [Token], start: Int, at: Int) -> Bool {
 }
 
 pub spec fn is_gap_or_mark(token: Token) -> Bool {
-  token.kind is :space | :fixed_space | :line_break | :paragraph_end or is_mark(token)
+  token.kind is :space | :fixed_space | :wrap | :line_break | :paragraph_end or is_mark(token)
 }
 
 // An opening mark is answered by a later mark of its weight. That either closes it in the same

@@ -78,7 +78,7 @@ fn Scanner.token_at(edit self, at: Int) -> (Kind, Int) {
   if not chars.is_line_end(first) { return (:symbol, at + 1) }
 
   goes_on = @is_wrapped and not starts_paragraph(story, at)
-  (if goes_on { :line_break } else { :paragraph_end }, chars.after_line_end(story, at))
+  (if goes_on { :wrap } else { :paragraph_end }, chars.after_line_end(story, at))
 }
 
 // Call it with positions in increasing order.

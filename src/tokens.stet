@@ -8,7 +8,8 @@ pub type Kind =
   | address      // a web or e-mail address
   | space        // ordinary spaces and tabs
   | fixed_space  // a nonbreaking, thin or other special space that was already in the copy
-  | line_break   // a new line within a paragraph
+  | wrap         // the end of a line in wrapped copy, which rules take for a space
+  | line_break   // a new line that the writer asked for, within a paragraph
   | paragraph_end
   | hyphens       // one or more
   | single_quote  // straight, since a curly one is a symbol
@@ -53,7 +54,7 @@ pub spec fn holds_only(kind: Kind, text: [Char]) -> Bool {
     :double_quote => text is ['"'] | ['\'', '\''] | ['`', '`']
     :hyphens => text.size > 0 and every c in text { c == '-' }
     :space => text.size > 0 and every c in text { c is ' ' | '\t' }
-    :line_break | :paragraph_end => every c in text { c is '\n' | '\r' }
+    :wrap | :line_break | :paragraph_end => every c in text { c is '\n' | '\r' }
     :word | :number | :fixed_space => every c in text {
       not has_own_kind(c) and c is not '‘' | '’' | '“' | '”'
     }
@@ -100,7 +101,7 @@ pub fn Token.is_currency(self) -> Bool {
   @kind is :symbol and unicode.category(@text[0]) is :currency_symbol
 }
 
-pub fn Token.is_space(self) -> Bool { @kind is :space | :fixed_space }
+pub fn Token.is_space(self) -> Bool { @kind is :space | :fixed_space | :wrap }
 
 pub fn Token.is_blank(self) -> Bool { @is_space() or @kind is :line_break | :paragraph_end }
 
@@ -122,7 +123,9 @@ pub fn Passage.previous(self, index: Int) -> Int {
 // The index of the nearest token after `index` that isn't a space.
 pub fn Passage.next(self, index: Int) -> Int {
   claim result > index
-  claim every at in index + 1..result { @tokens.get(at)?.kind is some(:space | :fixed_space) }
+  claim every at in index + 1..result {
+    @tokens.get(at)?.kind is some(:space | :fixed_space | :wrap)
+  }
 
   var at = index + 1
   while @at(at).is_space() { at += 1 }

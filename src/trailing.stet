@@ -53,19 +53,23 @@ pub fn read_after_number(story: Passage, roles: [Role], at: Int) -> Reading {
 
 // The first mark of 6' 2" or 6'-2".
 fn leads_to_inches(story: Passage, at: Int) -> Bool {
-  (story.at(at + 1).is_space() or story.at(at + 1).spells("-"))
-    and story.at(at + 2).kind is :number
-    and story.at(at + 2).size() <= 2
-    and story.at(at + 3).kind is :double_quote
+  inches = if story.at(at + 1).spells("-") { at + 2 } else { story.next(at) }
+  story.at(inches).kind is :number
+    and story.at(inches).size() <= 2
+    and story.at(inches + 1).kind is :double_quote
 }
 
 // The last mark of 6'2", 6' 2" or 6'2 1/2".
 fn follows_feet(story: Passage, roles: [Role], at: Int) -> Bool {
-  has_fraction = story.at(at - 2).spells("/") and story.at(at - 5).kind is :number
-  inches = if has_fraction { at - 5 } else { at - 1 }
-  is_parted = story.at(inches - 1).is_space() or story.at(inches - 1).spells("-")
-  feet = if is_parted { inches - 2 } else { inches - 1 }
+  whole = part_before(story, at - 3)
+  has_fraction = story.at(at - 2).spells("/") and story.at(whole).kind is :number
+  feet = part_before(story, if has_fraction { whole } else { at - 1 })
   story.at(feet).spells("′") or (story.at(feet).kind is :single_quote and roles[feet] is :prime)
+}
+
+// The parts of a measurement may have a hyphen or spaces between them.
+fn part_before(story: Passage, at: Int) -> Int {
+  if story.at(at - 1).spells("-") { at - 2 } else { story.previous(at) }
 }
 
 // A year, a price, a time or the end of a name such as COVID-19 isn't a length.
