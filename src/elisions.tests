@@ -1,4 +1,4 @@
-import ./helpers { check }
+import ./helpers { check, reports, set }
 
 test "a shortened year takes an apostrophe" {
   check(
@@ -40,4 +40,18 @@ test "the same words may start a quotation" {
       "The letter ‘n’ is worn.",
     )
   )
+}
+
+test "a shortened year may end a single quotation" {
+  check(each("‘Spirit of ’76’ and ‘Woodstock ’99’ ran.", "“I love ‘Summer of ’69’,” he said."))
+}
+
+test "a decade that starts a paragraph doesn't hide an unclosed quotation" {
+  typed = "He called it 'a mistake.\n'90s bands are back, say their fans'."
+  expect set(typed) == "He called it ‘a mistake.\n’90s bands are back, say their fans’."
+  expect reports(typed) == ["1:14: this quotation is never closed: 'a mistake."]
+}
+
+test "a shortened year or word may come right after punctuation" {
+  check(each("“Well...’til then,” he said.", "in the ’80s,’90s and later"))
 }
