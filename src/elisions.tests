@@ -1,4 +1,4 @@
-import ./helpers { check, reports, set }
+import ./helpers { check, reports, set, typed_form }
 
 test "a shortened year takes an apostrophe" {
   check(
@@ -54,4 +54,21 @@ test "a decade that starts a paragraph doesn't hide an unclosed quotation" {
 
 test "a shortened year or word may come right after punctuation" {
   check(each("“Well...’til then,” he said.", "in the ’80s,’90s and later"))
+}
+
+test "what's shortened keeps its apostrophe wherever it stands" {
+  short = each("’69", "’90s", "’til", "’Twas")
+  (opening, closing) = each(("", ""), ("“", "”"), ("‘", "’"), ("“So ‘", "’ it is”"))
+  lead = each("Summer of ", "Woodstock ", "Back in ", "Well...", "Then,", "Then—", "Then/", "So (")
+  rest = each(" and more", ",", "")
+
+  // Only the word before it shows that '69' isn't a title.
+  if rest != "" or lead.ends_with(" ") { check("{opening}{lead}{short}{rest}{closing} he said.") }
+}
+
+test "a decade never continues a speech" {
+  (outer, ending) = each(("", ""), ("“", "”"))
+  printed = "{outer}It is ‘over.{each("\n", "\r\n\r\n  ", "</p><p>")}{outer}’90s bands won.{ending}"
+  expect set(typed_form(printed)) == printed
+  expect reports(typed_form(printed)) is [report] and report.contains("never closed: 'over.")
 }
