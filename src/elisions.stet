@@ -28,6 +28,11 @@ pub fn read(story: Passage, at: Int) -> Reading {
   if word.is_in(clipped_words) { :may_open } else { :opens }
 }
 
+// For a mark after punctuation, as in the '80s,'90s. A figure in another style is a footnote's.
+pub fn may_shorten(story: Passage, at: Int) -> Bool {
+  story.at(at + 1).tags.is_empty() and read(story, at) is not :opens
+}
+
 // Whether the mark is the first of those in rock 'n' roll, and not in the letter 'n'.
 pub fn is_clipped_and(story: Passage, at: Int) -> Bool {
   before = story.at(story.previous(at))
@@ -40,11 +45,20 @@ pub fn is_clipped_and(story: Passage, at: Int) -> Bool {
 
 fn read_year(story: Passage, at: Int) -> Reading {
   if story.at(at + 2).is_one_of("sS") { return :is_only(:apostrophe) }
+  if may_end_title(story, at) { return :opens_or_elides }
   if story.at(at + 2).is_in(ordinal_endings) or is_short_title(story, at) {
     :opens
   } else {
     :may_open
   }
+}
+
+// As in 'Spirit of '76' or 'Woodstock '99'.
+fn may_end_title(story: Passage, at: Int) -> Bool {
+  before = story.at(story.previous(at))
+  story.at(at + 2).kind is :single_quote
+    and story.at(at + 3).kind is not :word
+    and (before.is_capitalized() or before.is_in(before_years))
 }
 
 const longest_title = 4  // in words and figures after the number

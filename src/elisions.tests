@@ -58,7 +58,7 @@ test "a shortened year or word may come right after punctuation" {
 
 test "what's shortened keeps its apostrophe wherever it stands" {
   short = each("’69", "’90s", "’til", "’Twas")
-  (opening, closing) = each(("", ""), ("“", "”"), ("‘", "’"), ("“So ‘", "’ it is”"))
+  (opening, closing) = each(("", ""), ("“", "”"), ("‘", "’"), ("“So ‘", "’ is it”"))
   lead = each("Summer of ", "Woodstock ", "Back in ", "Well...", "Then,", "Then—", "Then/", "So (")
   rest = each(" and more", ",", "")
 

@@ -2,6 +2,7 @@
 
 part proofs/quotes
 
+import ./elisions
 import ./faults { Fault }
 import ./galley { Role }
 import ./pairing {
@@ -148,7 +149,8 @@ fn Tracker.goes_on(self, quotation: Quotation, at: Int) -> Bool {
   }
 
   mark = @story.at(at)
-  readings.weight_of(mark) == quotation.weight and not mark.is_one_of("’”")
+  is_apostrophe = mark.kind is :single_quote and elisions.read(@story, at) is :is_only(_)
+  readings.weight_of(mark) == quotation.weight and not mark.is_one_of("’”") and not is_apostrophe
 }
 
 fn Tracker.visit(edit self, edit roles: [Role], at: Int, weight: Weight) {
@@ -160,7 +162,8 @@ fn Tracker.visit(edit self, edit roles: [Role], at: Int, weight: Weight) {
     :opens => @begin(edit roles, at, weight)
     :closes => @close(edit roles, at, weight)
     :opens_or_closes if @awaits_closing(weight) => @close(edit roles, at, weight)
-    :opens_or_closes => @begin(edit roles, at, weight)
+    :opens_or_elides if @awaits_closing(weight) => roles[at] = :apostrophe
+    :opens_or_closes | :opens_or_elides => @begin(edit roles, at, weight)
     :may_open => {
       roles[at] = :apostrophe
       if not @is_innermost(:single) { @spare_opening = SpareOpening { at, depth: @open.size } }

@@ -12,6 +12,7 @@ pub type Reading =
   | opens
   | closes
   | opens_or_closes  // it closes a quotation if one is waiting for it
+  | opens_or_elides  // it's an apostrophe if a single quotation is waiting to be closed
   | may_open         // it's an apostrophe, unless a closing mark turns up that needs it
   | may_close(Role)  // it has that role, unless a quotation is left with no other end
   | is_only(Role)    // it's no quotation mark
@@ -43,7 +44,8 @@ pub spec fn is_possible(reading: Reading, mark: Token) -> Bool {
     :opens => may_have_role(mark, :opening)
     :closes => may_have_role(mark, :closing)
     :opens_or_closes => may_have_role(mark, :opening) and may_have_role(mark, :closing)
-    :may_open => may_have_role(mark, :opening) and may_have_role(mark, :apostrophe)
+    :opens_or_elides | :may_open =>
+      may_have_role(mark, :opening) and may_have_role(mark, :apostrophe)
     :may_close(role) | :is_only(role) => role is :apostrophe | :prime and may_have_role(mark, role)
   }
 }
@@ -114,7 +116,9 @@ pub fn read(story: Passage, roles: [Role], at: Int) -> Reading {
 
   if left is :number { return trailing.read_after_number(story, roles, at) }
 
-  match by_position(left, right) {
+  is_shortened = is_single and left is :punctuation and elisions.may_shorten(story, at)
+  position = if is_shortened { Reading.opens } else { by_position(left, right) }
+  match position {
     :opens if mark.text is ['’'] => :is_only(:apostrophe)
     _ if mark.is_one_of("’”") => :closes
     :opens if mark.kind is :single_quote => elisions.read(story, at)
