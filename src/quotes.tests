@@ -14,6 +14,10 @@ test "quotations open and close" {
   )
 }
 
+test "a quotation may start with a bracket right after a dash" {
+  check("He was blunt—“[The mayor] lied.”")
+}
+
 test "quotations nest" {
   check(
     each(
