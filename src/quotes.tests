@@ -18,6 +18,14 @@ test "a quotation may start with a bracket right after a dash" {
   check("He was blunt—“[The mayor] lied.”")
 }
 
+test "a quotation opens after any lead, and closes before any sequel" {
+  (opening, closing) = each(("“", "”"), ("‘", "’"))
+  lead = each(" ", "—", ",", ":", "/", " (")
+  start = each("We", "[We]", "(We)", "...we", "…we", "$5", "100")
+  check("He said{lead}{opening}{start} won,{closing} and left.")
+  check("He said {opening}We won{each(",", "!", ".")}{closing}{start} left.")
+}
+
 test "quotations nest" {
   check(
     each(
