@@ -123,6 +123,7 @@ pub fn read(story: Passage, roles: [Role], at: Int) -> Reading {
     _ if mark.is_one_of("’”") => :closes
     :opens if mark.kind is :single_quote => elisions.read(story, at)
     :opens_or_closes if left is :gap and begins_phrase(story, at + 1) => :opens
+    :closes if may_introduce(story, at, left) => :opens_or_closes
     reading => reading
   }
 }
@@ -143,6 +144,15 @@ fn begins_phrase(story: Passage, at: Int) -> Bool {
   token.kind is :hyphens
     or token.is_one_of("([—…")
     or (token.spells(".") and not story.at(at + 1).is_blank())
+}
+
+// As in blunt--"[The mayor] lied" or said:"...and so on". A dash there is likelier to follow a
+// closing mark.
+fn may_introduce(story: Passage, at: Int, left: Left) -> Bool {
+  next = story.at(at + 1)
+  (left is :joint or story.at(at - 1).is_one_of(",:"))
+    and begins_phrase(story, at + 1)
+    and not (next.kind is :hyphens or next.spells("—"))
 }
 
 const endings = word_set("s d ll re ve ed ing")
