@@ -52,6 +52,8 @@ test "a possessive doesn't close the quotation that it's in, but a plural may" {
   )
 }
 
+test "an abbreviation's possessive may come before a title" { check("Warner Bros.’ “Barbie” won.") }
+
 test "a measurement or a possessive doesn't hide an unclosed quotation" {
   typed = each(
     `"He is 6'2" and strong.`,
