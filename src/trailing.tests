@@ -54,6 +54,14 @@ test "a possessive doesn't close the quotation that it's in, but a plural may" {
 
 test "an abbreviation's possessive may come before a title" { check("Warner Bros.’ “Barbie” won.") }
 
+test "any owner may own anything, in any quotation" {
+  owner = each("the players’", "the 49ers’", "Marx’", "Warner Bros.’", "the U.S.’", "King Jr.’s")
+  owned =
+    each("plan", "2020 plan", "$5 bid", "“Barbie” film", "(new) plan", "example.com", "#1 hit")
+  (opening, closing) = each(("", ""), ("‘", "’"), ("“So ‘", "’”"))
+  check("{opening}We like {owner} {owned} a lot,{closing} he said.")
+}
+
 test "a measurement or a possessive doesn't hide an unclosed quotation" {
   typed = each(
     `"He is 6'2" and strong.`,
