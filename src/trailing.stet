@@ -33,11 +33,12 @@ pub fn read_after_word(story: Passage, at: Int) -> Reading {
 
 // As in Warner Bros.' film or the U.S.' role.
 pub fn may_be_abbreviated_possessive(story: Passage, at: Int) -> Bool {
-  word = story.at(at - 2)
+  (word, owned) = (story.at(at - 2), story.next(at))
   story.at(at - 1).spells(".")
     and word.is_capitalized()
     and word.text.last() is some('s' | 'S')
-    and story.at(story.next(at)).kind is :word
+    and owned > at + 1
+    and not story.at(owned).is_blank()
 }
 
 // For either mark after a figure.
