@@ -31,6 +31,23 @@ test "phone numbers keep their hyphens" {
   )
 }
 
+test "a phone number is known by its sentence or its area code" {
+  expect is_unchanged(
+    each("Call us at 800-1200.", "Calls from 555-1234 were traced.", "312/800-1200", "312.555-1234")
+  )
+}
+
+test "a range is still a range near a word about phones" {
+  printed = each(
+    "The plan calls for 800–1200 homes",
+    "The crowd reached 500–1000",
+    "Do not call. It was put at 500–1000",
+    "Call at 9–5",
+  )
+
+  expect set(printed.replace("–", "-")) == printed
+}
+
 test "dates, codes and fractions keep their hyphens" {
   expect is_unchanged(
     each(
