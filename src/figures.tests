@@ -37,6 +37,38 @@ test "a phone number is known by its sentence or its area code" {
   )
 }
 
+type Exchange = Int where 200 <= it <= 999
+type Line = Int where 0 <= it <= 9999
+
+const phone_leads: List<Text> = [
+  "Call ",
+  "Phone: ",
+  "Call us at ",
+  "Call the box office at ",
+  "Calls from ",
+  "He called from ",
+  "She can be reached at ",
+  "Send a fax to ",
+  "The hotline is ",
+  "Call 911 or ",
+  "(312) ",
+  "312-",
+  "312/",
+  "312.",
+  "+1 312 ",
+  "1-800-",
+]
+
+test "any number that's given as a phone's keeps its hyphen" (
+  exchange: Exchange,
+  line: Line,
+  is_round: Bool,
+) {
+  step = if is_round { 50 } else { 1 }
+  number = "{exchange / step * step}-{(line / step * step).zero_pad(4)}"
+  for lead in phone_leads { expect set("{lead}{number} today") == "{lead}{number} today" }
+}
+
 test "a range is still a range near a word about phones" {
   printed = each(
     "The plan calls for 800–1200 homes",
