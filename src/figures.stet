@@ -8,6 +8,11 @@ const phone_words = word_set("call calling dial dialed phone telephone tel fax t
 const date_words = word_set("on born died dated due by until since before after effective")
 const range_words = word_set("from between about around roughly some pages pp years")
 
+// One of these, or of the phone words, may come a few words ahead of a link, as in reach her at.
+const contact_words = word_set("calls called reach reached contact")
+const phone_links = word_set("at from to on or is")
+const longest_phone_lead = 5  // in words before the link
+
 // These count only with a capital, since a council may pass a bill 5-2.
 const code_words = word_set(
   "No Bill Case Form Ordinance Resolution Rule Section Sec Order Flight Model Room Suite Boeing Airbus"
@@ -53,6 +58,15 @@ fn is_part_of_code(story: Passage, group: Group) -> Bool {
 fn is_announced_as_phone(story: Passage, group: Group) -> Bool {
   if follows_area_code(story, group) { return true }
 
+  (left, right) = (story.at(group.first), story.at(group.first + 2))
+  if digits(right) == 4 {
+    if left.text is [.., _, _, _, '.', _, _, _] { return true }  // as in 312.555-0147
+    if digits(left) == 3
+        and (follows_bare_area_code(story, group) or has_phone_lead(story, group)) {
+      return true
+    }
+  }
+
   // A close call, 5-4, is still a vote.
   is_short_pair = group.last == group.first + 2 and digits(story.at(group.last)) != 4
   not is_short_pair and word_before(story, group).is_in(phone_words)
@@ -66,6 +80,27 @@ pub fn follows_area_code(story: Passage, group: Group) -> Bool {
     and story.at(bracket).spells(")")
     and digits(story.at(bracket - 1)) == 3
     and story.at(bracket - 2).spells("(")
+}
+
+// As in 312/555-0147 or 312 555-0147.
+fn follows_bare_area_code(story: Passage, group: Group) -> Bool {
+  at = story.previous(group.first)
+  digits(story.at(if story.at(at).spells("/") { at - 1 } else { at })) == 3
+}
+
+// As in call the box office at 555-0147.
+fn has_phone_lead(story: Passage, group: Group) -> Bool {
+  var at = story.previous(group.first)
+  if not story.at(at).is_in(phone_links) { return false }
+
+  for _ in 0..longest_phone_lead {
+    at = story.previous(at)
+    word = story.at(at)
+    if word.is_in(phone_words) or word.is_in(contact_words) { return true }
+    if word.is_blank() or word.is_one_of(".!?;") { break }
+  }
+
+  false
 }
 
 fn is_pair(story: Passage, group: Group) -> Bool {
