@@ -1,4 +1,4 @@
-import ./helpers { reports, set, typed_form }
+import ./helpers { check, reports, set, typed_form }
 
 test "a phrase may be wrapped" {
   printed = each(
@@ -77,4 +77,9 @@ test "where a paragraph is wrapped changes none of its marks or faults" (
 
   expect set(wrapped, is_wrapped: true).words().list() == set(flat).words().list()
   expect problems(wrapped) == problems(flat)
+}
+
+test "a headline doesn't run into the text after it" {
+  check("<header>Mayor quits</header><article>‘No regrets,’ he says.</article>")
+  check("“One.\u{2029}“Two.”")
 }
