@@ -83,3 +83,25 @@ test "a headline doesn't run into the text after it" {
   check("<header>Mayor quits</header><article>‘No regrets,’ he says.</article>")
   check("“One.\u{2029}“Two.”")
 }
+
+// The elements that HTML's own style sheet sets apart from the text around them.
+const blocks = """
+  address article aside blockquote body caption center dd details dialog div dl dt fieldset
+  figcaption figure footer form h1 h2 h3 h4 h5 h6 head header hgroup hr html legend li main menu nav
+  ol p pre section summary table tbody td tfoot th thead title tr ul
+  """
+
+test "every end of a paragraph ends its quotations, and lets a speech go on" {
+  var endings: List<Text> = ["\n", "\r", "\u{2029}"]
+  for name in blocks.words() { endings.append(["<{name} id=a>", "</{name.upper_ascii()}>"]) }
+  for ending in endings {
+    check("News{ending}‘One.{ending}‘Two.’")
+    expect reports("\"One.{ending}Two.\"").size == 2
+  }
+}
+
+test "every forced line break parts words and runs, and no quotation" {
+  ending = each("<br>", `<\n>`, "<0x000A>", "\u{b}", "\u{85}", "\u{2028}")
+  check("“He said{ending}‘no,’{ending}twice.”")
+  expect set("Mr. Lee{ending}left", "column = 7") == "Mr.\u{a0}Lee{ending}left"
+}
