@@ -64,7 +64,8 @@ Tags and addresses
   declaration such as `<!DOCTYPE …>`.
 - A comment that's never closed by `-->` ends at its first `>`, as any other tag does.
 - A style's name may hold anything but a double quote mark, a line's end or one of `:=@<`.
-- Tags such as `<p>`, `<li>` and `<ParaStyle:…>` end a paragraph, and `<br>` ends a line.
+- HTML's block tags, such as `<p>`, end a paragraph, as do `<ParaStyle:…>` and U+2029. `<br>`, a
+  vertical tab, U+0085 and U+2028 end a line. None of these counts as a line in a report.
 - E-mail addresses and bare names such as example.com count as web addresses. Before its `@`, an
   e-mail address may have letters, digits and `._+-'&=%`.
 - With no scheme, a host of one word counts only before a port and a path, as in `intranet:80/a`.

@@ -75,6 +75,8 @@ fn Scanner.token_at(edit self, at: Int) -> (Kind, Int) {
   if chars.is_fixed_space(first) { return (:fixed_space, at + 1) }
   if first == '-' { return (:hyphens, skip(story, at, c => c == '-')) }
   if first is '"' | '\'' | '`' { return @quote_at(at) }
+  if first is '\u{b}' | '\u{85}' | '\u{2028}' { return (:line_break, at + 1) }
+  if first == '\u{2029}' { return (:paragraph_end, at + 1) }
   if not chars.is_line_end(first) { return (:symbol, at + 1) }
 
   goes_on = @is_wrapped and not starts_paragraph(story, at)

@@ -7,9 +7,13 @@ pub type Effect = styles | allows_break | prints_character | ends_line | ends_pa
 
 pub data Tag { start: Int, end: Int, effect: Effect }
 
-const paragraph_tags = chars.word_set(
-  "p div li ul ol dd dt blockquote h1 h2 h3 h4 h5 h6 hr table tr td th figcaption parastyle pstyle"
-)
+// HTML's block elements, and InDesign's paragraph styles.
+const paragraph_tags = chars.word_set("""
+  html head title body main article section header footer aside nav address hgroup
+  h1 h2 h3 h4 h5 h6 p div center pre blockquote hr figure figcaption details summary dialog
+  ul ol menu li dl dt dd table caption thead tbody tfoot tr td th form fieldset legend
+  parastyle pstyle
+  """)
 
 // A search that fails may have read far ahead. It isn't repeated over the same text, so that the
 // time stays in proportion to the story's length.

@@ -54,7 +54,9 @@ pub spec fn holds_only(kind: Kind, text: [Char]) -> Bool {
     :double_quote => text is ['"'] | ['\'', '\''] | ['`', '`']
     :hyphens => text.size > 0 and every c in text { c == '-' }
     :space => text.size > 0 and every c in text { c is ' ' | '\t' }
-    :wrap | :line_break | :paragraph_end => every c in text { c is '\n' | '\r' }
+    :wrap | :line_break | :paragraph_end => every c in text {
+      c is '\n' | '\r' | '\u{b}' | '\u{85}' | '\u{2028}' | '\u{2029}'
+    }
     :word | :number | :fixed_space => every c in text {
       not has_own_kind(c) and c is not '‘' | '’' | '“' | '”'
     }
