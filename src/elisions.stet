@@ -13,6 +13,7 @@ const clipped_or_whole_words = word_set("cause cos cuz till bout round hood sup 
 const before_letters = word_set("letter the an capital lowercase")
 const ordinal_endings = word_set("st nd rd th")
 const before_years = word_set("the a an in of since by from until and or his her their my our")
+const determiners = word_set("the a an his her their my our")
 const counted_words = word_set("seconds minutes hours days weeks months years percent times out")
 
 pub fn read(story: Passage, at: Int) -> Reading {
@@ -58,6 +59,7 @@ fn may_end_title(story: Passage, at: Int) -> Bool {
   before = story.at(story.previous(at))
   story.at(at + 2).kind is :single_quote
     and story.at(at + 3).kind is not :word
+    and not before.is_in(determiners)
     and (before.is_capitalized() or before.is_in(before_years))
 }
 

@@ -46,6 +46,11 @@ test "a shortened year may end a single quotation" {
   check(each("‘Spirit of ’76’ and ‘Woodstock ’99’ ran.", "“I love ‘Summer of ’69’,” he said."))
 }
 
+test "a title after an article doesn't close an earlier quotation" {
+  typed = "'One, he said. {each("The", "Then the", "Her")} '24' star left."
+  expect set(typed).contains("‘24’") and reports(typed).size == 1
+}
+
 test "a decade that starts a paragraph doesn't hide an unclosed quotation" {
   typed = "He called it 'a mistake.\n'90s bands are back, say their fans'."
   expect set(typed) == "He called it ‘a mistake.\n’90s bands are back, say their fans’."

@@ -8,6 +8,7 @@ import ./readings { Reading }
 import ./tokens { Passage, Token }
 
 const clipped_words = word_set("o ol an t th po mo fo yo wi lil")
+const abbreviations = word_set("s bros cos mrs mass miss wis")
 const articles = word_set("a an another")
 const before_amounts = word_set("a the that this about nearly almost only just over")
 const attributions = word_set("he she they said says")
@@ -31,14 +32,15 @@ pub fn read_after_word(story: Passage, at: Int) -> Reading {
   }
 }
 
-// As in Warner Bros.' film or the U.S.' role.
+// As in Warner Bros.' film or the U.S.' role. Unless a word follows, any other name is likelier to
+// end a sentence.
 pub fn may_be_abbreviated_possessive(story: Passage, at: Int) -> Bool {
   (word, owned) = (story.at(at - 2), story.next(at))
   story.at(at - 1).spells(".")
     and word.is_capitalized()
     and word.text.last() is some('s' | 'S')
-    and owned > at + 1
-    and not story.at(owned).is_blank()
+    and (story.at(owned).kind is :word
+      or (word.is_in(abbreviations) and owned > at + 1 and not story.at(owned).is_blank()))
 }
 
 // For either mark after a figure.

@@ -54,6 +54,11 @@ test "a possessive doesn't close the quotation that it's in, but a plural may" {
 
 test "an abbreviation's possessive may come before a title" { check("Warner Bros.’ “Barbie” won.") }
 
+test "a sentence that ends with a name is no abbreviation" {
+  check("‘Go Cats.’ ‘60 people came,’ he said.")
+  expect reports(`We love Texas.' "Yes."`).size == 1
+}
+
 test "any owner may own anything, in any quotation" {
   owner = each("the players’", "the 49ers’", "Marx’", "Warner Bros.’", "the U.S.’", "King Jr.’s")
   owned =
