@@ -5,7 +5,12 @@ import ./chars { has_at, is_at, is_letter_or_figure, skip }
 
 // A search that fails would fail from any later start in the text that it read. It isn't repeated
 // there, so that the time stays in proportion to the story's length.
-pub type Finder { story: [Char], no_host_before: Int = 0, no_mailbox_before: Int = 0 }
+pub type Finder {
+  story: [Char],
+  no_scheme_before: Int = 0,
+  no_host_before: Int = 0,
+  no_mailbox_before: Int = 0,
+}
 
 pub fn Finder.new(story: [Char]) -> Finder { Finder { story } }
 
@@ -13,19 +18,21 @@ pub fn Finder.new(story: [Char]) -> Finder { Finder { story } }
 // order.
 pub fn Finder.address_end(edit self, at: Int) -> Int? {
   if not is_letter_or_figure(@story[at]) { return none }
-  if has_scheme(@story, at) { return path_end(@story, at) }
+  if @has_scheme(at) { return path_end(@story, at) }
 
   end = @email_end(at) else try @site_end(at)
   if starts_path(@story, end) { path_end(@story, end) } else { end }
 }
 
-fn has_scheme(story: [Char], at: Int) -> Bool {
-  letters = skip(story, at, chars.is_letter)
-  colon = skip(story, letters, chars.is_figure)  // as in s3://
-  if letters == at or not has_at(story, colon, ":") { return false }
+fn Finder.has_scheme(edit self, at: Int) -> Bool {
+  is_mailto =
+    has_at(@story, at + 6, ":") and Text.from_chars(@story[at..at + 6]).lower_ascii() == "mailto"
+  if is_mailto or has_at(@story, at, "tel:") { return true }
+  if at < @no_scheme_before or not chars.is_letter(@story[at]) { return false }
 
-  scheme = Text.from_chars(story[at..colon]).lower_ascii()
-  has_at(story, colon, "://") or scheme == "mailto" or has_at(story, at, "tel:")
+  colon = skip(@story, skip(@story, at, chars.is_letter), chars.is_figure)  // as in s3://
+  @no_scheme_before = colon
+  has_at(@story, colon, "://")
 }
 
 fn may_be_in_mailbox(c: Char) -> Bool {
@@ -121,7 +128,7 @@ fn may_be_punctuation(c: Char) -> Bool {
 
 // The rest of an address goes on to the next space, less any of the sentence's punctuation. A value
 // that's quoted within it, as in `?q='a'`, keeps both of its quotes.
-pub fn path_end(story: [Char], start: Int) -> Int {
+fn path_end(story: [Char], start: Int) -> Int {
   var at = start, end = start
   while story.get(at) is some(c) and not ends_path(c) {
     at += 1
