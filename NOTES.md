@@ -4,14 +4,26 @@
 SPEC.md is a short brief. These are the guesses that the owner should confirm.
 
 - **Where does a story end?** At a line that holds only `###`, `-30-` or `--30--`, at a form feed,
-  and at the end of the input.
+  and at the end of the input. A tagged one, such as `<p>###</p>` or `@Body:-30-`, is only text. It
+  could count too, if tagged files hold several stories.
 - **Where does a paragraph end?** At the end of each line, as in a layout program. Copy that was
-  wrapped by hand needs `--wrapped`.
+  wrapped by hand needs `--wrapped`. There an indent counts only if it's deeper than the line above,
+  so an indented paragraph of one line runs into the next, and a report can be false or missing.
+  Counting every indent would mend that, and split a block that's indented throughout.
+- **May a quotation that starts mid-sentence go on in the next paragraph?** Yes, so `He called it "a
+  mistake.` isn't reported if the next paragraph opens with a quote. AP style would close it, and
+  under that rule one that starts in lower case could be reported.
+- **Does a mark after a plural or a figure close a quotation that has no other end?** It's judged by
+  the words around it. `He said "we got 12" of snow.` isn't reported, and `'No more taxes' again` is.
+  Reporting every such doubt would miss none, and raise more false alarms.
+- **Is the text inside `<script>`, `<style>` or `<code>` copy?** Yes, so its marks are set. It could be
+  kept as a tag is. A CDATA section is kept only as far as its first `>`.
 - **What is a style tag?** A code in angle brackets, as in HTML, InDesign tagged text and XPress
   Tags, and `@Name:`, `@Name=[…]` or `@Name=<…>` at the start of a line. Other square brackets are
   an editor's insertions, and are text.
 - **Is a line such as `@mayor's reply--at 9:30` a style or a sentence?** A style, up to its colon,
-  since a tag that's changed does more harm than a mark that's left as typed.
+  since a tag that's changed does more harm than a mark that's left as typed. The same goes for the
+  middle of `"If x<y," he said, "y>x."` An option that names the copy's format would settle both.
 - **May a second pass differ after a tag whose quoted value is never closed?** Rules 2 and 6 collide
   there. Setting `<a x="1>" <b y=" >">` curls the stray mark, which leaves a well-formed tag that
   ends somewhere else, and a second pass has to respect that one. Rule 2 wins.
@@ -50,6 +62,7 @@ Dashes
 
 Nonbreaking spaces
 - Only a single ordinary space is replaced, never a tab, several spaces or a line's end.
+- In a sheet, a word that starts with `#` begins a comment, so `#` can't be a label.
 - A sheet's word matches whether its quotes and hyphens, or the copy's, are straight or set.
 - An area code in brackets is kept with its number, under every sheet.
 - Where a run can't take all of its nonbreaking spaces, the leftmost ones win.
@@ -72,6 +85,7 @@ Tags and addresses
 - An address goes on through a place to break, such as `<wbr>`. It goes on through a change of style
   too, unless a dash or a quote is there, as in `<u>example.com/a</u>--free`.
 - Hyphens that could be part of an address stay, as in `site--example.com` or `example.com/a--and`.
+  So does a single mark, as in `example.com/a'--and`, unless it's the address's last character.
 - HTML entities such as `&quot;` are kept, and aren't read as marks.
 
 Input

@@ -19,7 +19,7 @@ It reads UTF-8 from a file or standard input. Each line is a paragraph, and a li
 |-|-|
 | `-s`, `--style SHEET` | the paper's style sheet |
 | `-c`, `--column N` | the column's width in characters, in place of the sheet's |
-| `--wrapped` | a paragraph may have several lines, and ends at a blank line or an indent |
+| `--wrapped` | a paragraph may have several lines, and ends at a blank line or a deeper indent |
 
 It exits with 0 if the copy is clean, with 1 if it set the copy and reported a quotation, and with 2
 if it couldn't read the options, the sheet or the copy, or write the result.
@@ -73,6 +73,8 @@ Two more are on `faults.describe`, and on `run` in src/main.stet:
   examples, and generated speeches whose right marks are known.
 - That sound quotations aren't reported, and that a stray closing mark is. Those speeches have known
   faults too, and each report's line and column is checked.
+- That with `--wrapped`, where a line ends changes no mark or report. A hyphen that starts a line is
+  the exception, since it's taken for a bullet.
 - Recognizing tags and addresses. Both are generated from their syntax, and put in generated copy.
 - That setting copy twice changes nothing more, on generated copy, sheets and broken tags. NOTES.md
   has the one exception that's known.
@@ -88,8 +90,12 @@ Some copy reads two ways, so a proofreader is still needed.
   one speech going on, and isn't reported.
 - In `"Route 66" and more` the second mark closes. If a writer meant inches there and forgot the
   closing mark, that isn't reported either. The same goes for a possessive, as in `'the players' union`.
-- A phone number with round figures and no word such as "call" before it, like 800-1200, is taken
-  for a range.
+- A phone number with no area code, and no word such as "call" shortly before it, is taken for a
+  range if its figures are round, like 800-1200, or it follows a word such as "from" or "about".
+- A short date or a name that looks like a score, such as 1-8-27 or 9-11, may get en dashes.
+- A clipped word that isn't on the program's list, such as `'Bama`, is reported as an open quotation.
+  One that could be whole, like `'Round`, or two digits, is taken to be clipped unless a closing mark
+  needs it. So `'50 people came.` isn't reported, and `'Cats' and 'Round Midnight'` gets `’Round`.
 - A line that starts with a handle and reaches a colon, like `@mayor's reply--at 9:30`, is taken to
   start with a paragraph style. Its marks are left as typed up to the colon, and aren't reported.
 
