@@ -109,6 +109,19 @@ test "a speech that stops without closing is reported in its last paragraph" {
   expect reports("\"First.\n###\n\"New.\"") == [`1:1: this quotation is never closed: "First.`]
 }
 
+test "a partial quotation can't go on in the next paragraph" {
+  typed = "He called it \"a mistake.\n\"We will fix it,\" she said.\n"
+  expect set(typed) == "He called it “a mistake.\n“We will fix it,” she said.\n"
+  expect reports(typed) == [`1:14: this quotation is never closed: "a mistake.`]
+}
+
+test "any other quotation that starts in a sentence may go on" {
+  check(
+    "“We lost,” he said, “and it hurts.\n“We will be back.”\n"
+      + "She added “We tried.\n“It was not enough.”\n"
+  )
+}
+
 test "a wire service's doubled singles are double marks" {
   typed = "``He's 6'2'',\n``and he said `no.''' It's `over,' Bob said."
   expect set(typed) == "“He’s 6′2\u{2033},\n“and he said ‘no.’” It’s ‘over,’ Bob said."
