@@ -138,3 +138,63 @@ test "each of a writer's faults is reported at its line and column, and nothing 
 test "a byte-order mark takes no column" {
   expect reports("\u{feff}A \"b") == ["1:3: this quotation is never closed: \"b"]
 }
+
+// What comes before an opening mark, between the two, and after the mark.
+table Lead | text: Str      | is_letter_or_digit: Bool {
+  word     | "it"           | true
+  capital  | "JOSÉ"         | true
+  figure   | "66"           | true
+  arabic   | "٦٦"           | true
+  address  | "example.com"  | true
+  path     | "example.com/" | false
+  comma    | "said,"        | false
+  period   | "said."        | false
+  dash     | "said—"        | false
+}
+
+table Space | text: Str {
+  one       | " "
+  several   | " \t "
+  fixed     | "\u{a0}"
+  styled    | "</b> <i> "
+  coded     | `<\#233> `
+  broken    | "<br>"
+  wrap      | "\n"
+}
+
+table Start | text: Str     | is_lower_case: Bool {
+  word      | "we"          | true
+  accented  | "élan"        | true
+  address   | "example.com" | true
+  styled    | "<i><b>we"    | true
+  coded     | "<0x00E9>lan" | true
+  capital   | "<i>We"       | false
+  name      | "Émile"       | false
+  caseless  | "中文"        | false
+  figure    | "5"           | false
+  bracket   | "[we]"        | false
+  ellipsis  | "...we"       | false
+}
+
+test "an open partial quotation is reported, with those inside it, and all others go on" (
+  openings: List<(Lead, Space, Start)>,
+  ending: Break,
+  is_wrapped: Bool,
+) {
+  var writer = Writer { is_wrapped }, is_in_partial = false
+  for (lead, space, start) in openings.first_items(4) {
+    writer.text.add("{lead.text}{if space is :wrap and not is_wrapped { " " } else { space.text }}")
+    writer.add_opening_mark()
+    is_in_partial = is_in_partial or (lead.is_letter_or_digit and start.is_lower_case)
+    if is_in_partial {
+      message = "this quotation is never closed"
+      writer.expected.push(Expected { typed_before: writer.open[writer.open.size - 1], message })
+    }
+
+    writer.text.add("{start.text} saw ")
+  }
+
+  writer.write(:new_paragraph(ending))
+  while not writer.open.is_empty() { writer.write(:close) }
+  writer.check()
+}

@@ -1,6 +1,8 @@
 // What it means for every quotation to be accounted for. These terms are for claims, and no code
 // uses them.
 
+import unicode
+import ./chars
 import ./faults { Fault }
 import ./galley { Role }
 import ./readings { is_mark, is_mark_of }
@@ -28,15 +30,35 @@ pub spec fn is_gap_or_mark(token: Token) -> Bool {
   token.kind is :space | :fixed_space | :wrap | :line_break | :paragraph_end or is_mark(token)
 }
 
+// Whether the mark at `start` comes after a letter or a digit of its paragraph, with only spaces
+// and tags between, and before a lower-case letter, with only tags between.
+pub spec fn opens_partial(story: [Token], start: Int) -> Bool {
+  (any before in 0..start {
+    story.get(before)?.text.last() is some(c)
+      and (chars.is_letter_or_figure(c) or unicode.is_digit(c))
+      and every at in before + 1..start {
+        story.get(at)?.kind is some(:space | :fixed_space | :wrap | :line_break | :coded)
+      }
+  })
+    and any after in start + 1..story.size {
+      story.get(after)?.text.first() is some(c)
+        and unicode.is_lower(c)
+        and every at in start + 1..after {
+          story.get(at) is some(tag) and tag.kind is :line_break | :coded and tag.text.is_empty()
+        }
+    }
+}
+
 // An opening mark is answered by a later mark of its weight. That either closes it in the same
-// paragraph, or repeats it at the head of the next, and then needs an answer of its own.
+// paragraph, or repeats it at the head of the next, and then needs an answer of its own. A partial
+// quotation can only be closed.
 pub spec fn answers(story: [Token], roles: [Role], start: Int, end: Int) -> Bool {
   0 <= start < end < story.size
     and roles.size == story.size
     and is_mark_of(story[start], :single) == is_mark_of(story[end], :single)
     and match roles[end] {
       :closing => paragraph_end(story, start) == paragraph_end(story, end)
-      :opening => heads_next_paragraph(story, start, end)
+      :opening => heads_next_paragraph(story, start, end) and not opens_partial(story, start)
       else => false
     }
 }
