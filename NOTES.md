@@ -10,9 +10,8 @@ SPEC.md is a short brief. These are the guesses that the owner should confirm.
   wrapped by hand needs `--wrapped`. There an indent counts only if it's deeper than the line above,
   so an indented paragraph of one line runs into the next, and a report can be false or missing.
   Counting every indent would mend that, and split a block that's indented throughout.
-- **May a quotation that starts mid-sentence go on in the next paragraph?** Yes, so `He called it "a
-  mistake.` isn't reported if the next paragraph opens with a quote. AP style would close it, and
-  under that rule one that starts in lower case could be reported.
+- **Is a character's code skipped beside a partial quotation's mark?** Yes, as any tag is, so the
+  `m` makes `it "<0x00C9>mile` partial, though the code is a capital. Codes could be decoded.
 - **Does a mark after a plural or a figure close a quotation that has no other end?** It's judged by
   the words around it. `He said "we got 12" of snow.` isn't reported, and `'No more taxes' again` is.
   Reporting every such doubt would miss none, and raise more false alarms.
@@ -35,7 +34,8 @@ SPEC.md is a short brief. These are the guesses that the owner should confirm.
 1. No letter or digit of my copy is changed, added, lost or moved.
 2. A web address or a style tag comes out exactly as it went in.
 3. A nonbreaking space never makes a run that's too long for my column.
-4. I'm told about a quotation that was never closed, and where to find it.
+4. I'm told about a quotation that was never closed, and where to find it. That includes a partial
+   quotation that isn't closed in its own paragraph.
 5. Nothing in one story changes how another story is set.
 6. Copy that has been set once doesn't change if it's set again.
 
@@ -43,6 +43,11 @@ SPEC.md is a short brief. These are the guesses that the owner should confirm.
 Quotes
 - A speech goes on only if the next paragraph repeats its opening mark, and that of each open
   quotation inside it. If it's never closed, the report points at its last paragraph.
+- A quotation is partial if its opening mark comes after a letter or a digit of its paragraph, with
+  only spaces between, and right before a lower-case letter. Tags are skipped on both sides, and a
+  line's end within the paragraph counts as a space.
+- A partial quotation can't go on. If it's open at its paragraph's end, it's reported, as is any
+  that's open inside it. One around it may go on, and so may `he said, "and it hurts.`
 - A double quotation directly inside a double one counts as the first being left unclosed. The same
   goes for singles.
 - A closing mark with no opening mark is reported too, unless it could be an apostrophe or a

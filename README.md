@@ -54,8 +54,9 @@ returns. The one about where stories are cut is on `stories.split`.
   line and so a run, is only tested.
 - **An unclosed quotation is reported.** Each opening mark that's printed outside a tag or an address
   has a closing mark of its weight later in its paragraph, or is repeated at the head of the next
-  paragraph, or is reported as never closed. No mark does that for two quotations. Whether a mark
-  should open, close or be an apostrophe is only tested, and so is finding a paragraph's end.
+  paragraph, or is reported as never closed. No mark does that for two quotations. A partial
+  quotation, as in `He called it "a mistake.`, has to be closed in its paragraph or reported. Whether
+  a mark should open, close or be an apostrophe is only tested, and so is finding a paragraph's end.
 - **Stories don't affect each other.** The copy is cut at every form feed and end line, and nowhere
   else. The printed text and the faults are exactly those of setting each story by itself.
 
@@ -73,6 +74,7 @@ Two more are on `faults.describe`, and on `run` in src/main.stet:
   examples, and generated speeches whose right marks are known.
 - That sound quotations aren't reported, and that a stray closing mark is. Those speeches have known
   faults too, and each report's line and column is checked.
+- That a quotation inside an unclosed partial one is reported too, and one around it may go on.
 - That with `--wrapped`, where a line ends changes no mark or report. A hyphen that starts a line is
   the exception, since it's taken for a bullet.
 - Recognizing tags and addresses. Both are generated from their syntax, and put in generated copy.
@@ -87,7 +89,7 @@ Two more are on `faults.describe`, and on `run` in src/main.stet:
 Some copy reads two ways, so a proofreader is still needed.
 
 - If a speaker's closing mark is missing and the next paragraph opens with a quote, that looks like
-  one speech going on, and isn't reported.
+  one speech going on, and isn't reported unless the quotation is partial.
 - In `"Route 66" and more` the second mark closes. If a writer meant inches there and forgot the
   closing mark, that isn't reported either. The same goes for a possessive, as in `'the players' union`.
 - A phone number with no area code, and no word such as "call" shortly before it, is taken for a

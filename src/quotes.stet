@@ -7,7 +7,7 @@ import ./faults { Fault }
 import ./galley { Role }
 import ./pairing {
   accounts_for_all, answers, heads_next_paragraph, is_gap_or_mark, is_pairing, is_reported,
-  paragraph_end, point_at_marks,
+  opens_partial, paragraph_end, point_at_marks,
 }
 import ./readings { Weight, is_mark, is_mark_of, may_have_role }
 import ./tokens { Passage, Token }
@@ -131,6 +131,7 @@ fn Tracker.repeat(edit self, edit roles: [Role], depth: Int, at: Int) {
   proved require @is_sound(roles) and @spare_opening is none
   proved require 0 <= depth < @open.size and 0 <= at < roles.size and roles[at] is :as_typed
   proved require heads_next_paragraph(@story.tokens, @open[depth].start, at)
+  proved require not opens_partial(@story.tokens, @open[depth].start)
   proved require is_mark_of(@story.tokens[at], @open[depth].weight)
     and may_have_role(@story.tokens[at], :opening)
   claim @is_sound(roles) and only_reads(old roles, roles, at)
@@ -141,12 +142,17 @@ fn Tracker.repeat(edit self, edit roles: [Role], depth: Int, at: Int) {
   @open[depth] = Quotation { weight: @open[depth].weight, start: at }
 }
 
+// A partial quotation never does, since a newspaper closes it in its own paragraph.
 fn Tracker.goes_on(self, quotation: Quotation, at: Int) -> Bool {
+  proved require 0 <= quotation.start < @story.tokens.size
   claim if result {
     @story.tokens.get(at) is some(token)
       and is_mark_of(token, quotation.weight)
       and may_have_role(token, :opening)
+      and not opens_partial(@story.tokens, quotation.start)
   }
+
+  if readings.is_partial(@story, quotation.start) { return false }
 
   mark = @story.at(at)
   is_apostrophe = mark.kind is :single_quote and elisions.read(@story, at) is :is_only(_)

@@ -1,8 +1,10 @@
 // Reads one quote mark by its surroundings alone. quotes.stet settles what that leaves in doubt.
 
+import unicode
 import ./chars { word_set }
 import ./elisions
 import ./galley { Role }
+import ./pairing { opens_partial }
 import ./tokens { Passage, Token }
 import ./trailing
 
@@ -153,6 +155,26 @@ fn may_introduce(story: Passage, at: Int, left: Left) -> Bool {
   (left is :joint or story.at(at - 1).is_one_of(",:"))
     and begins_phrase(story, at + 1)
     and not (next.kind is :hyphens or next.spells("—"))
+}
+
+// Whether an opening mark is like the one in He called it "a mistake."
+pub fn is_partial(story: Passage, at: Int) -> Bool {
+  proved require 0 <= at < story.tokens.size
+  claim result == opens_partial(story.tokens, at)
+
+  var after = at + 1
+  while story.at(after).is_inline_tag() { after += 1 }
+  if not chars.is_at(story.at(after).text, 0, unicode.is_lower) { return false }
+
+  for token in reverse story.tokens[..at] {
+    if token.text.last() is some(c) and (chars.is_letter_or_figure(c) or unicode.is_digit(c)) {
+      return true
+    }
+
+    if not token.is_space() and token.kind is not :line_break | :coded { break }
+  }
+
+  false
 }
 
 const endings = word_set("s d ll re ve ed ing")

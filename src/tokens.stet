@@ -107,6 +107,9 @@ pub fn Token.is_space(self) -> Bool { @kind is :space | :fixed_space | :wrap }
 
 pub fn Token.is_blank(self) -> Bool { @is_space() or @kind is :line_break | :paragraph_end }
 
+// Whether this only stands for a tag within a paragraph, such as <br> or <0x00E9>.
+pub fn Token.is_inline_tag(self) -> Bool { @kind is :line_break | :coded and @text.is_empty() }
+
 // A story's tokens, for rules that look at a mark's surroundings.
 pub data Passage { tokens: [Token] }
 
