@@ -105,3 +105,16 @@ test "every forced line break parts words and runs, and no quotation" {
   check("“He said{ending}‘no,’{ending}twice.”")
   expect set("Mr. Lee{ending}left", "column = 7") == "Mr.\u{a0}Lee{ending}left"
 }
+
+test "an indented paragraph of one line doesn't run into the next" {
+  printed = "   “We lost.\n   “They played well and we\ndid not,” he said.\n\n"
+    + "    “This block is indented\n    throughout,” she wrote.\n"
+  expect reports(typed_form(printed), true) == []
+  expect set(typed_form(printed), is_wrapped: true) == printed
+}
+
+test "an indented paragraph of one line doesn't hide its unclosed quotation" {
+  printed = "   “We lost.\n   The coach, who is about 6\u{2033} taller\nthan his son, left.\n"
+  expect reports(typed_form(printed), true) == [`1:4: this quotation is never closed: "We lost.`]
+  expect set(typed_form(printed), is_wrapped: true) == printed
+}
