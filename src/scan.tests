@@ -118,3 +118,40 @@ test "an indented paragraph of one line doesn't hide its unclosed quotation" {
   expect reports(typed_form(printed), true) == [`1:4: this quotation is never closed: "We lost.`]
   expect set(typed_form(printed), is_wrapped: true) == printed
 }
+
+// A tab counts as one, as a space does.
+table Indent | text: Str {
+  flush      | ""
+  space      | " "
+  tab        | "\t"
+  mixed      | " \t"
+  deep       | "    "
+}
+
+// The line between two blocks.
+table Bound | text: Str {
+  empty     | ""
+  spaces    | "  "
+  end_mark  | "###"
+}
+
+test "a line starts a paragraph just if it's indented deeper than its block's least" (
+  blocks_of_lines: List<(List<(Indent, u8)>, Bound)>,
+) {
+  ending = each("\n", "\r\n", "\r")
+  var flat = "", wrapped = ""
+  for (lines, bound) in blocks_of_lines {
+    for (indent, pick) in lines {
+      phrase = phrases[Int(pick) % phrases.size]
+      is_deeper = lines.any(((other, _)) => other.text.size < indent.text.size)
+      flat.add("{if is_deeper { "\n" } else { " " }}{phrase}")
+      wrapped.add("{indent.text}{phrase}{ending}")
+    }
+
+    flat.add("\n{bound.text}\n")
+    wrapped.add("{bound.text}{ending}")
+  }
+
+  expect set(wrapped, is_wrapped: true).words().list() == set(flat).words().list()
+  expect problems(wrapped) == problems(flat.replace("\n", "\n\n"))
+}
