@@ -6,10 +6,8 @@ SPEC.md is a short brief. These are the guesses that the owner should confirm.
 - **Where does a story end?** At a line that holds only `###`, `-30-` or `--30--`, at a form feed,
   and at the end of the input. A tagged one, such as `<p>###</p>` or `@Body:-30-`, is only text. It
   could count too, if tagged files hold several stories.
-- **Where does a paragraph end?** At the end of each line, as in a layout program. Copy that was
-  wrapped by hand needs `--wrapped`. There an indent counts only if it's deeper than the line above,
-  so an indented paragraph of one line runs into the next, and a report can be false or missing.
-  Counting every indent would mend that, and split a block that's indented throughout.
+- **Should a byte-order mark hide the first line's indent?** It does, as a tag there would. So with
+  `--wrapped`, each line of an evenly indented block right after one is a paragraph.
 - **Is a character's code skipped beside a partial quotation's mark?** Yes, as any tag is, so the
   `m` makes `it "<0x00C9>mile` partial, though the code is a capital. Codes could be decoded.
 - **Does a mark after a plural or a figure close a quotation that has no other end?** It's judged by
@@ -40,6 +38,12 @@ SPEC.md is a short brief. These are the guesses that the owner should confirm.
 6. Copy that has been set once doesn't change if it's set again.
 
 ## Other rules
+Stories and paragraphs
+- With `--wrapped`, a line starts a paragraph if it's indented deeper than the least indented line
+  of its block, or has a paragraph style. A block is bounded by blank lines or the story's ends.
+- An indent is the spaces and tabs that start a line, and each counts as one. A line that lies
+  wholly inside a tag neither counts in its block nor bounds it.
+
 Quotes
 - A speech goes on only if the next paragraph repeats its opening mark, and that of each open
   quotation inside it. If it's never closed, the report points at its last paragraph.

@@ -19,7 +19,7 @@ It reads UTF-8 from a file or standard input. Each line is a paragraph, and a li
 |-|-|
 | `-s`, `--style SHEET` | the paper's style sheet |
 | `-c`, `--column N` | the column's width in characters, in place of the sheet's |
-| `--wrapped` | a paragraph may have several lines, and ends at a blank line or a deeper indent |
+| `--wrapped` | a paragraph may have several lines, and starts after a blank line, or at a line that's indented deeper than the least indented one of its block |
 
 It exits with 0 if the copy is clean, with 1 if it set the copy and reported a quotation, and with 2
 if it couldn't read the options, the sheet or the copy, or write the result.
@@ -77,6 +77,7 @@ Two more are on `faults.describe`, and on `run` in src/main.stet:
 - That a quotation inside an unclosed partial one is reported too, and one around it may go on.
 - That with `--wrapped`, where a line ends changes no mark or report. A hyphen that starts a line is
   the exception, since it's taken for a bullet.
+- Which indents start a paragraph, on generated blocks of lines.
 - Recognizing tags and addresses. Both are generated from their syntax, and put in generated copy.
 - That setting copy twice changes nothing more, on generated copy, sheets and broken tags. NOTES.md
   has the one exception that's known.
@@ -90,6 +91,8 @@ Some copy reads two ways, so a proofreader is still needed.
 
 - If a speaker's closing mark is missing and the next paragraph opens with a quote, that looks like
   one speech going on, and isn't reported unless the quotation is partial.
+- With `--wrapped`, a block that's evenly indented throughout is one paragraph, even if it was meant
+  as several of one line each. Put blank lines between those.
 - In `"Route 66" and more` the second mark closes. If a writer meant inches there and forgot the
   closing mark, that isn't reported either. The same goes for a possessive, as in `'the players' union`.
 - A phone number with no area code, and no word such as "call" shortly before it, is taken for a

@@ -46,9 +46,9 @@ test "copy with a fault is still set, and the fault is reported" with scenarios 
 test "--wrapped lets a quotation run on from line to line" with scenarios {
   with_tool(() => {
     for next in ["\n\n", "\r\n \r\n", "\n   ", "\n@Body:"] {
-      typed = " \"One\n two\nthree.{next}\"Four\nfive.\"\n"
+      typed = " \"One\ntwo\nthree.{next}\"Four\nfive.\"\n"
       expect run_command("--wrapped", input: typed)
-        == CommandResult { stdout: " “One\n two\nthree.{next}“Four\nfive.”\n" }
+        == CommandResult { stdout: " “One\ntwo\nthree.{next}“Four\nfive.”\n" }
       expect run_command("", input: typed).exit_code == 1
       expect run_command("--wrapped", input: "\"One{next}two.\"").exit_code == 1
     }

@@ -2,6 +2,7 @@
 
 import ./addresses
 import ./chars { is_at, skip }
+import ./indents
 import ./tags
 import ./tokens { Kind, Token, are_in_place, holds_only }
 import ./untagged { Untagged }
@@ -9,6 +10,7 @@ import ./untagged { Untagged }
 type Scanner {
   story: [Char],
   is_wrapped: Bool,
+  deeper_lines: Set<Int>,
   plain: read Untagged,
   address_finder: addresses.Finder,
   address_end: Int = 0,  // that of the latest address
@@ -23,7 +25,8 @@ pub fn scan(story: [Char], is_wrapped: Bool) -> List<Token> {
   all_tags = tags.find_all(story)
   plain = Untagged(story, all_tags)
   address_finder = addresses.Finder.new(plain.text)
-  var scanner = Scanner { story, is_wrapped, plain, address_finder }
+  deeper_lines = if is_wrapped { indents.deeper_lines(story, all_tags) } else { Set<Int>() }
+  var scanner = Scanner { story, is_wrapped, deeper_lines, plain, address_finder }
   var found = List<Token>(), tags_read = 0
   var start = 0, at = 0  // The tags that no token has taken yet are between these.
   while at < story.size {
@@ -79,8 +82,8 @@ fn Scanner.token_at(edit self, at: Int) -> (Kind, Int) {
   if first == '\u{2029}' { return (:paragraph_end, at + 1) }
   if not chars.is_line_end(first) { return (:symbol, at + 1) }
 
-  goes_on = @is_wrapped and not starts_paragraph(story, at)
-  (if goes_on { :wrap } else { :paragraph_end }, chars.after_line_end(story, at))
+  next_line = chars.after_line_end(story, at)
+  (if @starts_paragraph(next_line) { :paragraph_end } else { :wrap }, next_line)
 }
 
 // Call it with positions in increasing order.
@@ -108,15 +111,12 @@ fn Scanner.quote_at(edit self, at: Int) -> (Kind, Int) {
   if is_double { (:double_quote, at + 2) } else { (:single_quote, at + 1) }
 }
 
-// In wrapped copy, a new paragraph follows a line's end if the next line is blank, has a paragraph
-// style, or is indented further.
-fn starts_paragraph(story: [Char], line_end: Int) -> Bool {
-  this_line = story[..line_end].find_last_where(chars.is_line_end).map(at => at + 1) else 0
-  next_line = chars.after_line_end(story, line_end)
-  text = skip(story, next_line, chars.is_plain_space)
-  is_at(story, text, chars.is_line_end)
-    or tags.paragraph_style_end(story, next_line) is not none
-    or text - next_line > skip(story, this_line, chars.is_plain_space) - this_line
+// In wrapped copy, a line does so only if it's blank, has a paragraph style, or is indented deeper.
+fn Scanner.starts_paragraph(self, line: Int) -> Bool {
+  not @is_wrapped
+    or indents.is_blank(@story, line)
+    or tags.paragraph_style_end(@story, line) is not none
+    or @deeper_lines.has(line)
 }
 
 // 1,200.50 and 9:30 are each one number. But an address may start after the comma or the colon, as

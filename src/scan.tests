@@ -155,3 +155,8 @@ test "a line starts a paragraph just if it's indented deeper than its block's le
   expect set(wrapped, is_wrapped: true).words().list() == set(flat).words().list()
   expect problems(wrapped) == problems(flat.replace("\n", "\n\n"))
 }
+
+test "the line on which a tag ends counts in its block, and the lines inside the tag don't" {
+  expect reports("  \"See <a\nhref=\"a\">this</a>.\n  \"Two.\"", true) == []
+  expect reports("  \"One <!--\na\n\n  --> two\n  three.\"", true) == []
+}

@@ -1,0 +1,48 @@
+// Finds the lines of wrapped copy whose indent starts a paragraph.
+
+import ./chars { is_at, skip }
+import ./tags { Tag }
+
+// Where each line starts that's indented deeper than the least indented line of its block. A block
+// is bounded by blank lines or the story's ends.
+pub fn deeper_lines(story: [Char], found: [Tag]) -> Set<Int> {
+  var deeper = Set<Int>()
+  starts = line_starts(story, found)
+  for block in starts.split_where(start => is_blank(story, start)) {
+    least = block.map(start => indent(story, start)).min() else continue
+    for start in block {
+      if indent(story, start) > least { deeper.add(start) }
+    }
+  }
+
+  deeper
+}
+
+// A line that lies wholly inside a tag is no line of the copy.
+fn line_starts(story: [Char], found: [Tag]) -> List<Int> {
+  var starts: List<Int> = [0], at = 0, tags_read = 0
+  while at < story.size {
+    if found.get(tags_read) is some(tag) and tag.start == at {
+      if story[at..tag.end].find_last_where(chars.is_line_end) is some(last) {
+        starts.push(at + last + 1)
+      }
+
+      tags_read += 1
+      at = tag.end
+    } else if chars.is_line_end(story[at]) {
+      at = chars.after_line_end(story, at)
+      starts.push(at)
+    } else {
+      at += 1
+    }
+  }
+
+  starts
+}
+
+// A tab counts as one.
+fn indent(story: [Char], start: Int) -> Int { skip(story, start, chars.is_plain_space) - start }
+
+pub fn is_blank(story: [Char], start: Int) -> Bool {
+  not is_at(story, start + indent(story, start), c => not chars.is_line_end(c))
+}
