@@ -160,3 +160,8 @@ test "the line on which a tag ends counts in its block, and the lines inside the
   expect reports("  \"See <a\nhref=\"a\">this</a>.\n  \"Two.\"", true) == []
   expect reports("  \"One <!--\na\n\n  --> two\n  three.\"", true) == []
 }
+
+test "an indent isn't tied, which would split its block on a second pass" {
+  typed = " (312)\n 555-0147 or call\n 800-1200"
+  expect set(set(typed, "", true), "", true) == typed
+}
