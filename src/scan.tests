@@ -165,3 +165,13 @@ test "an indent isn't tied, which would split its block on a second pass" {
   typed = " (312)\n 555-0147 or call\n 800-1200"
   expect set(set(typed, "", true), "", true) == typed
 }
+
+test "wherever indented copy is wrapped, its indents are kept and a second pass changes nothing" {
+  indent = each(Indent.all)
+  for phrase in phrases + ["Mr. Lee", "6 feet"] {
+    typed = phrase.words().map(word => "{indent.text}{word}\n").join("")
+    once = set(typed, "", true)
+    expect once.lines().all(line => line.starts_with(indent.text))
+    expect set(once, "", true) == once
+  }
+}
