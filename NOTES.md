@@ -70,7 +70,7 @@ Dashes
   (`d--n`), in runs of four or more, alone on a line, as a list's bullet and as a minus sign.
 
 Nonbreaking spaces
-- Only a single ordinary space is replaced, never a tab, several spaces or a line's end.
+- Only a single ordinary space is replaced, never a tab, several spaces, an indent or a line's end.
 - In a sheet, a word that starts with `#` begins a comment, so `#` can't be a label.
 - A sheet's word matches whether its quotes and hyphens, or the copy's, are straight or set.
 - An area code in brackets is kept with its number, under every sheet.

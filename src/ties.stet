@@ -50,6 +50,8 @@ pub fn choose(story: Passage, sheet: Sheet, edit roles: [Role]) {
     if not token.spells(" ") { continue }
 
     (before, after) = (story.at(at - 1), story.at(at + 1))
+    if before.kind is :wrap { continue }  // An indent shows where the paragraphs are.
+
     is_tie = (begins_name(after) and titles.has_beside(story, at, :before))
       or (before.kind is :number and units.has_beside(story, at, :after))
       or (after.kind is :number and labels.has_beside(story, at, :before))
