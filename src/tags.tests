@@ -210,3 +210,39 @@ test "any element is kept after a tag whose value is never closed" (attributes: 
   expect set("<a href={each("\"", "'")}x>Go <b\nid=\"a\" class='b'>{tag}").ends_with(tag)
   if not tag.has('\'') { expect set("<a href='x>Go {tag} players' <i>").contains(tag) }
 }
+
+test "an embedded style sheet comes out as it went in" {
+  expect is_unchanged("<style>p \{ font-family: \"Times\"; --gap: 0 }</style>")
+}
+
+test "a script takes no room, ends no paragraph and has no marks" {
+  sheet = `<style>p { font-family: "Times"; --gap: 0 }</style>`
+  script = """
+    <SCRIPT type="module">
+    let s = 'Mr. Lee', n = 5-2;
+    if (n<s.length) n--; // "odd
+    </SCRIPT>
+    """
+  typed = "{sheet}\n<p>\"Ask Mr. {script}Lee--he knows,\" she said.</p>\n"
+    + "<p>Ask Mr. {sheet}Lee now.</p>\n"
+  expect set(typed, "column = 7")
+    == "{sheet}\n<p>“Ask Mr. {script}Lee—he knows,” she said.</p>\n"
+      + "<p>Ask Mr.\u{a0}{sheet}Lee now.</p>\n"
+  expect reports(typed) == []
+}
+
+test "a script or style tag that closes itself, or isn't closed in its story, is an ordinary tag" {
+  typed = """
+    <script src="a.js"/>"One," he said. <script>f("x")</script>
+    <style>"Two," she said.
+    ###
+    "Three," he said.</style>
+    """
+  expect reports(typed) == []
+  expect set(typed) == """
+    <script src="a.js"/>“One,” he said. <script>f("x")</script>
+    <style>“Two,” she said.
+    ###
+    “Three,” he said.</style>
+    """
+}
