@@ -13,8 +13,8 @@ SPEC.md is a short brief. These are the guesses that the owner should confirm.
 - **Does a mark after a plural or a figure close a quotation that has no other end?** It's judged by
   the words around it. `He said "we got 12" of snow.` isn't reported, and `'No more taxes' again` is.
   Reporting every such doubt would miss none, and raise more false alarms.
-- **Is the text inside `<script>`, `<style>` or `<code>` copy?** Yes, so its marks are set. It could be
-  kept as a tag is. A CDATA section is kept only as far as its first `>`.
+- **Is the text inside `<code>` copy?** Yes, so its marks are set. It could be kept as a tag is. A
+  CDATA section is kept only as far as its first `>`.
 - **What is a style tag?** A code in angle brackets, as in HTML, InDesign tagged text and XPress
   Tags, and `@Name:`, `@Name=[…]` or `@Name=<…>` at the start of a line. Other square brackets are
   an editor's insertions, and are text.
@@ -30,7 +30,7 @@ SPEC.md is a short brief. These are the guesses that the owner should confirm.
 
 ## Rules that must always hold
 1. No letter or digit of my copy is changed, added, lost or moved.
-2. A web address or a style tag comes out exactly as it went in.
+2. A web address, a style tag, a script or an embedded style sheet comes out exactly as it went in.
 3. A nonbreaking space never makes a run that's too long for my column.
 4. I'm told about a quotation that was never closed, and where to find it. That includes a partial
    quotation that isn't closed in its own paragraph.
@@ -42,7 +42,8 @@ Stories and paragraphs
 - With `--wrapped`, a line starts a paragraph if it's indented deeper than the least indented line
   of its block, or has a paragraph style. A block is bounded by blank lines or the story's ends.
 - An indent is the spaces and tabs that start a line, and each counts as one. A line that lies
-  wholly inside a tag neither counts in its block nor bounds it.
+  wholly inside a tag neither counts in its block nor bounds it. Nor does one that starts inside a
+  script or an embedded style sheet.
 
 Quotes
 - A speech goes on only if the next paragraph repeats its opening mark, and that of each open
@@ -85,6 +86,10 @@ Tags and addresses
 - A tag may go on over several lines if it has an attribute with a value, or is a comment or a
   declaration such as `<!DOCTYPE …>`.
 - A comment that's never closed by `-->` ends at its first `>`, as any other tag does.
+- Everything from a `<script>` or `<style>` tag to the first closing tag of that name is kept as one
+  style tag is, whatever its attributes, capitals or number of lines. It takes no room in a run,
+  ends no paragraph, and its marks are neither counted nor reported. If the opening tag ends in
+  `/>`, or its story has no such closing tag, it's an ordinary tag, and what follows is copy.
 - A style's name may hold anything but a double quote mark, a line's end or one of `:=@<`.
 - HTML's block tags, such as `<p>`, end a paragraph, as do `<ParaStyle:…>` and U+2029. `<br>`, a
   vertical tab, U+0085 and U+2028 end a line. None of these counts as a line in a report.

@@ -2,7 +2,8 @@
 
 A filter that sets the punctuation of typed newspaper copy for print: curly quotes, apostrophes,
 feet and inches, dashes and nonbreaking spaces. It follows nested quotations through paragraphs and
-style tags, and reports those that are never closed.
+style tags, and reports those that are never closed. Scripts and embedded style sheets are left as
+they were typed.
 
 Build it with `stet build`, which writes tmp/main. Copy that to your PATH as `setpunct`.
 
@@ -45,9 +46,9 @@ returns. The one about where stories are cut is on `stories.split`.
   quote by a curly mark or a prime of the same weight (a doubled single may become one double), one
   to three hyphens by a dash, and one space by a nonbreaking one. Nothing else is changed, added,
   lost or moved, not even a space.
-- **Tags and addresses are kept.** Whatever was recognized as a style tag or a web address is printed
-  in its place, as it was typed. Outside them, no straight quote is left. Recognizing them is only
-  tested.
+- **Tags and addresses are kept.** Whatever was recognized as a style tag, a script, an embedded
+  style sheet or a web address is printed in its place, as it was typed. Outside them, no straight
+  quote is left. Recognizing them is only tested.
 - **The column isn't overfilled.** A run that's given a nonbreaking space is no wider than the column,
   counting the printed characters outside tags, and one for each character's code. One that a rule
   asks for is left out only if it would break that limit. Which tags are such codes, and which end a
@@ -78,7 +79,8 @@ Two more are on `faults.describe`, and on `run` in src/main.stet:
 - That with `--wrapped`, where a line ends changes no mark or report. A hyphen that starts a line is
   the exception, since it's taken for a bullet.
 - Which indents start a paragraph, on generated blocks of lines.
-- Recognizing tags and addresses. Both are generated from their syntax, and put in generated copy.
+- Recognizing tags, scripts, embedded style sheets and addresses. All are generated from their
+  syntax, and put in generated copy.
 - That setting copy twice changes nothing more, on generated copy, sheets and broken tags. NOTES.md
   has the one exception that's known.
 - That the program neither crashes nor takes too long.

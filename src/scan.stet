@@ -37,7 +37,7 @@ pub fn scan(story: [Char], is_wrapped: Bool) -> List<Token> {
       tags_read += 1
       at = tag.end
       kind: Kind = match tag.effect {
-        :styles | :allows_break => continue
+        :styles | :embeds | :allows_break => continue
         :prints_character => :coded
         :ends_line => :line_break
         :ends_paragraph => :paragraph_end

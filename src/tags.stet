@@ -2,8 +2,8 @@
 
 import ./chars { has_at, is_at, skip }
 
-// What a tag does to the text around it.
-pub type Effect = styles | allows_break | prints_character | ends_line | ends_paragraph
+// What a tag does to the text around it. One that `embeds` is a whole script or style sheet.
+pub type Effect = styles | embeds | allows_break | prints_character | ends_line | ends_paragraph
 
 pub data Tag { start: Int, end: Int, effect: Effect }
 
@@ -15,11 +15,15 @@ const paragraph_tags = chars.word_set("""
   parastyle pstyle
   """)
 
+// The elements that hold code and not copy.
+const embedding_names: List<Text> = ["script", "style"]
+
 // A search that fails may have read far ahead. It isn't repeated over the same text, so that the
 // time stays in proportion to the story's length.
 type Finder {
   story: [Char],
   has_comment_end: Bool = true,
+  unclosed_names: Set<Text> = Set(),
   value_ends: Set<Int> = Set(),
   no_indesign_before: Int = 0,
 }
@@ -27,7 +31,11 @@ type Finder {
 pub fn find_all(story: [Char]) -> List<Tag> {
   var finder = Finder { story }, found = List<Tag>(), at = 0
   while at < story.size {
-    if finder.tag_end(at) is some(end) {
+    tag_end = finder.tag_end(at)
+    if story[at] == '<' and finder.embedded_end(at, tag_end) is some(end) {
+      found.push(Tag { start: at, end, effect: :embeds })
+      at = end
+    } else if tag_end is some(end) {
       found.push(Tag { start: at, end, effect: effect_of(story[at..end]) })
       at = end
     } else {
@@ -48,6 +56,33 @@ fn Finder.tag_end(edit self, at: Int) -> Int? {
     '<' if begins_tag(@story, at + 1) => @bracketed_end(at)
     else => none
   }
+}
+
+// The end of the script or style sheet that starts at `start`, if one does. `tag_end` is that of
+// the ordinary tag there. These names can't be a sentence's words, so their tags may wrap anywhere.
+fn Finder.embedded_end(edit self, start: Int, tag_end: Int?) -> Int? {
+  name = try embedding_names.first_where(each => has_name(@story, start + 1, each))
+  contents = tag_end else try next_bracket_end(@story, start, may_wrap: true)
+  if has_at(@story, contents - 2, "/>") or @unclosed_names.has(name) { return none }
+
+  for at in contents..@story.size {
+    if not has_at(@story, at, "</") or not has_name(@story, at + 2, name) { continue }
+
+    end = @bracketed_end(at) else next_bracket_end(@story, at, may_wrap: true)
+    if end is not none { return end }
+  }
+
+  @unclosed_names.add(name)
+  none
+}
+
+// Whether an element's whole name is at `at`, however it's capitalized.
+fn has_name(story: [Char], at: Int, name: Str) -> Bool {
+  for index, letter in name.bytes {
+    if not is_at(story, at + index, c => c.lower_ascii() == Char(letter)) { return false }
+  }
+
+  is_at(story, at + name.size, c => c.is_space() or c is '/' | '>')
 }
 
 // XPress Tags have codes such as <$>, <@Bold>, <*C>, <\n> and <-z8>. InDesign has codes for
@@ -162,7 +197,11 @@ fn Finder.indesign_end(edit self, start: Int) -> Int? {
 // Reads a tag without regard to its quotes, which may be unbalanced. It has to be on one line,
 // unless it's a declaration such as <!DOCTYPE …>.
 fn plain_end(story: [Char], start: Int) -> Int? {
-  may_wrap = has_at(story, start, "<!") and is_at(story, start + 2, chars.is_letter)
+  is_declaration = has_at(story, start, "<!") and is_at(story, start + 2, chars.is_letter)
+  next_bracket_end(story, start, may_wrap: is_declaration)
+}
+
+fn next_bracket_end(story: [Char], start: Int, may_wrap: Bool) -> Int? {
   end = skip(story, start + 1, c => c is not '<' | '>' and (may_wrap or not chars.is_line_end(c)))
   if has_at(story, end, ">") { end + 1 } else { none }
 }

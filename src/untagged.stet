@@ -22,7 +22,7 @@ pub fn Untagged.new(story: [Char], found: [Tag]) -> Untagged {
     follows_mark = not may_be_in_path and text[..] is [.., '-', '-'] | [.., '\'']
     goes_on = found.get(index + 1)?.start == tag.end or begins_part(story, tag.end)
     is_seen_through = match tag.effect {
-      :styles | :prints_character => goes_on and not follows_mark
+      :styles | :embeds | :prints_character => goes_on and not follows_mark
       :allows_break => true
       :ends_line | :ends_paragraph => false
     }

@@ -17,7 +17,9 @@ cmp expected out
 for scrap in 'a-' 'a.' '1-' '1.1-' "a'" 'a@' '<!--' '<a x="' '<a x="<a" ' '"a '"'b " '1" ' \
   'Mr. ' "x.com/='" '\n' '"a\n' '\302\240 ' '\357\273\277@a=[' \
   '1,' 'a1' 'a&' '<a x=""' '<!-- x="' '<a\nb ' '<!a\n' '<a:\\' 'x.com/<wbr>' \
-  'a<i>' '1<i>' 'a\357\273\277' 'a<wbr>.' 'a<wbr>@' '1<0x00E9>'; do
+  'a<i>' '1<i>' 'a\357\273\277' 'a<wbr>.' 'a<wbr>@' '1<0x00E9>' \
+  '<script>' '<style>a</style ' '<script\na ' '<style></style>' '<script></script x="' \
+  ' a\n  a\n' 'a "a\n"'; do
   awk -v scrap="$scrap" 'BEGIN { for (n = 0; n < 500000; n++) printf "%s", scrap }' > long
   code=0
   timeout 60 "$PROGRAM" --wrapped --column 1000000000 long > out 2> err || code=$?
