@@ -22,3 +22,16 @@ test "an unclosed comment can't swallow the next story" {
 test "lines are counted from the start of the copy" {
   expect reports("One\n###\nTwo\n###\nA \"b") == ["5:3: this quotation is never closed: \"b"]
 }
+
+test "a quotation doesn't leak past a tagged end mark" {
+  typed = "\"Open.\n<b>###</b>\nHe is 6\" taller.\n"
+  expect set(typed, is_wrapped: true) == "“Open.\n<b>###</b>\nHe is 6\u{2033} taller.\n"
+  expect reports(typed, true) == [`1:1: this quotation is never closed: "Open.`]
+}
+
+test "wire quotes don't leak past a styled end mark, which is printed as typed" {
+  typed = "@Body:``Done,'' he said.\n@Body:--30--\n@Body:'Ask the Smiths'' was the headline.\n"
+  expect set(typed)
+    == "@Body:“Done,” he said.\n@Body:--30--\n@Body:‘Ask the Smiths’’ was the headline.\n"
+  expect reports(typed) == []
+}
