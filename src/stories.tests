@@ -15,6 +15,30 @@ test "an end mark has to be alone on its line" {
   expect set("won --30-- to 3\n--30--") == "won —30— to 3\n--30--"
 }
 
+test "a line with anything but one unbroken mark, spaces and whole tags ends no story" {
+  line = each(
+    "<b></b>",
+    "#<b>##</b>",
+    "-<wbr>30-",
+    "<b>###</b>#",
+    "<b>###</b> <b>###</b>",
+    "<b>###</b> more",
+    "<p>###</p><p>more</p>",
+    "<b>###</b>\u{a0}",
+    "###<0x00E9>",
+    `<\#233>###`,
+    " @Body:###",
+    "@###:",
+    "<!-- ### -->",
+    "<script>###</script>",
+    "<!-- a\n--> ###",
+    "### <a\nhref=x>",
+  )
+
+  // Only within its story do the first marks make the last ones a double.
+  expect set("``One\n{line}\ntwo.''").ends_with("two.”")
+}
+
 test "an unclosed comment can't swallow the next story" {
   expect set("<!-- note\n###\n\"Yes\" -->").ends_with("\n###\n“Yes” —>")
 }

@@ -82,12 +82,34 @@ test "a tie is left out only if its run would be too wide" (
     == with_ties_that_fit(typed, column, is_wrapped)
 }
 
-// Each of these takes one line.
-table Ending | text: Str {
-  hashes     | "###\n"
-  thirty     | "-30-\r\n"
-  dashed     | " \t--30-- \n"
-  form_feed  | "\u{c}\n"
+// What may be beside an end mark on its line.
+table Trim   | text: Str {
+  space      | " "
+  tab        | "\t"
+  bold       | "<b>"
+  paragraph  | "</p>"
+  line_tag   | "<br/>"
+  soft_break | "<wbr>"
+  indesign   | "<ParaStyle:End - Mark>"
+  xpress     | "<*C>"
+  marked     | `<a title="1 > ###">`
+  comment    | "<!-- -30- -->"
+  script     | `<script>f("--30--")</script>`
+}
+
+table EndMark | text: Str {
+  hashes      | "###"
+  thirty      | "-30-"
+  dashed      | "--30--"
+}
+
+type Ending = form_feed | line(has_style: Bool, List<Trim>, EndMark, List<Trim>, is_windows: Bool)
+
+// It takes one line.
+fn Ending.text(self) -> Text {
+  :line(has_style, before, mark, after, is_windows) = self else return "\u{c}\n"
+  parts = before.map(trim => trim.text) + [mark.text] + after.map(trim => trim.text)
+  "{if has_style { "@Body:" } else { "" }}{parts.join("")}{if is_windows { "\r\n" } else { "\n" }}"
 }
 
 fn moved_down(report: Str, lines: Int) -> Text {
@@ -103,13 +125,23 @@ test "a story is set and reported the same whatever comes before or after it" (
   is_wrapped: Bool,
 ) {
   (one, two, sheet) = ("{joined(first)}\n", joined(second), "column = {column}")
-  both = "{one}{ending.text}{two}"
+  both = "{one}{ending.text()}{two}"
   expect set(both, sheet, is_wrapped)
-    == "{set(one, sheet, is_wrapped)}{ending.text}{set(two, sheet, is_wrapped)}"
+    == "{set(one, sheet, is_wrapped)}{ending.text()}{set(two, sheet, is_wrapped)}"
 
   lines = one.replace("\r\n", "\n").replace("\r", "\n").count("\n") + 1
   expect reports(both, is_wrapped)
     == reports(one, is_wrapped) + reports(two, is_wrapped).map(report => moved_down(report, lines))
+}
+
+test "an end line ends its story even inside a comment, a script or a tag" (
+  ending: Ending,
+  is_wrapped: Bool,
+) {
+  (start, end) = each(("<!--", "-->"), ("<script>", "</script>"), ("<a title='", "'>"))
+  (one, two) = ("{start} a--b\n", "c--d {end}")
+  expect set("{one}{ending.text()}{two}", "", is_wrapped)
+    == "{set(one, "", is_wrapped)}{ending.text()}{set(two, "", is_wrapped)}"
 }
 
 test "copy that has been set doesn't change again" (
