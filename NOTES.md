@@ -3,9 +3,6 @@
 ## Open questions
 SPEC.md is a short brief. These are the guesses that the owner should confirm.
 
-- **Where does a story end?** At a line that holds only `###`, `-30-` or `--30--`, at a form feed,
-  and at the end of the input. A tagged one, such as `<p>###</p>` or `@Body:-30-`, is only text. It
-  could count too, if tagged files hold several stories.
 - **Should a byte-order mark hide the first line's indent?** It does, as a tag there would. So with
   `--wrapped`, each line of an evenly indented block right after one is a paragraph.
 - **Is a character's code skipped beside a partial quotation's mark?** Yes, as any tag is, so the
@@ -34,11 +31,15 @@ SPEC.md is a short brief. These are the guesses that the owner should confirm.
 3. A nonbreaking space never makes a run that's too long for my column.
 4. I'm told about a quotation that was never closed, and where to find it. That includes a partial
    quotation that isn't closed in its own paragraph.
-5. Nothing in one story changes how another story is set.
+5. Nothing in one story changes how another is set, whether its end mark is tagged or bare.
 6. Copy that has been set once doesn't change if it's set again.
 
 ## Other rules
 Stories and paragraphs
+- A story ends at a form feed, at the end of the input, and at a line that holds one unbroken `###`,
+  `-30-` or `--30--`, and otherwise only spaces, tabs, byte-order marks and whole style tags other
+  than characters' codes. That line is printed as typed. It ends the story even inside a comment or
+  a script of several lines.
 - With `--wrapped`, a line starts a paragraph if it's indented deeper than the least indented line
   of its block, or has a paragraph style. A block is bounded by blank lines or the story's ends.
 - An indent is the spaces and tabs that start a line, and each counts as one. A line that lies

@@ -14,7 +14,7 @@ Build it with `stet build`, which writes tmp/main. Copy that to your PATH as `se
     examples/copy.txt:9:31: this quotation is never closed: "a mistake.
 
 It reads UTF-8 from a file or standard input. Each line is a paragraph, and a line that holds only
-`###` or `-30-` ends a story.
+`###` or `-30-` ends a story, with or without tags, as in `<p>###</p>`.
 
 | Option | |
 |-|-|
@@ -59,7 +59,8 @@ returns. The one about where stories are cut is on `stories.split`.
   quotation, as in `He called it "a mistake.`, has to be closed in its paragraph or reported. Whether
   a mark should open, close or be an apostrophe is only tested, and so is finding a paragraph's end.
 - **Stories don't affect each other.** The copy is cut at every form feed and end line, and nowhere
-  else. The printed text and the faults are exactly those of setting each story by itself.
+  else. The printed text and the faults are exactly those of setting each story by itself. Which
+  of an end line's characters are tags is only tested.
 
 Two more are on `faults.describe`, and on `run` in src/main.stet:
 

@@ -1,6 +1,7 @@
 // Cuts copy into its stories.
 
 import ./chars
+import ./tags
 
 // `ending` is the line or the form feed that ends the story, and is printed as it is. It's empty at
 // the end of the copy.
@@ -12,15 +13,22 @@ pub spec fn joined(stories: [Story]) -> [Char] {
 
 spec fn is_line_edge(c: Char?) -> Bool { c is none | some('\n' | '\r' | '\u{c}') }
 
-// Whether a whole line starts at `at`, and holds nothing but an end mark, spaces and tabs.
-spec fn is_end_line(typed: [Char], at: Int, mark: Int, mark_end: Int, end: Int) -> Bool {
-  0 <= at <= mark <= mark_end <= end <= typed.size
-    and is_line_edge(typed.get(at - 1))
-    and is_line_edge(typed.get(end))
-    and typed[mark..mark_end] is ['#', '#', '#']
+// Whether a line holds nothing but an end mark, spaces and tabs.
+spec fn is_lone_mark(line: [Char], mark: Int, mark_end: Int) -> Bool {
+  0 <= mark <= mark_end <= line.size
+    and line[mark..mark_end] is ['#', '#', '#']
       | ['-', '3', '0', '-']
       | ['-', '-', '3', '0', '-', '-']
-    and every i in at..end { mark <= i < mark_end or typed[i] is ' ' | '\t' }
+    and every i in 0..line.size { mark <= i < mark_end or line[i] is ' ' | '\t' }
+}
+
+// Whether a whole line starts at `at`, and holds nothing but an end mark, spaces, tabs and tags.
+spec fn is_end_line(typed: [Char], at: Int, mark: Int, mark_end: Int, end: Int) -> Bool {
+  0 <= at <= end <= typed.size
+    and is_line_edge(typed.get(at - 1))
+    and is_line_edge(typed.get(end))
+    and (every i in at..end { not is_line_edge(typed[i]) })
+    and is_lone_mark(tags.blanked(typed[at..end]), mark, mark_end)
 }
 
 pub spec fn starts_ending(typed: [Char], at: Int) -> Bool {
@@ -86,13 +94,26 @@ fn ending_at(typed: [Char], at: Int) -> Int? {
   if typed[at] == '\u{c}' { return at + 1 }
   if at > 0 and not ends_line(typed[at - 1]) { return none }
 
-  mark = chars.skip(typed, at, chars.is_plain_space)
-  mark_end = try end_of_mark(typed, mark)
-  end = chars.skip(typed, mark_end, chars.is_plain_space)
-  if chars.is_at(typed, end, c => not ends_line(c)) { return none }
+  // The line's tags are read from the line alone, so that no story can hide the end of another.
+  end = chars.skip(typed, at, c => not ends_line(c))
+  if not has_mark(typed[at..end]) { return none }
+
+  line = tags.blanked(typed[at..end])
+  mark = chars.skip(line, 0, chars.is_plain_space)
+  mark_end = try end_of_mark(line, mark)
+  if chars.skip(line, mark_end, chars.is_plain_space) < line.size { return none }
 
   prove is_end_line(typed, at, mark, mark_end, end)
   if chars.is_at(typed, end, chars.is_line_end) { chars.after_line_end(typed, end) } else { end }
+}
+
+// This saves reading the tags of most lines twice.
+fn has_mark(line: [Char]) -> Bool {
+  for at in 0..line.size {
+    if end_of_mark(line, at) is not none { return true }
+  }
+
+  false
 }
 
 fn end_of_mark(typed: [Char], at: Int) -> Int? {

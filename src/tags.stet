@@ -28,7 +28,11 @@ type Finder {
   no_indesign_before: Int = 0,
 }
 
+spec fn may_start_tag(c: Char) -> Bool { c is '<' | '@' | '\u{feff}' }
+
 pub fn find_all(story: [Char]) -> List<Tag> {
+  claim every tag in result { story.get(tag.start) is some(c) and may_start_tag(c) }
+
   var finder = Finder { story }, found = List<Tag>(), at = 0
   while at < story.size {
     tag_end = finder.tag_end(at)
@@ -44,6 +48,21 @@ pub fn find_all(story: [Char]) -> List<Tag> {
   }
 
   found
+}
+
+// The text with spaces in place of its tags, but for the codes of characters.
+pub fn blanked(text: [Char]) -> List<Char> {
+  claim result.size == text.size
+  claim every at in 0..text.size { result[at] == text[at] or result[at] == ' ' }
+  claim result == text or any c in text { may_start_tag(c) }
+
+  var shown = copy text
+  for tag in find_all(text) {
+    if tag.effect is :prints_character { continue }
+    for at in tag.start..tag.end { shown[at] = ' ' }
+  }
+
+  shown
 }
 
 // The end of the tag that starts at `at`, if one does.

@@ -19,7 +19,7 @@ for scrap in 'a-' 'a.' '1-' '1.1-' "a'" 'a@' '<!--' '<a x="' '<a x="<a" ' '"a '"
   '1,' 'a1' 'a&' '<a x=""' '<!-- x="' '<a\nb ' '<!a\n' '<a:\\' 'x.com/<wbr>' \
   'a<i>' '1<i>' 'a\357\273\277' 'a<wbr>.' 'a<wbr>@' '1<0x00E9>' \
   '<script>' '<style>a</style ' '<script\na ' '<style></style>' '<script></script x="' \
-  ' a\n  a\n' 'a "a\n"'; do
+  ' a\n  a\n' 'a "a\n"' '<b>###</b>' '<b>###</b>\n' '<!-- ###\n'; do
   awk -v scrap="$scrap" 'BEGIN { for (n = 0; n < 500000; n++) printf "%s", scrap }' > long
   code=0
   timeout 60 "$PROGRAM" --wrapped --column 1000000000 long > out 2> err || code=$?
