@@ -4,14 +4,14 @@ import ./chars { is_at, skip }
 import ./tags { Tag }
 
 // Where each line starts that's indented deeper than the least indented line of its block. A block
-// is bounded by blank lines or the story's ends.
-pub fn deeper_lines(story: [Char], found: [Tag]) -> Set<Int> {
-  var deeper = Set<Int>()
+// is bounded by blank lines or the story's ends. They're in order.
+pub fn deeper_lines(story: [Char], found: [Tag]) -> List<Int> {
+  var deeper = List<Int>()
   starts = line_starts(story, found)
   for block in starts.split_where(start => is_blank(story, start)) {
     least = block.map(start => indent(story, start)).min() else continue
     for start in block {
-      if indent(story, start) > least { deeper.add(start) }
+      if indent(story, start) > least { deeper.push(start) }
     }
   }
 

@@ -10,7 +10,7 @@ import ./untagged { Untagged }
 type Scanner {
   story: [Char],
   is_wrapped: Bool,
-  deeper_lines: Set<Int>,
+  deeper_lines: List<Int>,
   plain: read Untagged,
   address_finder: addresses.Finder,
   address_end: Int = 0,  // that of the latest address
@@ -25,7 +25,7 @@ pub fn scan(story: [Char], is_wrapped: Bool) -> List<Token> {
   all_tags = tags.find_all(story)
   plain = Untagged(story, all_tags)
   address_finder = addresses.Finder.new(plain.text)
-  deeper_lines = if is_wrapped { indents.deeper_lines(story, all_tags) } else { Set<Int>() }
+  deeper_lines = if is_wrapped { indents.deeper_lines(story, all_tags) } else { List<Int>() }
   var scanner = Scanner { story, is_wrapped, deeper_lines, plain, address_finder }
   var found = List<Token>(), tags_read = 0
   var start = 0, at = 0  // The tags that no token has taken yet are between these.
@@ -116,7 +116,7 @@ fn Scanner.starts_paragraph(self, line: Int) -> Bool {
   not @is_wrapped
     or indents.is_blank(@story, line)
     or tags.paragraph_style_end(@story, line) is not none
-    or @deeper_lines.has(line)
+    or @deeper_lines.get(@deeper_lines.partition_point(start => start < line)) == line
 }
 
 // 1,200.50 and 9:30 are each one number. But an address may start after the comma or the colon, as

@@ -68,7 +68,8 @@ pub fn split(typed: [Char]) -> List<Story> {
     invariant every i in start..at { not starts_ending(typed, i) }
 
     end = ending_at(typed, at) else {
-      at += 1
+      // The next ending can't start before this line is over.
+      at = max(at + 1, line_end(typed, at))
       continue
     }
 
@@ -83,6 +84,8 @@ pub fn split(typed: [Char]) -> List<Story> {
 
 fn ends_line(c: Char) -> Bool { chars.is_line_end(c) or c == '\u{c}' }
 
+fn line_end(typed: [Char], at: Int) -> Int { chars.skip(typed, at, c => not ends_line(c)) }
+
 // Where the story's ending stops, if one starts at `at`.
 fn ending_at(typed: [Char], at: Int) -> Int? {
   claim if result is some(after) {
@@ -95,7 +98,7 @@ fn ending_at(typed: [Char], at: Int) -> Int? {
   if at > 0 and not ends_line(typed[at - 1]) { return none }
 
   // The line's tags are read from the line alone, so that no story can hide the end of another.
-  end = chars.skip(typed, at, c => not ends_line(c))
+  end = line_end(typed, at)
   if not has_mark(typed[at..end]) { return none }
 
   line = tags.blanked(typed[at..end])
@@ -109,8 +112,8 @@ fn ending_at(typed: [Char], at: Int) -> Int? {
 
 // This saves reading the tags of most lines twice.
 fn has_mark(line: [Char]) -> Bool {
-  for at in 0..line.size {
-    if end_of_mark(line, at) is not none { return true }
+  for at, c in line {
+    if c is '#' | '-' and end_of_mark(line, at) is not none { return true }
   }
 
   false
