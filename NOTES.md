@@ -7,23 +7,6 @@ SPEC.md is a short brief. These are the guesses that the owner should confirm.
   `--wrapped`, each line of an evenly indented block right after one is a paragraph.
 - **Is a character's code skipped beside a partial quotation's mark?** Yes, as any tag is, so the
   `m` makes `it "<0x00C9>mile` partial, though the code is a capital. Codes could be decoded.
-- **Does a mark after a plural or a figure close a quotation that has no other end?** It's judged by
-  the words around it. `He said "we got 12" of snow.` isn't reported, and `'No more taxes' again` is.
-  Reporting every such doubt would miss none, and raise more false alarms.
-- **Is the text inside `<code>` copy?** Yes, so its marks are set. It could be kept as a tag is. A
-  CDATA section is kept only as far as its first `>`.
-- **What is a style tag?** A code in angle brackets, as in HTML, InDesign tagged text and XPress
-  Tags, and `@Name:`, `@Name=[…]` or `@Name=<…>` at the start of a line. Other square brackets are
-  an editor's insertions, and are text.
-- **Is a line such as `@mayor's reply--at 9:30` a style or a sentence?** A style, up to its colon,
-  since a tag that's changed does more harm than a mark that's left as typed. The same goes for the
-  middle of `"If x<y," he said, "y>x."` An option that names the copy's format would settle both.
-- **May a second pass differ after a tag whose quoted value is never closed?** Rules 2 and 6 collide
-  there. Setting `<a x="1>" <b y=" >">` curls the stray mark, which leaves a well-formed tag that
-  ends somewhere else, and a second pass has to respect that one. Rule 2 wins.
-- **What is a run?** The printed characters between two ordinary spaces or line ends. Tags take no
-  room, but for a character's code such as `<0x00E9>` or `<\#233>`, which counts as one. A hyphen or
-  a dash doesn't end a run, since a layout may not break there.
 
 ## Rules that must always hold
 1. No letter or digit of my copy is changed, added, lost or moved.
@@ -32,7 +15,9 @@ SPEC.md is a short brief. These are the guesses that the owner should confirm.
 4. I'm told about a quotation that was never closed, and where to find it. That includes a partial
    quotation that isn't closed in its own paragraph.
 5. Nothing in one story changes how another is set, whether its end mark is tagged or bare.
-6. Copy that has been set once doesn't change if it's set again.
+6. Copy that has been set once doesn't change if it's set again. Where that collides with rule 2, the
+   tag wins. Setting `<a x="1>" <b y=" >">` curls the stray mark, which leaves a well-formed tag
+   that ends somewhere else, and a second pass has to respect that one.
 
 ## Other rules
 Stories and paragraphs
@@ -40,6 +25,7 @@ Stories and paragraphs
   `-30-` or `--30--`, and otherwise only spaces, tabs, byte-order marks and whole style tags other
   than characters' codes. That line is printed as typed. It ends the story even inside a comment or
   a script of several lines.
+- Without `--wrapped`, each line is a paragraph.
 - With `--wrapped`, a line starts a paragraph if it's indented deeper than the least indented line
   of its block, or has a paragraph style. A block is bounded by blank lines or the story's ends.
 - An indent is the spaces and tabs that start a line, and each counts as one. A line that lies
@@ -58,6 +44,8 @@ Quotes
   goes for singles.
 - A closing mark with no opening mark is reported too, unless it could be an apostrophe or a
   measurement. No missing mark is ever added.
+- A doubtful mark after a plural or a figure is judged by the words around it. `He said "we got 12"
+  of snow.` isn't reported, and `'No more taxes' again` is.
 - A report's column counts the typed characters of its line, tags included, from 1. A byte-order
   mark at the start of the copy takes none, and a form feed starts no new line.
 - Marks that are curly already are trusted and kept, and count in the nesting.
@@ -72,6 +60,9 @@ Dashes
   (`d--n`), in runs of four or more, alone on a line, as a list's bullet and as a minus sign.
 
 Nonbreaking spaces
+- A run is the printed characters between two ordinary spaces or line ends. Tags take no room, but
+  for a character's code such as `<0x00E9>` or `<\#233>`, which counts as one. A hyphen or a dash
+  doesn't end a run, since a layout may not break there.
 - Only a single ordinary space is replaced, never a tab, several spaces, an indent or a line's end.
 - In a sheet, a word that starts with `#` begins a comment, so `#` can't be a label.
 - A sheet's word matches whether its quotes and hyphens, or the copy's, are straight or set.
@@ -82,6 +73,12 @@ Nonbreaking spaces
 - A character is a Unicode code point, so an accent that's typed separately counts as one.
 
 Tags and addresses
+- A style tag is a code in angle brackets, as in HTML, InDesign tagged text and XPress Tags, or
+  `@Name:`, `@Name=[…]` or `@Name=<…>` at the start of a line. Other square brackets are an editor's
+  insertions, and are text.
+- `@mayor's reply--at 9:30` starts with a style, up to its colon, since a tag that's changed does
+  more harm than a mark that's left as typed. The middle of `"If x<y," he said, "y>x."` is a tag too.
+- Text in `<code>` is copy, and a CDATA section is kept as far as its first `>`.
 - A tag in angle brackets starts with a letter, a hyphen and a letter, or one of `/!?_$@*\+&`, so
   `<5--not >6` is text.
 - A tag may go on over several lines if it has an attribute with a value, or is a comment or a

@@ -98,6 +98,8 @@ Some copy reads two ways, so a proofreader is still needed.
   as several of one line each. Put blank lines between those.
 - In `"Route 66" and more` the second mark closes. If a writer meant inches there and forgot the
   closing mark, that isn't reported either. The same goes for a possessive, as in `'the players' union`.
+- Such a mark after a plural or a figure is judged by the words around it, so a sound headline, such
+  as `'No more taxes' again`, may be reported.
 - A phone number with no area code, and no word such as "call" shortly before it, is taken for a
   range if its figures are round, like 800-1200, or it follows a word such as "from" or "about".
 - A short date or a name that looks like a score, such as 1-8-27 or 9-11, may get en dashes.

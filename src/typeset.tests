@@ -165,7 +165,7 @@ test "copy doesn't change again under a sheet whose words have marks" (
   expect set(once, sheet) == once
 }
 
-// Parts of tags. None is a value that's left open, which is an open question in NOTES.md.
+// Parts of tags. None is a value that's left open, which is the exception in NOTES.md.
 table Fragment | text: Str {
   nothing      | ""
   name         | "Mr. Lee"
