@@ -3,21 +3,27 @@
 ## Open questions
 SPEC.md is a short brief. These are the guesses that the owner should confirm.
 
-- **Should a byte-order mark hide the first line's indent?** It does, as a tag there would. So with
-  `--wrapped`, each line of an evenly indented block right after one is a paragraph.
-- **Is a character's code skipped beside a partial quotation's mark?** Yes, as any tag is, so the
-  `m` makes `it "<0x00C9>mile` partial, though the code is a capital. Codes could be decoded.
+- **Should a typed em dash link a chain?** `Monday-Wednesday - Friday` is a chain, and is printed as
+  `Monday-Wednesday — Friday`. By rule 6 that has to stay, so the hyphen also stays in a typed
+  `Monday-Friday — Saturday too`. With two hyphens for the dash, it's a range.
+- **Should `closed` close up `(example.com/a) -- it`?** It doesn't, though a bracket comes between.
+  A path runs to the next space, so the dash and the next word would join the address (rule 2).
+- **Should `9 - 10:30 a.m.` and `9 a.m. - 12 noon` be ranges?** They aren't, since neither `9` nor
+  `12 noon` is a time as the ticket defines one. Both get an em dash.
 
 ## Rules that must always hold
 1. No letter or digit of my copy is changed, added, lost or moved.
 2. A web address, a style tag, a script or an embedded style sheet comes out exactly as it went in.
-3. A nonbreaking space never makes a run that's too long for my column.
+3. A nonbreaking space never makes a run that's too long for my column, as it's printed.
 4. I'm told about a quotation that was never closed, and where to find it. That includes a partial
    quotation that isn't closed in its own paragraph.
 5. Nothing in one story changes how another is set, whether its end mark is tagged or bare.
 6. Copy that has been set once doesn't change if it's set again. Where that collides with rule 2, the
    tag wins. Setting `<a x="1>" <b y=" >">` curls the stray mark, which leaves a well-formed tag
    that ends somewhere else, and a second pass has to respect that one.
+7. Spaces are added or removed only beside an em dash or a range's mark, and never under
+   `dashes = as-typed`. No line end changes.
+8. `dashes` changes no quote mark and no report. Reports point into the copy as I typed it.
 
 ## Other rules
 Stories and paragraphs
@@ -31,13 +37,15 @@ Stories and paragraphs
 - An indent is the spaces and tabs that start a line, and each counts as one. A line that lies
   wholly inside a tag neither counts in its block nor bounds it. Nor does one that starts inside a
   script or an embedded style sheet.
+- A byte-order mark at the start of the copy doesn't hide the first line's indent. Nor does one at
+  the start of a later story, which is set as it would be by itself.
 
 Quotes
 - A speech goes on only if the next paragraph repeats its opening mark, and that of each open
   quotation inside it. If it's never closed, the report points at its last paragraph.
 - A quotation is partial if its opening mark comes after a letter or a digit of its paragraph, with
-  only spaces between, and right before a lower-case letter. Tags are skipped on both sides, and a
-  line's end within the paragraph counts as a space.
+  only spaces between, and right before a lower-case letter. Tags are skipped on both sides, even
+  characters' codes, and a line's end within the paragraph counts as a space.
 - A partial quotation can't go on. If it's open at its paragraph's end, it's reported, as is any
   that's open inside it. One around it may go on, and so may `he said, "and it hurts.`
 - A double quotation directly inside a double one counts as the first being left unclosed. The same
@@ -53,11 +61,38 @@ Quotes
   on in that story two single marks close one. After a figure, two single marks are always a double.
 
 Dashes
-- Two or three hyphens, or one with a space on each side, are an em dash. Between figures of like
-  size, `10--12` and `9 - 5` are an en dash, whatever the sheet says for `scores`.
-- Spaces around a dash stay as they were typed.
+- Two or three hyphens, or one with a space on each side that marks no range, are an em dash. Between
+  figures of like size, `10--12` is an en dash, whatever the sheet says for `scores`.
 - Hyphens stay in phone numbers, dates, ZIP codes and serial numbers, in words with hidden letters
   (`d--n`), in runs of four or more, alone on a line, as a list's bullet and as a minus sign.
+
+Spaces around an em dash
+- A space here is an ordinary or a nonbreaking one. Tags are looked past, but a character's code
+  counts as a letter, and a tag such as `<br>` or `<p>` as the end of a line.
+- `as-typed` keeps them, and `closed` removes them unless an address is on either side.
+- `spaced` keeps the nearest on each side, or adds one right against the dash. The one before is
+  made nonbreaking if its run fits, and one that was typed nonbreaking stays so.
+- Both sides stay as typed, with no space made nonbreaking, if the dash starts or ends a line or a
+  paragraph, follows an opening quotation mark or one of `([{«‹`, comes before a closing one or one
+  of `)]}»›.,;:?!`, or is beside any dash or hyphen, a tab or another kind of space.
+- They also stay if the dash hides letters. A typed `—` does so wherever two hyphens would.
+- With `--wrapped`, a typed line end that has text of the paragraph on both sides keeps only its own
+  side as typed, even if the indent has a tab.
+
+Ranges
+- A single hyphen, tight or with one space on each side, marks a range between two times, two words
+  of the sheet's `calendar`, two percentages or two sums of money. The first word may have a figure
+  after it, and the first sum one of the sheet's units.
+- A time is `noon`, `midnight`, or a figure with `a.m.`, `p.m.`, `am` or `pm`, in any capitals.
+- A currency sign may follow its figure, as in `50¢-75¢`. One space is allowed before anything that
+  follows a figure, and before the figure of a date.
+- A hyphen between figures of like size is a spaced range with any number of spaces, as in `9 - 5`.
+- A range gets the mark that `scores` gives, and loses its spaces. But under `as-typed`, a spaced one
+  keeps them and gets an en dash.
+- With `--wrapped`, a line end and the spaces around it count as one space in a range, and are kept.
+- Three or more of a kind that single hyphens or en dashes link are a chain, and no range. So
+  `1 - 2 - 3` keeps its spaces. For a tight hyphen, a typed `—` is a link too, if it's spaced or the
+  sheet says `closed`.
 
 Nonbreaking spaces
 - A run is the printed characters between two ordinary spaces or line ends. Tags take no room, but
