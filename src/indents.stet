@@ -21,7 +21,8 @@ pub fn deeper_lines(story: [Char], found: [Tag]) -> List<Int> {
 // A line that lies wholly inside a tag is no line of the copy. Nor is the last line of a script or
 // a style sheet, which is indented as its code is.
 fn line_starts(story: [Char], found: [Tag]) -> List<Int> {
-  var starts: List<Int> = [0], at = 0, tags_read = 0
+  first = if story.first() == '\u{feff}' { 1 } else { 0 }
+  var starts: List<Int> = [first], at = 0, tags_read = 0
   while at < story.size {
     if found.get(tags_read) is some(tag) and tag.start == at {
       last_line_end = story[at..tag.end].find_last_where(chars.is_line_end)

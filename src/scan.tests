@@ -128,6 +128,24 @@ table Indent | text: Str {
   deep       | "    "
 }
 
+test "a byte-order mark doesn't hide the first line's indent" {
+  typed = "\u{feff}  \"We knew\n  it was over,\" he said.\n"
+  expect reports(typed, true) == []
+  expect reports("{typed}###\n{typed}", true) == []
+}
+
+test "a byte-order mark changes no mark or report" (lines: List<(Indent, u8?)>) {
+  var typed = ""
+  for (indent, pick) in lines {
+    typed.add(indent.text)
+    if pick is some(index) { typed.add(phrases[Int(index) % phrases.size]) }
+    typed.add("\n")
+  }
+
+  expect set("\u{feff}{typed}", "", true) == "\u{feff}{set(typed, "", true)}"
+  expect problems("\u{feff}{typed}") == problems(typed)
+}
+
 // The line between two blocks.
 table Bound | text: Str {
   empty     | ""
