@@ -2,6 +2,7 @@
 // for.
 
 import ./chars { word_set }
+import ./entries { Entries }
 import ./figures
 import ./galley { Role }
 import ./style { Sheet }
@@ -11,33 +12,6 @@ const name_particles = word_set("de del della di du da la le van von der al el b
 
 // These show that a title's abbreviation has ended a sentence, as in on Lake Shore Dr. The car.
 const sentence_starters = word_set("the it they she we but and that this there in on at")
-
-// One of a sheet's lists. An entry such as a.m. or km/h is several tokens.
-type Entries { words: read Set<Text>, longest: Int }
-
-fn Entries.new(words: Set<Text>) -> Entries {
-  var longest = 0
-  for word in words { longest = max(longest, word.size) }
-  Entries { words, longest }
-}
-
-type Side = before | after
-
-// Whether the tokens on one side of a space spell an entry.
-fn Entries.has_beside(self, story: Passage, space: Int, side: Side) -> Bool {
-  step = if side is :before { -1 } else { 1 }
-  var text = "", at = space + step
-  while not story.at(at).is_blank() {
-    part = style.with_plain_marks(story.at(at).string())
-    if text.size + part.size > @longest { break }
-
-    text.insert(if side is :before { 0 } else { text.size }, part)
-    if @words.has(text) { return true }
-    at += step
-  }
-
-  false
-}
 
 pub fn choose(story: Passage, sheet: Sheet, edit roles: [Role]) {
   proved require roles.size == story.tokens.size

@@ -110,6 +110,11 @@ pub fn Token.is_blank(self) -> Bool { @is_space() or @kind is :line_break | :par
 // Whether this only stands for a tag within a paragraph, such as <br> or <0x00E9>.
 pub fn Token.is_inline_tag(self) -> Bool { @kind is :line_break | :coded and @text.is_empty() }
 
+pub table Side | step: Int {
+  before       | -1
+  after        | 1
+}
+
 // A story's tokens, for rules that look at a mark's surroundings.
 pub data Passage { tokens: [Token] }
 
