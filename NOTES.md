@@ -84,8 +84,8 @@ Ranges
   of the sheet's `calendar`, two percentages or two sums of money. The first word may have a figure
   after it, and the first sum one of the sheet's units.
 - A time is `noon`, `midnight`, or a figure with `a.m.`, `p.m.`, `am` or `pm`, in any capitals.
-- A currency sign may follow its figure, as in `50¢-75¢`. One space is allowed before anything that
-  follows a figure, and before the figure of a date.
+- A currency sign may follow its figure, as in `50¢-75¢`. One space is allowed between a figure and
+  its sign, its unit or its word.
 - A hyphen between figures of like size is a spaced range with any number of spaces, as in `9 - 5`.
 - A range gets the mark that `scores` gives, and loses its spaces. But under `as-typed`, a spaced one
   keeps them and gets an en dash.

@@ -2,7 +2,8 @@
 
 import ./figures
 import ./galley { Role, is_short_enough }
-import ./style { ScoreMark }
+import ./ranges
+import ./style { Sheet }
 import ./tokens { Passage, Token }
 
 pub spec fn only_adds_dashes(story: [Token], before: [Role], after: [Role]) -> Bool {
@@ -12,14 +13,18 @@ pub spec fn only_adds_dashes(story: [Token], before: [Role], after: [Role]) -> B
   }
 }
 
-pub fn choose(story: Passage, scores: ScoreMark, edit roles: [Role]) {
+pub fn choose(story: Passage, sheet: Sheet, edit roles: [Role]) {
   proved require roles.size == story.tokens.size
   claim only_adds_dashes(story.tokens, old roles, roles)
 
+  finder = ranges.Finder.new(story, sheet)
   for at, token in story.tokens {
+    is_hyphen = token.kind is :hyphens and token.size() == 1
     if token.kind is :hyphens and is_dash(story, at) {
-      roles[at] = if spans_figures(story, at) { :en_dash } else { :em_dash }
-    } else if scores is :en_dash {
+      is_range = spans_figures(story, at) or (is_hyphen and finder.is_range(at))
+      roles[at] = if is_range { :en_dash } else { :em_dash }
+    } else if sheet.scores is :en_dash {
+      if is_hyphen and finder.is_range(at) { roles[at] = :en_dash }
       choose_between_figures(story, edit roles, at)
     }
   }
@@ -39,21 +44,13 @@ fn choose_between_figures(story: Passage, edit roles: [Role], at: Int) {
 
 // Whether the hyphens were typed as a dash: doubled, tripled, or with a space on each side.
 fn is_dash(story: Passage, at: Int) -> Bool {
-  starts_line = has_line_end(story, story.previous(at), at)
-  ends_line = has_line_end(story, at, story.next(at))
+  starts_line = story.has_line_end(story.previous(at), at)
+  ends_line = story.has_line_end(at, story.next(at))
   match story.at(at).size() {
     1 => is_spaced(story, at) and not starts_line
     2 | 3 => not (starts_line and ends_line) and not hides_letters(story, at)
     else => false
   }
-}
-
-fn has_line_end(story: Passage, first: Int, last: Int) -> Bool {
-  for at in first..=last {
-    if story.at(at).kind is :wrap | :line_break | :paragraph_end { return true }
-  }
-
-  false
 }
 
 // As in 10--12 or 9 - 5.

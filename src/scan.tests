@@ -51,6 +51,9 @@ const phrases: List<Text> = [
   "born 1-8-27",
   "10-- 12",
   "yes --no",
+  "9 a.m.-5 p.m.",
+  "Jan. 28-Feb. 3",
+  "$5 million-$10",
 ]
 
 table Gap     | text: Str {

@@ -10,11 +10,12 @@ pub data Sheet {
   titles: Set<Text>,
   units: Set<Text>,
   labels: Set<Text>,
+  calendar: Set<Text>,
 }
 
 pub table Mistake | message: LogLine {
   no_equals       | "expected a setting, such as column = 30"
-  unknown_setting | "the settings are column, scores, titles, units and labels"
+  unknown_setting | "the settings are column, scores, titles, units, labels and calendar"
   bad_column      | "expected column = and a whole number, 1 or more"
   bad_scores      | "expected scores = en-dash or scores = hyphen"
   comma           | "put spaces between the words of a list, and no commas"
@@ -25,7 +26,15 @@ pub data Invalid { line_number: Int, mistake: Mistake }
 const built_in_text: [u8] = embed "../styles/default.style"
 
 pub fn built_in() -> Sheet {
-  blank = Sheet { column: 1, scores: :hyphen, titles: Set(), units: Set(), labels: Set() }
+  blank = Sheet {
+    column: 1,
+    scores: :hyphen,
+    titles: Set(),
+    units: Set(),
+    labels: Set(),
+    calendar: Set(),
+  }
+
   text = built_in_text.utf8() else panic("the built-in style sheet is UTF-8")
   amended(blank, text) catch _ { panic("the built-in style sheet is valid") }
 }
@@ -73,6 +82,7 @@ fn Sheet.apply(edit self, setting: Str) {
     "titles" => change_list(edit @titles, operator, value)
     "units" => change_list(edit @units, operator, value)
     "labels" => change_list(edit @labels, operator, value)
+    "calendar" => change_list(edit @calendar, operator, value)
     else => fail Mistake.unknown_setting
   }
 }

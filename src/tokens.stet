@@ -141,3 +141,11 @@ pub fn Passage.next(self, index: Int) -> Int {
   while @at(at).is_space() { at += 1 }
   at
 }
+
+pub fn Passage.has_line_end(self, first: Int, last: Int) -> Bool {
+  for at in first..=last {
+    if @at(at).kind is :wrap | :line_break | :paragraph_end { return true }
+  }
+
+  false
+}

@@ -81,7 +81,7 @@ fn set_story(story: [Char], sheet: Sheet, is_wrapped: Bool) -> SetStory {
   passage = Passage { tokens: scan.scan(story, is_wrapped) }
   var roles = List.filled(passage.tokens.size, Role.as_typed)
   found = quotes.choose(passage, edit roles)
-  dashes.choose(passage, sheet.scores, edit roles)
+  dashes.choose(passage, sheet, edit roles)
   ties.choose(passage, sheet, edit roles)
   pieces = galley.compose(passage.tokens, roles, sheet.column)
   proof galley.page_is_set_from(passage.tokens, pieces)

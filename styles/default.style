@@ -20,3 +20,9 @@ units += seconds minutes hours
 
 # A label is kept with the figure after it.
 labels = No. Nos. Route Interstate Jan. Feb. March April May June July Aug. Sept. Oct. Nov. Dec.
+
+# A hyphen between two of these marks a range.
+calendar = Monday Tuesday Wednesday Thursday Friday Saturday Sunday
+calendar += Mon. Tue. Tues. Wed. Thu. Thurs. Fri. Sat. Sun.
+calendar += January February March April May June July August September October November December
+calendar += Jan. Feb. Aug. Sept. Oct. Nov. Dec.
