@@ -24,6 +24,17 @@ pub fn Finder.address_end(edit self, at: Int) -> Int? {
   if starts_path(@story, end) { path_end(@story, end) } else { end }
 }
 
+pub fn ends_with_address(text: [Char]) -> Bool {
+  var finder = Finder.new(text), at = 0
+  while at < text.size {
+    end = finder.address_end(at)
+    if end == text.size { return true }
+    at = end else (at + 1)
+  }
+
+  false
+}
+
 fn Finder.has_scheme(edit self, at: Int) -> Bool {
   is_mailto =
     has_at(@story, at + 6, ":") and Text.from_chars(@story[at..at + 6]).lower_ascii() == "mailto"

@@ -74,8 +74,8 @@ fn is_spaced(story: Passage, at: Int) -> Bool {
   story.at(at - 1).is_space() and story.at(at + 1).is_blank()
 }
 
-// Whether the hyphens stand for the letters of a word that the paper won't print, as in d--n.
-fn hides_letters(story: Passage, at: Int) -> Bool {
+// Whether a dash stands for the letters of a word that the paper won't print, as in d--n.
+pub fn hides_letters(story: Passage, at: Int) -> Bool {
   initial = story.at(at - 1)
   if initial.kind is not :word or initial.size() != 1 { return false }
 

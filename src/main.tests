@@ -7,6 +7,8 @@ fn with_tool(scene: fn()) {
     ("latin1.txt", ['a', '\n', 0xe9]),
     ("ap.style", "scores = hyphen\n"),
     ("bad.style", "\ncolumn = wide\n"),
+    ("closed.style", "dashes = closed\ncolumn = 10\n"),
+    ("wide.style", "column = 20\ndashes = wide\n"),
     ("open.txt", "News\nHe said, \"Go.\n"),
   ]
   scenarios.run(main, autostart: false, files: files, scene)
@@ -80,5 +82,25 @@ test "--column overrides the sheet's limit" with scenarios {
     expect run_command("-c 8 -s ap.style", input: "Mr. Smith")
       == CommandResult { stdout: "Mr. Smith" }
     expect run_command("--column 0").exit_code == 2
+  })
+}
+
+test "a report points into the typed copy, whatever spaces are removed" with scenarios {
+  with_tool(() => {
+    typed = "Ask Mr. Lee -- he knows.\nAsk Ms. Lee -- she called it \"a mistake.\n"
+    expect run_command("-s closed.style", input: typed) == CommandResult {
+      exit_code: 1,
+      stdout: "Ask Mr.\u{a0}Lee—he knows.\nAsk Ms. Lee—she called it “a mistake.\n",
+      stderr: "stdin:2:30: this quotation is never closed: \"a mistake.\n",
+    }
+  })
+}
+
+test "an unknown style of dash is refused" with scenarios {
+  with_tool(() => {
+    expect run_command("-s wide.style", input: "We--all knew.\n") == CommandResult {
+      exit_code: 2,
+      stderr: "setpunct: wide.style:2: expected dashes = as-typed or dashes = closed\n",
+    }
   })
 }

@@ -3,7 +3,7 @@
 
 import ./chars { word_set }
 import ./entries { Entries }
-import ./style { Sheet }
+import ./style { DashStyle, Sheet }
 import ./tokens { Passage, Side }
 
 const named_times = word_set("noon midnight")
@@ -12,10 +12,15 @@ const half_days = word_set("am pm")
 // What a range has at each of its ends.
 type Term = time | date | percentage | money
 
-pub type Finder { story: Passage, calendar: Entries, units: Entries }
+pub type Finder { story: Passage, calendar: Entries, units: Entries, dashes: DashStyle }
 
 pub fn Finder.new(story: Passage, sheet: Sheet) -> Finder {
-  Finder { story, calendar: Entries(sheet.calendar), units: Entries(sheet.units) }
+  Finder {
+    story,
+    calendar: Entries(sheet.calendar),
+    units: Entries(sheet.units),
+    dashes: sheet.dashes,
+  }
 }
 
 // `at` is a single hyphen.
@@ -43,7 +48,9 @@ fn Finder.is_link(self, at: Int, is_pair_tight: Bool) -> Bool {
 
   // In a chain, a spaced hyphen becomes an em dash and a tight one stays. A second pass has to see
   // the same chain, or it would set the tight one.
-  if mark.spells("—") { return is_pair_tight and left < at - 1 and right > at + 1 }
+  if mark.spells("—") {
+    return is_pair_tight and (@dashes is :closed or (left < at - 1 and right > at + 1))
+  }
 
   is_bullet = @story.has_line_end(left, at)
   mark.spells("–") or (mark.spells("-") and not is_bullet)

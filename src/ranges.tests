@@ -95,3 +95,8 @@ test "the paper's sheet says which words and units a range may have" {
   expect set("$1bn-$2bn, $1 million-$2 million", sheet) == "$1bn–$2bn, $1 million-$2 million"
   expect set("Monday-Friday", "calendar =") == "Monday-Friday"
 }
+
+test "a chain is still one when its dash has been closed up" {
+  typed = each("Monday-Wednesday - Friday", "Monday-Wednesday—Friday")
+  expect set(typed, "dashes = closed") == "Monday-Wednesday—Friday"
+}

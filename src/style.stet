@@ -4,9 +4,12 @@ pub type Column = Int where it >= 1
 
 pub type ScoreMark = en_dash | hyphen
 
+pub type DashStyle = as_typed | closed
+
 pub data Sheet {
   column: Column,
   scores: ScoreMark,
+  dashes: DashStyle,
   titles: Set<Text>,
   units: Set<Text>,
   labels: Set<Text>,
@@ -15,9 +18,10 @@ pub data Sheet {
 
 pub table Mistake | message: LogLine {
   no_equals       | "expected a setting, such as column = 30"
-  unknown_setting | "the settings are column, scores, titles, units, labels and calendar"
+  unknown_setting | "the settings are column, scores, dashes, titles, units, labels and calendar"
   bad_column      | "expected column = and a whole number, 1 or more"
   bad_scores      | "expected scores = en-dash or scores = hyphen"
+  bad_dashes      | "expected dashes = as-typed or dashes = closed"
   comma           | "put spaces between the words of a list, and no commas"
 }
 
@@ -29,6 +33,7 @@ pub fn built_in() -> Sheet {
   blank = Sheet {
     column: 1,
     scores: :hyphen,
+    dashes: :as_typed,
     titles: Set(),
     units: Set(),
     labels: Set(),
@@ -79,6 +84,9 @@ fn Sheet.apply(edit self, setting: Str) {
     "scores" if operator is :replace and value == "en-dash" => @scores = :en_dash
     "scores" if operator is :replace and value == "hyphen" => @scores = :hyphen
     "scores" => fail Mistake.bad_scores
+    "dashes" if operator is :replace and value == "as-typed" => @dashes = :as_typed
+    "dashes" if operator is :replace and value == "closed" => @dashes = :closed
+    "dashes" => fail Mistake.bad_dashes
     "titles" => change_list(edit @titles, operator, value)
     "units" => change_list(edit @units, operator, value)
     "labels" => change_list(edit @labels, operator, value)

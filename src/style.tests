@@ -1,7 +1,7 @@
 test "an empty sheet is the built-in one" {
   sheet = parse("")
   expect sheet == built_in()
-  expect sheet.column == 30 and sheet.scores == :en_dash
+  expect sheet.column == 30 and sheet.scores == :en_dash and sheet.dashes == :as_typed
   expect sheet.titles.has("Mr.") and sheet.titles.has("Mayor") and sheet.units.has("°F")
 }
 
@@ -24,6 +24,8 @@ test "a mistake is refused, with its line" {
     ("column += 3", Mistake.bad_column),
     ("column = 99999999999999999999", Mistake.bad_column),
     ("scores = dash", Mistake.bad_scores),
+    ("dashes = wide", Mistake.bad_dashes),
+    ("dashes += closed", Mistake.bad_dashes),
     ("titles = Mr., Mrs.", Mistake.comma),
   )
 

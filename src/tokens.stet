@@ -105,6 +105,15 @@ pub fn Token.is_currency(self) -> Bool {
 
 pub fn Token.is_space(self) -> Bool { @kind is :space | :fixed_space | :wrap }
 
+// Ordinary spaces with no tab among them, or a nonbreaking one.
+pub fn Token.is_word_space(self) -> Bool {
+  match @kind {
+    :space => not @text.has('\t')
+    :fixed_space => @text is ['\u{a0}']
+    else => false
+  }
+}
+
 pub fn Token.is_blank(self) -> Bool { @is_space() or @kind is :line_break | :paragraph_end }
 
 // Whether this only stands for a tag within a paragraph, such as <br> or <0x00E9>.
@@ -139,6 +148,13 @@ pub fn Passage.next(self, index: Int) -> Int {
 
   var at = index + 1
   while @at(at).is_space() { at += 1 }
+  at
+}
+
+// The index of the nearest token on one side of `index` that isn't a word space.
+pub fn Passage.past_word_spaces(self, index: Int, side: Side) -> Int {
+  var at = index + side.step
+  while @at(at).is_word_space() { at += side.step }
   at
 }
 

@@ -6,7 +6,9 @@ import ./galley { Role }
 import ./promises { Part, Working }
 import ./punctuation { is_set_from, wording }
 import ./quotes
+import ./respacing
 import ./scan
+import ./spacing
 import ./stories
 import ./style { Sheet }
 import ./ties
@@ -82,6 +84,20 @@ fn set_story(story: [Char], sheet: Sheet, is_wrapped: Bool) -> SetStory {
   var roles = List.filled(passage.tokens.size, Role.as_typed)
   found = quotes.choose(passage, edit roles)
   dashes.choose(passage, sheet, edit roles)
+  if sheet.dashes is :as_typed { return tie_and_print(passage, roles, sheet, found) }
+
+  changes = spacing.choose(passage, roles)
+  tags = respacing.all_tags(passage.tokens)
+  respaced = respacing.apply(passage.tokens, roles, changes, tags)
+  tie_and_print(Passage { tokens: respaced.tokens }, respaced.roles, sheet, found)
+}
+
+fn tie_and_print(
+  passage: Passage,
+  take roles: List<Role>,
+  sheet: Sheet,
+  take found: quotes.Findings,
+) -> SetStory {
   ties.choose(passage, sheet, edit roles)
   pieces = galley.compose(passage.tokens, roles, sheet.column)
   proof galley.page_is_set_from(passage.tokens, pieces)

@@ -6,6 +6,9 @@ column = 30
 # What goes between the figures of a score or a range: en-dash or hyphen.
 scores = en-dash
 
+# The spaces around an em dash: as-typed or closed.
+dashes = as-typed
+
 # A title is kept with the name after it.
 titles = Mr. Mrs. Ms. Mx. Dr. Prof. Rev. Msgr. St.
 titles += Gov. Sen. Rep. Gen. Col. Maj. Capt. Lt. Sgt. Cpl. Pvt. Adm. Cmdr. Det.

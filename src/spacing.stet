@@ -1,0 +1,80 @@
+// Decides which spaces around a dash change, to follow a paper's style.
+
+import unicode
+import ./addresses
+import ./dashes
+import ./galley { Role }
+import ./respacing { Change }
+import ./tokens { Passage, Side, Token }
+
+pub fn choose(story: Passage, roles: [Role]) -> List<Change> {
+  var changes = List.filled(story.tokens.size, Change.kept)
+  for at, token in story.tokens {
+    is_em_dash = roles[at] is :em_dash or (token.kind is :symbol and token.text is ['—'])
+    if is_em_dash and not keeps_spacing(story, roles, at) and not is_beside_address(story, at) {
+      close_up(story, edit changes, at, :before)
+      close_up(story, edit changes, at, :after)
+    }
+  }
+
+  changes
+}
+
+fn close_up(story: Passage, edit changes: [Change], mark: Int, side: Side) {
+  if is_wrapped_at(story, mark, side) { return }
+
+  neighbor = story.past_word_spaces(mark, side)
+  for at in min(mark, neighbor) + 1..max(mark, neighbor) { changes[at] = :removed }
+}
+
+// Whether one side of a mark is a wrapped line's end or its indent.
+fn is_wrapped_at(story: Passage, mark: Int, side: Side) -> Bool {
+  at = story.past_word_spaces(mark, side)
+  is_tab_before = side is :before and story.at(at).kind is :space
+  story.at(if is_tab_before { at - 1 } else { at }).kind is :wrap
+}
+
+// Whether both sides of a dash stay as they were typed, in every style.
+fn keeps_spacing(story: Passage, roles: [Role], dash: Int) -> Bool {
+  if is_at_edge(story, dash) or dashes.hides_letters(story, dash) { return true }
+
+  (left, right) = (story.past_word_spaces(dash, :before), story.past_word_spaces(dash, :after))
+  roles[left] is :opening
+    or roles[right] is :closing
+    or story.at(left).is_one_of("([\{«‹")
+    or story.at(right).is_one_of(")]}»›.,;:?!")
+    or (is_separator(story.at(left)) and not is_wrapped_at(story, dash, :before))
+    or is_separator(story.at(right))
+}
+
+// Whether a dash starts or ends a paragraph, or a line that the writer asked for. A wrapped line's
+// end may come between, as it does after a blank line.
+fn is_at_edge(story: Passage, dash: Int) -> Bool {
+  story.at(story.previous(dash)).is_blank() or story.at(story.next(dash)).is_blank()
+}
+
+// A dash, a hyphen, a tab or a special space, given that the token is no word space.
+fn is_separator(token: Token) -> Bool {
+  token.kind is :hyphens | :space | :fixed_space
+    or (token.kind is :symbol and unicode.category(token.text[0]) is :dash_punctuation)
+}
+
+fn is_beside_address(story: Passage, dash: Int) -> Bool {
+  (left, right) = (story.past_word_spaces(dash, :before), story.past_word_spaces(dash, :after))
+  story.at(left).kind is :address
+    or story.at(right).kind is :address
+    or would_join_path(story, left)
+}
+
+// A path runs to the next space, so a dash right after (example.com/a) would be read as part of it.
+fn would_join_path(story: Passage, last: Int) -> Bool {
+  var at = last
+  while story.at(at).kind is :symbol | :single_quote and not story.at(at).spells("—") { at -= 1 }
+  if story.at(at).kind is not :address { return false }
+
+  while story.at(at - 1).kind is :address { at -= 1 }
+  var closed_up = List<Char>()
+  for token in story.tokens[at..=last] { closed_up.extend(token.text) }
+  closed_up.push('—')
+  addresses.ends_with_address(closed_up)
+}

@@ -1,0 +1,82 @@
+import ./helpers { set }
+
+// A ~ stands for a nonbreaking space. The printed copy has to stay as it is on a second pass.
+fn check(sheet: Str, typed: Str, printed: Str, is_wrapped: Bool = false) {
+  for text in [typed, printed] {
+    expect set(text.replace("~", "\u{a0}"), sheet, is_wrapped).replace("\u{a0}", "~") == printed
+  }
+}
+
+const closed = "dashes = closed"
+
+test "a closed dash loses the spaces on both sides, whatever tags are among them" {
+  check(
+    closed,
+    "The plan -- a big one~— passed <b> - </b> at last.",
+    "The plan—a big one—passed<b>—</b>at last.",
+  )
+  check(closed, "\"We lost\"  ~--- 'tis true -- (so far)", "“We lost”—’tis true—(so far)")
+}
+
+test "a character's code is a letter" {
+  check(
+    closed,
+    "pie -- <0x00E0> la mode, or <0x00E0> -- no",
+    "pie—<0x00E0> la mode, or <0x00E0>—no",
+  )
+}
+
+test "a dash isn't closed up to an address" {
+  check(closed, "See example.com/a -- it is free.", "See example.com/a — it is free.")
+  check(closed, "Write -- <u>ed@example.com</u>-- today", "Write — <u>ed@example.com</u>— today")
+  check(closed, "(example.com/<wbr>a). -- No. 4-12", "(example.com/<wbr>a). — No.~4-12")
+  check(
+    closed,
+    "(example.com) -- or \"example.com/a\" -- so",
+    "(example.com)—or “example.com/a”—so",
+  )
+}
+
+test "some dashes keep their typed spacing in every style" {
+  typed = each(
+    "He said d—n it, and s— too.",
+    "-- Staff report\n<i> </i>--Staff report",
+    "But I --\nBut we-- <i> </i>",
+    "one --<br>-- two--<p>--three --\u{2028}--four",
+    "\"We were going to --\" he began. \"We were going to--\"",
+    "He said \"-- and so\" and '--and so --'",
+    "so (-- a --) [--b--] «-- c--» on",
+    "so --. so--, so --; so--: so -- ? so--! on",
+    "so -- -- on, so——on, so -- -5, so—– on, pre- -- on",
+    "so\t-- on, so-- \ton, so \u{2009}-- on, so--\u{202f}on",
+    "10--12 and 9 – 5",
+    `<a title="x -- y—z">example.com/x—y</a>`,
+  )
+
+  check(closed, typed, set(typed))
+}
+
+test "a tie has to fit the run that a closed dash makes" {
+  check("{closed}\ncolumn = 10", "Mr. Lee -- he or Ms. Lee -- she", "Mr.~Lee—he or Ms. Lee—she")
+}
+
+test "a sheet's word is tied if closing a dash spells it" {
+  check("{closed}\ntitles += Mayor-elect", "Mayor<i> -- </i>elect Lee", "Mayor<i>—</i>elect~Lee")
+}
+
+test "a wrapped line's end keeps only its own side of a dash" {
+  check(
+    closed,
+    "\u{feff}  \"We knew --\n  all of us\n  -- that it was over,\" he said.\n",
+    "\u{feff}  “We knew—\n  all of us\n  —that it was over,” he said.\n",
+    true,
+  )
+
+  check(closed, "\tWe -- \r\n\tall\r\n\t-- knew", "\tWe— \r\n\tall\r\n\t—knew", true)
+}
+
+test "a dash that starts or ends a wrapped paragraph keeps both sides" {
+  typed =
+    each("We --\n\n-- all--\n\n--so", "<p>\n-- We--\n</p>", "We --\n<br>\n--all", "We--\n -- all")
+  check(closed, typed, typed.replace("--", "—"), true)
+}
