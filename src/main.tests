@@ -100,7 +100,7 @@ test "an unknown style of dash is refused" with scenarios {
   with_tool(() => {
     expect run_command("-s wide.style", input: "We--all knew.\n") == CommandResult {
       exit_code: 2,
-      stderr: "setpunct: wide.style:2: expected dashes = as-typed or dashes = closed\n",
+      stderr: "setpunct: wide.style:2: expected dashes = as-typed, dashes = spaced or dashes = closed\n",
     }
   })
 }

@@ -5,7 +5,13 @@ import ./galley { Role }
 import ./tokens { Token }
 
 // What becomes of a token.
-pub type Change = kept | removed
+pub type Change =
+  | kept
+  | removed
+  | cut_to_one(is_tie: Bool)           // for ordinary spaces
+  | padded(before: Bool, after: Bool)  // for a dash that lacks a space
+
+const one_space: [Char; 1] = [' ']
 
 pub data Respaced { tokens: List<Token>, roles: List<Role> }
 
@@ -21,12 +27,28 @@ pub fn apply(story: [Token], roles: [Role], changes: [Change], tags: [Char]) -> 
   var start = 0, end = 0  // The tags that no token has taken yet are between these.
   for at, token in story {
     end += token.tags.size
-    if changes[at] is :removed { continue }
+    waiting = tags[start..end]
+    match changes[at] {
+      :removed => continue
+      :kept => respaced.add(token.with_tags(waiting), roles[at])
+      :cut_to_one(is_tie) =>
+        respaced.add(space(waiting, token.offset), if is_tie { :tie } else { :as_typed })
+      :padded(before, after) => {
+        if before { respaced.add(space(waiting, token.offset), :tie) }
+        respaced.add(token.with_tags(if before { [] } else { waiting }), roles[at])
+        if after { respaced.add(space([], token.offset), :as_typed) }
+      }
+    }
 
-    respaced.tokens.push(Token(token.kind, tags[start..end], token.text, token.offset))
-    respaced.roles.push(roles[at])
     start = end
   }
 
   respaced
 }
+
+fn Respaced.add(edit self, take token: Token, role: Role) {
+  @tokens.push(token)
+  @roles.push(role)
+}
+
+fn space(tags: [Char], offset: Int) -> Token { Token(:space, tags, one_space, offset) }

@@ -5,26 +5,46 @@ import ./addresses
 import ./dashes
 import ./galley { Role }
 import ./respacing { Change }
+import ./style { DashStyle }
 import ./tokens { Passage, Side, Token }
 
-pub fn choose(story: Passage, roles: [Role]) -> List<Change> {
+pub fn choose(story: Passage, roles: [Role], wanted: DashStyle) -> List<Change> {
+  proved require wanted is not :as_typed
+
   var changes = List.filled(story.tokens.size, Change.kept)
   for at, token in story.tokens {
     is_em_dash = roles[at] is :em_dash or (token.kind is :symbol and token.text is ['—'])
-    if is_em_dash and not keeps_spacing(story, roles, at) and not is_beside_address(story, at) {
-      close_up(story, edit changes, at, :before)
-      close_up(story, edit changes, at, :after)
+    if not is_em_dash or keeps_spacing(story, roles, at) { continue }
+
+    if wanted is :spaced {
+      before = keep_nearest(story, edit changes, at, :before)
+      after = keep_nearest(story, edit changes, at, :after)
+      changes[at] = :padded(before, after)
+    } else if not is_beside_address(story, at) {
+      for side in Side.all { remove_spaces(story, edit changes, at, side) }
     }
   }
 
   changes
 }
 
-fn close_up(story: Passage, edit changes: [Change], mark: Int, side: Side) {
-  if is_wrapped_at(story, mark, side) { return }
+// Leaves at most one space on one side of a dash. Returns whether one has to be added.
+fn keep_nearest(story: Passage, edit changes: [Change], dash: Int, side: Side) -> Bool {
+  if is_wrapped_at(story, dash, side) { return false }
 
-  neighbor = story.past_word_spaces(mark, side)
-  for at in min(mark, neighbor) + 1..max(mark, neighbor) { changes[at] = :removed }
+  nearest = dash + side.step
+  if not story.at(nearest).is_word_space() { return true }
+
+  if story.at(nearest).kind is :space { changes[nearest] = :cut_to_one(side is :before) }
+  remove_spaces(story, edit changes, nearest, side)
+  false
+}
+
+fn remove_spaces(story: Passage, edit changes: [Change], from: Int, side: Side) {
+  if is_wrapped_at(story, from, side) { return }
+
+  neighbor = story.past_word_spaces(from, side)
+  for at in min(from, neighbor) + 1..max(from, neighbor) { changes[at] = :removed }
 }
 
 // Whether one side of a mark is a wrapped line's end or its indent.

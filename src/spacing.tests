@@ -7,7 +7,41 @@ fn check(sheet: Str, typed: Str, printed: Str, is_wrapped: Bool = false) {
   }
 }
 
+const spaced = "dashes = spaced"
 const closed = "dashes = closed"
+
+test "a spaced dash has one space on each side, and is tied to what's before it" {
+  check(
+    spaced,
+    "The plan--a big one - passed  —  at last.",
+    "The plan~— a big one~— passed~— at last.",
+  )
+  check(
+    spaced,
+    "\"We lost\"--he paused--\"and we were going to--\"",
+    "“We lost”~— he paused~— “and we were going to—”",
+  )
+  check(
+    spaced,
+    "Plan B--'tis at example.com--<0x00E0> la mode",
+    "Plan B~— ’tis at example.com~— <0x00E0> la mode",
+  )
+}
+
+test "a space is added right against the dash, and of several the nearest stays" {
+  check(spaced, "We<i>--all</i> knew.", "We<i>~— all</i> knew.")
+  check(spaced, "We--<i>all</i> knew.", "We~— <i>all</i> knew.")
+  check(spaced, "We <i> <b>--</b> </i> all", "We<i>~<b>—</b> </i>all")
+  check("{spaced}\ncolumn = 1", "We ~--~ all~ -- ~knew", "We~—~all — knew")
+}
+
+test "the tie before a dash takes its turn from the left" {
+  sheet = "{spaced}\ncolumn = 9"
+  check(sheet, "Ask Mr. Lee--he knows.", "Ask Mr.~Lee~— he knows.")
+  check(sheet, "Ask Mr. Leeds--he knows.", "Ask Mr.~Leeds — he knows.")
+  check(sheet, "Ask the treasurer--he knows.", "Ask the treasurer — he knows.")
+  check(sheet, "Ask--~Mr. Lee or--~Mayor Lee", "Ask~—~Mr. Lee or —~Mayor Lee")
+}
 
 test "a closed dash loses the spaces on both sides, whatever tags are among them" {
   check(
@@ -53,7 +87,7 @@ test "some dashes keep their typed spacing in every style" {
     `<a title="x -- y—z">example.com/x—y</a>`,
   )
 
-  check(closed, typed, set(typed))
+  check(each(spaced, closed), typed, set(typed))
 }
 
 test "a tie has to fit the run that a closed dash makes" {
@@ -73,10 +107,11 @@ test "a wrapped line's end keeps only its own side of a dash" {
   )
 
   check(closed, "\tWe -- \r\n\tall\r\n\t-- knew", "\tWe— \r\n\tall\r\n\t—knew", true)
+  check(spaced, " We--\n all--  \n of us\n --knew", " We~—\n all~—  \n of us\n — knew", true)
 }
 
 test "a dash that starts or ends a wrapped paragraph keeps both sides" {
   typed =
     each("We --\n\n-- all--\n\n--so", "<p>\n-- We--\n</p>", "We --\n<br>\n--all", "We--\n -- all")
-  check(closed, typed, typed.replace("--", "—"), true)
+  check(each(spaced, closed), typed, typed.replace("--", "—"), true)
 }

@@ -4,7 +4,7 @@ pub type Column = Int where it >= 1
 
 pub type ScoreMark = en_dash | hyphen
 
-pub type DashStyle = as_typed | closed
+pub type DashStyle = as_typed | spaced | closed
 
 pub data Sheet {
   column: Column,
@@ -21,7 +21,7 @@ pub table Mistake | message: LogLine {
   unknown_setting | "the settings are column, scores, dashes, titles, units, labels and calendar"
   bad_column      | "expected column = and a whole number, 1 or more"
   bad_scores      | "expected scores = en-dash or scores = hyphen"
-  bad_dashes      | "expected dashes = as-typed or dashes = closed"
+  bad_dashes      | "expected dashes = as-typed, dashes = spaced or dashes = closed"
   comma           | "put spaces between the words of a list, and no commas"
 }
 
@@ -85,6 +85,7 @@ fn Sheet.apply(edit self, setting: Str) {
     "scores" if operator is :replace and value == "hyphen" => @scores = :hyphen
     "scores" => fail Mistake.bad_scores
     "dashes" if operator is :replace and value == "as-typed" => @dashes = :as_typed
+    "dashes" if operator is :replace and value == "spaced" => @dashes = :spaced
     "dashes" if operator is :replace and value == "closed" => @dashes = :closed
     "dashes" => fail Mistake.bad_dashes
     "titles" => change_list(edit @titles, operator, value)

@@ -33,6 +33,8 @@ pub fn Token.new(kind: Kind, tags: [Char], text: [Char], offset: Int) -> Token {
   Token { kind, tags, text, offset }
 }
 
+pub fn Token.with_tags(self, tags: [Char]) -> Token { Token { ..self, tags } }
+
 pub spec fn typed_text(tokens: [Token]) -> [Char] {
   tokens.flat_map(token => token.tags + token.text)
 }

@@ -86,7 +86,7 @@ fn set_story(story: [Char], sheet: Sheet, is_wrapped: Bool) -> SetStory {
   dashes.choose(passage, sheet, edit roles)
   if sheet.dashes is :as_typed { return tie_and_print(passage, roles, sheet, found) }
 
-  changes = spacing.choose(passage, roles)
+  changes = spacing.choose(passage, roles, sheet.dashes)
   tags = respacing.all_tags(passage.tokens)
   respaced = respacing.apply(passage.tokens, roles, changes, tags)
   tie_and_print(Passage { tokens: respaced.tokens }, respaced.roles, sheet, found)

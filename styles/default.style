@@ -6,7 +6,7 @@ column = 30
 # What goes between the figures of a score or a range: en-dash or hyphen.
 scores = en-dash
 
-# The spaces around an em dash: as-typed or closed.
+# The spaces around an em dash: as-typed, spaced or closed.
 dashes = as-typed
 
 # A title is kept with the name after it.
