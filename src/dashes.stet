@@ -3,13 +3,14 @@
 import ./figures
 import ./galley { Role, is_short_enough }
 import ./ranges
-import ./style { Sheet }
+import ./style { DashStyle, ScoreMark, Sheet }
 import ./tokens { Passage, Token }
 
 pub spec fn only_adds_dashes(story: [Token], before: [Role], after: [Role]) -> Bool {
   after.size == before.size == story.size and every at, token in story {
     after[at] == before[at]
-      or (after[at] is :em_dash | :en_dash and is_short_enough(token, after[at]))
+      or (after[at] is :em_dash | :en_dash | :range_dash | :range_hyphen
+        and is_short_enough(token, after[at]))
   }
 }
 
@@ -19,15 +20,35 @@ pub fn choose(story: Passage, sheet: Sheet, edit roles: [Role]) {
 
   finder = ranges.Finder.new(story, sheet)
   for at, token in story.tokens {
-    is_hyphen = token.kind is :hyphens and token.size() == 1
     if token.kind is :hyphens and is_dash(story, at) {
-      is_range = spans_figures(story, at) or (is_hyphen and finder.is_range(at))
-      roles[at] = if is_range { :en_dash } else { :em_dash }
+      roles[at] = dash_role(story, sheet, finder, at)
     } else if sheet.scores is :en_dash {
-      if is_hyphen and finder.is_range(at) { roles[at] = :en_dash }
+      if token.kind is :hyphens and token.size() == 1 and finder.is_range(at) {
+        roles[at] = :en_dash
+      }
+
       choose_between_figures(story, edit roles, at)
     }
   }
+}
+
+// For hyphens that were typed as a dash.
+fn dash_role(story: Passage, sheet: Sheet, finder: ranges.Finder, at: Int) -> Role {
+  is_single = story.at(at).size() == 1
+  if is_single and finder.is_range(at) { return spaced_range_role(sheet.dashes, sheet.scores) }
+  if not spans_figures(story, at) { return :em_dash }
+
+  if is_single and finder.is_pair_of_figures(at) {
+    spaced_range_role(sheet.dashes, sheet.scores)
+  } else {
+    :en_dash
+  }
+}
+
+table spaced_range_role(dashes: DashStyle, scores: ScoreMark) -> Role {
+  :as_typed | _        => :en_dash
+  _         | :en_dash => :range_dash
+  _         | :hyphen  => :range_hyphen
 }
 
 fn choose_between_figures(story: Passage, edit roles: [Role], at: Int) {

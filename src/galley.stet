@@ -4,12 +4,22 @@ import ./tokens { Kind, Token, typed_text }
 import ./punctuation { is_set_from, may_become }
 
 // What a token does in its sentence.
-pub type Role = as_typed | em_dash | en_dash | opening | closing | apostrophe | prime | tie
+pub type Role =
+  | as_typed
+  | em_dash
+  | en_dash
+  | range_dash    // the mark of a range that loses its spaces
+  | range_hyphen  // the same, where a paper keeps the hyphen
+  | opening
+  | closing
+  | apostrophe
+  | prime
+  | tie
 
 // The character that's printed in a token's place. Every other token is printed as it was typed.
 table mark_for(kind: Kind, role: Role) -> Char? {
   :hyphens      | :em_dash                => '—'
-  :hyphens      | :en_dash                => '–'
+  :hyphens      | :en_dash or :range_dash => '–'
   :single_quote | :opening                => '‘'
   :single_quote | :closing or :apostrophe => '’'
   :single_quote | :prime                  => '′'
@@ -46,6 +56,7 @@ pub spec fn is_faithful(piece: Piece) -> Bool {
 pub spec fn is_short_enough(token: Token, role: Role) -> Bool {
   match role {
     :em_dash | :en_dash => token.text is ['-'] | ['-', '-'] | ['-', '-', '-']
+    :range_dash | :range_hyphen => token.text is ['-']
     :tie => token.text is [' ']
     :as_typed | :opening | :closing | :apostrophe | :prime => true
   }

@@ -36,6 +36,22 @@ pub fn Finder.is_range(self, at: Int) -> Bool {
   )
 }
 
+// Whether a spaced hyphen between figures may be closed up. It may not in a chain, such as 6-4 -
+// 7-5, or across a tab or a special space.
+pub fn Finder.is_pair_of_figures(self, at: Int) -> Bool {
+  (left, right) = (@story.previous(at), @story.next(at))
+  @story.tokens[left + 1..right].all(
+    token => token.is_word_space() or token.kind is :hyphens | :wrap
+  )
+    and not @is_linked_to_figure(left, :before)
+    and not @is_linked_to_figure(right, :after)
+}
+
+fn Finder.is_linked_to_figure(self, at: Int, side: Side) -> Bool {
+  link = @beside(at, side)
+  @is_link(link, is_pair_tight: false) and @figure_beside(link, side) is not none
+}
+
 // Whether the two terms from `first` to `last` are linked to a third.
 fn Finder.is_chained(self, term: Term, first: Int, last: Int, is_tight: Bool) -> Bool {
   (before, after) = (@beside(first, :before), @beside(last, :after))

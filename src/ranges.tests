@@ -43,6 +43,8 @@ test "a hyphen is a range just if it's between two of a kind" {
     expect set(tight) == "{one.text}–{other.text}"
     expect set(spaced) == "{one.text} – {other.text}"
     expect set(spaced, "scores = hyphen\ncolumn = 1") == set(spaced)
+    expect set(spaced, "dashes = closed\ncolumn = 1") == set(tight)
+    expect set(spaced, "dashes = spaced\nscores = hyphen\ncolumn = 1") == tight
   } else if one is not :date | :dollars | :percentage {
     expect set(tight) == tight
     expect set(spaced) == "{one.text} — {other.text}"

@@ -1,4 +1,4 @@
-// Decides which spaces around a dash change, to follow a paper's style.
+// Decides which spaces around a dash or a range's mark change, to follow a paper's style.
 
 import unicode
 import ./addresses
@@ -13,6 +13,8 @@ pub fn choose(story: Passage, roles: [Role], wanted: DashStyle) -> List<Change> 
 
   var changes = List.filled(story.tokens.size, Change.kept)
   for at, token in story.tokens {
+    if roles[at] is :range_dash | :range_hyphen { close_up(story, edit changes, at) }
+
     is_em_dash = roles[at] is :em_dash or (token.kind is :symbol and token.text is ['—'])
     if not is_em_dash or keeps_spacing(story, roles, at) { continue }
 
@@ -21,11 +23,15 @@ pub fn choose(story: Passage, roles: [Role], wanted: DashStyle) -> List<Change> 
       after = keep_nearest(story, edit changes, at, :after)
       changes[at] = :padded(before, after)
     } else if not is_beside_address(story, at) {
-      for side in Side.all { remove_spaces(story, edit changes, at, side) }
+      close_up(story, edit changes, at)
     }
   }
 
   changes
+}
+
+fn close_up(story: Passage, edit changes: [Change], mark: Int) {
+  for side in Side.all { remove_spaces(story, edit changes, mark, side) }
 }
 
 // Leaves at most one space on one side of a dash. Returns whether one has to be added.

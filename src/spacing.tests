@@ -115,3 +115,28 @@ test "a dash that starts or ends a wrapped paragraph keeps both sides" {
     each("We --\n\n-- all--\n\n--so", "<p>\n-- We--\n</p>", "We --\n<br>\n--all", "We--\n -- all")
   check(each(spaced, closed), typed, typed.replace("--", "—"), true)
 }
+
+test "a spaced range loses its spaces, and gets the mark that scores gives" {
+  check(
+    "{spaced}\nscores = hyphen\ncalendar += spring fall",
+    "Open 9 a.m. - 5 p.m. Monday-Friday and 7 - 9 p.m. spring - fall - for $5 - $10.",
+    "Open 9~a.m.-5~p.m. Monday-Friday and 7-9~p.m. spring-fall~— for $5-$10.",
+  )
+
+  check(each(spaced, closed), "9 - 5, 9~<b> - </b> 5, May~-~June", "9–5, 9<b>–</b>5, May–June")
+}
+
+test "a range keeps its line end and its indent" {
+  sheet = each(spaced, closed)
+  check(sheet, " 9 - \n 5 Monday -\n Friday", " 9– \n 5 Monday–\n Friday", true)
+  check("{sheet}\nscores = hyphen", "Monday -\nFriday", "Monday-\nFriday", true)
+}
+
+test "figures that are no spaced range keep their spaces and their en dash" {
+  sheet = "{each(spaced, closed)}\nscores = hyphen"
+  check(sheet, "1 - 2 - 3, 6-4 - 7-5, 9\t- 5, 10--12", "1 – 2 – 3, 6-4 – 7-5, 9\t– 5, 10–12")
+}
+
+test "a phone number that's closed up is tied to its area code" {
+  check("{closed}\nscores = hyphen", "(312) 555<b> - 0147</b>", "(312)~555<b>-0147</b>")
+}
