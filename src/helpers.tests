@@ -1,5 +1,5 @@
 import ./faults
-import ./style
+import ./style { DashStyle, ScoreMark }
 import ./typeset
 
 // `sheet` is the text of a style sheet. By default no tie fits, which keeps invisible characters
@@ -11,6 +11,15 @@ pub fn set(typed: Str, sheet: Str = "column = 1", is_wrapped: Bool = false) -> T
 pub fn reports(typed: Str, is_wrapped: Bool = false) -> List<Text> {
   characters = typed.char_list()
   faults.describe(characters, typeset.set_copy(characters, style.built_in(), is_wrapped).faults)
+}
+
+type Width = Int where 1 <= it <= 24
+
+// The settings of a sheet that's generated.
+pub data Settings { column: Width, dashes: DashStyle, scores: ScoreMark }
+
+pub fn Settings.sheet(self) -> Text {
+  "column = {@column}\ndashes = {@dashes.name}\nscores = {@scores.name}".replace("_", "-")
 }
 
 pub fn is_unchanged(typed: Str) -> Bool { set(typed) == typed }
@@ -79,6 +88,9 @@ pub table Scrap    | text: Str {
   place_to_break   | "<wbr>"
   line_tag         | "<br>"
   paragraph_tag    | "<p>"
+  typed_dash       | "—"
+  spaced_hyphen    | " - "
+  day              | "Monday"
   paragraph_style  | "\n@Body Text:<i>"  // Two slashes just after the colon would make an address.
 }
 

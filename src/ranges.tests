@@ -1,4 +1,4 @@
-import ./helpers { is_unchanged, set }
+import ./helpers { Settings, is_unchanged, set }
 
 test "listings get en dashes" {
   expect set("Open 9 a.m.-5 p.m. Monday - Friday, 10am-noon Sat.-Sun., Jan. 28-Feb. 3.", "")
@@ -101,4 +101,31 @@ test "the paper's sheet says which words and units a range may have" {
 test "a chain is still one when its dash has been closed up" {
   typed = each("Monday-Wednesday - Friday", "Monday-Wednesday—Friday")
   expect set(typed, "dashes = closed") == "Monday-Wednesday—Friday"
+}
+
+table Joint      | text: Str {
+  hyphen         | "-"
+  spaced_hyphen  | " - "
+  wrapped_hyphen | " -\n"
+  doubled        | "--"
+  en_dash        | "–"
+  em_dash        | "—"
+  spaced_dash    | " — "
+  space          | " "
+  figure         | " - 10 - "
+}
+
+test "a listing that has been set doesn't change again" (
+  parts: List<(Sample, Joint)>,
+  settings: Settings,
+  is_wrapped: Bool,
+) {
+  // Leaving out the other kinds makes chains likely.
+  for term in Term.all {
+    typed = parts
+      .filter(((sample, _)) => sample.term is none or sample.term == term)
+      .map(((sample, joint)) => "{sample.text}{joint.text}")
+    once = set(typed.join(""), settings.sheet(), is_wrapped)
+    expect set(once, settings.sheet(), is_wrapped) == once
+  }
 }

@@ -140,3 +140,72 @@ test "figures that are no spaced range keep their spaces and their en dash" {
 test "a phone number that's closed up is tied to its area code" {
   check("{closed}\nscores = hyphen", "(312) 555<b> - 0147</b>", "(312)~555<b>-0147</b>")
 }
+
+// Which of a dash's sides stay as typed, because of what's on one of them.
+type Hold = neither | own | both | both_if_closed
+
+// The copy up to a dash's spaces, or from them on.
+table Neighbor    | left: Str            | right: Str           | hold: Hold {
+  word            | "one"                | "two"                | :neither
+  figure          | "2026"               | "5"                  | :neither
+  code            | "a <0x00E0>"         | "<0x00E0> b"         | :neither
+  whole_quotation | "‘one’"              | "‘two’"              | :neither
+  apostrophe      | "dogs’"              | "’90s"               | :neither
+  aside           | "(one)"              | "(two)"              | :neither
+  address         | "<u>example.com</u>" | "<u>example.com</u>" | :both_if_closed
+  wrap            | "one\n<i>"           | "\ntwo"              | :own
+  copy_end        | ""                   | ""                   | :both
+  blank_line      | "one\n\n<i>"         | "\n\ntwo"            | :both
+  line_tag        | "one<br>"            | "<br>two"            | :both
+  quotation       | "one “"              | "” two"              | :both
+  bracket         | "one ["              | "] two"              | :both
+  dash            | "one –"              | "– two"              | :both
+  tab             | "one\t"              | "\ttwo"              | :both
+  thin_space      | "one\u{2009}"        | "\u{2009}two"        | :both
+}
+
+table Filler | text: Str {
+  space      | " "
+  tie        | "~"
+  tag        | "<b>"
+}
+
+// What's printed on one side of a dash. Both lists go outward from it.
+fn expected_side(typed: [Filler], is_held: Bool, sheet: Str, space: Str) -> List<Text> {
+  if is_held { return typed.map(filler => "{filler.text}") }
+
+  nearest = typed.find_where(filler => filler is not :tag)
+  var printed = List<Text>()
+  if sheet == spaced and nearest is none { printed.push(space) }
+  for at, filler in typed {
+    if filler is :tag or (sheet == spaced and nearest == at) {
+      printed.push(if filler is :space { space } else { filler.text })
+    }
+  }
+
+  printed
+}
+
+type Gap = List<Filler> where it.size <= 4
+
+test "a dash is spaced by the rules, whatever is on its two sides" (
+  first: Neighbor,
+  before: Gap,
+  after: Gap,
+  last: Neighbor,
+) {
+  sheet = each(spaced, closed)
+  holds = [first.hold, last.hold]
+  holds_both = holds.has(:both) or (holds.has(:both_if_closed) and sheet == closed)
+  left = expected_side(before, holds_both or first.hold is :own, sheet, "~").reversed().join("")
+  right = expected_side(after, holds_both or last.hold is :own, sheet, " ").join("")
+
+  typed_left = before.reversed().map(filler => filler.text).join("")
+  typed_right = after.map(filler => filler.text).join("")
+  check(
+    sheet,
+    "{first.left}{typed_left}—{typed_right}{last.right}",
+    "{first.left}{left}—{right}{last.right}",
+    true,
+  )
+}

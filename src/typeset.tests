@@ -1,13 +1,17 @@
 // Tries the rules in NOTES.md on generated copy. Nothing here uses the program's own tokens.
 import unicode
-import ./helpers { Scrap, joined, reports, set }
+import ./helpers { Scrap, Settings, joined, reports, set }
 
 fn letters_and_digits(text: Str) -> List<Char> {
   text.char_list().filter(c => unicode.is_letter(c) or unicode.is_digit(c))
 }
 
-test "no text changes its letters or digits, or stops the program" (text: Text, is_wrapped: Bool) {
-  outcome = set_copy(text.char_list(), style.built_in(), is_wrapped)
+test "no text changes its letters or digits, or stops the program" (
+  text: Text,
+  settings: Settings,
+  is_wrapped: Bool,
+) {
+  outcome = set_copy(text.char_list(), style.parse(settings.sheet()), is_wrapped)
   expect letters_and_digits(Text.from_chars(outcome.printed)) == letters_and_digits(text)
   expect faults.describe(text.char_list(), outcome.faults).size == outcome.faults.size
 }
@@ -23,17 +27,16 @@ test "a tag or an address is kept, whatever is around it" (
   after: List<Scrap>,
 ) {
   (left, right) = (joined(before), joined(after))
+  sheet = each("", "dashes = spaced", "dashes = closed")
   tag = `<a href="x--y" title='5 feet, 21-14'>`
-  expect set("{left}{tag}{right}", "").contains(tag)
+  expect set("{left}{tag}{right}", sheet).contains(tag)
 
   for address in [
     "https://example.com/it's--21-14", "www.example.com/a--b", "o'neil--x@example.com",
   ] {
-    expect set("{left}{address}{right}", "").contains(address)
+    expect set("{left}{address}{right}", sheet).contains(address)
   }
 }
-
-type Width = Int where 1 <= it <= 24
 
 // The runs of text that's made of scraps, as a reader sees them.
 fn runs(printed: Str) -> List<Text> {
@@ -45,24 +48,25 @@ fn runs(printed: Str) -> List<Text> {
 
 test "a tied run is never wider than the column" (
   scraps: List<Scrap>,
-  column: Width,
+  settings: Settings,
   is_wrapped: Bool,
 ) {
   // Typed ties stand in as ~, so that only the added ones are nonbreaking spaces.
   typed = joined(scraps).replace("\u{a0}", "~")
-  for run in runs(set(typed, "column = {column}", is_wrapped)) {
-    if run.contains("\u{a0}") { expect run.char_count() <= column }
+  for run in runs(set(typed, settings.sheet(), is_wrapped)) {
+    if run.contains("\u{a0}") { expect run.char_count() <= settings.column }
   }
 }
 
 // Starts from the copy with no ties, and tries in turn each that the widest of columns would get.
-fn with_ties_that_fit(typed: Str, column: Int, is_wrapped: Bool) -> Text {
-  var printed = set(typed, "column = 1", is_wrapped).char_list()
-  for at, wanted in set(typed, "column = 1000000", is_wrapped).char_list() {
+fn with_ties_that_fit(typed: Str, settings: Settings, is_wrapped: Bool) -> Text {
+  var printed = set(typed, "{settings.sheet()}\ncolumn = 1", is_wrapped).char_list()
+  for at, wanted in set(typed, "{settings.sheet()}\ncolumn = 1000000", is_wrapped).char_list() {
     if printed[at] == wanted { continue }
 
     printed[at] = '~'
-    fits = runs(Text.from_chars(printed)).all(run => not run.has('~') or run.char_count() <= column)
+    fits = runs(Text.from_chars(printed))
+      .all(run => not run.has('~') or run.char_count() <= settings.column)
     printed[at] = if fits { '\u{a0}' } else { ' ' }
   }
 
@@ -71,15 +75,48 @@ fn with_ties_that_fit(typed: Str, column: Int, is_wrapped: Bool) -> Text {
 
 test "a tie is left out only if its run would be too wide" (
   scraps: List<(Scrap, Bool)>,
-  column: Width,
+  settings: Settings,
   is_wrapped: Bool,
 ) {
   typed = joined(scraps.flat_map(((scrap, is_name)) => [
     scrap,
     if is_name { :titled_name } else { :length },
   ]))
-  expect set(typed, "column = {column}", is_wrapped)
-    == with_ties_that_fit(typed, column, is_wrapped)
+  expect set(typed, settings.sheet(), is_wrapped) == with_ties_that_fit(typed, settings, is_wrapped)
+}
+
+// Each character that isn't a space or in a tag, with how many spaces come before it. All dashes
+// read as hyphens, since `dashes` may choose between them in a range.
+fn with_space_counts(printed: Str) -> List<(Int, Char)> {
+  var found = List<(Int, Char)>(), spaces = 0
+  for c in printed.replace("<i>", "").replace("<wbr>", "").chars {
+    if c is ' ' | '\u{a0}' {
+      spaces += 1
+    } else {
+      found.push((spaces, if c is '–' | '—' { '-' } else { c }))
+      spaces = 0
+    }
+  }
+
+  found
+}
+
+test "a style of dash changes only the spaces beside one, and no quote mark or report" (
+  scraps: List<Scrap>,
+  settings: Settings,
+  is_wrapped: Bool,
+) {
+  typed = "{joined(scraps)}\n".char_list()
+  styled = set_copy(typed, style.parse(settings.sheet()), is_wrapped)
+  plain = set_copy(typed, style.built_in(), is_wrapped)
+  expect styled.faults == plain.faults
+
+  found = with_space_counts(Text.from_chars(styled.printed))
+  expected = with_space_counts(Text.from_chars(plain.printed))
+  expect found.map(((_, c)) => c) == expected.map(((_, c)) => c)
+  for at, (spaces, c) in found {
+    expect spaces == expected[at].0 or c == '-' or (at > 0 and found[at - 1].1 == '-')
+  }
 }
 
 // What may be beside an end mark on its line.
@@ -121,10 +158,10 @@ test "a story is set and reported the same whatever comes before or after it" (
   first: List<Scrap>,
   ending: Ending,
   second: List<Scrap>,
-  column: Width,
+  settings: Settings,
   is_wrapped: Bool,
 ) {
-  (one, two, sheet) = ("{joined(first)}\n", joined(second), "column = {column}")
+  (one, two, sheet) = ("{joined(first)}\n", joined(second), settings.sheet())
   both = "{one}{ending.text()}{two}"
   expect set(both, sheet, is_wrapped)
     == "{set(one, sheet, is_wrapped)}{ending.text()}{set(two, sheet, is_wrapped)}"
@@ -146,10 +183,10 @@ test "an end line ends its story even inside a comment, a script or a tag" (
 
 test "copy that has been set doesn't change again" (
   scraps: List<Scrap>,
-  column: Width,
+  settings: Settings,
   is_wrapped: Bool,
 ) {
-  sheet = "column = {column}"
+  sheet = settings.sheet()
   once = set(joined(scraps), sheet, is_wrapped)
   expect set(once, sheet, is_wrapped) == once
 }
@@ -160,7 +197,8 @@ test "copy doesn't change again under a sheet whose words have marks" (
 ) {
   typed = joined(word.first_items(4)).replace(",", "").words().list().join("")
   entry = if is_sheet_set { set("x{typed}") } else { "x{typed}" }
-  sheet = "titles += {entry}\nunits += {entry}"
+  setting = each("", "dashes = spaced", "dashes = closed")
+  sheet = "titles += {entry}\nunits += {entry}\n{setting}"
   once = set("x{typed} Lee, 6 x{typed}", sheet)
   expect set(once, sheet) == once
 }
@@ -179,10 +217,10 @@ table Fragment | text: Str {
 
 test "copy with broken tags doesn't change again" (
   scraps: List<(Scrap, Fragment)>,
-  column: Width,
+  settings: Settings,
   is_wrapped: Bool,
 ) {
-  sheet = "column = {column}"
+  sheet = settings.sheet()
   typed = scraps.map(((scrap, fragment)) => "{scrap.text}{fragment.text}").join("")
   once = set(typed, sheet, is_wrapped)
   expect set(once, sheet, is_wrapped) == once

@@ -14,16 +14,29 @@ code=0
 cmp expected out
 [ "$(wc -l < err)" -eq 20000 ]
 
+# Sets one long story of a scrap, in a style of dash.
+check_long() {
+  awk -v scrap="$1" 'BEGIN { for (n = 0; n < 500000; n++) printf "%s", scrap }' > long
+  echo "dashes = $2" > sheet
+  code=0
+  timeout 60 "$PROGRAM" --style sheet --wrapped --column 1000000000 long > out 2> err || code=$?
+  if [ "$code" -gt 1 ]; then echo "repeating $1 under $2 ended with code $code"; exit 1; fi
+  tr -cd 'A-Za-z0-9' < long > letters
+  tr -cd 'A-Za-z0-9' < out | cmp letters -
+}
+
 for scrap in 'a-' 'a.' '1-' '1.1-' "a'" 'a@' '<!--' '<a x="' '<a x="<a" ' '"a '"'b " '1" ' \
   'Mr. ' "x.com/='" '\n' '"a\n' '\302\240 ' '\357\273\277@a=[' \
   '1,' 'a1' 'a&' '<a x=""' '<!-- x="' '<a\nb ' '<!a\n' '<a:\\' 'x.com/<wbr>' \
   'a<i>' '1<i>' 'a\357\273\277' 'a<wbr>.' 'a<wbr>@' '1<0x00E9>' \
   '<script>' '<style>a</style ' '<script\na ' '<style></style>' '<script></script x="' \
   ' a\n  a\n' 'a "a\n"' '<b>###</b>' '<b>###</b>\n' '<!-- ###\n'; do
-  awk -v scrap="$scrap" 'BEGIN { for (n = 0; n < 500000; n++) printf "%s", scrap }' > long
-  code=0
-  timeout 60 "$PROGRAM" --wrapped --column 1000000000 long > out 2> err || code=$?
-  if [ "$code" -gt 1 ]; then echo "repeating $scrap ended with code $code"; exit 1; fi
-  tr -cd 'A-Za-z0-9' < long > letters
-  tr -cd 'A-Za-z0-9' < out | cmp letters -
+  check_long "$scrap" as-typed
+done
+
+for dashes in spaced closed; do
+  for scrap in 'a--' 'a -- ' ')\342\200\224' ' <i>' '\302\240 --' 'a<i> -- </i>' 'x.com/a) -- ' \
+    'May-' 'May - ' '1 - ' '$1 m - $2, ' 'a --\n'; do
+    check_long "$scrap" "$dashes"
+  done
 done
