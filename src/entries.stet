@@ -14,7 +14,7 @@ pub fn Entries.new(words: Set<Text>) -> Entries {
 
 // Whether the tokens on one side of a space spell an entry.
 pub fn Entries.has_beside(self, story: Passage, space: Int, side: Side) -> Bool {
-  @far_end(story, space + side.step, side) is not none
+  @far_end(story, space + side.step(), side) is not none
 }
 
 // The index of the other end of the longest entry that reaches from `near` toward one side.
@@ -26,7 +26,7 @@ pub fn Entries.far_end(self, story: Passage, near: Int, side: Side) -> Int? {
 
     text.insert(if side is :before { 0 } else { text.size }, part)
     if @words.has(text) { found = at }
-    at += side.step
+    at += side.step()
   }
 
   found

@@ -146,13 +146,13 @@ fn Finder.entry_beside(self, list: Entries, at: Int, side: Side) -> Int? {
 // The next token on one side, looking past one space. A wrapped line's end counts as one, along
 // with any spaces around it.
 fn Finder.beside(self, at: Int, side: Side) -> Int {
-  near = at + side.step
+  near = at + side.step()
   var far = near, is_wrapped = false
   while @story.at(far).is_space() {
     if @story.at(far).kind is :wrap { is_wrapped = true }
-    far += side.step
+    far += side.step()
   }
 
-  is_one_space = far == near + side.step and @story.at(near).text is [' ' | '\u{a0}']
+  is_one_space = far == near + side.step() and @story.at(near).text is [' ' | '\u{a0}']
   if is_one_space or is_wrapped { far } else { near }
 }

@@ -2,7 +2,9 @@
 // find, so both passes ask for the same ties.
 
 import ./galley { Role }
-import ./tokens { Token }
+import ./gaps { are_beside_dashes, changed_elements, elements, suit, tag_elements }
+import ./punctuation { wording }
+import ./tokens { Token, typed_text }
 
 // What becomes of a token.
 pub type Change =
@@ -17,36 +19,73 @@ pub data Respaced { tokens: List<Token>, roles: List<Role> }
 
 // A space that's removed leaves its tags to the next token, so they have to be side by side.
 pub fn all_tags(story: [Token]) -> List<Char> {
+  claim result == story.flat_map(token => token.tags)
+
   var tags = List<Char>()
   for token in story { tags.extend(token.tags) }
   tags
 }
 
 pub fn apply(story: [Token], roles: [Role], changes: [Change], tags: [Char]) -> Respaced {
+  proved require suit(story, roles) and are_beside_dashes(story, roles, changes)
+  proved require story.last()?.kind == :paragraph_end
+  proved require tags == story.flat_map(token => token.tags)
+  claim suit(result.tokens, result.roles)
+  claim elements(result.tokens, result.roles) == changed_elements(story, roles, changes)
+  claim wording(typed_text(result.tokens)) == wording(typed_text(story))
+
   var respaced = Respaced { tokens: [], roles: [] }
   var start = 0, end = 0  // The tags that no token has taken yet are between these.
   for at, token in story {
-    end += token.tags.size
-    waiting = tags[start..end]
-    match changes[at] {
-      :removed => continue
-      :kept => respaced.add(token.with_tags(waiting), roles[at])
-      :cut_to_one(is_tie) =>
-        respaced.add(space(waiting, token.offset), if is_tie { :tie } else { :as_typed })
-      :padded(before, after) => {
-        if before { respaced.add(space(waiting, token.offset), :tie) }
-        respaced.add(token.with_tags(if before { [] } else { waiting }), roles[at])
-        if after { respaced.add(space([], token.offset), :as_typed) }
-      }
-    }
+    invariant 0 <= start <= end and end == story[..at].flat_map(each => each.tags).size
+    invariant start == end or (at > 0 and changes[at - 1] is :removed)
+    invariant suit(respaced.tokens, respaced.roles)
+    invariant elements(respaced.tokens, respaced.roles) + tag_elements(tags[start..end])
+      == changed_elements(story[..at], roles[..at], changes[..at])
+    invariant wording(typed_text(respaced.tokens)) + wording(tags[start..end])
+      == wording(typed_text(story[..at]))
 
+    end += token.tags.size
+    prove tags[start..end] == tags[start..end - token.tags.size] + token.tags
+    if changes[at] is :removed { continue }
+
+    respaced.add_changed(token.with_tags(tags[start..end]), roles[at], changes[at])
     start = end
   }
 
   respaced
 }
 
+fn Respaced.add_changed(edit self, take token: Token, role: Role, change: Change) {
+  proved require change is not :removed and @roles.size == @tokens.size
+  proved require if change is :cut_to_one(_) { gaps.is_gap(token) }
+  claim elements(@tokens, @roles)
+    == elements(old @tokens, old @roles)
+      + tag_elements(token.tags)
+      + gaps.changed(token, role, change)
+  claim wording(typed_text(@tokens))
+    == wording(typed_text(old @tokens)) + wording(token.tags) + wording(token.text)
+
+  match change {
+    :removed => {}
+    :kept => @add(token, role)
+    :cut_to_one(is_tie) =>
+      @add(space(token.tags, token.offset), if is_tie { :tie } else { :as_typed })
+    :padded(before, after) => {
+      if before { @add(space(token.tags, token.offset), :tie) }
+      @add(if before { token.with_tags([]) } else { token }, role)
+      if after { @add(space([], token.offset), :as_typed) }
+    }
+  }
+}
+
 fn Respaced.add(edit self, take token: Token, role: Role) {
+  proved require @roles.size == @tokens.size
+  claim elements(@tokens, @roles)
+    == elements(old @tokens, old @roles)
+      + tag_elements(token.tags)
+      + gaps.changed(token, role, :kept)
+
   @tokens.push(token)
   @roles.push(role)
 }

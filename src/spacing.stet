@@ -4,15 +4,19 @@ import unicode
 import ./addresses
 import ./dashes
 import ./galley { Role }
+import ./gaps { are_beside_dashes, governs_gaps, is_gap_beside }
 import ./respacing { Change }
 import ./style { DashStyle }
 import ./tokens { Passage, Side, Token }
 
 pub fn choose(story: Passage, roles: [Role], wanted: DashStyle) -> List<Change> {
-  proved require wanted is not :as_typed
+  proved require wanted is not :as_typed and roles.size == story.tokens.size
+  claim are_beside_dashes(story.tokens, roles, result)
 
   var changes = List.filled(story.tokens.size, Change.kept)
   for at, token in story.tokens {
+    invariant are_beside_dashes(story.tokens, roles, changes)
+
     if roles[at] is :range_dash | :range_hyphen { close_up(story, edit changes, at) }
 
     is_em_dash = roles[at] is :em_dash or (token.kind is :symbol and token.text is ['—'])
@@ -30,15 +34,25 @@ pub fn choose(story: Passage, roles: [Role], wanted: DashStyle) -> List<Change> 
   changes
 }
 
+spec fn only_trims_beside(story: [Token], mark: Int, before: [Change], after: [Change]) -> Bool {
+  after.size == before.size and every at, change in after {
+    change == before[at] or (change is :removed | :cut_to_one(_) and is_gap_beside(story, at, mark))
+  }
+}
+
 fn close_up(story: Passage, edit changes: [Change], mark: Int) {
+  claim only_trims_beside(story.tokens, mark, old changes, changes)
+
   for side in Side.all { remove_spaces(story, edit changes, mark, side) }
 }
 
 // Leaves at most one space on one side of a dash. Returns whether one has to be added.
 fn keep_nearest(story: Passage, edit changes: [Change], dash: Int, side: Side) -> Bool {
+  claim only_trims_beside(story.tokens, dash, old changes, changes)
+
   if is_wrapped_at(story, dash, side) { return false }
 
-  nearest = dash + side.step
+  nearest = dash + side.step()
   if not story.at(nearest).is_word_space() { return true }
 
   if story.at(nearest).kind is :space { changes[nearest] = :cut_to_one(side is :before) }
@@ -47,6 +61,8 @@ fn keep_nearest(story: Passage, edit changes: [Change], dash: Int, side: Side) -
 }
 
 fn remove_spaces(story: Passage, edit changes: [Change], from: Int, side: Side) {
+  claim only_trims_beside(story.tokens, from, old changes, changes)
+
   if is_wrapped_at(story, from, side) { return }
 
   neighbor = story.past_word_spaces(from, side)

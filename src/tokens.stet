@@ -1,6 +1,7 @@
 // The words, figures, spaces and marks that a story is cut into.
 
 import unicode
+import ./gaps
 
 pub type Kind =
   | word
@@ -121,9 +122,10 @@ pub fn Token.is_blank(self) -> Bool { @is_space() or @kind is :line_break | :par
 // Whether this only stands for a tag within a paragraph, such as <br> or <0x00E9>.
 pub fn Token.is_inline_tag(self) -> Bool { @kind is :line_break | :coded and @text.is_empty() }
 
-pub table Side | step: Int {
-  before       | -1
-  after        | 1
+pub type Side = before | after
+
+pub fn Side.step(self) -> Int {
+  if self is :before { -1 } else { 1 }
 }
 
 // A story's tokens, for rules that look at a mark's surroundings.
@@ -155,8 +157,21 @@ pub fn Passage.next(self, index: Int) -> Int {
 
 // The index of the nearest token on one side of `index` that isn't a word space.
 pub fn Passage.past_word_spaces(self, index: Int, side: Side) -> Int {
-  var at = index + side.step
-  while @at(at).is_word_space() { at += side.step }
+  claim if side is :before { result < index } else { result > index }
+  claim every at in min(index, result) + 1..max(index, result) {
+    0 <= at < @tokens.size and gaps.is_gap(@tokens[at])
+  }
+
+  var at = index + side.step()
+  while @at(at).is_word_space() {
+    invariant if side is :before { at < index } else { at > index }
+    invariant every i in min(index, at) + 1..max(index, at) {
+      0 <= i < @tokens.size and gaps.is_gap(@tokens[i])
+    }
+
+    at += side.step()
+  }
+
   at
 }
 

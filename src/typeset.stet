@@ -3,16 +3,17 @@
 import ./dashes
 import ./faults { Fault, are_at_marks }
 import ./galley { Role }
-import ./promises { Part, Working }
+import ./gaps
+import ./promises { Layout, Part, Working }
 import ./punctuation { is_set_from, wording }
 import ./quotes
-import ./respacing
+import ./respacing { Respaced }
 import ./scan
 import ./spacing
 import ./stories
 import ./style { Sheet }
 import ./ties
-import ./tokens { Passage }
+import ./tokens { Passage, typed_text }
 
 pub data Outcome { printed: List<Char>, faults: List<Fault>, parts: ProofOnly<List<Part>> }
 
@@ -20,11 +21,10 @@ pub data Outcome { printed: List<Char>, faults: List<Fault>, parts: ProofOnly<Li
 pub data SetStory { printed: List<Char>, faults: List<Fault>, working: ProofOnly<Working> }
 
 pub fn set_copy(typed: [Char], sheet: Sheet, is_wrapped: Bool = false) -> Outcome {
-  // Nothing changes but by one of the listed replacements, so no letter or digit does.
-  claim is_set_from(typed, result.printed)
-  claim wording(result.printed) == wording(typed) by {
-    punctuation.setting_keeps_wording(typed, result.printed)
-  }
+  // No letter, digit or line end changes. Unless dashes are respaced, nothing does but by one of
+  // the listed replacements.
+  claim wording(result.printed) == wording(typed)
+  claim if sheet.dashes is :as_typed { is_set_from(typed, result.printed) }
 
   // The result is that of setting each story by itself, and nothing more.
   claim result.parts.map(part => part.story) == stories.split(typed)
@@ -33,9 +33,11 @@ pub fn set_copy(typed: [Char], sheet: Sheet, is_wrapped: Bool = false) -> Outcom
   claim result.faults.map(fault => (fault.offset, fault.problem))
     == promises.faults_in_turn(result.parts)
 
-  // Whatever the scanner takes for a tag or an address is printed as it was typed.
+  // Whatever the scanner takes for a tag or an address is printed as it was typed. Spaces are added
+  // or removed only beside an em dash or a range's mark.
   claim every part in result.parts {
-    promises.keeps_tags_and_addresses(part.set, scan.scan(part.story.body, is_wrapped))
+    promises.only_respaces_dashes(part.set, scan.scan(part.story.body, is_wrapped), sheet.dashes)
+      and promises.keeps_tags_and_addresses(part.set)
   }
 
   // No tie overfills the column, and none is refused for another reason.
@@ -56,13 +58,20 @@ pub fn set_copy(typed: [Char], sheet: Sheet, is_wrapped: Bool = false) -> Outcom
       == promises.faults_in_turn(whole.parts)
     invariant offset == whole.parts.sum(part => part.story.body.size + part.story.ending.size)
     invariant offset == stories.joined(all[..at]).size
+    invariant wording(whole.printed) == wording(stories.joined(all[..at]))
+    invariant if sheet.dashes is :as_typed { is_set_from(stories.joined(all[..at]), whole.printed) }
     invariant are_at_marks(whole.faults, stories.joined(all[..at]))
 
     set = set_story(story.body, sheet, is_wrapped)
     spec done = stories.joined(all[..at])
-    proof punctuation.settings_join(done, whole.printed, story.body, set.printed)
+    prove if sheet.dashes is :as_typed {
+      is_set_from(done + story.body + story.ending, whole.printed + set.printed + story.ending)
+    } by {
+      punctuation.settings_join(done, whole.printed, story.body, set.printed)
+      punctuation.copying_is_setting(done + story.body, whole.printed + set.printed, story.ending)
+    }
+
     whole.printed.extend(set.printed)
-    proof punctuation.copying_is_setting(done + story.body, whole.printed, story.ending)
     whole.printed.extend(story.ending)
     whole.faults.append(set.faults.map(fault => Fault { ..fault, offset: offset + fault.offset }))
     whole.parts = proof_only(whole.parts + [Part { story, set }])
@@ -74,8 +83,10 @@ pub fn set_copy(typed: [Char], sheet: Sheet, is_wrapped: Bool = false) -> Outcom
 
 // This is given nothing of the other stories, so they can't affect it.
 fn set_story(story: [Char], sheet: Sheet, is_wrapped: Bool) -> SetStory {
-  claim is_set_from(story, result.printed)
-  claim promises.keeps_tags_and_addresses(result, scan.scan(story, is_wrapped))
+  claim wording(result.printed) == wording(story)
+  claim if sheet.dashes is :as_typed { is_set_from(story, result.printed) }
+  claim promises.only_respaces_dashes(result, scan.scan(story, is_wrapped), sheet.dashes)
+  claim promises.keeps_tags_and_addresses(result)
   claim promises.respects_column(result, sheet.column)
   claim promises.reports_unclosed(result, story, scan.scan(story, is_wrapped))
   claim are_at_marks(result.faults, story)
@@ -84,26 +95,50 @@ fn set_story(story: [Char], sheet: Sheet, is_wrapped: Bool) -> SetStory {
   var roles = List.filled(passage.tokens.size, Role.as_typed)
   found = quotes.choose(passage, edit roles)
   dashes.choose(passage, sheet, edit roles)
-  if sheet.dashes is :as_typed { return tie_and_print(passage, roles, sheet, found) }
+  if sheet.dashes is :as_typed {
+    page = tie_and_print(passage, roles, sheet)
+    spec same = Respaced { tokens: passage.tokens, roles }
+    spec working = Working {
+      roles,
+      ends: found.ends,
+      changes: [],
+      respaced: same,
+      layout: page.layout,
+    }
+
+    return SetStory { printed: page.printed, faults: found.faults, working: proof_only(working) }
+  }
 
   changes = spacing.choose(passage, roles, sheet.dashes)
   tags = respacing.all_tags(passage.tokens)
   respaced = respacing.apply(passage.tokens, roles, changes, tags)
-  tie_and_print(Passage { tokens: respaced.tokens }, respaced.roles, sheet, found)
+  page = tie_and_print(Passage { tokens: respaced.tokens }, respaced.roles, sheet)
+  spec working = Working { roles, ends: found.ends, changes, respaced, layout: page.layout }
+  SetStory { printed: page.printed, faults: found.faults, working: proof_only(working) }
 }
 
-fn tie_and_print(
-  passage: Passage,
-  take roles: List<Role>,
-  sheet: Sheet,
-  take found: quotes.Findings,
-) -> SetStory {
+data Page { printed: List<Char>, layout: ProofOnly<Layout> }
+
+fn tie_and_print(passage: Passage, chosen: [Role], sheet: Sheet) -> Page {
+  proved require gaps.suit(passage.tokens, chosen)
+  claim is_set_from(typed_text(passage.tokens), result.printed)
+  claim wording(result.printed) == wording(typed_text(passage.tokens)) by {
+    punctuation.setting_keeps_wording(typed_text(passage.tokens), result.printed)
+  }
+
+  claim result.printed == galley.page_text(result.layout.pieces)
+  claim galley.tied_runs_fit(result.layout.pieces, sheet.column)
+  claim galley.ties_all_that_fit(result.layout.pieces, result.layout.roles, sheet.column)
+  claim result.layout.pieces.size == chosen.size and every at, piece in result.layout.pieces {
+    piece.token == passage.tokens[at]
+      and galley.is_faithful(piece)
+      and promises.shows_role(piece, chosen[at])
+      and if chosen[at] is :tie { result.layout.roles[at] is :tie }
+  }
+
+  var roles = copy chosen
   ties.choose(passage, sheet, edit roles)
   pieces = galley.compose(passage.tokens, roles, sheet.column)
   proof galley.page_is_set_from(passage.tokens, pieces)
-  SetStory {
-    printed: galley.print(pieces),
-    faults: found.faults,
-    working: proof_only(Working { pieces, roles, ends: found.ends }),
-  }
+  Page { printed: galley.print(pieces), layout: proof_only(Layout { pieces, roles }) }
 }
