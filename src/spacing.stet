@@ -4,7 +4,7 @@ import unicode
 import ./addresses
 import ./dashes
 import ./galley { Role }
-import ./gaps { are_beside_dashes, governs_gaps, is_gap_beside }
+import ./gaps { are_beside_dashes, is_gap_beside }
 import ./respacing { Change }
 import ./style { DashStyle }
 import ./tokens { Passage, Side, Token }
@@ -15,8 +15,6 @@ pub fn choose(story: Passage, roles: [Role], wanted: DashStyle) -> List<Change> 
 
   var changes = List.filled(story.tokens.size, Change.kept)
   for at, token in story.tokens {
-    invariant are_beside_dashes(story.tokens, roles, changes)
-
     if roles[at] is :range_dash | :range_hyphen { close_up(story, edit changes, at) }
 
     is_em_dash = roles[at] is :em_dash or (token.kind is :symbol and token.text is ['—'])

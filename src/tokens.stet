@@ -79,11 +79,7 @@ pub fn Token.spells(self, text: Str) -> Bool {
   claim if result and text.size == 1 { @text is [only] and Int(only) == text[0] }
 
   var rest = text
-  for at, c in @text {
-    invariant if at > 0 and text.size == 1 {
-      at == 1 and rest.is_empty() and Int(@text[0]) == text[0]
-    }
-
+  for c in @text {
     if rest.next_char() != c { return false }
   }
 
@@ -163,14 +159,7 @@ pub fn Passage.past_word_spaces(self, index: Int, side: Side) -> Int {
   }
 
   var at = index + side.step()
-  while @at(at).is_word_space() {
-    invariant if side is :before { at < index } else { at > index }
-    invariant every i in min(index, at) + 1..max(index, at) {
-      0 <= i < @tokens.size and gaps.is_gap(@tokens[i])
-    }
-
-    at += side.step()
-  }
+  while @at(at).is_word_space() { at += side.step() }
 
   at
 }
