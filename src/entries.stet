@@ -21,7 +21,7 @@ pub fn Entries.has_beside(self, story: Passage, space: Int, side: Side) -> Bool 
 pub fn Entries.far_end(self, story: Passage, near: Int, side: Side) -> Int? {
   var text = "", at = near, found: Int? = none
   while not story.at(at).is_blank() {
-    part = style.with_plain_marks(story.at(at).string())
+    part = style.with_plain_marks(story.at(at).text)
     if text.size + part.size > @longest { break }
 
     text.insert(if side is :before { 0 } else { text.size }, part)

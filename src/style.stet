@@ -102,15 +102,15 @@ fn change_list(edit list: Set<Text>, operator: Operator, words: Str) {
   if words.has(',') { fail Mistake.comma }
   if operator is :replace { list = Set() }
   for word in words.words() {
-    entry = with_plain_marks(word)
+    entry = with_plain_marks(word.char_list())
     if operator is :remove { list.swap_remove(entry) } else { list.add(entry) }
   }
 }
 
 // A list's words are compared in this form, which is the same before and after they've been set.
-pub fn with_plain_marks(word: Str) -> Text {
+pub fn with_plain_marks(word: [Char]) -> Text {
   var plain = ""
-  for c in word.chars {
+  for c in word {
     match c {
       '\'' | '`' | '‘' | '’' | '′' => plain.push('\'')
       '"' | '“' | '”' | '\u{2033}' => plain.add("''")
