@@ -32,9 +32,22 @@ replaces it, `+=` adds to it and `-=` takes from it. Capitals matter.
 
     column = 22             # the longest run that a nonbreaking space may make
     scores = hyphen         # or en-dash, in scores and ranges
+    dashes = spaced         # or closed, or as-typed, for the spaces around an em dash
     titles += Ald. Supt.    # kept with the name after them
     units -= percent        # kept with the figure before them
     labels = No. Ward       # kept with the figure after them
+    calendar += spring fall # a hyphen between two of these marks a range
+
+| `dashes` | `a plan--his - failed` | `9 a.m. - 5 p.m.` |
+|-|-|-|
+| `as-typed`, which is built in | a plan—his — failed | 9 a.m. – 5 p.m. |
+| `spaced` | a plan — his — failed | 9 a.m.–5 p.m. |
+| `closed` | a plan—his—failed | 9 a.m.–5 p.m. |
+
+Under `spaced`, the space before a dash is nonbreaking if the column has room. Some dashes keep their
+typed spacing, such as one that starts a line or breaks off a quotation. A range may be of figures,
+times, words of the calendar or amounts, as in `Jan. 28-Feb. 3` or `$5 million-$10 million`.
+NOTES.md has the rules in full.
 
 ## What's proved
 
@@ -44,8 +57,11 @@ returns. The one about where stories are cut is on `stories.split`.
 
 - **Only marks change.** The printed copy is the typed copy with only these replacements: a straight
   quote by a curly mark or a prime of the same weight (a doubled single may become one double), one
-  to three hyphens by a dash, and one space by a nonbreaking one. Nothing else is changed, added,
-  lost or moved, not even a space.
+  to three hyphens by a dash, and one space by a nonbreaking one. Under `dashes = as-typed`,
+  nothing else is changed, added, lost or moved, not even a space.
+- **Spaces change only beside a dash.** Under `spaced` or `closed`, the only other changes are that
+  a space may be added right against an em dash, and ordinary or nonbreaking ones removed beside an
+  em dash or a range's mark. Which hyphens are those, and which of those spaces change, is only tested.
 - **Tags and addresses are kept.** Whatever was recognized as a style tag, a script, an embedded
   style sheet or a web address is printed in its place, as it was typed. Outside them, no straight
   quote is left. Recognizing them is only tested.
@@ -74,6 +90,8 @@ Two more are on `faults.describe`, and on `run` in src/main.stet:
 
 - Which mark each quote or hyphen becomes, and which spaces should be nonbreaking. There are
   examples, and generated speeches whose right marks are known.
+- That a dash is spaced as the sheet says, against a plain model, and that `dashes` changes no quote
+  mark or report.
 - That sound quotations aren't reported, and that a stray closing mark is. Those speeches have known
   faults too, and each report's line and column is checked.
 - That a quotation inside an unclosed partial one is reported too, and one around it may go on.
@@ -103,6 +121,9 @@ Some copy reads two ways, so a proofreader is still needed.
 - A phone number with no area code, and no word such as "call" shortly before it, is taken for a
   range if its figures are round, like 800-1200, or it follows a word such as "from" or "about".
 - A short date or a name that looks like a score, such as 1-8-27 or 9-11, may get en dashes.
+- `He left Monday - Friday was too late` is read as a range, so type two hyphens there.
+- Two hyphens or a `—` are taken to hide letters only after a lone b, c, d, f, h, p or s in lower
+  case. So `spaced` puts spaces in `D—n`, as it does in `Plan B—a flop`. Type three hyphens there.
 - A clipped word that isn't on the program's list, such as `'Bama`, is reported as an open quotation.
   One that could be whole, like `'Round`, or two digits, is taken to be clipped unless a closing mark
   needs it. So `'50 people came.` isn't reported, and `'Cats' and 'Round Midnight'` gets `’Round`.
@@ -110,4 +131,4 @@ Some copy reads two ways, so a proofreader is still needed.
   start with a paragraph style. Its marks are left as typed up to the colon, and aren't reported.
 
 It sets about 30 MB of copy a second. It holds the copy in memory, at about 9 bytes a character,
-and about 70 for the story that it's working on.
+and about 70 for the story that it's working on, or 100 if it's respacing dashes.
