@@ -76,6 +76,8 @@ Spaces around an em dash
   paragraph, follows an opening quotation mark or one of `([{«‹`, comes before a closing one or one
   of `)]}»›.,;:?!`, or is beside any dash or hyphen, a tab or another kind of space.
 - They also stay if the dash hides letters. A typed `—` does so wherever two hyphens would.
+- By rule 6, no space is added after a stray `<script` or `<style`, opening or closing, or removed
+  between a byte-order mark and an `@`. Either could make a tag.
 - With `--wrapped`, a typed line end that has text of the paragraph on both sides keeps only its own
   side as typed, even if the indent has a tab.
 

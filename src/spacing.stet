@@ -7,6 +7,7 @@ import ./galley { Role }
 import ./gaps { are_beside_dashes, is_gap_beside }
 import ./respacing { Change }
 import ./style { DashStyle }
+import ./tags
 import ./tokens { Passage, Side, Token }
 
 pub fn choose(story: Passage, roles: [Role], wanted: DashStyle) -> List<Change> {
@@ -21,10 +22,12 @@ pub fn choose(story: Passage, roles: [Role], wanted: DashStyle) -> List<Change> 
     if not is_em_dash or keeps_spacing(story, roles, at) { continue }
 
     if wanted is :spaced {
+      if space_could_make_tag(story, at) { continue }
+
       before = keep_nearest(story, edit changes, at, :before)
       after = keep_nearest(story, edit changes, at, :after)
       changes[at] = :padded(before, after)
-    } else if not is_beside_address(story, at) {
+    } else if not is_beside_address(story, at) and not closing_could_make_tag(story, at) {
       close_up(story, edit changes, at)
     }
   }
@@ -117,4 +120,18 @@ fn would_join_path(story: Passage, last: Int) -> Bool {
   for token in story.tokens[at..=last] { closed_up.extend(token.text) }
   closed_up.push('—')
   addresses.ends_with_address(closed_up)
+}
+
+// With a space after it, a stray <script or </style could be a tag on a second pass.
+fn space_could_make_tag(story: Passage, dash: Int) -> Bool {
+  bracket = if story.at(dash - 2).spells("/") { dash - 3 } else { dash - 2 }
+  story.at(bracket).spells("<")
+    and tags.embedding_names.has(story.at(dash - 1).string().lower_ascii())
+}
+
+// Right after a byte-order mark, an @ could start a paragraph style on a second pass.
+fn closing_could_make_tag(story: Passage, dash: Int) -> Bool {
+  right = story.past_word_spaces(dash, :after)
+  story.at(right).spells("@")
+    and story.tokens[dash + 1..right].any(space => space.tags.last() == '\u{feff}')
 }

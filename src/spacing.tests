@@ -141,6 +141,16 @@ test "a phone number that's closed up is tied to its area code" {
   check("{closed}\nscores = hyphen", "(312) 555<b> - 0147</b>", "(312)~555<b>-0147</b>")
 }
 
+test "respacing makes no tag, which would leave room for a tie on a second pass" {
+  (sheet, typed) = each(
+    (closed, "Mr. Lee --\u{feff} @newsdesk: yes"),
+    (spaced, "Mr. Lee<script--x\n y></script>"),
+    (spaced, "Mr. Lee<style></STYLE--x\n y>"),
+  )
+
+  check("{sheet}\ncolumn = 10", typed, set(typed, "column = 10").replace("\u{a0}", "~"))
+}
+
 // Which of a dash's sides stay as typed, because of what's on one of them.
 type Hold = neither | own | both | both_if_closed
 

@@ -16,7 +16,7 @@ const paragraph_tags = chars.word_set("""
   """)
 
 // The elements that hold code and not copy.
-const embedding_names: List<Text> = ["script", "style"]
+pub const embedding_names: List<Text> = ["script", "style"]
 
 // A search that fails may have read far ahead. It isn't repeated over the same text, so that the
 // time stays in proportion to the story's length.
