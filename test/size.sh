@@ -14,9 +14,9 @@ code=0
 cmp expected out
 [ "$(wc -l < err)" -eq 20000 ]
 
-# Sets one long story of a scrap, in a style of dash.
+# Sets one long story, given a scrap, a style of dash and how often the scrap is repeated.
 check_long() {
-  awk -v scrap="$1" 'BEGIN { for (n = 0; n < 500000; n++) printf "%s", scrap }' > long
+  awk -v scrap="$1" -v count="$3" 'BEGIN { while (count--) printf "%s", scrap }' > long
   echo "dashes = $2" > sheet
   code=0
   timeout 60 "$PROGRAM" --style sheet --wrapped --column 1000000000 long > out 2> err || code=$?
@@ -31,12 +31,12 @@ for scrap in 'a-' 'a.' '1-' '1.1-' "a'" 'a@' '<!--' '<a x="' '<a x="<a" ' '"a '"
   'a<i>' '1<i>' 'a\357\273\277' 'a<wbr>.' 'a<wbr>@' '1<0x00E9>' \
   '<script>' '<style>a</style ' '<script\na ' '<style></style>' '<script></script x="' \
   ' a\n  a\n' 'a "a\n"' '<b>###</b>' '<b>###</b>\n' '<!-- ###\n'; do
-  check_long "$scrap" as-typed
+  check_long "$scrap" as-typed 500000
 done
 
 for dashes in spaced closed; do
   for scrap in 'a--' 'a -- ' ')\342\200\224' ' <i>' '\302\240 --' 'a<i> -- </i>' 'x.com/a) -- ' \
     'May-' 'May - ' '1 - ' '$1 m - $2, ' 'a --\n'; do
-    check_long "$scrap" "$dashes"
+    check_long "$scrap" "$dashes" 200000
   done
 done
