@@ -90,6 +90,11 @@ test "a wrapped line's end is a space in a range or a chain, but a bullet is in 
   expect set("- Monday-Friday\n- Sunday", is_wrapped: true) == "- Monday–Friday\n- Sunday"
 }
 
+test "a bullet between two times stays a bullet" {
+  typed = "- Bingo at 6 p.m.\n- 7 p.m. dance"
+  expect set(typed, is_wrapped: true) == typed
+}
+
 test "the paper's sheet says which words and units a range may have" {
   sheet = "column = 1\ncalendar += spring fall Q1 Q2 mid-May\ncalendar -= May\nunits = bn"
   expect set("spring-fall, Q1-Q2, April-mid-May, April-May, Spring-Fall", sheet)
