@@ -95,6 +95,17 @@ test "a bullet between two times stays a bullet" {
   expect set(typed, is_wrapped: true) == typed
 }
 
+test "a wrapped list is set as its items would be, each by itself" {
+  (indent, sheet) = (each("", "  ", "<b>"), each("", "dashes = closed"))
+  texts = Sample.all.map(sample => sample.text) + ["6", "6:30"]
+  for one in texts {
+    for other in texts {
+      list = "{indent}- {one}\n{indent}- {other}"
+      expect set(list, sheet, is_wrapped: true) == set(list, sheet)
+    }
+  }
+}
+
 test "the paper's sheet says which words and units a range may have" {
   sheet = "column = 1\ncalendar += spring fall Q1 Q2 mid-May\ncalendar -= May\nunits = bn"
   expect set("spring-fall, Q1-Q2, April-mid-May, April-May, Spring-Fall", sheet)
