@@ -92,6 +92,7 @@ Ranges
 - A range gets the mark that `scores` gives, and loses its spaces. But under `as-typed`, a spaced one
   keeps them and gets an en dash.
 - With `--wrapped`, a line end and the spaces around it count as one space in a range, and are kept.
+  But a hyphen that starts a line is a bullet, and marks no range.
 - Three or more of a kind that single hyphens or en dashes link are a chain, and no range. So
   `1 - 2 - 3` keeps its spaces. For a tight hyphen, a typed `—` is a link too, if it's spaced or the
   sheet says `closed`.

@@ -27,7 +27,7 @@ pub fn Finder.new(story: Passage, sheet: Sheet) -> Finder {
 pub fn Finder.is_range(self, at: Int) -> Bool {
   (left, right) = (@beside(at, :before), @beside(at, :after))
   is_tight = left == at - 1
-  if is_tight != (right == at + 1) { return false }
+  if is_tight != (right == at + 1) or @is_bullet(at) { return false }
 
   Term.all.any(
     term => @term_end(term, right) is some(last)
@@ -68,8 +68,11 @@ fn Finder.is_link(self, at: Int, is_pair_tight: Bool) -> Bool {
     return is_pair_tight and (@dashes is :closed or (left < at - 1 and right > at + 1))
   }
 
-  is_bullet = @story.has_line_end(left, at)
-  mark.spells("–") or (mark.spells("-") and not is_bullet)
+  mark.spells("–") or (mark.spells("-") and not @is_bullet(at))
+}
+
+fn Finder.is_bullet(self, hyphen: Int) -> Bool {
+  @story.has_line_end(@story.previous(hyphen), hyphen)
 }
 
 // The first token of the term that ends at `last`, if one does.
