@@ -1,5 +1,5 @@
 // Tries the dashes in listings and obituaries. A ~ stands for a nonbreaking space.
-import ./helpers { set }
+import ./helpers { Settings, set }
 
 // The printed copy has to stay as it is on a second pass.
 fn check(sheet: Str, typed: Str, printed: Str, is_wrapped: Bool = false) {
@@ -41,4 +41,134 @@ test "a figure that's no bare hour starts no range of hours, and nor does a chai
     "Game 2 -- 6:30 p.m.\nRoom 21 - 6:30 p.m.\n",
     "Game 2 — 6:30~p.m.\nRoom 21 — 6:30~p.m.\n",
   )
+}
+
+type Hour = Int where 1 <= it <= 12
+type Minutes = Int where 0 <= it <= 59
+
+data BareHour { hour: Hour, minutes: Minutes? }
+
+fn BareHour.text(self) -> Text {
+  if @minutes is some(minutes) { "{@hour}:{minutes.zero_pad(2)}" } else { "{@hour}" }
+}
+
+table HalfDay | text: Str {
+  dotted      | " a.m."
+  capitals    | "P.M."
+  undotted    | " pm"
+}
+
+table NamedTime   | text: Str {
+  noon            | "noon"
+  midnight        | "Midnight"
+  twelve_noon     | "12 noon"
+  twelve_midnight | "12:00 midnight"
+}
+
+type Time = named(NamedTime) | figure(BareHour, HalfDay)
+
+fn Time.text(self) -> Text {
+  match self {
+    :named(time) => time.text
+    :figure(hour, half_day) => "{hour.text()}{half_day.text}"
+  }
+}
+
+// The ways to type a range's hyphen.
+table Hyphen | typed: Str   | closed_up: Str {
+  tight      | "-"          | "-"
+  spaced     | " - "        | "-"
+  tied       | "~- "        | "-"
+  tagged     | "</b> - <b>" | "</b>-<b>"
+  wrapped    | " -\n"       | "-\n"
+}
+
+fn Hyphen.as_range(self, settings: Settings) -> Text {
+  if settings.dashes is :as_typed and self is not :tight { return @typed.replace("-", "–") }
+  @closed_up.replace("-", if settings.scores is :en_dash { "–" } else { "-" })
+}
+
+// How it's printed between two words.
+fn Hyphen.as_no_range(self, settings: Settings) -> Text {
+  if self is :tight { return "-" }
+  (if settings.dashes is :closed { @closed_up } else { @typed }).replace("-", "—")
+}
+
+// Ties have their own tests, so none fits here.
+fn untied(settings: Settings) -> Text { Settings { ..settings, column: 1 }.sheet() }
+
+const hour_leads: List<Text> = [
+  "",
+  "\u{feff}",
+  "Bingo, ",
+  "Sat. ",
+  "Bingo\t",
+  "Bingo\n",
+  "Bingo<br>",
+  "Bingo <i>",
+  "- ",
+  "(",
+  "[",
+  "\"",
+  "He said ‘",
+  "Bingo--",
+  "Bingo—",
+  "Bingo - ",
+  "Room 1204, ",
+  "Jan. 8, ",
+  "you may ",
+]
+
+test "any hour and any time are a range, wherever they stand" (
+  start: BareHour,
+  hyphen: Hyphen,
+  end: Time,
+  settings: Settings,
+) {
+  sheet = untied(settings)
+  typed = "{start.text()}{hyphen.typed}{end.text()}"
+  printed = "{start.text()}{hyphen.as_range(settings)}{end.text()}"
+  for lead in hour_leads {
+    check(sheet, "{lead}{typed}", set("{lead}X", sheet, true).replace("X", printed), true)
+  }
+}
+
+test "any two times are a range" (start: Time, hyphen: Hyphen, end: Time, settings: Settings) {
+  check(
+    untied(settings),
+    "{start.text()}{hyphen.typed}{end.text()}",
+    "{start.text()}{hyphen.as_range(settings)}{end.text()}",
+    true,
+  )
+}
+
+test "a price, an age, a date or any other figure starts no range of hours" (
+  hour: BareHour,
+  hyphen: Hyphen,
+  settings: Settings,
+) {
+  leads = ["$", "#", "B", "K-", "3–", "1/", "’", "<0x00E9>", "Jan. ", "No.~", "August\n", "2,00"]
+  for figure in leads.map(lead => "{lead}{hour.text()}")
+      + ["0", "13", "6:60", "6:5", "6.30", "6½"] {
+    check(
+      untied(settings),
+      "{figure}{hyphen.typed}noon",
+      "{figure}{hyphen.as_no_range(settings)}noon",
+      true,
+    )
+  }
+}
+
+test "a chain of hours is set as it would be with no time at its end" (
+  first: BareHour,
+  is_first_a_time: Bool,
+  second: BareHour,
+  last: BareHour,
+  links: (Hyphen, Hyphen),
+  settings: Settings,
+) {
+  (sheet, start) = (untied(settings), "{first.text()}{if is_first_a_time { " am" } else { "" }}")
+  chain = "{start}{links.0.typed}{second.text()}{links.1.typed}{last.text()}"
+  plain = set("{chain} px".replace("~", "\u{a0}"), sheet, true).replace("\u{a0}", "~")
+  check(sheet, "{chain} pm", plain.replace("px", "pm"), true)
 }
