@@ -8,8 +8,6 @@ SPEC.md is a short brief. These are the guesses that the owner should confirm.
   `Monday-Friday — Saturday too`. With two hyphens for the dash, it's a range.
 - **Should `closed` close up `(example.com/a) -- it`?** It doesn't, though a bracket comes between.
   A path runs to the next space, so the dash and the next word would join the address (rule 2).
-- **Should `9 - 10:30 a.m.` and `9 a.m. - 12 noon` be ranges?** They aren't, since neither `9` nor
-  `12 noon` is a time as the ticket defines one. Both get an em dash.
 
 ## Rules that must always hold
 1. No letter or digit of my copy is changed, added, lost or moved.
@@ -85,7 +83,15 @@ Ranges
 - A single hyphen, tight or with one space on each side, marks a range between two times, two words
   of the sheet's `calendar`, two percentages or two sums of money. The first word may have a figure
   after it, and the first sum one of the sheet's units.
-- A time is `noon`, `midnight`, or a figure with `a.m.`, `p.m.`, `am` or `pm`, in any capitals.
+- A time is `noon` or `midnight`, with or without `12` or `12:00`, or a figure with `a.m.`, `p.m.`,
+  `am` or `pm`, in any capitals.
+- Such a hyphen also marks a range from a bare hour to a time. A bare hour is a figure from 1 to 12
+  that isn't labeled, with or without a leading zero and minutes from `:00` to `:59`. It starts a
+  line, or follows a space of any kind, an em dash, an opening quotation mark or one of `([{«‹`.
+- A figure is labeled if it comes one space after one of the sheet's `labels`, or after a month's
+  full name with a capital, as in `January` or `JANUARY`.
+- By rule 6, a figure isn't a bare hour if the space before it is closed up in another range, and a
+  label doesn't count if it's printed with an en or an em dash in it.
 - A currency sign may follow its figure, as in `50¢-75¢`. One space is allowed between a figure and
   its sign, its unit or its word.
 - A hyphen between figures of like size is a spaced range with any number of spaces, as in `9 - 5`.
@@ -96,6 +102,9 @@ Ranges
 - Three or more of a kind that single hyphens or en dashes link are a chain, and no range. So
   `1 - 2 - 3` keeps its spaces. For a tight hyphen, a typed `—` is a link too, if it's spaced or the
   sheet says `closed`.
+- A bare hour and a time are part of a chain if they're linked to a time, to a bare hour before them,
+  or to an hour and a time after them. Any other figure before them makes a chain only if its link
+  isn't an em dash, so `$5 - 6:30 - 8 p.m.` has a range. Two times are a range even beside an hour.
 
 Nonbreaking spaces
 - A run is the printed characters between two ordinary spaces or line ends. Tags take no room, but

@@ -21,9 +21,9 @@ pub fn choose(story: Passage, sheet: Sheet, edit roles: [Role]) {
   finder = ranges.Finder.new(story, sheet)
   for at, token in story.tokens {
     if token.kind is :hyphens and is_dash(story, at) {
-      roles[at] = dash_role(story, sheet, finder, at)
+      roles[at] = dash_role(story, sheet, finder, roles, at)
     } else if sheet.scores is :en_dash {
-      if token.kind is :hyphens and token.size() == 1 and finder.is_range(at) {
+      if token.kind is :hyphens and token.size() == 1 and finder.is_range(roles, at) {
         roles[at] = :en_dash
       }
 
@@ -33,9 +33,12 @@ pub fn choose(story: Passage, sheet: Sheet, edit roles: [Role]) {
 }
 
 // For hyphens that were typed as a dash.
-fn dash_role(story: Passage, sheet: Sheet, finder: ranges.Finder, at: Int) -> Role {
+fn dash_role(story: Passage, sheet: Sheet, finder: ranges.Finder, roles: [Role], at: Int) -> Role {
   is_single = story.at(at).size() == 1
-  if is_single and finder.is_range(at) { return spaced_range_role(sheet.dashes, sheet.scores) }
+  if is_single and finder.is_range(roles, at) {
+    return spaced_range_role(sheet.dashes, sheet.scores)
+  }
+
   if not spans_figures(story, at) { return :em_dash }
 
   if is_single and finder.is_pair_of_figures(at) {

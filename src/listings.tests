@@ -172,3 +172,20 @@ test "a chain of hours is set as it would be with no time at its end" (
   plain = set("{chain} px".replace("~", "\u{a0}"), sheet, true).replace("\u{a0}", "~")
   check(sheet, "{chain} pm", plain.replace("px", "pm"), true)
 }
+
+test "an hour is chained to another, to a time, or to a figure that an en dash joins it to" {
+  check("", "6:30 - 8 p.m. - 9 p.m.", "6:30 — 8~p.m. – 9~p.m.")
+  check("", "9 - 10:30 a.m. - 1 - 2:30 p.m.", "9 — 10:30~a.m. — 1 — 2:30~p.m.")
+  check("", "1:30 - 4-noon, 20 - 4 - 7:30 p.m.", "1:30 — 4-noon, 20 – 4 — 7:30~p.m.")
+  check("", "$5 - 6:30 - 8 p.m. - 12 games", "$5 — 6:30 – 8~p.m. — 12 games")
+  check("", "Ages 3-5 - 10:30 - noon, 1:30 -- 4-noon", "Ages 3–5 — 10:30 – noon, 1:30 — 4–noon")
+}
+
+test "respacing makes no range of hours for a second pass to find" {
+  check("dashes = closed", "2:00 - 1:30 — 4-noon", "2:00–1:30—4–noon")
+  check(
+    "dashes = spaced\nlabels = A-B\ncolumn = 1",
+    "A--B 4-noon, A-B 4-noon",
+    "A — B 4–noon, A-B 4-noon",
+  )
+}

@@ -3,37 +3,116 @@
 
 import ./chars { word_set }
 import ./entries { Entries }
+import ./galley { Role }
 import ./style { DashStyle, Sheet }
-import ./tokens { Passage, Side }
+import ./tokens { Passage, Side, Token }
 
 const named_times = word_set("noon midnight")
 const half_days = word_set("am pm")
 
+const months =
+  word_set("january february march april may june july august september october november december")
+
 // What a range has at each of its ends.
 type Term = time | date | percentage | money
 
-pub type Finder { story: Passage, calendar: Entries, units: Entries, dashes: DashStyle }
+pub type Finder {
+  story: Passage,
+  calendar: Entries,
+  units: Entries,
+  labels: Entries,
+  dashes: DashStyle,
+}
 
 pub fn Finder.new(story: Passage, sheet: Sheet) -> Finder {
   Finder {
     story,
     calendar: Entries(sheet.calendar),
     units: Entries(sheet.units),
+    labels: Entries(sheet.labels),
     dashes: sheet.dashes,
   }
 }
 
-// `at` is a single hyphen.
-pub fn Finder.is_range(self, at: Int) -> Bool {
+// `at` is a single hyphen. `roles` has to hold what was chosen for the marks before it.
+pub fn Finder.is_range(self, roles: [Role], at: Int) -> Bool {
   (left, right) = (@beside(at, :before), @beside(at, :after))
   is_tight = left == at - 1
   if is_tight != (right == at + 1) or @is_bullet(at) { return false }
 
-  Term.all.any(
-    term => @term_end(term, right) is some(last)
-      and @term_start(term, left) is some(first)
-      and not @is_chained(term, first, last, is_tight)
-  )
+  @are_hours(roles, left, right, is_tight)
+    or Term.all.any(
+      term => @term_end(term, right) is some(last)
+        and @term_start(term, left) is some(first)
+        and not @is_chained(term, first, last, is_tight)
+    )
+}
+
+// Whether a bare hour and the time that starts at `time` are a range, as in 6:30 - 8 p.m.
+fn Finder.are_hours(self, roles: [Role], hour: Int, time: Int, is_tight: Bool) -> Bool {
+  @is_bare_hour(roles, hour)
+    and @term_end(:time, time) is some(last)
+    and not @is_hour_chained(roles, hour, is_tight)
+    and not @is_linked_to_later_time(last, is_tight)
+}
+
+fn Finder.is_bare_hour(self, roles: [Role], at: Int) -> Bool {
+  if not is_hour(@story.at(at)) { return false }
+
+  // A space that's about to be closed up doesn't count, since a second pass wouldn't find it.
+  is_closed_up = roles.get(@story.previous(at)) is some(:range_dash | :range_hyphen)
+  before = @story.at(at - 1)
+  stands_apart = (before.is_blank() and not is_closed_up)
+    or before.is_one_of("([\{«‹—")
+    or roles.get(at - 1) is some(:opening | :em_dash)
+  stands_apart and not @is_labeled(roles, at)
+}
+
+// From 1 to 12, with or without minutes.
+fn is_hour(token: Token) -> Bool {
+  has_minutes = token.text is [.., ':', '0'..='5', '0'..='9']
+  hour = if has_minutes { token.text[..token.size() - 3] } else { token.text }
+  token.kind is :number and hour is ['1'..='9'] | ['0', '1'..='9'] | ['1', '0'..='2']
+}
+
+// As in No. 4 or January 8.
+fn Finder.is_labeled(self, roles: [Role], figure: Int) -> Bool {
+  last = @beside(figure, :before)
+  if last == figure - 1 { return false }
+  if @story.at(last).is_capitalized() and @story.at(last).is_in(months) { return true }
+
+  // Respacing a dash could make or break a label that has one, and change a second pass.
+  first = @labels.far_end(@story, last, :before) else return false
+  for at in first..=last {
+    if @story.at(at).is_one_of("–—") or roles[at] is :en_dash | :em_dash { return false }
+  }
+
+  true
+}
+
+// Whether a bare hour is linked to a time or a figure before it. An em dash parts it from a figure
+// that's no bare hour, as in Room 21 - 6:30 - 8 p.m.
+fn Finder.is_hour_chained(self, roles: [Role], hour: Int, is_tight: Bool) -> Bool {
+  link = @beside(hour, :before)
+  if not @is_link(link, is_tight) { return false }
+
+  figure =
+    @figure_beside(link, :before) else return @term_start(:time, @beside(link, :before)) is not none
+  is_em_dash = roles[link] is :em_dash or @story.at(link).spells("—")
+  not is_em_dash or @is_bare_hour(roles, figure)
+}
+
+// Whether the time that ends at `last` is linked to another, with or without an hour between.
+fn Finder.is_linked_to_later_time(self, last: Int, is_tight: Bool) -> Bool {
+  next = @past_link(last, is_tight) else return false
+  time = if is_hour(@story.at(next)) { @past_link(next, is_tight) else next } else { next }
+  @term_end(:time, time) is not none
+}
+
+// Where the copy goes on, if a link comes after `at`.
+fn Finder.past_link(self, at: Int, is_pair_tight: Bool) -> Int? {
+  link = @beside(at, :after)
+  if @is_link(link, is_pair_tight) { @beside(link, :after) } else { none }
 }
 
 // Whether a spaced hyphen between figures may be closed up. It may not in a chain, such as 6-4 -
@@ -54,9 +133,9 @@ fn Finder.is_linked_to_figure(self, at: Int, side: Side) -> Bool {
 
 // Whether the two terms from `first` to `last` are linked to a third.
 fn Finder.is_chained(self, term: Term, first: Int, last: Int, is_tight: Bool) -> Bool {
-  (before, after) = (@beside(first, :before), @beside(last, :after))
+  before = @beside(first, :before)
   (@is_link(before, is_tight) and @term_start(term, @beside(before, :before)) is not none)
-    or (@is_link(after, is_tight) and @term_end(term, @beside(after, :after)) is not none)
+    or (@past_link(last, is_tight) is some(next) and @term_end(term, next) is not none)
 }
 
 fn Finder.is_link(self, at: Int, is_pair_tight: Bool) -> Bool {
@@ -79,7 +158,10 @@ fn Finder.is_bullet(self, hyphen: Int) -> Bool {
 fn Finder.term_start(self, term: Term, last: Int) -> Int? {
   token = @story.at(last)
   match term {
-    :time if token.is_in(named_times) => last
+    :time if token.is_in(named_times) => {
+      figure = @beside(last, :before)
+      if is_twelve(@story.at(figure)) { figure } else { last }
+    }
     :time if token.is_in(half_days) => @figure_beside(last, :before)
     :time if is_dotted_half_day(@story, last - 3) => @figure_beside(last - 3, :before)
     :date if token.kind is :number and @entry_beside(@calendar, last, :before) is some(first) =>
@@ -97,6 +179,7 @@ fn Finder.term_end(self, term: Term, first: Int) -> Int? {
   (token, next) = (@story.at(first), @beside(first, :after))
   match term {
     :time if token.is_in(named_times) => first
+    :time if is_twelve(token) and @story.at(next).is_in(named_times) => next
     :time if token.kind is :number and @story.at(next).is_in(half_days) => next
     :time if token.kind is :number and is_dotted_half_day(@story, next) => next + 3
     :date => {
@@ -111,6 +194,8 @@ fn Finder.term_end(self, term: Term, first: Int) -> Int? {
     :time | :percentage => none
   }
 }
+
+fn is_twelve(token: Token) -> Bool { token.spells("12") or token.spells("12:00") }
 
 // Whether a.m. or p.m. starts at `at`.
 fn is_dotted_half_day(story: Passage, at: Int) -> Bool {
