@@ -189,3 +189,31 @@ test "respacing makes no range of hours for a second pass to find" {
     "A — B 4–noon, A-B 4-noon",
   )
 }
+
+test "a date isn't run into its time" {
+  check(
+    "dashes = spaced",
+    "Jan. 8 - 7 p.m.\nJanuary 8 - 9 a.m.-5 p.m.\n",
+    "Jan.~8~— 7~p.m.\nJanuary 8~— 9~a.m.–5~p.m.\n",
+  )
+
+  sheet = "dashes = closed\nlabels += Room"
+  check(
+    sheet,
+    "Jan. 8 - 7-9 p.m.\nJan. 8 - 6 - 8:30 p.m.\nRoom 4 - 6 p.m.\n",
+    "Jan.~8—7–9~p.m.\nJan.~8—6–8:30~p.m.\nRoom~4—6~p.m.\n",
+  )
+
+  check(
+    sheet,
+    "Game 2 - 6:30 p.m.\nJan. 8 - 10\nSat. 9 - 11 a.m.\n",
+    "Game 2–6:30~p.m.\nJan.~8–10\nSat. 9–11~a.m.\n",
+  )
+
+  check(
+    "dashes = closed",
+    "Bingo is <b>6:30</b> -\n8 p.m. on <i>Jan. 8</i> - 7 p.m. for members.\n",
+    "Bingo is <b>6:30</b>–\n8~p.m. on <i>Jan.~8</i>—7~p.m. for members.\n",
+    true,
+  )
+}
