@@ -217,3 +217,52 @@ test "a date isn't run into its time" {
     true,
   )
 }
+
+type Day = Int where 1 <= it <= 31
+
+// What a listing gives for an event's time.
+type Schedule = at(Time) | from_hour(BareHour, Hyphen, Time) | from_time(Time, Hyphen, Time)
+
+// As it's typed, and as it's printed.
+fn Schedule.texts(self, settings: Settings) -> (Text, Text) {
+  (start, hyphen, end) = match self {
+    :at(time) => return (time.text(), time.text())
+    :from_hour(hour, hyphen, time) => (hour.text(), hyphen, time.text())
+    :from_time(first, hyphen, last) => (first.text(), hyphen, last.text())
+  }
+
+  ("{start}{hyphen.typed}{end}", "{start}{hyphen.as_range(settings)}{end}")
+}
+
+const labels: List<Text> = [
+  "Jan. ", "May ", "September ", "OCTOBER ", "No.~", "<b>Route</b> ", "Nov.\n", "Room ",
+  "Monday, Feb. ",
+]
+
+test "an em dash parts any labeled figure from its time or its hours" (
+  day: Day,
+  hyphen: Hyphen,
+  schedule: Schedule,
+  settings: Settings,
+) {
+  if hyphen is :tight { return }
+
+  (typed, printed) = schedule.texts(settings)
+  for label in labels {
+    check(
+      "{untied(settings)}\nlabels += Room",
+      "{label}{day}{hyphen.typed}{typed}",
+      "{label}{day}{hyphen.as_no_range(settings)}{printed}",
+      true,
+    )
+  }
+}
+
+test "two days are still a range" (first: Day, hyphen: Hyphen, last: Day, settings: Settings) {
+  check(
+    untied(settings),
+    "Jan. {first}{hyphen.typed}{last}, 7 p.m.",
+    "Jan. {first}{hyphen.as_range(settings)}{last}, 7 p.m.",
+    true,
+  )
+}
