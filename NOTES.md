@@ -90,6 +90,9 @@ Ranges
   line, or follows a space of any kind, an em dash, an opening quotation mark or one of `([{«‹`.
 - A figure is labeled if it comes one space after one of the sheet's `labels`, or after a month's
   full name with a capital, as in `January` or `JANUARY`.
+- A spaced single hyphen after a labeled figure is an em dash, with any number of spaces, if a time
+  comes next, or a range from an hour to a time. That range may be typed with `–` or `--`, as in
+  `Jan. 8 - 7--9 p.m.` The em dash links no chain.
 - By rule 6, a figure isn't a bare hour if the space before it is closed up in another range, and a
   label doesn't count if it's printed with an en or an em dash in it.
 - A currency sign may follow its figure, as in `50¢-75¢`. One space is allowed between a figure and

@@ -35,13 +35,14 @@ pub fn choose(story: Passage, sheet: Sheet, edit roles: [Role]) {
 // For hyphens that were typed as a dash.
 fn dash_role(story: Passage, sheet: Sheet, finder: ranges.Finder, roles: [Role], at: Int) -> Role {
   is_single = story.at(at).size() == 1
+  if is_single and finder.parts_label_from_time(roles, at) { return :em_dash }
   if is_single and finder.is_range(roles, at) {
     return spaced_range_role(sheet.dashes, sheet.scores)
   }
 
-  if not spans_figures(story, at) { return :em_dash }
+  if not figures.spans_figures(story, at) { return :em_dash }
 
-  if is_single and finder.is_pair_of_figures(at) {
+  if is_single and finder.is_pair_of_figures(roles, at) {
     spaced_range_role(sheet.dashes, sheet.scores)
   } else {
     :en_dash
@@ -75,16 +76,6 @@ fn is_dash(story: Passage, at: Int) -> Bool {
     2 | 3 => not (starts_line and ends_line) and not hides_letters(story, at)
     else => false
   }
-}
-
-// As in 10--12 or 9 - 5.
-fn spans_figures(story: Passage, at: Int) -> Bool {
-  (left, right) = (story.at(story.previous(at)), story.at(story.next(at)))
-  if left.kind is not :number or right.kind is not :number { return false }
-
-  is_tight = not story.at(at - 1).is_space() and not story.at(at + 1).is_space()
-  size = story.at(at).size()
-  (size == 1 or (size == 2 and is_tight)) and figures.are_alike(left, right)
 }
 
 // As in $5-$10 or 5%-10%.

@@ -135,9 +135,19 @@ fn is_record(story: Passage, group: Group) -> Bool {
     and not word_before(story, group).is_in(date_words)
 }
 
+// As in 10--12 or 9 - 5.
+pub fn spans_figures(story: Passage, at: Int) -> Bool {
+  (left, right) = (story.at(story.previous(at)), story.at(story.next(at)))
+  if left.kind is not :number or right.kind is not :number { return false }
+
+  is_tight = not story.at(at - 1).is_space() and not story.at(at + 1).is_space()
+  size = story.at(at).size()
+  (size == 1 or (size == 2 and is_tight)) and are_alike(left, right)
+}
+
 // Whether two hyphens between these figures are a range, as in 10--12, and not a break in the
 // sentence, as in 1990--20 years on.
-pub fn are_alike(left: Token, right: Token) -> Bool {
+fn are_alike(left: Token, right: Token) -> Bool {
   if digits(left) == 4 and digits(right) == 2 { return value(right) == (value(left) + 1) % 100 }
   (left.size() - right.size()).abs() <= 1
 }

@@ -266,3 +266,15 @@ test "two days are still a range" (first: Day, hyphen: Hyphen, last: Day, settin
     true,
   )
 }
+
+test "a date is parted from any range of hours, but not from a chain or a range of days" {
+  sheet = "dashes = closed\ncolumn = 1"
+  check(sheet, "Jan. 8  -  7 p.m., Jan. 8 - 7–9 p.m.", "Jan. 8—7 p.m., Jan. 8—7–9 p.m.")
+  check(sheet, "Jan. 8 - 7--9 p.m., Jan. 8 - 7  -  9 p.m.", "Jan. 8—7–9 p.m., Jan. 8—7–9 p.m.")
+  check(sheet, "Jan. 8 - 7 - 9 a.m. - 1 - 3 p.m.", "Jan. 8—7–9 a.m.—1–3 p.m.")
+  check(sheet, "Jan. 8 - 7-9:30 a.m. - 1-3 p.m.", "Jan. 8—7–9:30 a.m.—1–3 p.m.")
+  check(sheet, "Jan. 8 - 9 a.m.-noon-3 p.m.", "Jan. 8—9 a.m.-noon-3 p.m.")
+  check(sheet, "Jan. 8 - 1 - 4 - 7:30 p.m.", "Jan. 8 – 1 – 4—7:30 p.m.")
+  check(sheet, "Jan. 8 - 20 - 7:30 p.m., Jan. 8-7 p.m.", "Jan. 8 – 20—7:30 p.m., Jan. 8–7 p.m.")
+  check(sheet, "Jan. 8 - 10 -- 7 p.m.", "Jan. 8–10—7 p.m.")
+}

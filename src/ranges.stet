@@ -3,6 +3,7 @@
 
 import ./chars { word_set }
 import ./entries { Entries }
+import ./figures
 import ./galley { Role }
 import ./style { DashStyle, Sheet }
 import ./tokens { Passage, Side, Token }
@@ -36,16 +37,46 @@ pub fn Finder.new(story: Passage, sheet: Sheet) -> Finder {
 
 // `at` is a single hyphen. `roles` has to hold what was chosen for the marks before it.
 pub fn Finder.is_range(self, roles: [Role], at: Int) -> Bool {
+  if not @is_spaced_as_range(at) { return false }
+
   (left, right) = (@beside(at, :before), @beside(at, :after))
   is_tight = left == at - 1
-  if is_tight != (right == at + 1) or @is_bullet(at) { return false }
-
   @are_hours(roles, left, right, is_tight)
     or Term.all.any(
       term => @term_end(term, right) is some(last)
         and @term_start(term, left) is some(first)
         and not @is_chained(term, first, last, is_tight)
     )
+}
+
+fn Finder.is_spaced_as_range(self, hyphen: Int) -> Bool {
+  (@beside(hyphen, :before) == hyphen - 1) == (@beside(hyphen, :after) == hyphen + 1)
+    and not @is_bullet(hyphen)
+}
+
+// For a spaced single hyphen, as in Jan. 8 - 7 p.m. or Jan. 8 - 7-9 p.m.
+pub fn Finder.parts_label_from_time(self, roles: [Role], at: Int) -> Bool {
+  (figure, next) = (@story.previous(at), @story.next(at))
+  @story.at(figure).kind is :number
+    and (@term_end(:time, next) is not none or @starts_hours(next))
+    and @is_labeled(roles, figure)
+}
+
+// Whether `hour` starts a range that ends in a time, whatever comes before it.
+fn Finder.starts_hours(self, hour: Int) -> Bool {
+  at = @story.next(hour)
+  if not is_hour(@story.at(hour)) or @is_bullet(at) { return false }
+
+  last = @term_end(:time, @story.next(at)) else return false
+
+  // These are ranges by the rules for figures, even if another time is linked to them.
+  mark = @story.at(at)
+  if mark.spells("–") or figures.group_at(@story, hour) is not none { return true }
+  if mark.kind is :hyphens and figures.spans_figures(@story, at) { return true }
+
+  mark.spells("-")
+    and @is_spaced_as_range(at)
+    and not @is_linked_to_later_time(last, is_tight: at == hour + 1)
 }
 
 // Whether a bare hour and the time that starts at `time` are a range, as in 6:30 - 8 p.m.
@@ -117,18 +148,20 @@ fn Finder.past_link(self, at: Int, is_pair_tight: Bool) -> Int? {
 
 // Whether a spaced hyphen between figures may be closed up. It may not in a chain, such as 6-4 -
 // 7-5, or across a tab or a special space.
-pub fn Finder.is_pair_of_figures(self, at: Int) -> Bool {
+pub fn Finder.is_pair_of_figures(self, roles: [Role], at: Int) -> Bool {
   (left, right) = (@story.previous(at), @story.next(at))
   @story.tokens[left + 1..right].all(
     token => token.is_word_space() or token.kind is :hyphens | :wrap
   )
-    and not @is_linked_to_figure(left, :before)
-    and not @is_linked_to_figure(right, :after)
+    and not @is_linked_to_figure(roles, left, :before)
+    and not @is_linked_to_figure(roles, right, :after)
 }
 
-fn Finder.is_linked_to_figure(self, at: Int, side: Side) -> Bool {
+fn Finder.is_linked_to_figure(self, roles: [Role], at: Int, side: Side) -> Bool {
   link = @beside(at, side)
-  @is_link(link, is_pair_tight: false) and @figure_beside(link, side) is not none
+  @is_link(link, is_pair_tight: false)
+    and @figure_beside(link, side) is not none
+    and not (roles[link] is :em_dash and @parts_label_from_time(roles, link))
 }
 
 // Whether the two terms from `first` to `last` are linked to a third.
