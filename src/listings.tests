@@ -278,3 +278,23 @@ test "a date is parted from any range of hours, but not from a chain or a range 
   check(sheet, "Jan. 8 - 20 - 7:30 p.m., Jan. 8-7 p.m.", "Jan. 8 – 20—7:30 p.m., Jan. 8–7 p.m.")
   check(sheet, "Jan. 8 - 10 -- 7 p.m.", "Jan. 8–10—7 p.m.")
 }
+
+test "an obituary's dates are a range, but a dateline isn't" {
+  check(
+    "",
+    "Mary Li, March 3, 1941 - Jan. 5, 2027\nOpen Dec. 28, 2026-Jan. 3, 2027.\n",
+    "Mary Li, March~3, 1941 – Jan.~5, 2027\nOpen Dec.~28, 2026–Jan.~3, 2027.\n",
+  )
+
+  check(
+    "",
+    "ALTON, Jan. 8, 2027 - Monday's storm is over.\n",
+    "ALTON, Jan.~8, 2027 — Monday’s storm is over.\n",
+  )
+
+  check(
+    "dashes = closed\nscores = hyphen\ncolumn = 10",
+    "March 3, 1941 - Jan. 5, 2027\n",
+    "March~3, 1941-Jan. 5, 2027\n",
+  )
+}
