@@ -298,3 +298,73 @@ test "an obituary's dates are a range, but a dateline isn't" {
     "March~3, 1941-Jan. 5, 2027\n",
   )
 }
+
+type Year = Int where 1000 <= it <= 9999
+
+table Month | text: Str {
+  full      | "March "
+  short     | "Jan.~"
+  tagged    | "<b>Sept.</b> "
+  wrapped   | "December\n"
+}
+
+table Comma | text: Str {
+  spaced    | ", "
+  tight     | ","
+  tagged    | ",<i>"
+  wrapped   | ",\n"
+}
+
+data FullDate { month: Month, day: Day, comma: Comma, year: Year }
+
+fn FullDate.text(self) -> Text { "{@month.text}{@day}{@comma.text}{@year}" }
+
+test "any two full dates are a range" (
+  first: FullDate,
+  hyphen: Hyphen,
+  last: FullDate,
+  settings: Settings,
+) {
+  check(
+    untied(settings),
+    "{first.text()}{hyphen.typed}{last.text()}",
+    "{first.text()}{hyphen.as_range(settings)}{last.text()}",
+    true,
+  )
+}
+
+test "one full date is no range, and nor are three" (
+  date: FullDate,
+  links: (Hyphen, Hyphen),
+  settings: Settings,
+) {
+  // With no space, the day and the year are one figure, and a word of the calendar may follow that.
+  if date.comma is :tight { return }
+
+  full = date.text()
+  for (one, other) in [
+    (full, "Monday"),
+    (full, "Jan. 5"),
+    (full, "Jan. 5, 27"),
+    (full, "Jan. 5, 20270"),
+    (full, "Jan. 5 2027"),
+    (full, "January, 2027"),
+    (full, "Route 5, 2027"),
+    ("Jan. 5, 27", full),
+    ("Route 5, 2027", full),
+  ] {
+    check(
+      untied(settings),
+      "{one}{links.0.typed}{other}",
+      "{one}{links.0.as_no_range(settings)}{other}",
+      true,
+    )
+  }
+
+  check(
+    untied(settings),
+    "{full}{links.0.typed}{full}{links.1.typed}{full}",
+    "{full}{links.0.as_no_range(settings)}{full}{links.1.as_no_range(settings)}{full}",
+    true,
+  )
+}
