@@ -83,6 +83,8 @@ Ranges
 - A single hyphen, tight or with one space on each side, marks a range between two times, two words
   of the sheet's `calendar`, two percentages or two sums of money. The first word may have a figure
   after it, and the first sum one of the sheet's units.
+- So does one between two full dates. Each is a word of the sheet's `calendar`, a figure, a comma and
+  a year of four digits, with or without a space after the comma.
 - A time is `noon` or `midnight`, with or without `12` or `12:00`, or a figure with `a.m.`, `p.m.`,
   `am` or `pm`, in any capitals.
 - Such a hyphen also marks a range from a bare hour to a time. A bare hour is a figure from 1 to 12

@@ -15,7 +15,7 @@ const months =
   word_set("january february march april may june july august september october november december")
 
 // What a range has at each of its ends.
-type Term = time | date | percentage | money
+type Term = time | date | full_date | percentage | money
 
 pub type Finder {
   story: Passage,
@@ -200,6 +200,10 @@ fn Finder.term_start(self, term: Term, last: Int) -> Int? {
     :date if token.kind is :number and @entry_beside(@calendar, last, :before) is some(first) =>
       first
     :date => @calendar.far_end(@story, last, :before)
+    :full_date => {
+      day = if has_own_year(token) { last } else { @beside(last, :before) - 1 }
+      if @year_of(day) == last { @entry_beside(@calendar, day, :before) } else { none }
+    }
     :percentage if token.spells("%") => @figure_beside(last, :before)
     :money =>
       @sum_start(last) else @sum_start(@beside(try @units.far_end(@story, last, :before), :before))
@@ -219,6 +223,10 @@ fn Finder.term_end(self, term: Term, first: Int) -> Int? {
       word = try @calendar.far_end(@story, first, :after)
       @figure_beside(word, :after) else word
     }
+    :full_date => {
+      word = try @calendar.far_end(@story, first, :after)
+      @year_of(@beside(word, :after))
+    }
     :percentage if token.kind is :number and @story.at(next).spells("%") => next
     :money => {
       sum = try @sum_end(first)
@@ -236,6 +244,20 @@ fn is_dotted_half_day(story: Passage, at: Int) -> Bool {
     and story.at(at + 1).spells(".")
     and story.at(at + 2).is_one_of("mM")
     and story.at(at + 3).spells(".")
+}
+
+// The token that has the year, if `day` is a figure with a comma and a year after it.
+fn Finder.year_of(self, day: Int) -> Int? {
+  if @story.at(day).kind is not :number { return none }
+  if has_own_year(@story.at(day)) { return day }
+
+  year = @beside(day + 1, :after)
+  if @story.at(day + 1).spells(",") and figures.digits(@story.at(year)) == 4 { year } else { none }
+}
+
+// With no space after its comma, 3,1941 is one token.
+fn has_own_year(day: Token) -> Bool {
+  day.text is [.., ',', '0'..='9', '0'..='9', '0'..='9', '0'..='9']
 }
 
 // A sum of money is a figure and its sign, as in $5 or 50¢.
