@@ -40,13 +40,16 @@ pub fn Finder.is_range(self, roles: [Role], at: Int) -> Bool {
   if not @is_spaced_as_range(at) { return false }
 
   (left, right) = (@beside(at, :before), @beside(at, :after))
-  is_tight = left == at - 1
-  @are_hours(roles, left, right, is_tight)
-    or Term.all.any(
-      term => @term_end(term, right) is some(last)
-        and @term_start(term, left) is some(first)
-        and not @is_chained(term, first, last, is_tight)
-    )
+  (is_tight, follows_figure) = (left == at - 1, @story.at(left).kind is :number)
+  if follows_figure and @are_hours(roles, left, right, is_tight) { return true }
+
+  // Most hyphens are between words, so they're spared the search for a full date.
+  Term.all.any(
+    term => (follows_figure or term is not :full_date)
+      and @term_end(term, right) is some(last)
+      and @term_start(term, left) is some(first)
+      and not @is_chained(term, first, last, is_tight)
+  )
 }
 
 fn Finder.is_spaced_as_range(self, hyphen: Int) -> Bool {
