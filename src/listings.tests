@@ -368,3 +368,51 @@ test "one full date is no range, and nor are three" (
     true,
   )
 }
+
+table Item  | text: Str {
+  hour      | "4"
+  half_past | "10:30"
+  figure    | "20"
+  price     | "$5"
+  noon      | "noon"
+  twelve    | "12 noon"
+  evening   | "7 p.m."
+  day       | "Jan. 8"
+  full_date | "May 3, 1941"
+  quoted    | "\"4"
+  word      | "Bingo"
+}
+
+table Joint   | text: Str {
+  doubled     | "--"
+  em_dash     | "—"
+  spaced_dash | " — "
+  en_dash     | " – "
+  wide        | "  -  "
+  bullet      | "\n- "
+  space       | " "
+}
+
+type Link = hyphen(Hyphen) | other(Joint)
+
+test "a listing that has been set doesn't change again, and no tie overfills its column" (
+  parts: List<(Item, Link)>,
+  settings: Settings,
+  is_wrapped: Bool,
+) {
+  var typed = ""
+  for (item, link) in parts {
+    typed.add(item.text)
+    typed.add(match link {
+      :hyphen(hyphen) => hyphen.typed
+      :other(joint) => joint.text
+    })
+  }
+
+  // No tie is typed, so each that's printed has to fit.
+  once = set(typed.replace("~", " "), settings.sheet(), is_wrapped)
+  expect set(once, settings.sheet(), is_wrapped) == once
+  for run in once.replace("<b>", "").replace("</b>", "").words() {
+    if run.contains("\u{a0}") { expect run.char_count() <= settings.column }
+  }
+}
