@@ -3,11 +3,11 @@
 ## Open questions
 SPEC.md is a short brief. These are the guesses that the owner should confirm.
 
-- **Should a typed em dash link a chain?** `Monday-Wednesday - Friday` is a chain, and is printed as
-  `Monday-Wednesday — Friday`. By rule 6 that has to stay, so the hyphen also stays in a typed
-  `Monday-Friday — Saturday too`. With two hyphens for the dash, it's a range.
-- **Should `closed` close up `(example.com/a) -- it`?** It doesn't, though a bracket comes between.
-  A path runs to the next space, so the dash and the next word would join the address (rule 2).
+- **Should a year or a range of days be parted from its time, as `Jan. 8` is?** It isn't, since only
+  a labeled figure is. So figures of like size still get an en dash, as in `Jan. 8, 2027 - 7:30 p.m.`
+  and `Jan. 8-10 - 7 p.m.`
+- **Does a figure that's no hour make a chain with an event's hours?** Only if its hyphen isn't set
+  as an em dash. So `Room 21 - 6:30 - 8 p.m.` has a range, and `20 - 4 - 7:30 p.m.` is a chain.
 
 ## Rules that must always hold
 1. No letter or digit of my copy is changed, added, lost or moved.
@@ -67,7 +67,8 @@ Dashes
 Spaces around an em dash
 - A space here is an ordinary or a nonbreaking one. Tags are looked past, but a character's code
   counts as a letter, and a tag such as `<br>` or `<p>` as the end of a line.
-- `as-typed` keeps them, and `closed` removes them unless an address is on either side.
+- `as-typed` keeps them, and `closed` removes them unless an address is on either side. It leaves
+  `(example.com/a) -- it` spaced too, since the dash and the next word would join the path (rule 2).
 - `spaced` keeps the nearest on each side, or adds one right against the dash. The one before is
   made nonbreaking if its run fits, and one that was typed nonbreaking stays so.
 - Both sides stay as typed, with no space made nonbreaking, if the dash starts or ends a line or a
@@ -106,7 +107,8 @@ Ranges
   But a hyphen that starts a line is a bullet, and marks no range.
 - Three or more of a kind that single hyphens or en dashes link are a chain, and no range. So
   `1 - 2 - 3` keeps its spaces. For a tight hyphen, a typed `—` is a link too, if it's spaced or the
-  sheet says `closed`.
+  sheet says `closed`. So the hyphen stays in `Monday-Friday — Saturday too` (rule 6). With two
+  hyphens for the dash, it's a range.
 - A bare hour and a time are part of a chain if they're linked to a time, to a bare hour before them,
   or to an hour and a time after them. Any other figure before them makes a chain only if its link
   isn't an em dash, so `$5 - 6:30 - 8 p.m.` has a range. Two times are a range even beside an hour.

@@ -46,8 +46,10 @@ replaces it, `+=` adds to it and `-=` takes from it. Capitals matter.
 
 Under `spaced`, the space before a dash is nonbreaking if the column has room. Some dashes keep their
 typed spacing, such as one that starts a line or breaks off a quotation. A range may be of figures,
-times, words of the calendar or amounts, as in `Jan. 28-Feb. 3` or `$5 million-$10 million`.
-NOTES.md has the rules in full.
+times, words of the calendar or amounts, as in `Jan. 28-Feb. 3` or `$5 million-$10 million`. It may
+run from a bare hour to a time, as in `6:30 - 8 p.m.`, or between full dates, as in
+`March 3, 1941 - Jan. 5, 2027`. A figure after a month or one of the sheet's `labels` is no hour, so
+`Jan. 8 - 7 p.m.` gets an em dash. NOTES.md has the rules in full.
 
 ## What's proved
 
@@ -90,6 +92,7 @@ Two more are on `faults.describe`, and on `run` in src/main.stet:
 
 - Which mark each quote or hyphen becomes, and which spaces should be nonbreaking. There are
   examples, and generated speeches whose right marks are known.
+- Which hyphens in a listing or an obituary are ranges, on generated hours, labeled figures and dates.
 - That a dash is spaced as the sheet says, against a plain model, and that `dashes` changes no quote
   mark or report.
 - That sound quotations aren't reported, and that a stray closing mark is. Those speeches have known
@@ -122,6 +125,9 @@ Some copy reads two ways, so a proofreader is still needed.
   range if its figures are round, like 800-1200, or it follows a word such as "from" or "about".
 - A short date or a name that looks like a score, such as 1-8-27 or 9-11, may get en dashes.
 - `He left Monday - Friday was too late` is read as a range, so type two hyphens there.
+- `Game 2 - 6:30 p.m.` is read as a range, so type two hyphens there or add `Game` to `labels`.
+- A year or the end of a range isn't labeled, so `Jan. 8, 2027 - 7:30 p.m.` and `Jan. 8-10 - 7 p.m.`
+  get an en dash before the time. Type two hyphens there.
 - Two hyphens or a `—` are taken to hide letters only after a lone b, c, d, f, h, p or s in lower
   case. So `spaced` puts spaces in `D—n`, as it does in `Plan B—a flop`. Type three hyphens there.
 - A clipped word that isn't on the program's list, such as `'Bama`, is reported as an open quotation.
