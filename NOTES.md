@@ -3,11 +3,9 @@
 ## Open questions
 SPEC.md is a short brief. These are the guesses that the owner should confirm.
 
-- **Should a year or a range of days be parted from its time, as `Jan. 8` is?** It isn't, since only
-  a labeled figure is. So figures of like size still get an en dash, as in `Jan. 8, 2027 - 7:30 p.m.`
-  and `Jan. 8-10 - 7 p.m.`
-- **Does a figure that's no hour make a chain with an event's hours?** Only if its hyphen isn't set
-  as an em dash. So `Room 21 - 6:30 - 8 p.m.` has a range, and `20 - 4 - 7:30 p.m.` is a chain.
+- **Should a thin space be left out if its run is too long for the column?** It is, by rule 3, so
+  those marks still touch, or keep their ordinary space. It takes its turn from the left with the
+  other nonbreaking spaces, so it may lose to the one in `Mr. Lee.’”`, or beat the one in `“‘Mr. Lee`.
 
 ## Rules that must always hold
 1. No letter or digit of my copy is changed, added, lost or moved.
@@ -20,8 +18,10 @@ SPEC.md is a short brief. These are the guesses that the owner should confirm.
    tag wins. Setting `<a x="1>" <b y=" >">` curls the stray mark, which leaves a well-formed tag
    that ends somewhere else, and a second pass has to respect that one.
 7. Spaces are added or removed only beside an em dash or a range's mark, and never under
-   `dashes = as-typed`. No line end changes.
+   `dashes = as-typed`. The one exception is the thin space that `quotes = thin` puts between a
+   single and a double mark. No line end changes.
 8. `dashes` changes no quote mark and no report. Reports point into the copy as I typed it.
+9. `quotes` changes no letter, digit, tag, address, quote mark, dash, line end or report.
 
 ## Other rules
 Stories and paragraphs
@@ -58,6 +58,16 @@ Quotes
 - A backtick is a single mark. Two backticks open a double quotation, as in wire copy, and from then
   on in that story two single marks close one. After a figure, two single marks are always a double.
 
+Thin spaces, under `quotes = thin`
+- A thin nonbreaking space (U+202F) goes between a single and a double curly mark that touch in
+  print, in either order. Apostrophes count, and so does any mark that was typed curly, even for
+  feet or inches. Primes don't, and nor does a mark that's part of an address.
+- One ordinary space between a single and a double mark becomes a thin one if both open a quotation
+  or both close one. A stray closing mark counts. Any other spacing between marks stays as typed.
+- Tags are looked past, as they are beside a dash. An added space goes right before the second mark,
+  after any tags, and a typed one stays in its place.
+- A thin space counts as one character of its run, and is a nonbreaking space for rule 3.
+
 Dashes
 - Two or three hyphens, or one with a space on each side that marks no range, are an em dash. Between
   figures of like size, `10--12` is an en dash, whatever the sheet says for `scores`.
@@ -92,7 +102,8 @@ Ranges
   that isn't labeled, with or without a leading zero and minutes from `:00` to `:59`. It starts a
   line, or follows a space of any kind, an em dash, an opening quotation mark or one of `([{«‹`.
 - A figure is labeled if it comes one space after one of the sheet's `labels`, or after a month's
-  full name with a capital, as in `January` or `JANUARY`.
+  full name with a capital, as in `January` or `JANUARY`. So is a full date's year. The end of a
+  range of days isn't, so `Jan. 8-10 - 7 p.m.` gets an en dash before its time.
 - A spaced single hyphen after a labeled figure is an em dash, with any number of spaces, if a time
   comes next, or a range from an hour to a time. That range may be typed with `–` or `--`, as in
   `Jan. 8 - 7--9 p.m.` The em dash links no chain.
@@ -111,7 +122,8 @@ Ranges
   hyphens for the dash, it's a range.
 - A bare hour and a time are part of a chain if they're linked to a time, to a bare hour before them,
   or to an hour and a time after them. Any other figure before them makes a chain only if its link
-  isn't an em dash, so `$5 - 6:30 - 8 p.m.` has a range. Two times are a range even beside an hour.
+  isn't an em dash, so `Room 21 - 6:30 - 8 p.m.` has a range, and `20 - 4 - 7:30 p.m.` is a chain.
+  Two times are a range even beside an hour.
 
 Nonbreaking spaces
 - A run is the printed characters between two ordinary spaces or line ends. Tags take no room, but
