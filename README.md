@@ -48,8 +48,9 @@ Under `spaced`, the space before a dash is nonbreaking if the column has room. S
 typed spacing, such as one that starts a line or breaks off a quotation. A range may be of figures,
 times, words of the calendar or amounts, as in `Jan. 28-Feb. 3` or `$5 million-$10 million`. It may
 run from a bare hour to a time, as in `6:30 - 8 p.m.`, or between full dates, as in
-`March 3, 1941 - Jan. 5, 2027`. A figure after a month or one of the sheet's `labels` is no hour, so
-`Jan. 8 - 7 p.m.` gets an em dash. NOTES.md has the rules in full.
+`March 3, 1941 - Jan. 5, 2027`. A figure after a month or one of the sheet's `labels` is no hour, and
+nor is a full date's year, so `Jan. 8 - 7 p.m.` and `Jan. 8, 2027 - 7:30 p.m.` get an em dash.
+NOTES.md has the rules in full.
 
 ## What's proved
 
@@ -126,8 +127,8 @@ Some copy reads two ways, so a proofreader is still needed.
 - A short date or a name that looks like a score, such as 1-8-27 or 9-11, may get en dashes.
 - `He left Monday - Friday was too late` is read as a range, so type two hyphens there.
 - `Game 2 - 6:30 p.m.` is read as a range, so type two hyphens there or add `Game` to `labels`.
-- A year or the end of a range isn't labeled, so `Jan. 8, 2027 - 7:30 p.m.` and `Jan. 8-10 - 7 p.m.`
-  get an en dash before the time. Type two hyphens there.
+- The end of a range of days isn't labeled, and nor is a year after one. So `Jan. 8-10 - 7 p.m.` and
+  `Jan. 8-10, 2027 - 7:30 p.m.` get an en dash before the time. Type two hyphens there.
 - Two hyphens or a `—` are taken to hide letters only after a lone b, c, d, f, h, p or s in lower
   case. So `spaced` puts spaces in `D—n`, as it does in `Plan B—a flop`. Type three hyphens there.
 - A clipped word that isn't on the program's list, such as `'Bama`, is reported as an open quotation.

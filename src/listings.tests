@@ -369,6 +369,46 @@ test "one full date is no range, and nor are three" (
   )
 }
 
+test "a full date isn't run into its time" {
+  check(
+    "",
+    "Jan. 8, 2027 - 7:30 p.m.\nJan. 8, 2027 - 6:30 - 8 p.m.\nMarch 3, 1941 - Jan. 5, 2027\n",
+    "Jan.~8, 2027 — 7:30~p.m.\nJan.~8, 2027 — 6:30 – 8~p.m.\nMarch~3, 1941 – Jan.~5, 2027\n",
+  )
+
+  check(
+    "dashes = closed\nlabels =",
+    "Dec. 28, 2026 - Jan. 3, 2027 - 7:30 p.m.",
+    "Dec. 28, 2026–Jan. 3, 2027—7:30~p.m.",
+  )
+}
+
+test "no other year is labeled, and nor is the end of a range of days" {
+  sheet = "column = 1"
+  check(sheet, "In 2027 - 7:30 p.m.", "In 2027 – 7:30 p.m.")
+  check(sheet, "Route 5, 2027 - 7:30 p.m.", "Route 5, 2027 – 7:30 p.m.")
+  check(sheet, "Jan. 8, 2027 - 2028", "Jan. 8, 2027 – 2028")
+  check(sheet, "Jan. 8-10 - 7 p.m.", "Jan. 8–10 – 7 p.m.")
+  check(sheet, "Jan. 8-10, 2027 - 7:30 p.m.", "Jan. 8–10, 2027 – 7:30 p.m.")
+}
+
+test "an em dash parts any full date from its time or its hours" (
+  date: FullDate,
+  hyphen: Hyphen,
+  schedule: Schedule,
+  settings: Settings,
+) {
+  if hyphen is :tight { return }
+
+  (typed, printed) = schedule.texts(settings)
+  check(
+    untied(settings),
+    "{date.text()}{hyphen.typed}{typed}",
+    "{date.text()}{hyphen.as_no_range(settings)}{printed}",
+    true,
+  )
+}
+
 table Item  | text: Str {
   hour      | "4"
   half_past | "10:30"

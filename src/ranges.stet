@@ -109,8 +109,10 @@ fn is_hour(token: Token) -> Bool {
   token.kind is :number and hour is ['1'..='9'] | ['0', '1'..='9'] | ['1', '0'..='2']
 }
 
-// As in No. 4 or January 8.
+// As in No. 4 or January 8, or the year of Jan. 8, 2027.
 fn Finder.is_labeled(self, roles: [Role], figure: Int) -> Bool {
+  if @term_start(:full_date, figure) is not none { return true }
+
   last = @beside(figure, :before)
   if last == figure - 1 { return false }
   if @story.at(last).is_capitalized() and @story.at(last).is_in(months) { return true }
