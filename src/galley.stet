@@ -17,7 +17,7 @@ pub type Role =
   | tie
 
 // The character that's printed in a token's place. Every other token is printed as it was typed.
-table mark_for(kind: Kind, role: Role) -> Char? {
+pub table mark_for(kind: Kind, role: Role) -> Char? {
   :hyphens      | :em_dash                => '—'
   :hyphens      | :en_dash or :range_dash => '–'
   :single_quote | :opening                => '‘'
@@ -30,13 +30,16 @@ table mark_for(kind: Kind, role: Role) -> Char? {
 }
 
 const no_break_space = '\u{a0}'
+const thin_space = '\u{202f}'
 
-// A token, and the character that's printed in place of its text, if one is.
-pub data Piece { token: read Token, mark: Char? }
+// A token, and the character that's printed in place of its text, if one is. If it `is_parted`, a
+// thin space is added between its tags and its text.
+pub data Piece { token: read Token, mark: Char?, is_parted: Bool = false }
 
 // In characters. Only a tag that stands for one takes room.
-fn Piece.width(self) -> Size {
-  if @mark is none and @token.kind is not :coded { @token.text.size } else { 1 }
+fn Piece.width(self) -> Int {
+  own = if @mark is none and @token.kind is not :coded { @token.text.size } else { 1 }
+  if @is_parted { own + 1 } else { own }
 }
 
 fn Piece.ends_run(self) -> Bool {
@@ -64,8 +67,14 @@ pub spec fn is_short_enough(token: Token, role: Role) -> Bool {
 
 // Tags are always printed as they were typed.
 pub spec fn page_text(pieces: [Piece]) -> [Char] {
-  pieces.flat_map(piece => piece.token.tags + printed_text(piece))
+  pieces.flat_map(piece => piece.token.tags + added_text(piece) + printed_text(piece))
 }
+
+spec fn added_text(piece: Piece) -> [Char] {
+  if piece.is_parted { ['\u{202f}'] } else { [] }
+}
+
+pub spec fn has_thin_space(piece: Piece) -> Bool { piece.is_parted }
 
 // The width of the run that the pieces end with.
 spec fn last_run_width(pieces: [Piece]) -> Int {
@@ -81,7 +90,8 @@ spec fn last_run_width(pieces: [Piece]) -> Int {
 
 spec fn last_run_is_tied(pieces: [Piece]) -> Bool {
   last = pieces.last() else return false
-  not is_break(last) and (last.mark == '\u{a0}' or last_run_is_tied(pieces[..pieces.size - 1]))
+  is_tie = last.mark == '\u{a0}' or has_thin_space(last)
+  not is_break(last) and (is_tie or last_run_is_tied(pieces[..pieces.size - 1]))
 }
 
 // The width of the run that the pieces start with.
@@ -97,14 +107,14 @@ pub spec fn printed_text(piece: Piece) -> [Char] {
 }
 
 spec fn printed_width(piece: Piece) -> Int {
-  if piece.token.kind is :coded { 1 } else { printed_text(piece).size }
+  added_text(piece).size + if piece.token.kind is :coded { 1 } else { printed_text(piece).size }
 }
 
 spec fn is_break(piece: Piece) -> Bool {
   piece.mark is none and piece.token.kind is :space | :wrap | :line_break | :paragraph_end
 }
 
-// Wherever you stop reading, a run that has a tie in it hasn't outgrown the column.
+// Wherever you stop reading, a run that has a tie or a thin space in it hasn't outgrown the column.
 pub spec fn tied_runs_fit(pieces: [Piece], column: Int) -> Bool {
   every end in 0..=pieces.size {
     if last_run_is_tied(pieces[..end]) { last_run_width(pieces[..end]) <= column }
@@ -120,10 +130,10 @@ pub spec fn ties_all_that_fit(pieces: [Piece], roles: [Role], column: Int) -> Bo
   }
 }
 
-// Gives each token its mark. Ties are made from left to right, wherever the run that results is no
-// wider than the column.
-pub fn compose(story: [Token], roles: [Role], column: Int) -> List<Piece> {
-  require roles.size == story.size
+// Gives each token its mark. Ties and thin spaces are made from left to right, wherever the run
+// that results is no wider than the column.
+pub fn compose(story: [Token], roles: [Role], wants_thin: [Bool], column: Int) -> List<Piece> {
+  require roles.size == wants_thin.size == story.size
   proved require every at in 0..story.size { is_short_enough(story[at], roles[at]) }
   claim result.size == story.size
   claim every at in 0..story.size { result[at].token == story[at] and is_faithful(result[at]) }
@@ -139,23 +149,29 @@ pub fn compose(story: [Token], roles: [Role], column: Int) -> List<Piece> {
     mark: mark_for(story[at].kind, roles[at]),
   })
 
-  var pieces = List<Piece>(), run = 0
+  // `run` is the width of the whole run that `at` is in, if nothing more is added to it.
+  var pieces = List<Piece>(), run = first_run_width(untied)
   for at, piece in untied {
-    invariant pieces.size == at and run == last_run_width(pieces)
-    invariant if last_run_is_tied(pieces) { run + next_run_width(untied[at..]) <= column }
+    invariant pieces.size == at and run == last_run_width(pieces) + next_run_width(untied[at..])
+    invariant if last_run_is_tied(pieces) { run <= column }
     invariant every i in 0..at { only_adds_tie(untied[i], pieces[i]) }
-    invariant every i in 0..at { roles[i] is :tie or pieces[i] == untied[i] }
+    invariant every i in 0..at { roles[i] is :tie or pieces[i].mark == untied[i].mark }
     invariant every i in 0..at {
       if roles[i] is :tie and story[i].kind is :space and pieces[i].mark != '\u{a0}' {
         last_run_width(pieces[..i]) + 1 + next_run_width(untied[i + 1..]) > column
       }
     }
 
-    is_wanted = roles[at] is :tie and piece.token.kind is :space
-    is_tied = is_wanted and run + 1 + first_run_width(untied[at + 1..]) <= column
-    chosen = if is_tied { Piece { ..piece, mark: no_break_space } } else { piece }
-    run = if chosen.ends_run() { 0 } else { run + chosen.width() }
-    pieces.push(chosen)
+    if piece.ends_run() {
+      next = first_run_width(untied[at + 1..])
+      is_tied = roles[at] is :tie and piece.token.kind is :space and run + 1 + next <= column
+      pieces.push(if is_tied { Piece { ..piece, mark: no_break_space } } else { piece })
+      run = if is_tied { run + 1 + next } else { next }
+    } else {
+      is_parted = wants_thin[at] and run + 1 <= column
+      pieces.push(Piece { ..piece, is_parted })
+      if is_parted { run += 1 }
+    }
   }
 
   prove every i in 0..story.size {
@@ -168,7 +184,12 @@ pub fn compose(story: [Token], roles: [Role], column: Int) -> List<Piece> {
 }
 
 spec fn only_adds_tie(before: Piece, after: Piece) -> Bool {
-  after == before or (is_break(before) and after.token == before.token and after.mark == '\u{a0}')
+  after == before
+    or if is_break(before) {
+      after == Piece { ..before, mark: '\u{a0}' }
+    } else {
+      after == Piece { ..before, is_parted: true }
+    }
 }
 
 proof fn ties_only_widen(before: [Piece], after: [Piece]) {
@@ -197,6 +218,7 @@ pub fn print(pieces: [Piece]) -> List<Char> {
   var printed = List<Char>()
   for piece in pieces {
     printed.extend(piece.token.tags)
+    if piece.is_parted { printed.push(thin_space) }
     if piece.mark is some(mark) { printed.push(mark) } else { printed.extend(piece.token.text) }
   }
 

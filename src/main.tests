@@ -9,6 +9,8 @@ fn with_tool(scene: fn()) {
     ("bad.style", "\ncolumn = wide\n"),
     ("closed.style", "dashes = closed\ncolumn = 10\n"),
     ("wide.style", "column = 20\ndashes = wide\n"),
+    ("thin.style", "quotes = thin\n"),
+    ("quotes.style", "column = 20\nquotes = wide\n"),
     ("open.txt", "News\nHe said, \"Go.\n"),
   ]
   scenarios.run(main, autostart: false, files: files, scene)
@@ -101,6 +103,26 @@ test "an unknown style of dash is refused" with scenarios {
     expect run_command("-s wide.style", input: "We--all knew.\n") == CommandResult {
       exit_code: 2,
       stderr: "setpunct: wide.style:2: expected dashes = as-typed, dashes = spaced or dashes = closed\n",
+    }
+  })
+}
+
+test "a report points into the typed copy, whatever thin spaces are added" with scenarios {
+  with_tool(() => {
+    typed = "\"He said, 'No.'\" She called it \"a mistake.\n"
+    expect run_command("-s thin.style", input: typed) == CommandResult {
+      exit_code: 1,
+      stdout: "“He said, ‘No.’\u{202f}” She called it “a mistake.\n",
+      stderr: "stdin:1:32: this quotation is never closed: \"a mistake.\n",
+    }
+  })
+}
+
+test "an unknown style of quotes is refused" with scenarios {
+  with_tool(() => {
+    expect run_command("-s quotes.style", input: "\"Hello.\"\n") == CommandResult {
+      exit_code: 2,
+      stderr: "setpunct: quotes.style:2: expected quotes = as-typed or quotes = thin\n",
     }
   })
 }

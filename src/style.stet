@@ -6,10 +6,13 @@ pub type ScoreMark = en_dash | hyphen
 
 pub type DashStyle = as_typed | spaced | closed
 
+pub type QuoteStyle = as_typed | thin
+
 pub data Sheet {
   column: Column,
   scores: ScoreMark,
   dashes: DashStyle,
+  quotes: QuoteStyle,
   titles: Set<Text>,
   units: Set<Text>,
   labels: Set<Text>,
@@ -18,10 +21,11 @@ pub data Sheet {
 
 pub table Mistake | message: LogLine {
   no_equals       | "expected a setting, such as column = 30"
-  unknown_setting | "the settings are column, scores, dashes, titles, units, labels and calendar"
+  unknown_setting | "the settings are column, scores, dashes, quotes, titles, units, labels and calendar"
   bad_column      | "expected column = and a whole number, 1 or more"
   bad_scores      | "expected scores = en-dash or scores = hyphen"
   bad_dashes      | "expected dashes = as-typed, dashes = spaced or dashes = closed"
+  bad_quotes      | "expected quotes = as-typed or quotes = thin"
   comma           | "put spaces between the words of a list, and no commas"
 }
 
@@ -34,6 +38,7 @@ pub fn built_in() -> Sheet {
     column: 1,
     scores: :hyphen,
     dashes: :as_typed,
+    quotes: :as_typed,
     titles: Set(),
     units: Set(),
     labels: Set(),
@@ -88,6 +93,9 @@ fn Sheet.apply(edit self, setting: Str) {
     "dashes" if operator is :replace and value == "spaced" => @dashes = :spaced
     "dashes" if operator is :replace and value == "closed" => @dashes = :closed
     "dashes" => fail Mistake.bad_dashes
+    "quotes" if operator is :replace and value == "as-typed" => @quotes = :as_typed
+    "quotes" if operator is :replace and value == "thin" => @quotes = :thin
+    "quotes" => fail Mistake.bad_quotes
     "titles" => change_list(edit @titles, operator, value)
     "units" => change_list(edit @units, operator, value)
     "labels" => change_list(edit @labels, operator, value)

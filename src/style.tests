@@ -2,6 +2,7 @@ test "an empty sheet is the built-in one" {
   sheet = parse("")
   expect sheet == built_in()
   expect sheet.column == 30 and sheet.scores == :en_dash and sheet.dashes == :as_typed
+  expect sheet.quotes == :as_typed
   expect sheet.titles.has("Mr.") and sheet.titles.has("Mayor") and sheet.units.has("°F")
 }
 
@@ -26,6 +27,9 @@ test "a mistake is refused, with its line" {
     ("scores = dash", Mistake.bad_scores),
     ("dashes = wide", Mistake.bad_dashes),
     ("dashes += closed", Mistake.bad_dashes),
+    ("quotes = wide", Mistake.bad_quotes),
+    ("quotes =", Mistake.bad_quotes),
+    ("quotes += thin", Mistake.bad_quotes),
     ("titles = Mr., Mrs.", Mistake.comma),
   )
 

@@ -12,6 +12,7 @@ import ./scan
 import ./spacing
 import ./stories
 import ./style { Sheet }
+import ./thin_spaces
 import ./ties
 import ./tokens { Passage, typed_text }
 
@@ -138,7 +139,12 @@ fn tie_and_print(passage: Passage, chosen: [Role], sheet: Sheet) -> Page {
 
   var roles = copy chosen
   ties.choose(passage, sheet, edit roles)
-  pieces = galley.compose(passage.tokens, roles, sheet.column)
+  wants_thin = match sheet.quotes {
+    :as_typed => List.filled(roles.size, false)
+    :thin => thin_spaces.choose(passage, roles)
+  }
+
+  pieces = galley.compose(passage.tokens, roles, wants_thin, sheet.column)
   proof galley.page_is_set_from(passage.tokens, pieces)
   Page { printed: galley.print(pieces), layout: proof_only(Layout { pieces, roles }) }
 }

@@ -9,6 +9,9 @@ scores = en-dash
 # The spaces around an em dash: as-typed, spaced or closed.
 dashes = as-typed
 
+# What parts a single and a double quote mark that are side by side: as-typed or thin.
+quotes = as-typed
+
 # A title is kept with the name after it.
 titles = Mr. Mrs. Ms. Mx. Dr. Prof. Rev. Msgr. St.
 titles += Gov. Sen. Rep. Gen. Col. Maj. Capt. Lt. Sgt. Cpl. Pvt. Adm. Cmdr. Det.

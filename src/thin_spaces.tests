@@ -1,0 +1,75 @@
+import ./helpers { set }
+
+// A ^ stands for a thin space, and a ~ for a nonbreaking one.
+fn set_thin(typed: Str, sheet: Str = "", is_wrapped: Bool = false) -> Text {
+  text = typed.replace("^", "\u{202f}").replace("~", "\u{a0}")
+  set(text, "quotes = thin\n{sheet}", is_wrapped).replace("\u{202f}", "^").replace("\u{a0}", "~")
+}
+
+// The printed copy has to stay as it is on a second pass.
+fn check(typed: Str, printed: Str, sheet: Str = "") {
+  expect set_thin(typed, sheet) == printed
+  expect set_thin(printed, sheet) == printed
+}
+
+test "a thin space parts a single and a double mark that touch" {
+  check(`"He told me, 'Go home.'"`, "“He told me, ‘Go home.’^”")
+  check(`"'Go home,' he told Mr. Lee," she said.`, "“^‘Go home,’ he told Mr.~Lee,” she said.")
+  check(`"She said, 'He yelled, "Run!"'"`, "“She said, ‘He yelled, “Run!”^’^”")
+  check("``He said `no.'''", "“He said ‘no.’^”")
+}
+
+test "apostrophes and marks that were typed curly count, but primes and two of a kind don't" {
+  check(`"'Tis the season, so keep goin'"`, "“^’Tis the season, so keep goin’^”")
+  check("“He said, ‘No.’”", "“He said, ‘No.’^”")
+  check(`"Jaws"'s shark`, "“Jaws”^’s shark")
+  check(`"The wall is 8'"`, "“The wall is 8′”")
+  check("“The wall is 8’”", "“The wall is 8’^”")
+  check(`'He is 6'2"' and 'keep on truckin'' ""`, "‘He is 6′2\u{2033}’ and ‘keep on truckin’’ “”")
+}
+
+test "a thin space goes after any tags, and never in a tag or an address" {
+  check(
+    `"We saw--and loved--<i>'Jaws'</i>" he said.`,
+    "“We saw~— and loved~— <i>‘Jaws’</i>^” he said.",
+    "dashes = spaced",
+  )
+
+  check(
+    `"<b>'Go,'</b> he said." <a title="'x'">More</a>`,
+    `“<b>^‘Go,’</b> he said.” <a title="'x'">More</a>`,
+    "dashes = spaced",
+  )
+
+  check(`"See 'example.com/a'"`, "“See ‘example.com/a’^”")
+  kept = `<a title="‘“x”’"> <script>’”</script> example.com/?q="'x'"`
+  check(kept, kept)
+}
+
+test "a character's code or a line's end keeps marks apart" {
+  typed = "“He said, ‘No.’{each("<0x2009>", "<br>", "<p>", "\n", "\u{2028}")}”"
+  expect set_thin(typed, is_wrapped: each(false, true)) == typed
+}
+
+test "a thin space is left out if its run would be too wide" {
+  check(`"Say 'hello.'"`, "“Say ‘hello.’^”", "column = 10")
+  check(`"Say 'hello.'"`, "“Say ‘hello.’”", "column = 9")
+  check(`"'Hello,' I said."`, "“^‘Hello,’ I said.”", "column = 10")
+  check(`"'Hello,' I said."`, "“‘Hello,’ I said.”", "column = 9")
+  check(`"So--'no'"`, "“So—‘no’^”", "dashes = closed\ncolumn = 10")
+  check(`"So -- 'no'"`, "“So—‘no’”", "dashes = closed\ncolumn = 9")
+}
+
+test "thin spaces and ties take their turns from the left" {
+  check(`"'Hi'"`, "“^‘Hi’”", "column = 7")
+  check(`"I 'saw Mr. Lee.'"`, "“I ‘saw Mr.~Lee.’^”", "column = 11")
+  check(`"I 'saw Mr. Lee.'"`, "“I ‘saw Mr.~Lee.’”", "column = 10")
+  check(`"I 'saw Mr. Lee.'"`, "“I ‘saw Mr. Lee.’^”", "column = 9")
+  check(`"'Mr. Lee is,' I said."`, "“^‘Mr.~Lee is,’ I said.”", "column = 10")
+  check(`"'Mr. Lee is,' I said."`, "“^‘Mr. Lee is,’ I said.”", "column = 9")
+}
+
+test "the built-in sheet leaves the spacing of marks as it was typed" {
+  expect set("\"He told me, 'Go home.'\"\n\"He told me, 'Go home.' \"\n", "")
+    == "“He told me, ‘Go home.’”\n“He told me, ‘Go home.’ ”\n"
+}
