@@ -74,7 +74,7 @@ spec fn added_text(piece: Piece) -> [Char] {
   if piece.is_parted { ['\u{202f}'] } else { [] }
 }
 
-pub spec fn has_thin_space(piece: Piece) -> Bool { piece.is_parted }
+pub spec fn has_thin_space(piece: Piece) -> Bool { piece.is_parted or piece.mark == '\u{202f}' }
 
 // The width of the run that the pieces end with.
 spec fn last_run_width(pieces: [Piece]) -> Int {
@@ -164,8 +164,10 @@ pub fn compose(story: [Token], roles: [Role], wants_thin: [Bool], column: Int) -
 
     if piece.ends_run() {
       next = first_run_width(untied[at + 1..])
-      is_tied = roles[at] is :tie and piece.token.kind is :space and run + 1 + next <= column
-      pieces.push(if is_tied { Piece { ..piece, mark: no_break_space } } else { piece })
+      is_wanted = (roles[at] is :tie or wants_thin[at]) and piece.token.kind is :space
+      is_tied = is_wanted and run + 1 + next <= column
+      tie = if wants_thin[at] { thin_space } else { no_break_space }
+      pieces.push(if is_tied { Piece { ..piece, mark: tie } } else { piece })
       run = if is_tied { run + 1 + next } else { next }
     } else {
       is_parted = wants_thin[at] and run + 1 <= column

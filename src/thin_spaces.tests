@@ -69,6 +69,36 @@ test "thin spaces and ties take their turns from the left" {
   check(`"'Mr. Lee is,' I said."`, "“^‘Mr. Lee is,’ I said.”", "column = 9")
 }
 
+test "one space becomes thin between marks that both open or both close" {
+  check(
+    `" 'Go,' he said, and then, 'Go home,' " she said.`,
+    "“^‘Go,’ he said, and then, ‘Go home,’^” she said.",
+  )
+
+  check(`"She said, 'He yelled, "Run!" ' "`, "“She said, ‘He yelled, “Run!”^’^”")
+  check("“ ‘Go,’ he said, ‘home.’ ”", "“^‘Go,’ he said, ‘home.’^”")
+  check(`"We saw 'Jaws' "`, "“We saw ‘Jaws’^”")
+  check(`"We saw <i>'Up'</i> <b>"</b>`, "“We saw <i>‘Up’</i>^<b>”</b>")
+  check("\"She wrote, 'First.\n\" 'Last.' \"", "“She wrote, ‘First.\n“^‘Last.’^”")
+  check("No,’ ” he said.", "No,’^” he said.")
+}
+
+test "any other spacing between marks stays as typed" {
+  check(`"Yes," 'Cats' fans said.`, "“Yes,” ‘Cats’ fans said.")
+  check(`" 'Tis the season, so keep goin' "`, "“ ’Tis the season, so keep goin’ ”")
+  check(`"The wall is 8' "`, "“The wall is 8′ ”")
+
+  gap = each("  ", " <i> ", "\t", "~", "^", "\u{2009}", " ~", "\n", " \n", "\n ")
+  typed = " “{gap}‘Go,’ he said, ‘home.’{gap}”"
+  expect set_thin(typed, is_wrapped: true) == typed
+}
+
+test "a space stays ordinary if a thin one would make its run too wide" {
+  check(`"Say 'hello.' "`, "“Say ‘hello.’^”", "column = 10")
+  check(`"Say 'hello.' "`, "“Say ‘hello.’ ”", "column = 9")
+  check(`" 'Hi' "`, "“^‘Hi’ ”", "column = 7")
+}
+
 test "the built-in sheet leaves the spacing of marks as it was typed" {
   expect set("\"He told me, 'Go home.'\"\n\"He told me, 'Go home.' \"\n", "")
     == "“He told me, ‘Go home.’”\n“He told me, ‘Go home.’ ”\n"
