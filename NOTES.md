@@ -64,6 +64,8 @@ Thin spaces, under `quotes = thin`
   feet or inches. Primes don't, and nor does a mark that's part of an address.
 - One ordinary space between a single and a double mark becomes a thin one if both open a quotation
   or both close one. A stray closing mark counts. Any other spacing between marks stays as typed.
+- By rule 6, that's judged as the marks read in print, with all that touch parted. So `“Run!” ’”` gets
+  two thin spaces, though reports take its `’` for an apostrophe.
 - Tags are looked past, as they are beside a dash. An added space goes right before the second mark,
   after any tags, and a typed one stays in its place.
 - A thin space counts as one character of its run, and is a nonbreaking space for rule 3.

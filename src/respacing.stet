@@ -90,4 +90,4 @@ fn Respaced.add(edit self, take token: Token, role: Role) {
   @roles.push(role)
 }
 
-fn space(tags: [Char], offset: Int) -> Token { Token(:space, tags, one_space, offset) }
+pub fn space(tags: [Char], offset: Int) -> Token { Token(:space, tags, one_space, offset) }

@@ -2,18 +2,27 @@
 // that the column has room for.
 
 import ./galley { Role }
-import ./tokens { Passage }
+import ./quotes
+import ./respacing
+import ./tokens { Passage, Token }
 
 // For each token, whether a thin space should go right before its text, or in its place if it's a
 // space.
 pub fn choose(story: Passage, roles: [Role]) -> List<Bool> {
-  proved require roles.size == story.tokens.size
+  proved require roles.size == story.tokens.size and story.tokens.last()?.kind == :paragraph_end
   claim result.size == roles.size
 
-  List.filled_by(roles.size, at => {
-    if not is_between_marks(story, roles, at) { return touches_mark(story, roles, at) }
-    roles[at - 1] == roles[at + 1] and roles[at + 1] is :opening | :closing
-  })
+  var wanted = List.filled_by(roles.size, at => touches_mark(story, roles, at))
+  spaces = spaces_between_marks(story, roles)
+  if spaces.is_empty() { return wanted }
+
+  as_printed = read_as_printed(story, roles)
+  for at in spaces {
+    (first, second) = (as_printed[at - 1], as_printed[at + 1])
+    wanted[at] = first == second and first is :opening | :closing
+  }
+
+  wanted
 }
 
 // Whether a single and a double mark meet right before `at`.
@@ -21,13 +30,40 @@ fn touches_mark(story: Passage, roles: [Role], at: Int) -> Bool {
   are_single_and_double(printed_mark(story, roles, at - 1), printed_mark(story, roles, at))
 }
 
-// Whether `at` is one ordinary space, with a single mark on one side and a double on the other.
-fn is_between_marks(story: Passage, roles: [Role], at: Int) -> Bool {
-  story.at(at).text is [' ']
-    and are_single_and_double(
-      printed_mark(story, roles, at - 1),
-      printed_mark(story, roles, at + 1),
+// Each lone ordinary space that has a single mark on one side and a double on the other.
+fn spaces_between_marks(story: Passage, roles: [Role]) -> List<Int> {
+  var spaces = List<Int>()
+  for at, token in story.tokens {
+    if token.text is not [' '] { continue }
+
+    (first, second) = (printed_mark(story, roles, at - 1), printed_mark(story, roles, at + 1))
+    if are_single_and_double(first, second) { spaces.push(at) }
+  }
+
+  spaces
+}
+
+// Each mark's role once all are curled, and those that touch are parted. A ’ may close a quotation
+// there and be an apostrophe as it was typed, as in “Run!” ’”. Only this reading is the same on a
+// second pass.
+fn read_as_printed(story: Passage, roles: [Role]) -> List<Role> {
+  proved require story.tokens.last()?.kind == :paragraph_end
+
+  marks = List.filled_by(roles.size, at => printed_mark(story, roles, at) else ' ')
+  var printed = List<Token>(), places = List<Int>()
+  for at, token in story.tokens {
+    if touches_mark(story, roles, at) { printed.push(respacing.space([], token.offset)) }
+
+    places.push(printed.size)
+    is_replaced = galley.mark_for(token.kind, roles[at]) is not none
+    printed.push(
+      if is_replaced { Token(:symbol, token.tags, marks[at..=at], token.offset) } else { token }
     )
+  }
+
+  var found = List.filled(printed.size, Role.as_typed)
+  _ = quotes.choose(Passage { tokens: printed }, edit found)
+  places.map(place => found[place])
 }
 
 table are_single_and_double(first: Char?, second: Char?) -> Bool {

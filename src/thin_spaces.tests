@@ -99,6 +99,12 @@ test "a space stays ordinary if a thin one would make its run too wide" {
   check(`" 'Hi' "`, "“^‘Hi’ ”", "column = 7")
 }
 
+test "marks open and close as they do in print, so a second pass finds no more" {
+  check("“She said, ‘He yelled, “Run!” ’”", "“She said, ‘He yelled, “Run!”^’^”")
+  check(`"The 'Rams,'69 Mets' "`, "“The ‘Rams,’69 Mets’^”")
+  check("“A ‘big “Run!”’x dogs’ ”", "“A ‘big “Run!”^’x dogs’^”")
+}
+
 test "the built-in sheet leaves the spacing of marks as it was typed" {
   expect set("\"He told me, 'Go home.'\"\n\"He told me, 'Go home.' \"\n", "")
     == "“He told me, ‘Go home.’”\n“He told me, ‘Go home.’ ”\n"
