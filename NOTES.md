@@ -68,6 +68,7 @@ Thin spaces, under `quotes = thin`
   two thin spaces, though reports take its `’` for an apostrophe.
 - Tags are looked past, as they are beside a dash. An added space goes right before the second mark,
   after any tags, and a typed one stays in its place.
+- By rule 6, none is added inside a word of the sheet's `labels`, `calendar` or `units`.
 - A thin space counts as one character of its run, and is a nonbreaking space for rule 3.
 
 Dashes

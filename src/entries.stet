@@ -17,6 +17,15 @@ pub fn Entries.has_beside(self, story: Passage, space: Int, side: Side) -> Bool 
   @far_end(story, space + side.step(), side) is not none
 }
 
+// Whether the token at `at` is part of an entry, and not its first.
+pub fn Entries.spans(self, story: Passage, at: Int) -> Bool {
+  for first in at - @longest..at {
+    if @far_end(story, first, :after) is some(last) and last >= at { return true }
+  }
+
+  false
+}
+
 // The index of the other end of the longest entry that reaches from `near` toward one side.
 pub fn Entries.far_end(self, story: Passage, near: Int, side: Side) -> Int? {
   var text = "", at = near, found: Int? = none

@@ -1,18 +1,24 @@
 // Finds where a thin space should part a single and a double quote mark. galley.stet prints those
 // that the column has room for.
 
+import ./entries { Entries }
 import ./galley { Role }
 import ./quotes
 import ./respacing
+import ./style { Sheet }
 import ./tokens { Passage, Token }
 
 // For each token, whether a thin space should go right before its text, or in its place if it's a
 // space.
-pub fn choose(story: Passage, roles: [Role]) -> List<Bool> {
+pub fn choose(story: Passage, sheet: Sheet, roles: [Role]) -> List<Bool> {
   proved require roles.size == story.tokens.size and story.tokens.last()?.kind == :paragraph_end
   claim result.size == roles.size
 
-  var wanted = List.filled_by(roles.size, at => touches_mark(story, roles, at))
+  words = range_words_with_marks(sheet)
+  whole = Entries(words)
+  var wanted =
+    List.filled_by(roles.size, at => touches_mark(story, roles, at) and not whole.spans(story, at))
+
   spaces = spaces_between_marks(story, roles)
   if spaces.is_empty() { return wanted }
 
@@ -29,6 +35,15 @@ pub fn choose(story: Passage, roles: [Role]) -> List<Bool> {
 fn touches_mark(story: Passage, roles: [Role], at: Int) -> Bool {
   are_single_and_double(printed_mark(story, roles, at - 1), printed_mark(story, roles, at))
 }
+
+// A thin space in one of these words would hide it from a second pass, which could then find a new
+// range.
+fn range_words_with_marks(sheet: Sheet) -> Set<Text> {
+  with_marks(sheet.labels).union(with_marks(sheet.calendar)).union(with_marks(sheet.units))
+}
+
+// In a sheet's words, a single and a double mark are kept as three singles.
+fn with_marks(words: Set<Text>) -> Set<Text> { words.filter(word => word.contains("'''")) }
 
 // Each lone ordinary space that has a single mark on one side and a double on the other.
 fn spaces_between_marks(story: Passage, roles: [Role]) -> List<Int> {

@@ -105,6 +105,13 @@ test "marks open and close as they do in print, so a second pass finds no more" 
   check("“A ‘big “Run!”’x dogs’ ”", "“A ‘big “Run!”^’x dogs’^”")
 }
 
+test "a word that ranges depend on is kept whole, or a second pass would set its hyphen" {
+  check(`"'A'" 4-noon`, "“^‘A’”~4-noon", `labels += A'"`)
+  check(`"'A'"-May-June`, "“^‘A’”-May-June", `calendar += A'"`)
+  check(`"'$1 A'"-$2 B-$3`, "“^‘$1~A’”-$2~B-$3", `units += A'" B`)
+  check(`"'B'" 4-noon`, "“^‘B’^” 4–noon", `labels += A'"`)
+}
+
 test "the built-in sheet leaves the spacing of marks as it was typed" {
   expect set("\"He told me, 'Go home.'\"\n\"He told me, 'Go home.' \"\n", "")
     == "“He told me, ‘Go home.’”\n“He told me, ‘Go home.’ ”\n"

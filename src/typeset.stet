@@ -141,7 +141,7 @@ fn tie_and_print(passage: Passage, chosen: [Role], sheet: Sheet) -> Page {
   ties.choose(passage, sheet, edit roles)
   wants_thin = match sheet.quotes {
     :as_typed => List.filled(roles.size, false)
-    :thin => thin_spaces.choose(passage, roles)
+    :thin => thin_spaces.choose(passage, sheet, roles)
   }
 
   pieces = galley.compose(passage.tokens, roles, wants_thin, sheet.column)
