@@ -1,5 +1,5 @@
 import ./faults
-import ./style { DashStyle, ScoreMark }
+import ./style { DashStyle, QuoteStyle, ScoreMark }
 import ./typeset
 
 // `sheet` is the text of a style sheet. By default no tie fits, which keeps invisible characters
@@ -16,10 +16,13 @@ pub fn reports(typed: Str, is_wrapped: Bool = false) -> List<Text> {
 type Width = Int where 1 <= it <= 24
 
 // The settings of a sheet that's generated.
-pub data Settings { column: Width, dashes: DashStyle, scores: ScoreMark }
+pub data Settings { column: Width, dashes: DashStyle, scores: ScoreMark, quotes: QuoteStyle }
 
 pub fn Settings.sheet(self) -> Text {
-  "column = {@column}\ndashes = {@dashes.name}\nscores = {@scores.name}".replace("_", "-")
+  "column = {@column}\ndashes = {@dashes.name}\nscores = {@scores.name}\nquotes = {@quotes.name}".replace(
+    "_",
+    "-",
+  )
 }
 
 pub fn is_unchanged(typed: Str) -> Bool { set(typed) == typed }
@@ -91,6 +94,10 @@ pub table Scrap    | text: Str {
   typed_dash       | "—"
   spaced_hyphen    | " - "
   day              | "Monday"
+  typed_thin_space | "\u{202f}"
+  touching_marks   | "'\""
+  spaced_openers   | "\" '"
+  spaced_closers   | "’ ”"
   paragraph_style  | "\n@Body Text:<i>"  // Two slashes just after the colon would make an address.
 }
 

@@ -1,4 +1,4 @@
-import ./helpers { set }
+import ./helpers { Settings, set }
 
 // A ^ stands for a thin space, and a ~ for a nonbreaking one.
 fn set_thin(typed: Str, sheet: Str = "", is_wrapped: Bool = false) -> Text {
@@ -115,4 +115,80 @@ test "a word that ranges depend on is kept whole, or a second pass would set its
 test "the built-in sheet leaves the spacing of marks as it was typed" {
   expect set("\"He told me, 'Go home.'\"\n\"He told me, 'Go home.' \"\n", "")
     == "“He told me, ‘Go home.’”\n“He told me, ‘Go home.’ ”\n"
+}
+
+// The ways to type what's between two marks, and how each is printed.
+table Gap    | typed: Str | printed: Str {
+  nothing    | ""         | "^"
+  tag        | "<i>"      | "<i>^"
+  space      | " "        | "^"
+  tagged     | "<b> <i>"  | "<b>^<i>"
+  two_spaces | "  "       | "  "
+  tab        | "\t"       | "\t"
+  tie        | "~"        | "~"
+  thin       | "^"        | "^"
+}
+
+type Gaps = List<(Gap, Gap)> where it.size <= 4
+
+test "quotations that open and close together are parted, however deep they're nested" (
+  gaps: Gaps,
+  settings: Settings,
+) {
+  var typed = "‘Go.’", printed = "‘Go.’"
+  for depth, (first, last) in gaps {
+    (opening, closing) = if depth % 2 == 0 { ("“", "”") } else { ("‘", "’") }
+    typed = "{opening}{first.typed}{typed}{last.typed}{closing}"
+    printed = "{opening}{first.printed}{printed}{last.printed}{closing}"
+  }
+
+  check(typed, printed, "{settings.sheet()}\nquotes = thin\ncolumn = 30")
+}
+
+// What changes how a mark is read. There are few kinds, so that marks often meet.
+const parts: [Str; 16] = [
+  "\"", "'", "“", "”", "‘", "’", " ", "' \"", "” ’", "dogs", "69", "em", ",", "--", "<i>",
+  "<0x00E9>",
+]
+
+type Part = Int where 0 <= it < 16
+
+// Puts a thin space before each mark that touches one of the other weight.
+fn parted(printed: Str) -> Text {
+  var text = printed.replace("<i>", "#"), result = "", last = ' '
+  for c in text.chars {
+    if (last is '‘' | '’' and c is '“' | '”') or (last is '“' | '”' and c is '‘' | '’') {
+      result.push('^')
+    }
+
+    if c != '#' { last = c }
+    result.push_char(c)
+  }
+
+  result.replace("#", "<i>")
+}
+
+test "in a wide column, thin spaces part all marks that touch, and a plain model finds no others" (
+  chosen: List<Part>,
+) {
+  typed = chosen.map(part => parts[part]).join("")
+  expected = parted(set(typed)).char_list()
+  found = set_thin(typed, "column = 1000000").char_list()
+  expect found.size == expected.size
+  for at, c in found {
+    if c == expected[at] { continue }
+
+    expect c == '^' and expected[at] == ' '
+    before = Text.from_chars(found[..at]).replace("<i>", "").char_list().last()
+    after = Text.from_chars(found[at + 1..]).replace("<i>", "").char_list().first()
+    expect [('“', '‘'), ('‘', '“'), ('”', '’'), ('’', '”')].any(
+      pair => before == pair.0 and after == pair.1
+    )
+  }
+}
+
+test "copy that's thick with marks doesn't change again" (chosen: List<Part>, settings: Settings) {
+  sheet = "{settings.sheet()}\nquotes = thin"
+  once = set_thin(chosen.map(part => parts[part]).join(""), sheet)
+  expect set_thin(once, sheet) == once
 }

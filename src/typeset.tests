@@ -27,7 +27,7 @@ test "a tag or an address is kept, whatever is around it" (
   after: List<Scrap>,
 ) {
   (left, right) = (joined(before), joined(after))
-  sheet = each("", "dashes = spaced", "dashes = closed")
+  sheet = each("", "dashes = spaced", "dashes = closed", "quotes = thin")
   tag = `<a href="x--y" title='5 feet, 21-14'>`
   expect set("{left}{tag}{right}", sheet).contains(tag)
 
@@ -52,22 +52,29 @@ test "a tied run is never wider than the column" (
   is_wrapped: Bool,
 ) {
   // Typed ties stand in as ~, so that only the added ones are nonbreaking spaces.
-  typed = joined(scraps).replace("\u{a0}", "~")
+  typed = joined(scraps).replace("\u{a0}", "~").replace("\u{202f}", "~")
   for run in runs(set(typed, settings.sheet(), is_wrapped)) {
-    if run.contains("\u{a0}") { expect run.char_count() <= settings.column }
+    is_tied = run.contains("\u{a0}") or run.contains("\u{202f}")
+    if is_tied { expect run.char_count() <= settings.column }
   }
 }
 
-// Starts from the copy with no ties, and tries in turn each that the widest of columns would get.
+// Starts from the copy with no ties or thin spaces, and tries in turn each that the widest of
+// columns would get.
 fn with_ties_that_fit(typed: Str, settings: Settings, is_wrapped: Bool) -> Text {
-  var printed = set(typed, "{settings.sheet()}\ncolumn = 1", is_wrapped).char_list()
-  for at, wanted in set(typed, "{settings.sheet()}\ncolumn = 1000000", is_wrapped).char_list() {
-    if printed[at] == wanted { continue }
+  var printed = set(typed, "{settings.sheet()}\ncolumn = 1", is_wrapped).char_list(), at = 0
+  for wanted in set(typed, "{settings.sheet()}\ncolumn = 1000000", is_wrapped).char_list() {
+    if printed[at] != wanted {
+      is_added = printed[at] != ' '
+      after = if is_added { at } else { at + 1 }
+      fits = runs("{Text.from_chars(printed[..at])}~{Text.from_chars(printed[after..])}")
+        .all(run => not run.has('~') or run.char_count() <= settings.column)
+      if is_added and not fits { continue }
 
-    printed[at] = '~'
-    fits = runs(Text.from_chars(printed))
-      .all(run => not run.has('~') or run.char_count() <= settings.column)
-    printed[at] = if fits { '\u{a0}' } else { ' ' }
+      if is_added { printed.insert(at, wanted) } else if fits { printed[at] = wanted }
+    }
+
+    at += 1
   }
 
   Text.from_chars(printed)
@@ -107,7 +114,8 @@ test "a style of dash changes only the spaces beside one, and no quote mark or r
   is_wrapped: Bool,
 ) {
   typed = "{joined(scraps)}\n".char_list()
-  styled = set_copy(typed, style.parse(settings.sheet()), is_wrapped)
+  sheet = Settings { ..settings, quotes: :as_typed }.sheet()
+  styled = set_copy(typed, style.parse(sheet), is_wrapped)
   plain = set_copy(typed, style.built_in(), is_wrapped)
   expect styled.faults == plain.faults
 
@@ -117,6 +125,23 @@ test "a style of dash changes only the spaces beside one, and no quote mark or r
   for at, (spaces, c) in found {
     expect spaces == expected[at].0 or c == '-' or (at > 0 and found[at - 1].1 == '-')
   }
+}
+
+// With no ordinary, nonbreaking or thin spaces.
+fn unspaced(printed: [Char]) -> List<Char> {
+  printed.filter(c => c is not ' ' | '\u{a0}' | '\u{202f}')
+}
+
+test "a style of quotes changes nothing but spaces, and no report" (
+  scraps: List<Scrap>,
+  settings: Settings,
+  is_wrapped: Bool,
+) {
+  typed = joined(scraps).char_list()
+  thin = set_copy(typed, style.parse("{settings.sheet()}\nquotes = thin"), is_wrapped)
+  plain = set_copy(typed, style.parse("{settings.sheet()}\nquotes = as-typed"), is_wrapped)
+  expect thin.faults == plain.faults
+  expect unspaced(thin.printed) == unspaced(plain.printed)
 }
 
 // What may be beside an end mark on its line.
@@ -197,7 +222,7 @@ test "copy doesn't change again under a sheet whose words have marks" (
 ) {
   typed = joined(word.first_items(4)).replace(",", "").words().list().join("")
   entry = if is_sheet_set { set("x{typed}") } else { "x{typed}" }
-  setting = each("", "dashes = spaced", "dashes = closed")
+  setting = each("", "dashes = spaced", "dashes = closed", "quotes = thin")
   sheet = "titles += {entry}\nunits += {entry}\n{setting}"
   once = set("x{typed} Lee, 6 x{typed}", sheet)
   expect set(once, sheet) == once

@@ -14,10 +14,10 @@ code=0
 cmp expected out
 [ "$(wc -l < err)" -eq 20000 ]
 
-# Sets one long story, given a scrap, a style of dash and how often the scrap is repeated.
+# Sets one long story, given a scrap, a line of the sheet and how often the scrap is repeated.
 check_long() {
   awk -v scrap="$1" -v count="$3" 'BEGIN { while (count--) printf "%s", scrap }' > long
-  echo "dashes = $2" > sheet
+  echo "$2" > sheet
   code=0
   timeout 60 "$PROGRAM" --style sheet --wrapped --column 1000000000 long > out 2> err || code=$?
   if [ "$code" -gt 1 ]; then echo "repeating $1 under $2 ended with code $code"; exit 1; fi
@@ -31,12 +31,16 @@ for scrap in 'a-' 'a.' '1-' '1.1-' "a'" 'a@' '<!--' '<a x="' '<a x="<a" ' '"a '"
   'a<i>' '1<i>' 'a\357\273\277' 'a<wbr>.' 'a<wbr>@' '1<0x00E9>' \
   '<script>' '<style>a</style ' '<script\na ' '<style></style>' '<script></script x="' \
   ' a\n  a\n' 'a "a\n"' '<b>###</b>' '<b>###</b>\n' '<!-- ###\n'; do
-  check_long "$scrap" as-typed 500000
+  check_long "$scrap" 'dashes = as-typed' 500000
 done
 
 for dashes in spaced closed; do
   for scrap in 'a--' 'a -- ' ')\342\200\224' ' <i>' '\302\240 --' 'a<i> -- </i>' 'x.com/a) -- ' \
     'May-' 'May - ' '1 - ' '$1 m - $2, ' 'a --\n' '1 - 2 pm - ' 'May 8 - 6-' 'May 8, 2027-'; do
-    check_long "$scrap" "$dashes" 200000
+    check_long "$scrap" "dashes = $dashes" 200000
   done
+done
+
+for scrap in "'\"" "\" '" "\"'a' \" " "'<i>\"<b>"; do
+  check_long "$scrap" 'quotes = thin' 200000
 done
