@@ -4,9 +4,11 @@ import ./style
 import ./tokens { Passage, Side }
 
 // One of a sheet's lists. An entry such as a.m. or km/h is several tokens.
-pub type Entries { words: read Set<Text>, longest: Int }
+pub type Entries { pub readonly words: read Set<Text>, longest: Int }
 
 pub fn Entries.new(words: Set<Text>) -> Entries {
+  claim result.words == words
+
   var longest = 0
   for word in words { longest = max(longest, word.size) }
   Entries { words, longest }
@@ -19,6 +21,8 @@ pub fn Entries.has_beside(self, story: Passage, space: Int, side: Side) -> Bool 
 
 // Whether the token at `at` is part of an entry, and not its first.
 pub fn Entries.spans(self, story: Passage, at: Int) -> Bool {
+  claim if result { not @words.is_empty() }
+
   for first in at - @longest..at {
     if @far_end(story, first, :after) is some(last) and last >= at { return true }
   }
@@ -28,6 +32,8 @@ pub fn Entries.spans(self, story: Passage, at: Int) -> Bool {
 
 // The index of the other end of the longest entry that reaches from `near` toward one side.
 pub fn Entries.far_end(self, story: Passage, near: Int, side: Side) -> Int? {
+  claim if result is not none { not @words.is_empty() }
+
   var text = "", at = near, found: Int? = none
   while not story.at(at).is_blank() {
     part = style.with_plain_marks(story.at(at).text)

@@ -1,7 +1,7 @@
 // Turns tokens, and the role that was chosen for each, into the text that's printed.
 
 import ./tokens { Kind, Token, typed_text }
-import ./punctuation { is_set_from, may_become }
+import ./punctuation { is_set_from, may_become, wording }
 
 // What a token does in its sentence.
 pub type Role =
@@ -51,7 +51,7 @@ fn Piece.ends_run(self) -> Bool {
 pub spec fn is_faithful(piece: Piece) -> Bool {
   if piece.mark is some(mark) {
     piece.token.kind is :single_quote | :double_quote | :hyphens | :space
-      and may_become(piece.token.text, mark)
+      and (may_become(piece.token.text, mark) or (piece.token.text is [' '] and mark == '\u{202f}'))
   }
 }
 
@@ -63,6 +63,12 @@ pub spec fn is_short_enough(token: Token, role: Role) -> Bool {
     :tie => token.text is [' ']
     :as_typed | :opening | :closing | :apostrophe | :prime => true
   }
+}
+
+// A thin space takes the place of one space, or goes before a mark.
+pub spec fn may_take_thin_space(token: Token) -> Bool {
+  (token.kind is :space and token.text is [' '])
+    or token.kind is :single_quote | :double_quote | :symbol
 }
 
 // Tags are always printed as they were typed.
@@ -130,19 +136,46 @@ pub spec fn ties_all_that_fit(pieces: [Piece], roles: [Role], column: Int) -> Bo
   }
 }
 
+// The same goes for a thin space, which is added before a mark or takes a space's place.
+pub spec fn thins_all_that_fit(pieces: [Piece], wants_thin: [Bool], column: Int) -> Bool {
+  wants_thin.size == pieces.size and every at, piece in pieces {
+    if wants_thin[at] and lacks_tie(piece) {
+      last_run_width(pieces[..at]) + 1 + next_run_width(pieces[after_tie(piece, at)..]) > column
+    }
+  }
+}
+
+spec fn lacks_tie(piece: Piece) -> Bool {
+  if piece.token.kind is :space { piece.mark is none } else { not piece.is_parted }
+}
+
+spec fn after_tie(piece: Piece, at: Int) -> Int {
+  if piece.token.kind is :space { at + 1 } else { at }
+}
+
 // Gives each token its mark. Ties and thin spaces are made from left to right, wherever the run
 // that results is no wider than the column.
 pub fn compose(story: [Token], roles: [Role], wants_thin: [Bool], column: Int) -> List<Piece> {
   require roles.size == wants_thin.size == story.size
   proved require every at in 0..story.size { is_short_enough(story[at], roles[at]) }
+  proved require every at in 0..story.size {
+    if wants_thin[at] { may_take_thin_space(story[at]) }
+  }
+
   claim result.size == story.size
   claim every at in 0..story.size { result[at].token == story[at] and is_faithful(result[at]) }
   claim every at in 0..story.size {
-    roles[at] is :tie or result[at].mark == mark_for(story[at].kind, roles[at])
+    only_adds_wanted(
+      Piece { token: story[at], mark: mark_for(story[at].kind, roles[at]) },
+      result[at],
+      roles[at],
+      wants_thin[at],
+    )
   }
 
   claim tied_runs_fit(result, column)
   claim ties_all_that_fit(result, roles, column)
+  claim thins_all_that_fit(result, wants_thin, column)
 
   untied = List.filled_by(story.size, at => Piece {
     token: story[at],
@@ -154,11 +187,19 @@ pub fn compose(story: [Token], roles: [Role], wants_thin: [Bool], column: Int) -
   for at, piece in untied {
     invariant pieces.size == at and run == last_run_width(pieces) + next_run_width(untied[at..])
     invariant if last_run_is_tied(pieces) { run <= column }
-    invariant every i in 0..at { only_adds_tie(untied[i], pieces[i]) }
-    invariant every i in 0..at { roles[i] is :tie or pieces[i].mark == untied[i].mark }
+    invariant every i in 0..at {
+      only_adds_wanted(untied[i], pieces[i], roles[i], wants_thin[i])
+    }
+
     invariant every i in 0..at {
       if roles[i] is :tie and story[i].kind is :space and pieces[i].mark != '\u{a0}' {
         last_run_width(pieces[..i]) + 1 + next_run_width(untied[i + 1..]) > column
+      }
+    }
+
+    invariant every i in 0..at {
+      if wants_thin[i] and lacks_tie(pieces[i]) {
+        last_run_width(pieces[..i]) + 1 + next_run_width(untied[after_tie(pieces[i], i)..]) > column
       }
     }
 
@@ -166,7 +207,7 @@ pub fn compose(story: [Token], roles: [Role], wants_thin: [Bool], column: Int) -
       next = first_run_width(untied[at + 1..])
       is_wanted = (roles[at] is :tie or wants_thin[at]) and piece.token.kind is :space
       is_tied = is_wanted and run + 1 + next <= column
-      tie = if wants_thin[at] { thin_space } else { no_break_space }
+      tie = if roles[at] is :tie { no_break_space } else { thin_space }
       pieces.push(if is_tied { Piece { ..piece, mark: tie } } else { piece })
       run = if is_tied { run + 1 + next } else { next }
     } else {
@@ -176,27 +217,32 @@ pub fn compose(story: [Token], roles: [Role], wants_thin: [Bool], column: Int) -
     }
   }
 
-  prove every i in 0..story.size {
-    next_run_width(untied[i + 1..]) <= next_run_width(pieces[i + 1..])
+  prove every i in 0..=story.size {
+    next_run_width(untied[i..]) <= next_run_width(pieces[i..])
   } by {
-    ties_only_widen(untied[i + 1..], pieces[i + 1..])
+    ties_only_widen(untied[i..], pieces[i..])
   }
 
   pieces
 }
 
-spec fn only_adds_tie(before: Piece, after: Piece) -> Bool {
+spec fn only_adds_wanted(before: Piece, after: Piece, role: Role, wants_thin: Bool) -> Bool {
   after == before
-    or if is_break(before) {
-      after == Piece { ..before, mark: '\u{a0}' }
+    or if before.token.kind is :space {
+      (role is :tie and after == Piece { ..before, mark: '\u{a0}' })
+        or (wants_thin and after == Piece { ..before, mark: '\u{202f}' })
     } else {
-      after == Piece { ..before, is_parted: true }
+      wants_thin and after == Piece { ..before, is_parted: true }
     }
+}
+
+spec fn is_no_narrower(before: Piece, after: Piece) -> Bool {
+  is_break(before) or (not is_break(after) and printed_width(before) <= printed_width(after))
 }
 
 proof fn ties_only_widen(before: [Piece], after: [Piece]) {
   require before.size == after.size,
-    every i in 0..before.size { only_adds_tie(before[i], after[i]) }
+    every i in 0..before.size { is_no_narrower(before[i], after[i]) }
   claim next_run_width(before) <= next_run_width(after)
 
   if before.size > 0 { ties_only_widen(before[1..], after[1..]) }
@@ -230,6 +276,7 @@ pub fn print(pieces: [Piece]) -> List<Char> {
 pub proof fn page_is_set_from(story: [Token], pieces: [Piece]) {
   require pieces.size == story.size
   require every at in 0..story.size { pieces[at].token == story[at] and is_faithful(pieces[at]) }
+  require every piece in pieces { not has_thin_space(piece) }
   claim is_set_from(typed_text(story), page_text(pieces))
 
   if story.size > 0 {
@@ -241,5 +288,15 @@ pub proof fn page_is_set_from(story: [Token], pieces: [Piece]) {
     if pieces[last].mark is none {
       punctuation.copying_is_setting(typed + token.tags, printed + token.tags, token.text)
     }
+  }
+}
+
+pub proof fn page_keeps_wording(story: [Token], pieces: [Piece]) {
+  require pieces.size == story.size
+  require every at in 0..story.size { pieces[at].token == story[at] and is_faithful(pieces[at]) }
+  claim wording(page_text(pieces)) == wording(typed_text(story))
+
+  if story.size > 0 {
+    page_keeps_wording(story[..story.size - 1], pieces[..story.size - 1])
   }
 }

@@ -3,14 +3,15 @@
 
 import ./faults { Fault, Problem }
 import ./galley {
-  Piece, Role, is_faithful, page_text, printed_text, tied_runs_fit, ties_all_that_fit,
+  Piece, Role, is_faithful, page_text, printed_text, has_thin_space, thins_all_that_fit,
+  tied_runs_fit, ties_all_that_fit,
 }
 import ./gaps { are_beside_dashes, changed_elements, elements, suit }
 import ./pairing { accounts_for_all }
 import ./readings { is_mark_of }
 import ./respacing { Change, Respaced }
 import ./stories { Story }
-import ./style { DashStyle }
+import ./style { DashStyle, QuoteStyle, Sheet }
 import ./tokens { Token, are_in_place }
 import ./typeset { SetStory }
 
@@ -24,8 +25,9 @@ pub spec data Working {
   layout: Layout,
 }
 
-// For each token of the respaced story: its piece, and its role once the ties have been asked for.
-pub spec data Layout { pieces: List<Piece>, roles: List<Role> }
+// For each token of the respaced story: its piece, its role once the ties have been asked for, and
+// whether a thin space was.
+pub spec data Layout { pieces: List<Piece>, roles: List<Role>, wants_thin: List<Bool> }
 
 // A story of the copy, and what became of it.
 pub spec data Part { story: Story, set: SetStory }
@@ -42,7 +44,8 @@ pub spec fn only_respaces_dashes(set: SetStory, tokens: [Token], dashes: DashSty
 }
 
 // The printed text is the respaced tokens in order, each after its tags as they were typed. Only a
-// quote, hyphens or a space can differ, so no address does.
+// quote, hyphens or a space can differ, so no address does. A token may have a thin space before
+// it.
 pub spec fn keeps_tags_and_addresses(set: SetStory) -> Bool {
   (pieces, tokens) = (set.working.layout.pieces, set.working.respaced.tokens)
   set.printed == page_text(pieces)
@@ -55,9 +58,49 @@ pub spec fn respects_column(set: SetStory, column: Int) -> Bool {
   set.printed == page_text(pieces)
     and tied_runs_fit(pieces, column)
     and ties_all_that_fit(pieces, set.working.layout.roles, column)
+    and thins_all_that_fit(pieces, set.working.layout.wants_thin, column)
     and every at, role in set.working.respaced.roles {
       if role is :tie { set.working.layout.roles.get(at) == :tie }
     }
+}
+
+// A thin space is added only between a single and a double curly mark, and replaces a space only
+// between two that also face the same way.
+pub spec fn only_parts_marks(pieces: [Piece], quotes: QuoteStyle) -> Bool {
+  every at, piece in pieces {
+    (if has_thin_space(piece) { quotes is :thin })
+      and (if piece.is_parted { at > 0 and are_unlike_marks(pieces[at - 1], piece) })
+      and if piece.mark == '\u{202f}' {
+        0 < at < pieces.size - 1
+          and are_unlike_marks(pieces[at - 1], pieces[at + 1])
+          and (printed_text(pieces[at - 1]) is ['‘' | '“'])
+            == (printed_text(pieces[at + 1]) is ['‘' | '“'])
+      }
+  }
+}
+
+// A thin space is asked for wherever a single and a double curly mark touch, unless the sheet has a
+// word in which they may.
+pub spec fn parts_all_marks(layout: Layout, sheet: Sheet) -> Bool {
+  if sheet.quotes is :thin and has_no_word_with_marks(sheet) {
+    layout.wants_thin.size == layout.pieces.size and every at in 1..layout.pieces.size {
+      if are_unlike_marks(layout.pieces[at - 1], layout.pieces[at]) { layout.wants_thin[at] }
+    }
+  }
+}
+
+pub spec fn has_no_word_with_marks(sheet: Sheet) -> Bool {
+  (every word in sheet.labels { not word.contains("'''") })
+    and (every word in sheet.calendar { not word.contains("'''") })
+    and every word in sheet.units { not word.contains("'''") }
+}
+
+spec fn are_unlike_marks(first: Piece, second: Piece) -> Bool {
+  (one, other) = (printed_text(first), printed_text(second))
+  first.token.kind is not :address
+    and second.token.kind is not :address
+    and ((one is ['‘' | '’'] and other is ['“' | '”'])
+      or (one is ['“' | '”'] and other is ['‘' | '’']))
 }
 
 // What's printed as an opening mark has that role, and what has a closing role is printed so.

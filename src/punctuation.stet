@@ -1,7 +1,7 @@
 // What setting the punctuation may change, and what it must leave alone. These terms are for
 // claims, and no code uses them.
 
-// Every replacement that may be made.
+// Every replacement that may be made, but for a thin space.
 pub spec fn may_become(typed: [Char], mark: Char) -> Bool {
   match mark {
     '‘' | '’' | '′' => typed is ['\'' | '`']
@@ -27,7 +27,7 @@ pub spec fn is_set_from(typed: [Char], printed: [Char]) -> Bool {
 // The characters that may be replaced, and those that may replace them.
 spec fn is_settable(c: Char) -> Bool {
   c is '\'' | '"' | '`' | '-' | ' ' | '\t'
-    or c is '‘' | '’' | '“' | '”' | '′' | '\u{2033}' | '–' | '—' | '\u{a0}'
+    or c is '‘' | '’' | '“' | '”' | '′' | '\u{2033}' | '–' | '—' | '\u{a0}' | '\u{202f}'
 }
 
 // Every other character of a text, in order: its letters, its digits and the rest.
@@ -51,21 +51,6 @@ pub proof fn settings_join(typed: [Char], printed: [Char], more: [Char], set_mor
       if is_set_from(more[..start], rest) { is_set_from(typed + more[..start], printed + rest) }
     } by {
       settings_join(typed, printed, more[..start], rest)
-    }
-  }
-}
-
-pub proof fn setting_keeps_wording(typed: [Char], printed: [Char]) {
-  require is_set_from(typed, printed)
-  claim wording(printed) == wording(typed)
-  decreases printed.size
-
-  if printed.size > 0 {
-    spec rest = printed[..printed.size - 1]
-    prove every start in 0..typed.size {
-      if is_set_from(typed[..start], rest) { wording(rest) == wording(typed[..start]) }
-    } by {
-      setting_keeps_wording(typed[..start], rest)
     }
   }
 }

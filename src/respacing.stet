@@ -31,6 +31,7 @@ pub fn apply(story: [Token], roles: [Role], changes: [Change], tags: [Char]) -> 
   proved require story.last()?.kind == :paragraph_end
   proved require tags == story.flat_map(token => token.tags)
   claim suit(result.tokens, result.roles)
+  claim result.tokens.last()?.kind == :paragraph_end
   claim elements(result.tokens, result.roles) == changed_elements(story, roles, changes)
   claim wording(typed_text(result.tokens)) == wording(typed_text(story))
 

@@ -3,6 +3,7 @@
 
 import ./entries { Entries }
 import ./galley { Role }
+import ./promises
 import ./quotes
 import ./respacing
 import ./style { Sheet }
@@ -13,19 +14,52 @@ import ./tokens { Passage, Token }
 pub fn choose(story: Passage, sheet: Sheet, roles: [Role]) -> List<Bool> {
   proved require roles.size == story.tokens.size and story.tokens.last()?.kind == :paragraph_end
   claim result.size == roles.size
+  claim every at in 0..roles.size {
+    if result[at] {
+      touches_mark(story, roles, at) or is_between_marks(story, roles, at)
+    }
+  }
+
+  claim if promises.has_no_word_with_marks(sheet) {
+    every at in 0..roles.size {
+      if touches_mark(story, roles, at) { result[at] }
+    }
+  }
 
   words = range_words_with_marks(sheet)
   whole = Entries(words)
-  var wanted =
-    List.filled_by(roles.size, at => touches_mark(story, roles, at) and not whole.spans(story, at))
+  var wanted = List.filled(roles.size, false), doubtful = List<Int>()
+  for at in 0..roles.size {
+    invariant every i in doubtful { is_between_marks(story, roles, i) }
+    invariant every i in 0..roles.size {
+      if wanted[i] {
+        touches_mark(story, roles, i) or is_between_marks(story, roles, i)
+      }
+    }
 
-  spaces = spaces_between_marks(story, roles)
-  if spaces.is_empty() { return wanted }
+    invariant if words.is_empty() {
+      every i in 0..at {
+        if touches_mark(story, roles, i) { wanted[i] }
+      }
+    }
 
+    if touches_mark(story, roles, at) {
+      wanted[at] = not whole.spans(story, at)
+    } else if is_between_marks(story, roles, at) {
+      if opens(story, roles, at - 1) { wanted[at] = true } else { doubtful.push(at) }
+    }
+  }
+
+  if doubtful.is_empty() { return wanted }
+
+  // Either mark may be an apostrophe or a measurement.
   as_printed = read_as_printed(story, roles)
-  for at in spaces {
-    (first, second) = (as_printed[at - 1], as_printed[at + 1])
-    wanted[at] = first == second and first is :opening | :closing
+  spec sure = wanted
+  for at in doubtful {
+    invariant wanted.size == sure.size
+      and every i in 0..sure.size { wanted[i] == sure[i] or (wanted[i] and doubtful.has(i)) }
+
+    if as_printed[at - 1] is :closing and as_printed[at + 1] is :closing { wanted[at] = true }
   }
 
   wanted
@@ -39,30 +73,34 @@ fn touches_mark(story: Passage, roles: [Role], at: Int) -> Bool {
 // A thin space in one of these words would hide it from a second pass, which could then find a new
 // range.
 fn range_words_with_marks(sheet: Sheet) -> Set<Text> {
+  claim if promises.has_no_word_with_marks(sheet) { result.is_empty() }
+
   with_marks(sheet.labels).union(with_marks(sheet.calendar)).union(with_marks(sheet.units))
 }
 
 // In a sheet's words, a single and a double mark are kept as three singles.
 fn with_marks(words: Set<Text>) -> Set<Text> { words.filter(word => word.contains("'''")) }
 
-// Each lone ordinary space that has a single mark on one side and a double on the other.
-fn spaces_between_marks(story: Passage, roles: [Role]) -> List<Int> {
-  var spaces = List<Int>()
-  for at, token in story.tokens {
-    if token.text is not [' '] { continue }
+// Whether `at` is one ordinary space, between a single and a double mark that face the same way.
+fn is_between_marks(story: Passage, roles: [Role], at: Int) -> Bool {
+  story.at(at).kind is :space
+    and story.at(at).text is [' ']
+    and are_single_and_double(
+      printed_mark(story, roles, at - 1),
+      printed_mark(story, roles, at + 1),
+    )
+    and opens(story, roles, at - 1) == opens(story, roles, at + 1)
+}
 
-    (first, second) = (printed_mark(story, roles, at - 1), printed_mark(story, roles, at + 1))
-    if are_single_and_double(first, second) { spaces.push(at) }
-  }
-
-  spaces
+fn opens(story: Passage, roles: [Role], at: Int) -> Bool {
+  printed_mark(story, roles, at) is some('‘' | '“')
 }
 
 // Each mark's role once all are curled, and those that touch are parted. A ’ may close a quotation
 // there and be an apostrophe as it was typed, as in “Run!” ’”. Only this reading is the same on a
 // second pass.
 fn read_as_printed(story: Passage, roles: [Role]) -> List<Role> {
-  proved require story.tokens.last()?.kind == :paragraph_end
+  proved require roles.size == story.tokens.size and story.tokens.last()?.kind == :paragraph_end
 
   marks = List.filled_by(roles.size, at => printed_mark(story, roles, at) else ' ')
   var printed = List<Token>(), places = List<Int>()

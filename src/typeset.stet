@@ -21,11 +21,15 @@ pub data Outcome { printed: List<Char>, faults: List<Fault>, parts: ProofOnly<Li
 // The faults' offsets count from the start of the story.
 pub data SetStory { printed: List<Char>, faults: List<Fault>, working: ProofOnly<Working> }
 
+spec fn keeps_spacing(sheet: Sheet) -> Bool {
+  sheet.dashes is :as_typed and sheet.quotes is :as_typed
+}
+
 pub fn set_copy(typed: [Char], sheet: Sheet, is_wrapped: Bool = false) -> Outcome {
-  // No letter, digit or line end changes. Unless dashes are respaced, nothing does but by one of
-  // the listed replacements.
+  // No letter, digit or line end changes. Unless dashes or quotes are respaced, nothing does but by
+  // one of the listed replacements.
   claim wording(result.printed) == wording(typed)
-  claim if sheet.dashes is :as_typed { is_set_from(typed, result.printed) }
+  claim if keeps_spacing(sheet) { is_set_from(typed, result.printed) }
 
   // The result is that of setting each story by itself, and nothing more.
   claim result.parts.map(part => part.story) == stories.split(typed)
@@ -35,13 +39,19 @@ pub fn set_copy(typed: [Char], sheet: Sheet, is_wrapped: Bool = false) -> Outcom
     == promises.faults_in_turn(result.parts)
 
   // Whatever the scanner takes for a tag or an address is printed as it was typed. Spaces are added
-  // or removed only beside an em dash or a range's mark.
+  // or removed only beside an em dash or a range's mark, but for thin ones.
   claim every part in result.parts {
     promises.only_respaces_dashes(part.set, scan.scan(part.story.body, is_wrapped), sheet.dashes)
       and promises.keeps_tags_and_addresses(part.set)
   }
 
-  // No tie overfills the column, and none is refused for another reason.
+  // Thin spaces go only between a single and a double mark, and are asked for wherever those touch.
+  claim every part in result.parts {
+    promises.only_parts_marks(part.set.working.layout.pieces, sheet.quotes)
+      and promises.parts_all_marks(part.set.working.layout, sheet)
+  }
+
+  // No tie or thin space overfills the column, and none is refused for another reason.
   claim every part in result.parts { promises.respects_column(part.set, sheet.column) }
 
   // Each opening mark that's printed is closed, or goes on in the next paragraph, or is reported.
@@ -60,12 +70,12 @@ pub fn set_copy(typed: [Char], sheet: Sheet, is_wrapped: Bool = false) -> Outcom
     invariant offset == whole.parts.sum(part => part.story.body.size + part.story.ending.size)
     invariant offset == stories.joined(all[..at]).size
     invariant wording(whole.printed) == wording(stories.joined(all[..at]))
-    invariant if sheet.dashes is :as_typed { is_set_from(stories.joined(all[..at]), whole.printed) }
+    invariant if keeps_spacing(sheet) { is_set_from(stories.joined(all[..at]), whole.printed) }
     invariant are_at_marks(whole.faults, stories.joined(all[..at]))
 
     set = set_story(story.body, sheet, is_wrapped)
     spec done = stories.joined(all[..at])
-    prove if sheet.dashes is :as_typed {
+    prove if keeps_spacing(sheet) {
       is_set_from(done + story.body + story.ending, whole.printed + set.printed + story.ending)
     } by {
       punctuation.settings_join(done, whole.printed, story.body, set.printed)
@@ -85,9 +95,11 @@ pub fn set_copy(typed: [Char], sheet: Sheet, is_wrapped: Bool = false) -> Outcom
 // This is given nothing of the other stories, so they can't affect it.
 fn set_story(story: [Char], sheet: Sheet, is_wrapped: Bool) -> SetStory {
   claim wording(result.printed) == wording(story)
-  claim if sheet.dashes is :as_typed { is_set_from(story, result.printed) }
+  claim if keeps_spacing(sheet) { is_set_from(story, result.printed) }
   claim promises.only_respaces_dashes(result, scan.scan(story, is_wrapped), sheet.dashes)
   claim promises.keeps_tags_and_addresses(result)
+  claim promises.only_parts_marks(result.working.layout.pieces, sheet.quotes)
+  claim promises.parts_all_marks(result.working.layout, sheet)
   claim promises.respects_column(result, sheet.column)
   claim promises.reports_unclosed(result, story, scan.scan(story, is_wrapped))
   claim are_at_marks(result.faults, story)
@@ -122,14 +134,15 @@ data Page { printed: List<Char>, layout: ProofOnly<Layout> }
 
 fn tie_and_print(passage: Passage, chosen: [Role], sheet: Sheet) -> Page {
   proved require gaps.suit(passage.tokens, chosen)
-  claim is_set_from(typed_text(passage.tokens), result.printed)
-  claim wording(result.printed) == wording(typed_text(passage.tokens)) by {
-    punctuation.setting_keeps_wording(typed_text(passage.tokens), result.printed)
-  }
-
+  proved require passage.tokens.last()?.kind == :paragraph_end
+  claim if sheet.quotes is :as_typed { is_set_from(typed_text(passage.tokens), result.printed) }
+  claim wording(result.printed) == wording(typed_text(passage.tokens))
   claim result.printed == galley.page_text(result.layout.pieces)
   claim galley.tied_runs_fit(result.layout.pieces, sheet.column)
   claim galley.ties_all_that_fit(result.layout.pieces, result.layout.roles, sheet.column)
+  claim galley.thins_all_that_fit(result.layout.pieces, result.layout.wants_thin, sheet.column)
+  claim promises.only_parts_marks(result.layout.pieces, sheet.quotes)
+  claim promises.parts_all_marks(result.layout, sheet)
   claim result.layout.pieces.size == chosen.size and every at, piece in result.layout.pieces {
     piece.token == passage.tokens[at]
       and galley.is_faithful(piece)
@@ -145,6 +158,12 @@ fn tie_and_print(passage: Passage, chosen: [Role], sheet: Sheet) -> Page {
   }
 
   pieces = galley.compose(passage.tokens, roles, wants_thin, sheet.column)
-  proof galley.page_is_set_from(passage.tokens, pieces)
-  Page { printed: galley.print(pieces), layout: proof_only(Layout { pieces, roles }) }
+  proof galley.page_keeps_wording(passage.tokens, pieces)
+  prove if sheet.quotes is :as_typed {
+    is_set_from(typed_text(passage.tokens), galley.page_text(pieces))
+  } by {
+    galley.page_is_set_from(passage.tokens, pieces)
+  }
+
+  Page { printed: galley.print(pieces), layout: proof_only(Layout { pieces, roles, wants_thin }) }
 }
