@@ -130,6 +130,13 @@ fn set_story(story: [Char], sheet: Sheet, is_wrapped: Bool) -> SetStory {
   SetStory { printed: page.printed, faults: found.faults, working: proof_only(working) }
 }
 
+// No setting changes a story's reports.
+pub proof fn faults_ignore_sheet(story: [Char], one: Sheet, other: Sheet, is_wrapped: Bool) {
+  claim if set_story(story, one, is_wrapped) returns first {
+    if set_story(story, other, is_wrapped) returns second { first.faults == second.faults }
+  }
+}
+
 data Page { printed: List<Char>, layout: ProofOnly<Layout> }
 
 fn tie_and_print(passage: Passage, chosen: [Role], sheet: Sheet) -> Page {
