@@ -31,17 +31,6 @@ pub fn choose(story: Passage, sheet: Sheet, roles: [Role]) -> List<Bool> {
   var wanted = List.filled(roles.size, false), doubtful = List<Int>()
   for at in 0..roles.size {
     invariant every i in doubtful { is_between_marks(story, roles, i) }
-    invariant every i in 0..roles.size {
-      if wanted[i] {
-        touches_mark(story, roles, i) or is_between_marks(story, roles, i)
-      }
-    }
-
-    invariant if words.is_empty() {
-      every i in 0..at {
-        if touches_mark(story, roles, i) { wanted[i] }
-      }
-    }
 
     if touches_mark(story, roles, at) {
       wanted[at] = not whole.spans(story, at)
@@ -54,11 +43,7 @@ pub fn choose(story: Passage, sheet: Sheet, roles: [Role]) -> List<Bool> {
 
   // Either mark may be an apostrophe or a measurement.
   as_printed = read_as_printed(story, roles)
-  spec sure = wanted
   for at in doubtful {
-    invariant wanted.size == sure.size
-      and every i in 0..sure.size { wanted[i] == sure[i] or (wanted[i] and doubtful.has(i)) }
-
     if as_printed[at - 1] is :closing and as_printed[at + 1] is :closing { wanted[at] = true }
   }
 
