@@ -33,6 +33,7 @@ replaces it, `+=` adds to it and `-=` takes from it. Capitals matter.
     column = 22             # the longest run that a nonbreaking space may make
     scores = hyphen         # or en-dash, in scores and ranges
     dashes = spaced         # or closed, or as-typed, for the spaces around an em dash
+    quotes = thin           # or as-typed, for the space between a single and a double mark
     titles += Ald. Supt.    # kept with the name after them
     units -= percent        # kept with the figure before them
     labels = No. Ward       # kept with the figure after them
@@ -50,33 +51,44 @@ times, words of the calendar or amounts, as in `Jan. 28-Feb. 3` or `$5 million-$
 run from a bare hour to a time, as in `6:30 - 8 p.m.`, or between full dates, as in
 `March 3, 1941 - Jan. 5, 2027`. A figure after a month or one of the sheet's `labels` is no hour, and
 nor is a full date's year, so `Jan. 8 - 7 p.m.` and `Jan. 8, 2027 - 7:30 p.m.` get an em dash.
-NOTES.md has the rules in full.
+
+Under `quotes = thin`, a thin nonbreaking space (U+202F) parts a single and a double curly mark that
+touch, as in `‘Go home.’”`. It also replaces one ordinary space between two that both open or both
+close. Like any nonbreaking space, it's left out if its run would be wider than the column.
+`quotes = as-typed`, which is built in, does neither. NOTES.md has the rules in full.
 
 ## What's proved
 
 These hold for any copy and any style sheet, with or without `--wrapped`, in any run that finishes.
 The claims are on `set_copy` in src/typeset.stet, and are about the text and the faults that it
-returns. The one about where stories are cut is on `stories.split`.
+returns. The one about where stories are cut is on `stories.split`, and the one that compares two
+sheets is `faults_ignore_sheet`.
 
 - **Only marks change.** The printed copy is the typed copy with only these replacements: a straight
   quote by a curly mark or a prime of the same weight (a doubled single may become one double), one
-  to three hyphens by a dash, and one space by a nonbreaking one. Under `dashes = as-typed`,
-  nothing else is changed, added, lost or moved, not even a space.
-- **Spaces change only beside a dash.** Under `spaced` or `closed`, the only other changes are that
-  a space may be added right against an em dash, and ordinary or nonbreaking ones removed beside an
-  em dash or a range's mark. Which hyphens are those, and which of those spaces change, is only tested.
+  to three hyphens by a dash, and one space by a nonbreaking one. If `dashes` and `quotes` are
+  both `as-typed`, nothing else is changed, added, lost or moved, not even a space.
+- **`dashes` changes spaces only beside a dash.** Under `spaced` or `closed`, a space may be added
+  right against an em dash, and ordinary or nonbreaking ones removed beside an em dash or a range's
+  mark. Which hyphens are those, and which of those spaces change, is only tested.
+- **Thin spaces go only between quote marks.** Under `quotes = thin`, one may be added between a
+  single and a double curly mark, after any tags, or replace one ordinary space between two that face
+  the same way. Which of those spaces are replaced is only tested. Outside an address, all such marks
+  that touch are parted if the column has room, given that none of the sheet's `labels`, `calendar`
+  or `units` has quote marks side by side. `dashes` and `quotes` allow no other change.
 - **Tags and addresses are kept.** Whatever was recognized as a style tag, a script, an embedded
   style sheet or a web address is printed in its place, as it was typed. Outside them, no straight
   quote is left. Recognizing them is only tested.
-- **The column isn't overfilled.** A run that's given a nonbreaking space is no wider than the column,
-  counting the printed characters outside tags, and one for each character's code. One that a rule
-  asks for is left out only if it would break that limit. Which tags are such codes, and which end a
-  line and so a run, is only tested.
+- **The column isn't overfilled.** A run that's given a nonbreaking space, thin or not, is no wider
+  than the column, counting the printed characters outside tags, and one for each character's code.
+  One that a rule asks for is left out only if it would break that limit. Which tags are such codes,
+  and which end a line and so a run, is only tested.
 - **An unclosed quotation is reported.** Each opening mark that's printed outside a tag or an address
   has a closing mark of its weight later in its paragraph, or is repeated at the head of the next
   paragraph, or is reported as never closed. No mark does that for two quotations. A partial
   quotation, as in `He called it "a mistake.`, has to be closed in its paragraph or reported. Whether
   a mark should open, close or be an apostrophe is only tested, and so is finding a paragraph's end.
+- **The sheet changes no report.** A story has the same faults, in the same places, under any two.
 - **Stories don't affect each other.** The copy is cut at every form feed and end line, and nowhere
   else. The printed text and the faults are exactly those of setting each story by itself. Which
   of an end line's characters are tags is only tested.
@@ -95,7 +107,8 @@ Two more are on `faults.describe`, and on `run` in src/main.stet:
   examples, and generated speeches whose right marks are known.
 - Which hyphens in a listing or an obituary are ranges, on generated hours, labeled figures and dates.
 - That a dash is spaced as the sheet says, against a plain model, and that `dashes` changes no quote
-  mark or report.
+  mark.
+- That `quotes` changes no quote mark or dash, and that the leftmost nonbreaking spaces of a run win.
 - That sound quotations aren't reported, and that a stray closing mark is. Those speeches have known
   faults too, and each report's line and column is checked.
 - That a quotation inside an unclosed partial one is reported too, and one around it may go on.
@@ -131,6 +144,8 @@ Some copy reads two ways, so a proofreader is still needed.
   `Jan. 8-10, 2027 - 7:30 p.m.` get an en dash before the time. Type two hyphens there.
 - Two hyphens or a `—` are taken to hide letters only after a lone b, c, d, f, h, p or s in lower
   case. So `spaced` puts spaces in `D—n`, as it does in `Plan B—a flop`. Type three hyphens there.
+- In `"Run!" '"` the last two marks are taken to open quotations, and are reported. Type the three
+  marks with a space in both places, or in neither.
 - A clipped word that isn't on the program's list, such as `'Bama`, is reported as an open quotation.
   One that could be whole, like `'Round`, or two digits, is taken to be clipped unless a closing mark
   needs it. So `'50 people came.` isn't reported, and `'Cats' and 'Round Midnight'` gets `’Round`.
