@@ -60,46 +60,48 @@ close. Like any nonbreaking space, it's left out if its run would be wider than 
 ## What's proved
 
 These hold for any copy and any style sheet, with or without `--wrapped`, in any run that finishes.
-The claims are on `set_copy` in src/typeset.stet, and are about the text and the faults that it
-returns. The one about where stories are cut is on `stories.split`, and the one that compares two
-sheets is `faults_ignore_sheet`.
 
-- **Only marks change.** The printed copy is the typed copy with only these replacements: a straight
-  quote by a curly mark or a prime of the same weight (a doubled single may become one double), one
-  to three hyphens by a dash, and one space by a nonbreaking one. If `dashes` and `quotes` are
-  both `as-typed`, nothing else is changed, added, lost or moved, not even a space.
+They depend on how the program reads the copy, and that reading is only tested: what's a tag or an
+address, where a paragraph ends, which tags print a character or end a line, which hyphens are
+dashes, and whether a mark opens, closes, or is an apostrophe or a measurement. REVIEWS.md lists copy
+that's misread.
+
+- **Only marks and spaces change.** A straight quote or a backtick may become a curly mark or a
+  prime. A single stays single and a double stays double, but `''` or two backticks may become one
+  double. One to three hyphens may become a dash, and a space a nonbreaking one. Nothing else is
+  changed, added, lost or moved, except for the spaces in the next two rules.
 - **`dashes` changes spaces only beside a dash.** Under `spaced` or `closed`, a space may be added
   right against an em dash, and ordinary or nonbreaking ones removed beside an em dash or a range's
-  mark. Which hyphens are those, and which of those spaces change, is only tested.
-- **Thin spaces go only between quote marks.** Under `quotes = thin`, one may be added between a
-  single and a double curly mark, after any tags, or replace one ordinary space between two that face
-  the same way. Which of those spaces are replaced is only tested. Outside an address, all such marks
-  that touch are parted if the column has room, given that none of the sheet's `labels`, `calendar`
-  or `units` has quote marks side by side. `dashes` and `quotes` allow no other change.
-- **Tags and addresses are kept.** Whatever was recognized as a style tag, a script, an embedded
-  style sheet or a web address is printed in its place, as it was typed. Outside them, no straight
-  quote is left. Recognizing them is only tested.
-- **The column isn't overfilled.** A run that's given a nonbreaking space, thin or not, is no wider
-  than the column, counting the printed characters outside tags, and one for each character's code.
-  One that a rule asks for is left out only if it would break that limit. Which tags are such codes,
-  and which end a line and so a run, is only tested.
-- **An unclosed quotation is reported.** Each opening mark that's printed outside a tag or an address
-  has a closing mark of its weight later in its paragraph, or is repeated at the head of the next
-  paragraph, or is reported as never closed. No mark does that for two quotations. A partial
-  quotation, as in `He called it "a mistake.`, has to be closed in its paragraph or reported. Whether
-  a mark should open, close or be an apostrophe is only tested, and so is finding a paragraph's end.
-- **The sheet changes no report.** A story has the same faults, in the same places, under any two.
-- **Stories don't affect each other.** The copy is cut at every form feed and end line, and nowhere
-  else. The printed text and the faults are exactly those of setting each story by itself. Which
-  of an end line's characters are tags is only tested.
-
-Two more are on `faults.describe`, and on `run` in src/main.stet:
-
+  mark. That the right ones change is only tested.
+- **Thin spaces go only between quote marks.** Under `quotes = thin`, one is added wherever a single
+  and a double curly mark touch outside an address, if the column has room. One may also replace an
+  ordinary space between two such marks that face the same way, but which of those it replaces is
+  only tested. If a word of the sheet's `labels`, `calendar` or `units` has quote marks side by side,
+  it isn't proved that every pair gets its space.
+- **Tags and addresses are kept.** Whatever is read as a style tag, a script, an embedded style sheet
+  or a web address is printed in its place, as it was typed. Outside them, no straight quote is left.
+- **The column isn't overfilled.** A run is the text between two ordinary spaces or line ends. One
+  that's given a nonbreaking space, thin or not, is no wider than the column. Tags take no room, but
+  a character's code counts as one. A nonbreaking space that the program wants is left out only if
+  its run would be too wide.
+- **An unclosed quotation is reported.** Each opening mark outside a tag or an address is closed later
+  in its paragraph, or repeated at the head of the next, or reported as never closed. A single closes
+  only a single, a double only a double, and no mark serves two quotations. A partial quotation, as
+  in `He called it "a mistake.`, has to be closed in its paragraph or reported. But if inches or a
+  possessive are misread as the closing mark, there's no report.
+- **The sheet changes no report.** Any two sheets find the same faults, in the same places.
+- **Stories don't affect each other.** The copy is cut at every form feed and every end line, such as
+  `###`, and nowhere else. Each story gets the text and the faults that it would get by itself. A cut
+  is made even inside a script or a comment, whose code is then set as copy.
 - **A report says where.** Reports are in order, and each starts with the line and column at which
-  a quote mark was typed, and then what's wrong. For an unclosed quotation, that's its opening mark.
+  a quote mark was typed, and then what's wrong. For an unclosed quotation, that's its opening mark,
+  in the last paragraph if it has several.
 - **The command prints what was set.** It sets the copy with the sheet and the options that it read.
   Unless it fails, it prints exactly the result, writes one message for each fault, and exits with 0
   if there was none and with 1 otherwise.
+
+Most of the claims are on `set_copy` in src/typeset.stet. The others are `faults_ignore_sheet`, and
+those on `stories.split`, `faults.describe` and `run` in src/main.stet.
 
 ## What's only tested
 
