@@ -70,3 +70,92 @@ README.md or NOTES.md allows each of these, but each could hurt. Only the last i
   `the site--example.com` keep their hyphens in print.
 - **Should `<br><br>` or `<p>&nbsp;</p>` part two paragraphs of a speech?** Neither does, so the
   speech is reported as never closed.
+
+## 2027-01-08, second review, at 15ab02c
+
+The code hasn't changed since the review above, so its bugs stand, and these are numbered after them.
+
+Tried on the built program:
+- About 400 lines of what that review left out: recipes, weather, hardware sizes, box scores, hidden
+  letters, dividers, drop caps, copy that's partly curled, characters' codes, tagged text's headers,
+  and HTML that's indented or has tags of several lines.
+- 49,500 variants of such lines under five sheets, with a tag put between two tokens or a line end
+  in place of a space. The only change that NOTES.md doesn't allow for is the last in bug 21. The
+  lines themselves didn't change on a second pass.
+- Seven long documents of real wrapped prose, with no false report.
+- 100,000 stories with a sheet of 8,000 words, 600,000 nested quotations, 500,000 reports and a 12 MB
+  tag. None took over 8 seconds.
+- Sheets with a byte-order mark, slips of the hand and words outside ASCII.
+
+### Bugs, worst first
+All are under the built-in sheet and give no warning, unless they say otherwise.
+
+11. **A minus sign is lost.** `Wind chills of -20--30 are likely.` gets `-20–30`, which reads as 20
+    below to 30 above. NOTES.md says that a minus sign's hyphen stays, so `-30` should keep it.
+12. **A whole number and its fraction become a range.** `Add 1-½ cups of flour.` gets `1–½`, and
+    `a 1-15/16" shaft` gets `1–15/16″`. Each is one amount, and should keep its hyphen, as `1-1/2` does.
+13. **Some tags are changed** (rule 2). Each should come out as typed.
+    - `<a href="x"`, with `  @click="n--">More</a>` on the next line, gets `href=“x”` and `“n—”`, which
+      breaks the link. `(click)=` does the same. On one line the tag is kept.
+    - InDesign's `<ColorTable:=<50-50 Blue:COLOR:CMYK:Process:0.5,0.5,0,0>>` gets `50–50 Blue`, so
+      the color is renamed. One named `80's Pink` gets `80’s`.
+    - `<!DOCTYPE nitf SYSTEM "nitf.dtd" [<!ENTITY a "b">]>` gets `“nitf.dtd”`.
+14. **Plain measurements close a speech, and hide a missing mark** (rule 4). This is like bug 2, but
+    with no range. Each of these, with `The town has none.` on the next line, should be reported as
+    never closed, as `"We need a 12" wide pipe.` is. Each exits with 0.
+    - `"We need a 12"-wide pipe.` gets `12”-wide`, and should get `12″`. It does so even if the speech
+      goes on in the next paragraph.
+    - `"Bring an 8.5" x 11" photo.` gets `8.5″ x 11”`, and should get two primes.
+    - `“He is 6’2” and strong.`, as a word processor curls it. With straight marks it's reported.
+15. **A listing's two dashes are swapped.** `Jan. 8 - 7--9:30 p.m.` gets `Jan. 8 – 7—9:30 p.m.`, or
+    `Jan. 8–7 — 9:30 p.m.` under `dashes = spaced`. By NOTES.md it should get `Jan. 8 — 7–9:30 p.m.`,
+    as `7--9 p.m.` does there. `Jan. 8 - 6:30--8 p.m.` gets two em dashes.
+16. **Three hyphens that hide letters become a dash after two or more letters.** NOTES.md says that they
+    stay, and README.md tells writers to type three. `"That's bulls---," he said.` gets `bulls—,`.
+    Under `dashes = spaced`, `What a sh---y day.` gets `sh — y`.
+17. **A comma or a point stops a range from being one.** `We expect 500 - 1,000 people.` gets an em
+    dash, though `500 - 1000` gets an en dash, and NOTES.md asks only for figures of like size.
+    `We got 2.5--3 inches.` gets `2.5—3`. `He hit .300-.400` keeps its hyphen, unlike `0.300-0.400`.
+18. **Toll-free numbers get an en dash.** As in bug 6, their hyphens should stay. `Call 1-800 555-0199.`
+    and `Try our 1-800 number.` get `1–800`. So does `Reach us at 1-800-` with `--wrapped`, if
+    `555-0199.` is on the next line.
+19. **A divider of spaced hyphens is mangled.** A line of `- - -` gets `- — —`. NOTES.md keeps hyphens
+    that are alone on a line, and in any case all three should match.
+20. **A character's code is misread beside a mark.** This is bug 7 with other characters. Each gets a
+    false report, and is right if the character itself is typed.
+    - `<ParaStyle:Body>Cut a 6<0x00BD>" strip.` should get `″`, and gets `”`. So does `6&frac12;"`.
+    - `He was blunt<0x2014>"[The mayor] lied."` should open with `“`, and gets `”`. It's the same
+      with `&mdash;`.
+    - `@Body:<\t>"We lost.`, with `@Body:<\t>"We did," he said.` next, is one speech with indents, but
+      is reported as never closed. An indent of `<0x2003>` does the same.
+21. **A tag inside a word or a measurement changes how it's read.** SPEC.md has marks told apart
+    across style tags.
+    - With a drop cap, `<p><b>'T</b>was the night.</p>` should get `’T`. It gets `‘T` and a false report.
+    - `Sales of <i>Tribune</i>s--and more.` should get an em dash, and keeps its hyphens.
+    - `A <b>12</b>'' pizza.` should get `″`, as it does with no tags. It gets `′’` and a false report.
+22. **Feet that look like a year get a closing mark.** `The tower is 1776' tall.` should get `1776′`, as
+    `1450'` does, since no quotation is open. It gets `1776’` and a false report.
+
+### For the owner to decide
+The documents allow each of these, or say nothing, but each could hurt. Only the last two are reported.
+
+- **Should a quotation after an abbreviation or a sign count as partial?** It doesn't, so
+  `He called Smith Jr. "a liar.` isn't reported if the next paragraph opens with a quote. Without
+  `Jr.` it is. The same goes for one after `U.S.`, `5%` or `(R-Ohio)`.
+- **Should a dropped g close a quotation?** `"She said, 'We're goin' to win," he said.` has no report,
+  though it has one with `going`. README.md warns only of inches and possessives.
+- **Should two hyphens inside a word hide letters after an `a` or a capital?** README.md says that they
+  don't, so `dashes = spaced` prints `a--hole` as `a — hole`, and `F--k` as `F — k`.
+- **Should a handle after a dash be an e-mail address?** `his friend--@JaneDoe--for it` keeps all four
+  hyphens in print.
+- **Should `<$` start a tag before a figure?** In `Homes <$300,000--the "cheap" ones--outsell those
+  >$1 million.`, all that's between the signs is left as typed.
+- **Should an address go on over a line's end with `--wrapped`?** It doesn't, so `2026-27/a--b` on the
+  line after `https://example.com/news/` becomes `2026–27/a—b`.
+- **Should a bill's number keep its hyphen?** `HB 24-1001` does, but `SB 23-169` gets an en dash.
+- **Should a sheet's `=+` be refused?** `titles =+ Supt.` replaces the list, so `Mr. Lee` loses its
+  nonbreaking space, as does every other built-in title.
+- **Should `''` open a quotation?** Some archives type both double marks so. `''We lost,'' he said.` gets
+  `‘‘We lost,’’` and two reports.
+- **How should indented HTML be set?** Inside a `<div>` at the margin, an indented `<p>` of several lines
+  is several paragraphs, even with `--wrapped`. So a quotation over two lines gets two false reports.
