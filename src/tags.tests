@@ -31,6 +31,13 @@ test "a tag may be wrapped before any of its parts" {
   )
 }
 
+test "a wrapped tag may have a framework's attributes" {
+  tag = "<a href=\"x\"\n  @click=\"n--\" (tap)=\"go('a')\"\n  [b]=\"1-2\" #c=\"d\" *e=\"f\">"
+  typed = "<p>\"Hi,\" he said. {tag}\"More\"--now</a></p>\n<p>Ages <5--not >6.</p>\n"
+  expect set(typed) == "<p>“Hi,” he said. {tag}“More”—now</a></p>\n<p>Ages <5—not >6.</p>\n"
+  expect reports(typed) == []
+}
+
 test "a broken tag doesn't expose a sound one after it" {
   expect is_unchanged("<a href=\"x>Go <a\n  href=\"a--b\">")
 }
