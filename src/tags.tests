@@ -138,12 +138,15 @@ table Gap  | text: Str {
   indented | " \r\n\t"
 }
 
-table Name   | text: Str {
-  plain      | "hidden"
-  hyphenated | "data-x"
-  prefixed   | "xml:lang"
-  underscore | "photo_id"
-  dotted     | "date.2"
+// An attribute's name is any run of these.
+const name_parts: List<Text> = [
+  "hidden", "X", "é", "2", "-x", ":", "_", ".", "@", "#", "*", "(", ")", "[", "]",
+]
+
+data Name { first: u8, rest: List<u8> }
+
+fn Name.text(self) -> Text {
+  ([@first] + @rest).map(pick => name_parts[Int(pick) % name_parts.size]).join("")
 }
 
 // The gaps are those before and after the equals sign.
@@ -161,7 +164,7 @@ fn Attribute.text(self) -> Text {
     }
   }
 
-  "{@gap.text}{@name.text}{value}"
+  "{@gap.text}{@name.text()}{value}"
 }
 
 type Sample =
