@@ -151,7 +151,8 @@ Tags and addresses
 - A tag in angle brackets starts with a letter, a hyphen and a letter, or one of `/!?_$@*\+&`, so
   `<5--not >6` is text.
 - A tag may go on over several lines if it has an attribute with a value, or is a comment or a
-  declaration such as `<!DOCTYPE …>`.
+  declaration such as `<!DOCTYPE …>`. On a later line, an attribute's name may have letters, figures
+  and any of `-:_.@#*()[]`.
 - A comment that's never closed by `-->` ends at its first `>`, as any other tag does.
 - Everything from a `<script>` or `<style>` tag to the first closing tag of that name is kept as one
   style tag is, whatever its attributes, capitals or number of lines. It takes no room in a run,

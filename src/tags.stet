@@ -194,8 +194,10 @@ fn after_wrapped_names(story: [Char], line_end: Int, has_value: Bool) -> Int? {
   if is_last or has_at(story, end, "=") { end } else { none }
 }
 
+// Web frameworks have names such as @click, #item, *ngIf and [(value)].
 fn may_be_in_attribute_name(c: Char) -> Bool {
-  chars.is_letter_or_figure(c) or c is '-' | ':' | '_' | '.'
+  chars.is_letter_or_figure(c)
+    or c is '-' | ':' | '_' | '.' | '@' | '#' | '*' | '(' | ')' | '[' | ']'
 }
 
 // InDesign escapes a bracket in a name with a backslash. A definition, such as

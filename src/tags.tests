@@ -146,7 +146,10 @@ const name_parts: List<Text> = [
 data Name { first: u8, rest: List<u8> }
 
 fn Name.text(self) -> Text {
-  ([@first] + @rest).map(pick => name_parts[Int(pick) % name_parts.size]).join("")
+  name = ([@first] + @rest).map(pick => name_parts[Int(pick) % name_parts.size]).join("")
+
+  // A line that holds only an end mark ends the story, even inside a tag.
+  if name == "###" or name.ends_with(":###") { "{name}x" } else { name }
 }
 
 // The gaps are those before and after the equals sign.
