@@ -95,6 +95,15 @@ test "InDesign's and XPress's definitions, escapes and codes are kept" {
   )
 }
 
+test "a color keeps its name" {
+  colors = "<ColorTable:=<Black:COLOR:CMYK:Process:0,0,0,1>"
+    + "<50-50 Blue:COLOR:CMYK:Process:0.5,0.5,0,0><80's Pink:COLOR:CMYK:Process:0,0.5,0,0>>\n"
+  typed = "{colors}<ParaStyle:Body>\"It was <cColor:50-50 Blue>50-50<cColor:>,\" he said.\n"
+  expect set(typed)
+    == "{colors}<ParaStyle:Body>“It was <cColor:50-50 Blue>50–50<cColor:>,” he said.\n"
+  expect reports(typed) == []
+}
+
 test "a line that starts with a handle is text if no style could have that name" {
   expect set(`@mayor said "no"--at 9:30`) == "@mayor said “no”—at 9:30"
   expect set("@mayor--see <CharStyle:A - B>") == "@mayor—see <CharStyle:A - B>"
