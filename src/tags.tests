@@ -179,11 +179,24 @@ fn Attribute.text(self) -> Text {
   "{@gap.text}{@name.text()}{value}"
 }
 
+// InDesign escapes a name's brackets, and writes a character outside ASCII as its code.
+fn indesign_name(fillings: [Filling]) -> Text {
+  escaped = filled(fillings, "\r\n").replace(`\`, `\\`).replace("<", `\<`).replace(">", `\>`)
+  escaped.replace("É", "<0x00C9>").replace("’", "<0x2019>").replace("\u{a0}", "<0x00A0>")
+}
+
+data Color { gap: Gap?, name: List<Filling> }
+
+fn Color.text(self) -> Text {
+  "{@gap?.text else ""}<{indesign_name(@name)}:COLOR:CMYK:Process:0.5,0.5,0,0>"
+}
+
 type Sample =
   | paragraph_style(List<Filling>)
   | definition(List<Filling>, List<Filling>)
   | character_definition(List<Filling>)
   | indesign_style(List<Filling>, is_definition: Bool)
+  | color_table(Color, List<Color>, Gap?)
   | code(Opener, List<Filling>)
   | element(List<Attribute>)
   | doctype(Gap, List<(Gap, List<Filling>)>)
@@ -197,9 +210,11 @@ fn Sample.text(self) -> Text {
       "\n@{filled(name, barred_in_name)}=[S\"{filled(parent, "{barred_in_name}]")}\",\"\"]"
     :character_definition(name) => "\n@{filled(name, barred_in_name)}=<Bf\"Times\">"
     :indesign_style(name, is_definition) => {
-      escaped = filled(name, "\r\n").replace(`\`, `\\`).replace("<", `\<`).replace(">", `\>`)
+      escaped = indesign_name(name)
       if is_definition { "<DefineCharStyle:{escaped}=<cFont:Times>>" } else { "<cstyle:{escaped}>" }
     }
+    :color_table(first, rest, gap) =>
+      "<ColorTable:={first.text()}{rest.map(color => color.text()).join("")}{gap?.text else ""}>"
     :code(opener, rest) => "{opener.text}{filled(rest, "<>\r\n")}>"
     :element(attributes) => "<span{attributes.map(attribute => attribute.text()).join("")}>"
     :doctype(gap, ids) => {
