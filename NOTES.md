@@ -153,6 +153,8 @@ Tags and addresses
 - A tag may go on over several lines if it has an attribute with a value, or is a comment or a
   declaration such as `<!DOCTYPE …>`. On a later line, an attribute's name may have letters, figures
   and any of `-:_.@#*()[]`.
+- An InDesign definition, such as `<ColorTable:=<…><…>>`, is one tag with all of its entries, even
+  if spaces or line ends part them. A name in an InDesign tag may have characters' codes.
 - A comment that's never closed by `-->` ends at its first `>`, as any other tag does.
 - Everything from a `<script>` or `<style>` tag to the first closing tag of that name is kept as one
   style tag is, whatever its attributes, capitals or number of lines. It takes no room in a run,

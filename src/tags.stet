@@ -200,19 +200,50 @@ fn may_be_in_attribute_name(c: Char) -> Bool {
     or c is '-' | ':' | '_' | '.' | '@' | '#' | '*' | '(' | ')' | '[' | ']'
 }
 
-// InDesign escapes a bracket in a name with a backslash. A definition, such as
-// <DefineParaStyle:Body=<cFont:Times>>, is read as far as the tags that are nested in it.
+// A definition, such as <DefineParaStyle:Body=<cFont:Times>>, is one tag with all of its entries.
+// If it's never closed, it's read as far as the first of them.
 fn Finder.indesign_end(edit self, start: Int) -> Int? {
-  var at = skip(@story, start + 1, chars.is_ascii_letter)
-  if start < @no_indesign_before or not has_at(@story, at, ":") { return none }
+  colon = skip(@story, start + 1, chars.is_ascii_letter)
+  if start < @no_indesign_before or not has_at(@story, colon, ":") { return none }
 
-  while @story.get(at) is some(c) and c != '<' and not chars.is_line_end(c) {
-    if c == '>' or has_at(@story, at, "=<") { return at + 1 }
-    at += if c == '\\' and is_at(@story, at + 1, next => next is '<' | '>' | '\\') { 2 } else { 1 }
-  }
+  at = indesign_text_end(@story, colon)
+  if has_at(@story, at, ">") { return at + 1 }
+
+  is_definition = @story[colon..at].last_where(c => not chars.is_plain_space(c)) == '='
+  if is_definition and entries_end(@story, at) is some(end) { return end }
+  if has_at(@story, at - 1, "=<") { return at }
 
   @no_indesign_before = at
   none
+}
+
+// An entry may start with anything, since a color's starts with its name.
+fn entries_end(story: [Char], start: Int) -> Int? {
+  var at = skip(story, start, c => c.is_space())
+  while has_at(story, at, "<") {
+    end = indesign_text_end(story, at + 1)
+    if not has_at(story, end, ">") { return none }
+    at = skip(story, end + 1, c => c.is_space())
+  }
+
+  if has_at(story, at, ">") { at + 1 } else { none }
+}
+
+// The next bracket or line end. A name may have a bracket that's escaped with a backslash, or a
+// character's code.
+fn indesign_text_end(story: [Char], start: Int) -> Int {
+  var at = start
+  while story.get(at) is some(c) and c != '>' and not chars.is_line_end(c) {
+    if c == '<' {
+      end = skip(story, at + 1, chars.is_letter_or_figure)
+      if not has_at(story, at, "<0x") or not has_at(story, end, ">") { break }
+      at = end + 1
+    } else {
+      at += if c == '\\' and is_at(story, at + 1, next => next is '<' | '>' | '\\') { 2 } else { 1 }
+    }
+  }
+
+  at
 }
 
 // Reads a tag without regard to its quotes, which may be unbalanced. It has to be on one line,

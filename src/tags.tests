@@ -89,6 +89,7 @@ test "InDesign's and XPress's definitions, escapes and codes are kept" {
     each(
       "<DefineParaStyle:Editor's Note - Body=<Nextstyle:Body><cFont:Times>>",
       `<ParaStyle:Head \> Deck - Two>`,
+      "<CharStyle:<0x00C9>mile - 2>",
       `@Editor's Note - 2=<Bf"Times">`,
       `<-f"Times">`,
     )
@@ -102,6 +103,11 @@ test "a color keeps its name" {
   expect set(typed)
     == "{colors}<ParaStyle:Body>“It was <cColor:50-50 Blue>50–50<cColor:>,” he said.\n"
   expect reports(typed) == []
+}
+
+test "a definition that's never closed hides no copy" {
+  start = "<ColorTable:=<Black:COLOR:CMYK:Process:0,0,0,1>\n<ParaStyle:Body>"
+  expect set("{start}\"Yes\"--and 5 > 4") == "{start}“Yes”—and 5 > 4"
 }
 
 test "a line that starts with a handle is text if no style could have that name" {
