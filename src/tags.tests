@@ -38,6 +38,17 @@ test "a wrapped tag may have a framework's attributes" {
   expect reports(typed) == []
 }
 
+test "a DOCTYPE may hold declarations" {
+  doctype = each(
+    `<!DOCTYPE nitf SYSTEM "nitf.dtd" [<!ENTITY a "b">]>`,
+    "<!DOCTYPE nitf SYSTEM \"nitf.dtd\" [\n<!ENTITY a \"b--c\">\n]>",
+  )
+
+  typed = "{doctype}\n<p>\"Hi,\" he said.</p>"
+  expect set(typed) == "{doctype}\n<p>“Hi,” he said.</p>"
+  expect reports(typed) == []
+}
+
 test "a broken tag doesn't expose a sound one after it" {
   expect is_unchanged("<a href=\"x>Go <a\n  href=\"a--b\">")
 }
