@@ -208,6 +208,27 @@ fn Color.text(self) -> Text {
   "{@gap?.text else ""}<{indesign_name(@name)}:COLOR:CMYK:Process:0.5,0.5,0,0>"
 }
 
+// What XML allows between a DOCTYPE's square brackets.
+type Declaration =
+  | entity(is_single: Bool, List<Filling>)
+  | element
+  | reference
+  | comment(List<Filling>)
+  | instruction(List<Filling>)
+
+fn Declaration.text(self) -> Text {
+  match self {
+    :entity(is_single, value) => {
+      quote = if is_single { "'" } else { "\"" }
+      "<!ENTITY a-1-2 {quote}]>{filled(value, quote)}{quote}>"
+    }
+    :element => "<!ELEMENT p (#PCDATA|a--b)*>"
+    :reference => "%iso-8859-1;"
+    :comment(text) => Sample.comment(text).text()
+    :instruction(text) => "<?page {filled(text, "?")}?>"
+  }
+}
+
 type Sample =
   | paragraph_style(List<Filling>)
   | definition(List<Filling>, List<Filling>)
@@ -216,7 +237,7 @@ type Sample =
   | color_table(Color, List<Color>, Gap?)
   | code(Opener, List<Filling>)
   | element(List<Attribute>)
-  | doctype(Gap, List<(Gap, List<Filling>)>)
+  | doctype(Gap, List<(Gap, List<Filling>)>, (List<(Declaration, Gap?)>, Gap?)?)
   | comment(List<Filling>)
 
 fn Sample.text(self) -> Text {
@@ -234,9 +255,12 @@ fn Sample.text(self) -> Text {
       "<ColorTable:={first.text()}{rest.map(color => color.text()).join("")}{gap?.text else ""}>"
     :code(opener, rest) => "{opener.text}{filled(rest, "<>\r\n")}>"
     :element(attributes) => "<span{attributes.map(attribute => attribute.text()).join("")}>"
-    :doctype(gap, ids) => {
+    :doctype(gap, ids, declarations) => {
       quoted = ids.map(((before, id)) => "{before.text}\"{filled(id, "\"<>")}\"")
-      "<!DOCTYPE html{gap.text}PUBLIC{quoted.join("")}>"
+      start = "<!DOCTYPE html{gap.text}PUBLIC{quoted.join("")}"
+      some((all, last_gap)) = declarations else return "{start}>"
+      inner = all.map(((declaration, after)) => "{declaration.text()}{after?.text else ""}")
+      "{start}{gap.text}[{inner.join("")}]{last_gap?.text else ""}>"
     }
     :comment(text) => "<!-- {filled(text, "").replace("->", "- >")} -->"
   }
