@@ -153,6 +153,7 @@ Tags and addresses
 - A tag may go on over several lines if it has an attribute with a value, or is a comment or a
   declaration such as `<!DOCTYPE …>`. On a later line, an attribute's name may have letters, figures
   and any of `-:_.@#*()[]`.
+- A DOCTYPE is one tag with the declarations in its square brackets, if it's closed by `]` and `>`.
 - An InDesign definition, such as `<ColorTable:=<…><…>>`, is one tag with all of its entries, even
   if spaces or line ends part them. A name in an InDesign tag may have characters' codes.
 - A comment that's never closed by `-->` ends at its first `>`, as any other tag does.

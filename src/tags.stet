@@ -26,6 +26,7 @@ type Finder {
   unclosed_names: Set<Text> = Set(),
   value_ends: Set<Int> = Set(),
   no_indesign_before: Int = 0,
+  no_doctype_before: Int = 0,
 }
 
 spec fn may_start_tag(c: Char) -> Bool { c is '<' | '@' | '\u{feff}' }
@@ -72,6 +73,7 @@ fn Finder.tag_end(edit self, at: Int) -> Int? {
     '\u{feff}' => at + 1  // A byte-order mark prints nothing, and has to be kept too.
     '@' => paragraph_style_end(@story, at)
     '<' if has_at(@story, at, "<!--") and @comment_end(at) is some(end) => end
+    '<' if has_at(@story, at, "<!") and @doctype_end(at) is some(end) => end
     '<' if begins_tag(@story, at + 1) => @bracketed_end(at)
     else => none
   }
@@ -144,11 +146,42 @@ fn may_be_in_name(c: Char) -> Bool {
 fn Finder.comment_end(edit self, start: Int) -> Int? {
   if not @has_comment_end { return none }
 
-  for at in start + 2..@story.size {
-    if has_at(@story, at, "-->") { return at + 3 }
+  end = after_next(@story, start + 2, "-->")
+  @has_comment_end = end is not none
+  end
+}
+
+fn after_next(story: [Char], start: Int, closer: Str) -> Int? {
+  for at in start..story.size {
+    if has_at(story, at, closer) { return at + closer.size }
   }
 
-  @has_comment_end = false
+  none
+}
+
+// Reads a DOCTYPE that has declarations in square brackets, as in <!DOCTYPE a [<!ENTITY b "c">]>.
+fn Finder.doctype_end(edit self, start: Int) -> Int? {
+  if start < @no_doctype_before or not has_name(@story, start + 2, "doctype") { return none }
+
+  var at = start + 2, depth = 0
+  while @story.get(at) is some(c) {
+    if c == '[' { depth += 1 }
+    if c == ']' { depth -= 1 }
+
+    at = match c {
+      '"' | '\'' => skip(@story, at + 1, inner => inner != c) + 1
+      '<' | '>' if depth <= 0 => break
+      '<' if has_at(@story, at, "<!--") => @comment_end(at) else break
+      '<' if has_at(@story, at, "<?") => after_next(@story, at + 2, "?>") else @story.size
+      '<' if not has_at(@story, at, "<!") => break  // The copy has begun.
+      ']' => skip(@story, at + 1, next => next.is_space())
+      else => at + 1
+    }
+
+    if c == ']' and depth == 0 and has_at(@story, at, ">") { return at + 1 }
+  }
+
+  @no_doctype_before = at
   none
 }
 

@@ -49,6 +49,11 @@ test "a DOCTYPE may hold declarations" {
   expect reports(typed) == []
 }
 
+test "a DOCTYPE that's never closed hides no copy" {
+  start = each("<!DOCTYPE a [<!ENTITY b \"c\">\n<p>", "<!DOCTYPE a>", "<!DOCTYPE a \"b>")
+  expect set("{start}Yes--\"no\" [sic]>") == "{start}Yes—“no” [sic]>"
+}
+
 test "a broken tag doesn't expose a sound one after it" {
   expect is_unchanged("<a href=\"x>Go <a\n  href=\"a--b\">")
 }

@@ -31,7 +31,8 @@ for scrap in 'a-' 'a.' '1-' '1.1-' "a'" 'a@' '<!--' '<a x="' '<a x="<a" ' '"a '"
   'a<i>' '1<i>' 'a\357\273\277' 'a<wbr>.' 'a<wbr>@' '1<0x00E9>' \
   '<script>' '<style>a</style ' '<script\na ' '<style></style>' '<script></script x="' \
   ' a\n  a\n' 'a "a\n"' '<b>###</b>' '<b>###</b>\n' '<!-- ###\n' \
-  '<a:=' '<a:=<1>' '<a:=\n<b:=>' '<a:<0x1>' '<a:\\<a:<0x1>'; do
+  '<a:=' '<a:=<1>' '<a:=\n<b:=>' '<a:<0x1>' '<a:\\<a:<0x1>' \
+  '<!DOCTYPE [' '<!DOCTYPE [<?' '<!DOCTYPE ["' '<!DOCTYPE [<!--' '<!DOCTYPE a>'; do
   check_long "$scrap" 'dashes = as-typed' 500000
 done
 
