@@ -382,3 +382,23 @@ test "no other element's text is kept" {
   name = each("code", "scripts", "style-x", "Style:Body", "noscript")
   expect set("<{name}>a--b</{name}></script></style>") == "<{name}>a—b</{name}></script></style>"
 }
+
+test "XPress's plain type cuts no sentence, and the next story's <P> is HTML's" {
+  typed = """
+    @Body:"I read <I>The Courier<P>'s story," he said.
+    He said "I loved <I>Jaws<P>" and left.
+    He saw <I>Jaws<P> - twice.
+    Ask Mr. <B>Lee<P>--Johnson now, or Mr. <B>Lee<P> later.
+    ###
+    <P>"We lost.<P>"We did," he said.
+    """
+  expect reports(typed) == []
+  expect set(typed, "column = 8") == """
+    @Body:“I read <I>The Courier<P>’s story,” he said.
+    He said “I loved <I>Jaws<P>” and left.
+    He saw <I>Jaws<P> — twice.
+    Ask Mr. <B>Lee<P>—Johnson now, or Mr.\u{a0}<B>Lee<P> later.
+    ###
+    <P>“We lost.<P>“We did,” he said.
+    """
+}
