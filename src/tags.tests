@@ -1,4 +1,4 @@
-import ./helpers { Scrap, is_unchanged, joined, reports, set }
+import ./helpers { Scrap, Settings, is_unchanged, joined, reports, set }
 
 test "a tag comes out as it went in, and the text around it is set" {
   tag = each(
@@ -401,4 +401,65 @@ test "XPress's plain type cuts no sentence, and the next story's <P> is HTML's" 
     ###
     <P>“We lost.<P>“We did,” he said.
     """
+}
+
+// Copy with no paragraph style. Each scrap may have a ¶ after it, which stands for a tag.
+fn with_places(scraps: [(Scrap, Bool)]) -> Text {
+  unstyled = scraps.filter(((scrap, _)) => scrap is not :paragraph_style)
+  unstyled.map(((scrap, has_place)) => "{scrap.text}{if has_place { "¶" } else { "" }}").join("")
+}
+
+// Expects the same marks, spaces and reports as from `model`, which has other tags in place of <P>.
+fn check_plain_type(typed: Str, model: Str, settings: Settings, is_wrapped: Bool) {
+  expect as_plain_type(set(typed, settings.sheet(), is_wrapped))
+    == as_plain_type(set(model, settings.sheet(), is_wrapped))
+  expect places(typed, is_wrapped) == places(model, is_wrapped)
+}
+
+fn as_plain_type(printed: Str) -> Text { printed.replace("<$>", "<P>").replace("<p>", "<P>") }
+
+// The reports without their excerpts, which show the tags.
+fn places(typed: Str, is_wrapped: Bool) -> List<Text> {
+  reports(typed, is_wrapped).map(report => report.split(':').list()[..3].join(":"))
+}
+
+table XPressStyle | text: Str {
+  applied         | "@Body:"
+  unnamed         | "@$:"
+  marked          | "\u{feff}@Body Text:"
+  defined         | `@Body=[S"","Body"]`
+}
+
+test "<P> is <$> from a story's first paragraph style to its end, and <p> elsewhere" (
+  before: List<(Scrap, Bool)>,
+  style: XPressStyle,
+  within: List<(Scrap, Bool)>,
+  next_story: List<(Scrap, Bool)>,
+  settings: Settings,
+  is_wrapped: Bool,
+) {
+  start = "{with_places(before)}\n"
+  xpress = "{style.text}a{with_places(within)}"
+  rest = "{each("\n###\n", "\n@Body:-30-\n", "\u{c}")}{with_places(next_story)}"
+  check_plain_type(
+    "{start}{xpress}{rest}".replace("¶", "<P>"),
+    "{start}{xpress.replace("¶", "<$>")}{rest}".replace("¶", "<p>"),
+    settings,
+    is_wrapped,
+  )
+}
+
+test "only a bare capital <P> is XPress's, and only after a style that's no part of another tag" {
+  (start, tag) = each(
+    ("@Body:", "<p>"),
+    ("@Body:", "</P>"),
+    ("@Body:", "<P >"),
+    ("@Body:", "<P id=a>"),
+    ("\u{feff}", "<P>"),
+    ("Ask @desk: ", "<P>"),
+    ("<style>\n@page :first \{}</style>", "<P>"),
+    ("<a\n@update:x=\"y\">", "<P>"),
+  )
+
+  expect is_unchanged("{start}eggs {tag} - milk")
 }
