@@ -22,6 +22,8 @@ SPEC.md is a short brief. These are the guesses that the owner should confirm.
    single and a double mark. No line end changes.
 8. `dashes` changes no quote mark and no report. Reports point into the copy as I typed it.
 9. `quotes` changes no letter, digit, tag, address, quote mark, dash, line end or report.
+10. In XPress copy, `<P>` and `<$>` give the same marks, spaces and reports, and no other story is
+    affected.
 
 ## Other rules
 Stories and paragraphs
@@ -164,6 +166,8 @@ Tags and addresses
 - A style's name may hold anything but a double quote mark, a line's end or one of `:=@<`.
 - HTML's block tags, such as `<p>`, end a paragraph, as do `<ParaStyle:…>` and U+2029. `<br>`, a
   vertical tab, U+0085 and U+2028 end a line. None of these counts as a line in a report.
+- XPress copy runs from a story's first `@Name:`, `@Name=[…]` or `@Name=<…>` to that story's end. In
+  it, a bare capital `<P>` is plain type, and ends no paragraph. `<p>`, `</P>` and `<P id=a>` still do.
 - E-mail addresses and bare names such as example.com count as web addresses. Before its `@`, an
   e-mail address may have letters, digits and `._+-'&=%`.
 - With no scheme, a host of one word counts only before a port and a path, as in `intranet:80/a`.

@@ -35,13 +35,15 @@ pub fn find_all(story: [Char]) -> List<Tag> {
   claim every tag in result { story.get(tag.start) is some(c) and may_start_tag(c) }
 
   var finder = Finder { story }, found = List<Tag>(), at = 0
+  var is_xpress = false  // whether the story has had a paragraph style
   while at < story.size {
     tag_end = finder.tag_end(at)
     if story[at] == '<' and finder.embedded_end(at, tag_end) is some(end) {
       found.push(Tag { start: at, end, effect: :embeds })
       at = end
     } else if tag_end is some(end) {
-      found.push(Tag { start: at, end, effect: effect_of(story[at..end]) })
+      if story[at] == '@' { is_xpress = true }
+      found.push(Tag { start: at, end, effect: effect_of(story[at..end], is_xpress) })
       at = end
     } else {
       at += 1
@@ -291,8 +293,9 @@ fn next_bracket_end(story: [Char], start: Int, may_wrap: Bool) -> Int? {
   if has_at(story, end, ">") { end + 1 } else { none }
 }
 
-fn effect_of(tag: [Char]) -> Effect {
+fn effect_of(tag: [Char], is_xpress: Bool) -> Effect {
   if not has_at(tag, 0, "<") { return :styles }
+  if is_xpress and has_at(tag, 0, "<P>") { return :styles }  // It goes back to plain type.
 
   start = if has_at(tag, 1, "/") { 2 } else { 1 }
   end = skip(tag, if has_at(tag, 1, `\`) { 2 } else { start }, chars.is_letter_or_figure)
