@@ -82,3 +82,23 @@ test "a measurement or a possessive doesn't hide an unclosed quotation" {
 test "a mark after a year or a price is no measurement" {
   expect reports(`since 1990" or $5"`).size == 2
 }
+
+test "sizes close no speech" {
+  check(
+    "“We expect 6\u{2033}-8\u{2033} of snow.\n“We need a 12\u{2033}-wide pipe.\n"
+      + "“Bring an 8.5\u{2033} x 11\u{2033} photo.\n“That is all,” he said.\n"
+      + "It was an “Apollo 13”-style rescue.\n"
+  )
+}
+
+test "a range of feet doesn't hide an unclosed quotation" {
+  typed = "\"She said, 'We need a 6'-8' fence,\" he said.\n"
+  expect set(typed) == "“She said, ‘We need a 6′-8′ fence,” he said.\n"
+  expect reports(typed) == [`1:12: this quotation is never closed: 'We need a 6'-8' fence," he sa`]
+}
+
+test "nor do feet and inches that were typed curly" {
+  typed = "“He is 6’2” and strong.\nThe town has none.\n"
+  expect set(typed) == typed
+  expect reports(typed) == ["1:1: this quotation is never closed: “He is 6’2” and strong."]
+}
