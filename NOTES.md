@@ -24,6 +24,7 @@ SPEC.md is a short brief. These are the guesses that the owner should confirm.
 9. `quotes` changes no letter, digit, tag, address, quote mark, dash, line end or report.
 10. In XPress copy, `<P>` and `<$>` give the same marks, spaces and reports, and no other story is
     affected.
+11. The measurements that are listed under Quotes never hide a quotation that wasn't closed.
 
 ## Other rules
 Stories and paragraphs
@@ -52,6 +53,14 @@ Quotes
   goes for singles.
 - A closing mark with no opening mark is reported too, unless it could be an apostrophe or a
   measurement. No missing mark is ever added.
+- These marks after a figure are always measurements, and close nothing. Curly ones print as typed.
+  - Both, where two figures have the same mark, and only one tight hyphen, or an `x` or `×` with or
+    without spaces, parts them. The hyphen stays. Straight, curly and prime marks are the same mark
+    if both are single or both are double.
+  - One right before `-wide`, `-long`, `-tall`, `-high`, `-deep` or `-thick`, in any capitals.
+  - Both in feet and inches, straight or curly, as in `6’2”`, `6’ 2”` or `6’-2 1/2”`.
+- Such a figure may have a point or a fraction, as in `.75`, `3/4` or `1-1/2`. By rule 11 it's no
+  shortened year, so the single mark in `'12"-wide` opens a quotation.
 - A doubtful mark after a plural or a figure is judged by the words around it. `He said "we got 12"
   of snow.` isn't reported, and `'No more taxes' again` is.
 - A report's column counts the typed characters of its line, tags included, from 1. A byte-order

@@ -3,6 +3,7 @@
 
 import ./chars { word_set }
 import ./figures
+import ./measurements
 import ./readings { Reading }
 import ./tokens { Passage, Token }
 
@@ -47,11 +48,11 @@ pub fn is_clipped_and(story: Passage, at: Int) -> Bool {
 fn read_year(story: Passage, at: Int) -> Reading {
   if story.at(at + 2).is_one_of("sS") { return :is_only(:apostrophe) }
   if may_end_title(story, at) { return :opens_or_elides }
-  if story.at(at + 2).is_in(ordinal_endings) or is_short_title(story, at) {
-    :opens
-  } else {
-    :may_open
-  }
+
+  is_no_year = story.at(at + 2).is_in(ordinal_endings)
+    or measurements.starts_at(story, at + 1)
+    or is_short_title(story, at)
+  if is_no_year { :opens } else { :may_open }
 }
 
 // As in 'Spirit of '76' or 'Woodstock '99'.

@@ -158,6 +158,23 @@ fn word_before(story: Passage, group: Group) -> Token {
   story.at(if story.at(at).is_one_of(".:") { at - 1 } else { at })
 }
 
+// The first token of the figure that ends with the number at `last`, as in 6, .75, 3/4 or 2 1/2.
+pub fn start_of(story: Passage, last: Int) -> Int {
+  if story.at(last - 1).spells(".") { return last - 1 }
+
+  has_slash = story.at(last - 1).spells("/") and story.at(last - 2).kind is :number
+  if not has_slash and story.at(last).text[0].is_digit() { return last }
+
+  fraction = if has_slash { last - 2 } else { last }
+  whole = part_before(story, fraction)
+  if story.at(whole).kind is :number { whole } else { fraction }
+}
+
+// The parts of a measurement may have a hyphen or spaces between them.
+pub fn part_before(story: Passage, at: Int) -> Int {
+  if story.at(at - 1).spells("-") { at - 2 } else { story.previous(at) }
+}
+
 // How many digits a token has, if it has nothing else.
 pub fn digits(token: Token) -> Int? {
   if token.kind is :number and token.text.all(c => c is '0'..='9') { token.size() } else { none }

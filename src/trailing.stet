@@ -4,6 +4,7 @@
 import ./chars { word_set }
 import ./figures
 import ./galley { Role }
+import ./measurements
 import ./readings { Reading }
 import ./tokens { Passage, Token }
 
@@ -46,33 +47,19 @@ pub fn may_be_abbreviated_possessive(story: Passage, at: Int) -> Bool {
 // For either mark after a figure.
 pub fn read_after_number(story: Passage, roles: [Role], at: Int) -> Reading {
   is_single = readings.weight_of(story.at(at)) == :single
-  is_paired = if is_single { leads_to_inches(story, at) } else { follows_feet(story, roles, at) }
-  if is_paired or story.at(at + 1).kind is :number or story.at(at + 1).is_one_of("x×") {
+  is_measurement =
+    measurements.is_certain(story, at) or (not is_single and follows_feet(story, roles, at))
+  if is_measurement or story.at(at + 1).kind is :number or story.at(at + 1).is_one_of("x×") {
     return :is_only(:prime)
   }
 
   if may_be_length(story, roles, at - 1) { :may_close(:prime) } else { :closes }
 }
 
-// The first mark of 6' 2" or 6'-2".
-fn leads_to_inches(story: Passage, at: Int) -> Bool {
-  inches = if story.at(at + 1).spells("-") { at + 2 } else { story.next(at) }
-  story.at(inches).kind is :number
-    and story.at(inches).size() <= 2
-    and story.at(inches + 1).kind is :double_quote
-}
-
-// The last mark of 6'2", 6' 2" or 6'2 1/2".
+// Whether the mark before this one's figure is printed as a prime for feet.
 fn follows_feet(story: Passage, roles: [Role], at: Int) -> Bool {
-  whole = part_before(story, at - 3)
-  has_fraction = story.at(at - 2).spells("/") and story.at(whole).kind is :number
-  feet = part_before(story, if has_fraction { whole } else { at - 1 })
+  feet = figures.part_before(story, figures.start_of(story, at - 1))
   story.at(feet).spells("′") or (story.at(feet).kind is :single_quote and roles[feet] is :prime)
-}
-
-// The parts of a measurement may have a hyphen or spaces between them.
-fn part_before(story: Passage, at: Int) -> Int {
-  if story.at(at - 1).spells("-") { at - 2 } else { story.previous(at) }
 }
 
 // A year, a price, a time or the end of a name such as COVID-19 isn't a length.

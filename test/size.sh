@@ -32,7 +32,8 @@ for scrap in 'a-' 'a.' '1-' '1.1-' "a'" 'a@' '<!--' '<a x="' '<a x="<a" ' '"a '"
   '<script>' '<style>a</style ' '<script\na ' '<style></style>' '<script></script x="' \
   ' a\n  a\n' 'a "a\n"' '<b>###</b>' '<b>###</b>\n' '<!-- ###\n' \
   '<a:=' '<a:=<1>' '<a:=\n<b:=>' '<a:<0x1>' '<a:\\<a:<0x1>' \
-  '<!DOCTYPE [' '<!DOCTYPE [<?' '<!DOCTYPE ["' '<!DOCTYPE [<!--' '<!DOCTYPE a>'; do
+  '<!DOCTYPE [' '<!DOCTYPE [<?' '<!DOCTYPE ["' '<!DOCTYPE [<!--' '<!DOCTYPE a>' \
+  '1"-' '1" x ' "'12 1/2 " '@a:<P>'; do
   check_long "$scrap" 'dashes = as-typed' 500000
 done
 
