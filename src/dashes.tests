@@ -26,3 +26,11 @@ test "hyphens that hide a word's letters stay" {
   expect set("Plan B--a flop--in the 1990s--gone") == "Plan B—a flop—in the 1990s—gone"
   expect set("it’s--well, I---") == "it’s—well, I—"
 }
+
+test "a minus sign isn't lost in a dash" {
+  chills = "Wind chills of -20--30 are likely (-5°--10° by day, −1---3 at noon).\n"
+  expect set(
+    "{chills}It hit -20--a record. Pages 10--12 and A-10--12 have more.",
+    "dashes = spaced",
+  ) == "{chills}It hit -20\u{a0}— a record. Pages 10–12 and A-10–12 have more."
+}
