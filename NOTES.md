@@ -87,6 +87,10 @@ Dashes
   figures of like size, `10--12` is an en dash, whatever the sheet says for `scores`.
 - Hyphens stay in phone numbers, dates, ZIP codes and serial numbers, in words with hidden letters
   (`d--n`), in runs of four or more, alone on a line, as a list's bullet and as a minus sign.
+- Under every sheet, two or three tight hyphens between figures stay if the first has a minus sign,
+  even with `°` or `%` right after that figure. Either figure may have a point or a fraction.
+- Such a minus sign is a `−` or a single hyphen right before the figure. It starts a line, or follows
+  a space of any kind, an em dash, an opening quotation mark or one of `([{«‹`.
 
 Spaces around an em dash
 - A space here is an ordinary or a nonbreaking one. Tags are looked past, but a character's code

@@ -20,7 +20,7 @@ pub fn choose(story: Passage, sheet: Sheet, edit roles: [Role]) {
 
   finder = ranges.Finder.new(story, sheet)
   for at, token in story.tokens {
-    if token.kind is :hyphens and is_dash(story, at) {
+    if token.kind is :hyphens and is_dash(story, roles, at) {
       roles[at] = dash_role(story, sheet, finder, roles, at)
     } else if sheet.scores is :en_dash {
       if token.kind is :hyphens and token.size() == 1 and finder.is_range(roles, at) {
@@ -68,14 +68,26 @@ fn choose_between_figures(story: Passage, edit roles: [Role], at: Int) {
 }
 
 // Whether the hyphens were typed as a dash: doubled, tripled, or with a space on each side.
-fn is_dash(story: Passage, at: Int) -> Bool {
+fn is_dash(story: Passage, roles: [Role], at: Int) -> Bool {
   starts_line = story.has_line_end(story.previous(at), at)
   ends_line = story.has_line_end(at, story.next(at))
   match story.at(at).size() {
     1 => is_spaced(story, at) and not starts_line
-    2 | 3 => not (starts_line and ends_line) and not hides_letters(story, at)
+    2 | 3 => not (starts_line and ends_line)
+      and not hides_letters(story, at)
+      and not may_hold_minus_sign(story, roles, at)
     else => false
   }
+}
+
+// As in -20--30, which would end above zero if both hyphens became a dash.
+fn may_hold_minus_sign(story: Passage, roles: [Role], at: Int) -> Bool {
+  left = if story.at(at - 1).is_one_of("%°") { at - 2 } else { at - 1 }
+  right = if story.at(at + 1).spells(".") { at + 2 } else { at + 1 }
+  if story.at(left).kind is not :number or story.at(right).kind is not :number { return false }
+
+  sign = figures.start_of(story, left) - 1
+  story.at(sign).is_one_of("-−") and ranges.stands_apart(story, roles, sign)
 }
 
 // As in $5-$10 or 5%-10%.

@@ -165,8 +165,14 @@ pub fn start_of(story: Passage, last: Int) -> Int {
   has_slash = story.at(last - 1).spells("/") and story.at(last - 2).kind is :number
   if not has_slash and story.at(last).text[0].is_digit() { return last }
 
+  // A first pass may have given a figure such as 1-15/16 an en dash.
   fraction = if has_slash { last - 2 } else { last }
-  whole = part_before(story, fraction)
+  whole = if story.at(fraction - 1).spells("–") {
+    fraction - 2
+  } else {
+    part_before(story, fraction)
+  }
+
   if story.at(whole).kind is :number { whole } else { fraction }
 }
 

@@ -91,15 +91,17 @@ fn Finder.are_hours(self, roles: [Role], hour: Int, time: Int, is_tight: Bool) -
 }
 
 fn Finder.is_bare_hour(self, roles: [Role], at: Int) -> Bool {
-  if not is_hour(@story.at(at)) { return false }
+  is_hour(@story.at(at)) and stands_apart(@story, roles, at) and not @is_labeled(roles, at)
+}
 
+// Whether a token starts a line, or follows a space, an em dash, or an opening bracket or mark.
+pub fn stands_apart(story: Passage, roles: [Role], at: Int) -> Bool {
   // A space that's about to be closed up doesn't count, since a second pass wouldn't find it.
-  is_closed_up = roles.get(@story.previous(at)) is some(:range_dash | :range_hyphen)
-  before = @story.at(at - 1)
-  stands_apart = (before.is_blank() and not is_closed_up)
+  is_closed_up = roles.get(story.previous(at)) is some(:range_dash | :range_hyphen)
+  before = story.at(at - 1)
+  (before.is_blank() and not is_closed_up)
     or before.is_one_of("([\{«‹—")
     or roles.get(at - 1) is some(:opening | :em_dash)
-  stands_apart and not @is_labeled(roles, at)
 }
 
 // From 1 to 12, with or without minutes.
