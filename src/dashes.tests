@@ -27,6 +27,19 @@ test "hyphens that hide a word's letters stay" {
   expect set("it’s--well, I---") == "it’s—well, I—"
 }
 
+test "the last letter of a longer word hides no letters" {
+  typed = """
+    It was King Jr.'s--and the U.S.'s—and Amazon.com's--dream.
+    The limit is in km/h--a change. Two caf<0x00E9>s--and two caf&eacute;s--shut.
+    He said d--n, 'f--k' and bull-s--t. See example.com/a's--and more.
+    """
+  expect set(typed, "dashes = spaced").replace("\u{a0}", "~") == """
+    It was King Jr.’s~— and the U.S.’s~— and Amazon.com’s~— dream.
+    The limit is in km/h~— a change. Two caf<0x00E9>s~— and two caf&eacute;s~— shut.
+    He said d--n, ‘f--k’ and bull-s--t. See example.com/a's--and more.
+    """
+}
+
 test "a minus sign isn't lost in a dash" {
   chills = "Wind chills of -20--30 are likely (-5°--10° by day, −1---3 at noon).\n"
   expect set(
