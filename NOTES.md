@@ -87,6 +87,10 @@ Dashes
   figures of like size, `10--12` is an en dash, whatever the sheet says for `scores`.
 - Hyphens stay in phone numbers, dates, ZIP codes and serial numbers, in words with hidden letters
   (`d--n`), in runs of four or more, alone on a line, as a list's bullet and as a minus sign.
+- The last letter of a longer word hides no letters. That's one after a letter or a figure, with only
+  tags or one period, slash or apostrophe between, or the `s` or `d` in the likes of `Jr.'s`,
+  `Yahoo!'s` and `"Jaws"'s`. Here a character's code or an HTML entity is read as its Unicode character.
+- After a slash, letters are still hidden if a lone k, l, n or t comes next, as in `d--n/s--t`.
 - Under every sheet, two or three tight hyphens between figures stay if the first has a minus sign,
   even with `°` or `%` right after that figure. Either figure may have a point or a fraction.
 - Such a minus sign is a `−` or a single hyphen right before the figure. It starts a line, or follows

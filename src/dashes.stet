@@ -3,6 +3,7 @@
 import ./figures
 import ./galley { Role, is_short_enough }
 import ./ranges
+import ./spelling
 import ./style { DashStyle, ScoreMark, Sheet }
 import ./tokens { Passage, Token }
 
@@ -106,13 +107,12 @@ pub fn hides_letters(story: Passage, at: Int) -> Bool {
   initial = story.at(at - 1)
   if initial.kind is not :word or initial.size() != 1 { return false }
 
-  // The letter may be the end of something longer, as in it's, p.m or 1990s.
-  before = story.at(at - 2)
-  is_joined = before.is_one_of(".'`’") and story.at(at - 3).kind is :word | :number
-  if before.kind is :number or is_joined { return false }
+  // Before two hyphens, other letters are likelier to be themselves, as in x--the unknown.
+  is_triple = story.at(at).size() == 3
+  may_be_initial = if is_triple { not initial.is_one_of("I") } else { initial.is_one_of("bcdfhps") }
+  if not may_be_initial { return false }
 
-  if story.at(at).size() == 3 { return not initial.is_one_of("I") }
-
-  // Other letters are likelier to be themselves, as in x--the unknown.
-  initial.is_one_of("bcdfhps")
+  // A slash may also part two words, as in d--n/s--t.
+  is_second_word = story.at(at - 2).spells("/") and story.at(at + 1).is_one_of("klnt")
+  is_second_word or not spelling.ends_longer_word(story, at - 1)
 }

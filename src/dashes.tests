@@ -92,6 +92,7 @@ const word_breaks: List<Text> = [
   "so,‘",
   "so “‘",
   "so...",
+  "so...‘",
   "so&nbsp;",
   "so&mdash;",
   "so &quot;",
@@ -123,9 +124,12 @@ fn Word.text(self) -> Text {
 
 test "a dash after any longer word is spaced as the sheet says" (word: Word, dash: Dash) {
   (sheet, gap, printed) = each(("as-typed", "", "—"), ("spaced", "", " — "), ("closed", " ", "—"))
+
+  // An address goes on through a character's code, and no dash is closed up to one.
+  kept = if word.text().ends_with(".com<0x2019>s") { gap } else { "" }
   for typed in [word.text(), typed_form(word.text())] {
     expect set("So {typed}{dash.text}{gap}and on", "column = 1\ndashes = {sheet}")
-      == "So {word.text()}{printed}and on"
+      == "So {word.text()}{printed}{kept}and on"
   }
 }
 

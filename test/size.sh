@@ -39,7 +39,8 @@ done
 
 for dashes in spaced closed; do
   for scrap in 'a--' 'a -- ' ')\342\200\224' ' <i>' '\302\240 --' 'a<i> -- </i>' 'x.com/a) -- ' \
-    'May-' 'May - ' '1 - ' '$1 m - $2, ' 'a --\n' '1 - 2 pm - ' 'May 8 - 6-' 'May 8, 2027-'; do
+    'May-' 'May - ' '1 - ' '$1 m - $2, ' 'a --\n' '1 - 2 pm - ' 'May 8 - 6-' 'May 8, 2027-' \
+    ' -1--' 'a/s--' ")'s--" '&#1;s--' '<0x00E9>s--'; do
     check_long "$scrap" "dashes = $dashes" 200000
   done
 done
