@@ -98,6 +98,9 @@ pub table Scrap    | text: Str {
   touching_marks   | "'\""
   spaced_openers   | "\" '"
   spaced_closers   | "’ ”"
+  by               | "\" x "
+  below_zero       | " -5--"
+  possessive       | "'s"
   paragraph_style  | "\n@Body Text:<i>"  // Two slashes just after the colon would make an address.
 }
 

@@ -38,6 +38,9 @@ const phrases: List<Text> = [
   `Route 66" twice`,
   `6' 2" and`,
   `6' 2 1/2" and`,
+  `8" x 10 1/2" he`,
+  "6’ 2” he",
+  "-2 1/2--3",
   "players' union",
   "Bros.' film",
   "rock 'n' roll",
