@@ -3,9 +3,12 @@
 ## Open questions
 SPEC.md is a short brief. These are the guesses that the owner should confirm.
 
-- **Should a thin space be left out if its run is too long for the column?** It is, by rule 3, so
-  those marks still touch, or keep their ordinary space. It takes its turn from the left with the
-  other nonbreaking spaces, so it may lose to the one in `Mr. Lee.’”`, or beat the one in `“‘Mr. Lee`.
+- **Should `-5°F--10°F` and `-$5--$10` keep their hyphens?** They don't, since only `°` or `%` may
+  come between the figures, and nothing after the sign. So each gets an em dash, and may lose a minus.
+- **Does a style's definition start XPress copy?** It does, as `@Body:` would, since no other copy has
+  `@Body=[…]`.
+- **Do capitals count in a measurement?** `12"-WIDE` is always one, but `8" X 11"` is judged by the
+  words around it.
 
 ## Rules that must always hold
 1. No letter or digit of my copy is changed, added, lost or moved.
@@ -80,7 +83,10 @@ Thin spaces, under `quotes = thin`
 - Tags are looked past, as they are beside a dash. An added space goes right before the second mark,
   after any tags, and a typed one stays in its place.
 - By rule 6, none is added inside a word of the sheet's `labels`, `calendar` or `units`.
-- A thin space counts as one character of its run, and is a nonbreaking space for rule 3.
+- A thin space counts as one character of its run, and is a nonbreaking space for rule 3. So it's
+  left out if its run is too long, and the marks still touch, or keep their ordinary space.
+- It takes its turn from the left with the other nonbreaking spaces, so it may lose to the one in
+  `Mr. Lee.’”`, or beat the one in `“‘Mr. Lee`.
 
 Dashes
 - Two or three hyphens, or one with a space on each side that marks no range, are an em dash. Between

@@ -63,8 +63,8 @@ These hold for any copy and any style sheet, with or without `--wrapped`, in any
 
 They depend on how the program reads the copy, and that reading is only tested: what's a tag or an
 address, where a paragraph ends, which tags print a character or end a line, which hyphens are
-dashes, and whether a mark opens, closes, or is an apostrophe or a measurement. REVIEWS.md lists copy
-that's misread.
+dashes, and whether a mark opens, closes, or is an apostrophe or a measurement. "What it can't tell" and
+"What it gets wrong", below, list copy that's misread.
 
 - **Only marks and spaces change.** A straight quote or a backtick may become a curly mark or a
   prime. A single stays single and a double stays double, but `''` or two backticks may become one
@@ -108,6 +108,10 @@ those on `stories.split`, `faults.describe` and `run` in src/main.stet.
 - Which mark each quote or hyphen becomes, and which spaces should be nonbreaking. There are
   examples, and generated speeches whose right marks are known.
 - Which hyphens in a listing or an obituary are ranges, on generated hours, labeled figures and dates.
+- That the hyphens in `-20--30` and `d--n` stay, and that those after a longer word are a dash.
+- That sizes such as `6"-8"`, `8.5" x 11"`, `12"-wide` and `6’2”` close no quotation and hide no missing
+  mark, on generated sizes in open and closed quotations.
+- That in XPress copy `<P>` gives the same marks, spaces and reports as `<$>`, on generated stories.
 - That a dash is spaced as the sheet says, against a plain model, and that `dashes` changes no quote
   mark.
 - That `quotes` changes no quote mark or dash, and that the leftmost nonbreaking spaces of a run win.
@@ -137,6 +141,16 @@ Some copy reads two ways, so a proofreader is still needed.
   closing mark, that isn't reported either. The same goes for a possessive, as in `'the players' union`.
 - Such a mark after a plural or a figure is judged by the words around it, so a sound headline, such
   as `'No more taxes' again`, may be reported.
+- A mark after a figure is always a measurement in `6"-8"`, `8.5" x 11"` and `6'2"`, straight or curly,
+  and before `-wide`, `-long`, `-tall`, `-high`, `-deep` or `-thick`. Others may close a quotation, as
+  in `"Apollo 13"-style`, and so may the inches in `6" to 8"` or `12"-diameter`. Type `″` to be sure.
+- From a story's first XPress paragraph style, such as `@Body:`, to that story's end, a bare capital
+  `<P>` is plain type, like `<$>`. Elsewhere it's HTML's, and ends a paragraph. So type `<$>` for plain
+  type before any style, and `<p>` for a new paragraph after one.
+- Two or three tight hyphens between figures stay as typed only if the first has a minus sign, as in
+  `-20--30` or `-5°--10°`. That's a `−` or one hyphen right before the figure, at a line's start or after
+  a space, an em dash, or an opening bracket or quotation mark. So `5--10`, `-5°F--10°F` and `-$5--$10`
+  get a dash, with no minus sign after it. Type `to` between those, as in `5 to -10`.
 - A phone number with no area code, and no word such as "call" shortly before it, is taken for a
   range if its figures are round, like 800-1200, or it follows a word such as "from" or "about".
 - A short date or a name that looks like a score, such as 1-8-27 or 9-11, may get en dashes.
@@ -153,6 +167,30 @@ Some copy reads two ways, so a proofreader is still needed.
   needs it. So `'50 people came.` isn't reported, and `'Cats' and 'Round Midnight'` gets `’Round`.
 - A line that starts with a handle and reaches a colon, like `@mayor's reply--at 9:30`, is taken to
   start with a paragraph style. Its marks are left as typed up to the colon, and aren't reported.
+- A letter after a slash is taken to end a word, as in `km/h--a change`, unless a lone k, l, n or t
+  follows the hyphens. So put a space before the `s` of `bad/s--tty`.
+
+## What it gets wrong
+
+| Copy | What goes wrong | Type instead |
+|-|-|-|
+| `Tell 'em we gon' win` | the two apostrophes become a quotation | `’em` |
+| `example.com/"Weird_Al"` | a double mark in an address may be curled | `%22` |
+| `9-8-8`, `our 1-800 number` | en dashes | nonbreaking hyphens (U+2011) |
+| `1-800 555-0199`, `555 - 0147` | an en dash | tight hyphens throughout, on one line |
+| `&nbsp;"[The`, `<0x2014>"[The`, `6&frac12;"`, `<\t>"We` | a wrong mark or a false report | the character itself |
+| `'Go home.' "--Jane Doe` | the last mark opens | no space before it |
+| `in 1990"<sup>1</sup>` | inches, and a false report | a comma or a period before the mark |
+| `1-½`, `1-15/16` | an en dash | `1 ½`, `1 15/16` |
+| `Jan. 8 - 7--9:30 p.m.` | the en and em dashes are swapped | `7-9:30` |
+| `bulls---`, `sh---y` | an em dash | four hyphens |
+| `500 - 1,000`, `2.5--3`, `.300-.400` | no en dash | `–` |
+| a line of `- - -` | em dashes | `---` |
+| `<b>'T</b>was`, `<b>12</b>''` | a wrong mark and a false report | `’T`, `"` |
+| `1776' tall` | a closing mark and a false report | `′` |
+| bad UTF-8 in lines that end in CR alone | the message says line 1 | lines that end in LF |
+
+## Speed
 
 It sets about 30 MB of copy a second. It holds the copy in memory, at about 9 bytes a character,
 and about 70 for the story that it's working on, or 100 if it's respacing dashes.

@@ -1,5 +1,9 @@
 # Reviews
 
+Bugs 1, 2, 4, 11, 13 and 14 are fixed, and so is `<i>Tribune</i>s--and` in 21. The owner hasn't asked
+for the others, which README.md gives as limits. On each question here, the owner chose to keep the
+behavior that it describes.
+
 ## 2027-01-08, at 047360a
 
 Tried on the built program:
