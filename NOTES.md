@@ -1,15 +1,5 @@
 # Notes
 
-## Open questions
-SPEC.md is a short brief. These are the guesses that the owner should confirm.
-
-- **Should `-5°F--10°F` and `-$5--$10` keep their hyphens?** They don't, since only `°` or `%` may
-  come between the figures, and nothing after the sign. So each gets an em dash, and may lose a minus.
-- **Does a style's definition start XPress copy?** It does, as `@Body:` would, since no other copy has
-  `@Body=[…]`.
-- **Do capitals count in a measurement?** `12"-WIDE` is always one, but `8" X 11"` is judged by the
-  words around it.
-
 ## Rules that must always hold
 1. No letter or digit of my copy is changed, added, lost or moved.
 2. A web address, a style tag, a script or an embedded style sheet comes out exactly as it went in.
@@ -58,8 +48,8 @@ Quotes
   measurement. No missing mark is ever added.
 - These marks after a figure are always measurements, and close nothing. Curly ones print as typed.
   - Both, where two figures have the same mark, and only one tight hyphen, or an `x` or `×` with or
-    without spaces, parts them. The hyphen stays. Straight, curly and prime marks are the same mark
-    if both are single or both are double.
+    without spaces, parts them. A capital `X` doesn't count. The hyphen stays. Straight, curly and
+    prime marks are the same mark if both are single or both are double.
   - One right before `-wide`, `-long`, `-tall`, `-high`, `-deep` or `-thick`, in any capitals.
   - Both in feet and inches, straight or curly, as in `6’2”`, `6’ 2”` or `6’-2 1/2”`.
 - Such a figure may have a point or a fraction, as in `.75`, `3/4` or `1-1/2`. By rule 11 it's no
