@@ -36,6 +36,18 @@ test "a dash may touch an address where it can't be part of it" {
   expect set("<u>example.com/a</u>--free") == "<u>example.com/a</u>—free"
 }
 
+test "the marks in an address stay, and the same marks beside it are set" {
+  typed = """
+    See "https://example.com/it's--21-14" or write to o'neil--x@example.com--today.
+    It's at <u>www.example.com/<wbr>a--b</u>--free.
+    """
+  expect set(typed, "") == """
+    See “https://example.com/it's--21-14” or write to o'neil--x@example.com—today.
+    It’s at <u>www.example.com/<wbr>a--b</u>—free.
+    """
+  expect reports(typed) == []
+}
+
 test "abbreviations and decimals aren't addresses" {
   expect set("the U.S.--and at 9 p.m.--saw...well--3.5--up")
     == "the U.S.—and at 9 p.m.—saw...well—3.5—up"

@@ -77,3 +77,10 @@ test "a decade never continues a speech" {
   expect set(typed_form(printed)) == printed
   expect reports(typed_form(printed)) is [report] and report.contains("never closed: 'over.")
 }
+
+test "years, possessives, clipped words and heights are told apart in one story" {
+  check(
+    "In the ’90s, the players’ union played rock ’n’ roll.\n"
+      + "“Let ’em play,” said O’Brien, who is 6′2\u{2033} and was on ‘60 Minutes’ in ’08.\n"
+  )
+}

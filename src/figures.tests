@@ -99,3 +99,14 @@ test "a typed dash between figures is a range only if they're alike" {
   expect set("pages 10--12, 1999--00, from 9 - 5") == "pages 10–12, 1999–00, from 9 – 5"
   expect set("in 1990--20 of them, and 5 -- 6 at most") == "in 1990—20 of them, and 5 — 6 at most"
 }
+
+test "scores and prices are told from phone numbers, codes and dates in one story" {
+  typed = """
+    They won 21-14 and are 10-2-1 in 2026-27. Seats are $5-$10, or 5%-10% more.
+    Call 555-0147 or (312) 555-0199 about Ordinance 26-14, dated 2027-01-08.
+    """
+  expect set(typed, "") == """
+    They won 21–14 and are 10–2–1 in 2026–27. Seats are $5–$10, or 5%–10% more.
+    Call 555-0147 or (312)\u{a0}555-0199 about Ordinance 26-14, dated 2027-01-08.
+    """
+}

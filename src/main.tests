@@ -11,6 +11,13 @@ fn with_tool(scene: fn()) {
     ("wide.style", "column = 20\ndashes = wide\n"),
     ("thin.style", "quotes = thin\n"),
     ("quotes.style", "column = 20\nquotes = wide\n"),
+    ("narrow.style", "quotes = thin\ncolumn = 8\n"),
+    ("commas.style", "# Ours\ntitles += Ald., Supt.\n"),
+    (
+      "paper.style",
+      "# Ours\ncolumn = 4\ntitles += Ald.\ntitles -= Mr.\nunits += km/h  # speeds\nlabels = Ward\n",
+    ),
+    ("two.txt", "\"We won.\"\r\n\u{c}We lost,\" she said.\r\n"),
     ("open.txt", "News\nHe said, \"Go.\n"),
   ]
   scenarios.run(main, autostart: false, files: files, scene)
@@ -124,5 +131,58 @@ test "an unknown style of quotes is refused" with scenarios {
       exit_code: 2,
       stderr: "setpunct: quotes.style:2: expected quotes = as-typed or quotes = thin\n",
     }
+  })
+}
+
+test "a list with commas is refused" with scenarios {
+  with_tool(() => {
+    expect run_command("-s commas.style", input: "We--all knew.\n") == CommandResult {
+      exit_code: 2,
+      stderr: "setpunct: commas.style:2: put spaces between the words of a list, and no commas\n",
+    }
+  })
+}
+
+test "a paper's lists say what's tied, within the column that's given" with scenarios {
+  with_tool(() => {
+    printed = "Ald.~Ray and Mr. Fox of Ward~5 saw No. 2 go 5~miles at 40~km/h"
+      + " with Ald. Krishnamoorthi.\n"
+    expect run_command("-s paper.style -c 12", input: printed.replace("~", " "))
+      == CommandResult { stdout: printed.replace("~", "\u{a0}") }
+  })
+}
+
+test "a character's code and a thin space each take one place in the column" with scenarios {
+  with_tool(() => {
+    typed = "Ask Mr. Jos<0x00E9> or Mr. Ren<0x00E9>e.\n\"'Hi'\"\n"
+    expect run_command("-s narrow.style", input: typed) == CommandResult {
+      stdout: "Ask Mr.\u{a0}Jos<0x00E9> or Mr. Ren<0x00E9>e.\n“\u{202f}‘Hi’\u{202f}”\n",
+    }
+  })
+}
+
+test "a form feed takes a column in a report, and starts no line" with scenarios {
+  with_tool(() => {
+    result = run_command("two.txt")
+    expect result.exit_code == 1 and result.stdout == "“We won.”\r\n\u{c}We lost,” she said.\r\n"
+    expect result.stderr.starts_with("two.txt:2:10: this closing mark has no opening mark")
+  })
+}
+
+test "a definition starts XPress copy, -WIDE makes inches, and °F keeps no hyphens" with scenarios {
+  with_tool(() => {
+    typed = """
+      @Body=[S"","Body"]
+      "I saw <I>Jaws<P>'s end," he said.
+      "We need a 12"-WIDE pipe.
+      "Lows are -5°F--10°F," he said.
+      """
+    printed = """
+      @Body=[S"","Body"]
+      “I saw <I>Jaws<P>’s end,” he said.
+      “We need a 12\u{2033}-WIDE pipe.
+      “Lows are -5°F—10°F,” he said.
+      """
+    expect run_command("", input: "{typed}\n") == CommandResult { stdout: "{printed}\n" }
   })
 }
