@@ -3,6 +3,7 @@
 import ./figures
 import ./galley { Role, is_short_enough }
 import ./ranges
+import ./scores
 import ./spelling
 import ./style { DashStyle, ScoreMark, Sheet }
 import ./tokens { Passage, Token }
@@ -41,7 +42,7 @@ fn dash_role(story: Passage, sheet: Sheet, finder: ranges.Finder, roles: [Role],
     return spaced_range_role(sheet.dashes, sheet.scores)
   }
 
-  if not figures.spans_figures(story, at) { return :em_dash }
+  if not ranges.spans_figures(story, at) { return :em_dash }
 
   if is_single and finder.is_pair_of_figures(roles, at) {
     spaced_range_role(sheet.dashes, sheet.scores)
@@ -50,7 +51,7 @@ fn dash_role(story: Passage, sheet: Sheet, finder: ranges.Finder, roles: [Role],
   }
 }
 
-table spaced_range_role(dashes: DashStyle, scores: ScoreMark) -> Role {
+table spaced_range_role(dashes: DashStyle, mark: ScoreMark) -> Role {
   :as_typed | _        => :en_dash
   _         | :en_dash => :range_dash
   _         | :hyphen  => :range_hyphen
@@ -62,8 +63,8 @@ fn choose_between_figures(story: Passage, edit roles: [Role], at: Int) {
 
   if story.at(at).spells("-") and spans_amounts(story, at) { roles[at] = :en_dash }
 
-  group = figures.group_at(story, at) else return
-  if figures.is_score_or_range(story, group) {
+  group = scores.group_at(story, at) else return
+  if scores.is_score_or_range(story, group) {
     for hyphen in group.first + 1..group.last by 2 { roles[hyphen] = :en_dash }
   }
 }
@@ -85,10 +86,9 @@ fn is_dash(story: Passage, roles: [Role], at: Int) -> Bool {
 fn may_hold_minus_sign(story: Passage, roles: [Role], at: Int) -> Bool {
   left = if story.at(at - 1).is_one_of("%°") { at - 2 } else { at - 1 }
   right = if story.at(at + 1).spells(".") { at + 2 } else { at + 1 }
-  if story.at(left).kind is not :number or story.at(right).kind is not :number { return false }
-
-  sign = figures.start_of(story, left) - 1
-  story.at(sign).is_one_of("-−") and ranges.stands_apart(story, roles, sign)
+  story.at(left).kind is :number
+    and story.at(right).kind is :number
+    and figures.has_minus_sign(story, roles, left)
 }
 
 // As in $5-$10 or 5%-10%.

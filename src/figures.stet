@@ -1,162 +1,19 @@
-// Tells scores and ranges, which take an en dash, from phone numbers, dates and codes, which keep
-// their hyphens.
+// Reads a figure: its digits, where it starts, and what comes before it. The rules for scores,
+// ranges, minus signs and measurements share these.
 
-import ./chars { word_set }
+import ./galley { Role }
 import ./tokens { Passage, Token }
 
-const phone_words = word_set("call calling dial dialed phone telephone tel fax text hotline")
-const date_words = word_set("on born died dated due by until since before after effective")
-const range_words = word_set("from between about around roughly some pages pp years")
-
-// One of these, or of the phone words, may come a few words ahead of a link, as in reach her at.
-const contact_words = word_set("calls called reach reached contact")
-const phone_links = word_set("at from to on or is")
-const longest_phone_lead = 5  // in words before the link
-
-// These count only with a capital, since a council may pass a bill 5-2.
-const code_words = word_set(
-  "No Bill Case Form Ordinance Resolution Rule Section Sec Order Flight Model Room Suite Boeing Airbus"
-)
-
-// Numbers that single hyphens join, such as 21-14 or 1-800-555-0199. These are tokens' indexes.
-pub data Group { first: Int, last: Int }
-
-// The group that starts at `at`, if one does.
-pub fn group_at(story: Passage, at: Int) -> Group? {
-  claim if result is some(group) {
-    every hyphen in group.first + 1..group.last by 2 { story.at(hyphen).text is ['-'] }
-  }
-
-  if not is_joined(story, at) or is_joined(story, at - 2) { return none }
-
-  var last = at + 2
-  while is_joined(story, last) { last += 2 }
-  Group { first: at, last }
+// How many digits a token has, if it has nothing else.
+pub fn digits(token: Token) -> Int? {
+  if token.kind is :number and token.text.all(c => c is '0'..='9') { token.size() } else { none }
 }
 
-fn is_joined(story: Passage, at: Int) -> Bool {
-  story.at(at).kind is :number and story.at(at + 1).spells("-") and story.at(at + 2).kind is :number
+pub fn value(token: Token) -> Int {
+  token.string().to_int() else panic("only a few digits are ever read as a number")
 }
 
-pub fn is_score_or_range(story: Passage, group: Group) -> Bool {
-  if is_part_of_code(story, group) or is_announced_as_phone(story, group) { return false }
-  if group.last == group.first + 2 { is_pair(story, group) } else { is_record(story, group) }
-}
-
-// As in F-16-2, #4-12, Ordinance 26-14, 1-800-FLOWERS or 4-12B.
-fn is_part_of_code(story: Passage, group: Group) -> Bool {
-  before = story.at(group.first - 1)
-  after = story.at(group.last + 1)
-  before.kind is :word
-    or before.spells("#")
-    or (before.spells("-") and story.at(group.first - 2).is_capitalized())
-    or after.is_capitalized()
-    or (after.spells("-") and story.at(group.last + 2).is_capitalized())
-    or code_words.has(word_before(story, group).string())
-}
-
-fn is_announced_as_phone(story: Passage, group: Group) -> Bool {
-  if follows_area_code(story, group) { return true }
-
-  (left, right) = (story.at(group.first), story.at(group.first + 2))
-  if digits(right) == 4 {
-    if left.text is [.., _, _, _, '.', _, _, _] { return true }  // as in 312.555-0147
-    if digits(left) == 3
-        and (follows_bare_area_code(story, group) or has_phone_lead(story, group)) {
-      return true
-    }
-  }
-
-  // A close call, 5-4, is still a vote.
-  is_short_pair = group.last == group.first + 2 and digits(story.at(group.last)) != 4
-  not is_short_pair and word_before(story, group).is_in(phone_words)
-}
-
-// As in (312) 555-0147.
-pub fn follows_area_code(story: Passage, group: Group) -> Bool {
-  bracket = story.previous(group.first)
-  digits(story.at(group.first)) == 3
-    and digits(story.at(group.first + 2)) == 4
-    and story.at(bracket).spells(")")
-    and digits(story.at(bracket - 1)) == 3
-    and story.at(bracket - 2).spells("(")
-}
-
-// As in 312/555-0147 or 312 555-0147.
-fn follows_bare_area_code(story: Passage, group: Group) -> Bool {
-  at = story.previous(group.first)
-  digits(story.at(if story.at(at).spells("/") { at - 1 } else { at })) == 3
-}
-
-// As in call the box office at 555-0147.
-fn has_phone_lead(story: Passage, group: Group) -> Bool {
-  var at = story.previous(group.first)
-  if not story.at(at).is_in(phone_links) { return false }
-
-  for _ in 0..longest_phone_lead {
-    at = story.previous(at)
-    word = story.at(at)
-    if word.is_in(phone_words) or word.is_in(contact_words) { return true }
-    if word.is_blank() or word.is_one_of(".!?;") { break }
-  }
-
-  false
-}
-
-fn is_pair(story: Passage, group: Group) -> Bool {
-  (left, right) = (story.at(group.first), story.at(group.last))
-  is_fraction = story.at(group.last + 1).spells("/") and story.at(group.last + 2).kind is :number
-  if is_fraction and right.size() == 1 { return false }
-
-  // A figure with a comma, a point or a colon is an amount or a time.
-  (some(left_digits), some(right_digits)) = (digits(left), digits(right)) else return true
-
-  // A ZIP code or a serial number has more digits than a figure would have without a comma.
-  if left_digits > 4 or right_digits > 4 { return false }
-  if left_digits == 4 { return right_digits <= 2 or value(left) < value(right) }
-  if has_leading_zero(left) or has_leading_zero(right) { return false }
-  right_digits < 4 or is_wide_range(story, group)
-}
-
-// 500-1000 has the shape of a phone number, so it needs some sign that it's a range.
-fn is_wide_range(story: Passage, group: Group) -> Bool {
-  is_round = value(story.at(group.first)) % 50 == 0 and value(story.at(group.last)) % 50 == 0
-  is_round
-    or story.at(group.first - 1).is_currency()
-    or word_before(story, group).is_in(range_words)
-}
-
-// A team's wins, losses and ties, as in 10-2-1.
-fn is_record(story: Passage, group: Group) -> Bool {
-  parts = story.tokens[group.first..=group.last].filter(token => token.kind is :number)
-  parts.size <= 4
-    and parts.all(part => digits(part) is some(1 | 2) and not has_leading_zero(part))
-    and parts.map(part => value(part)) != [9, 1, 1]
-    and not word_before(story, group).is_in(date_words)
-}
-
-// As in 10--12 or 9 - 5.
-pub fn spans_figures(story: Passage, at: Int) -> Bool {
-  (left, right) = (story.at(story.previous(at)), story.at(story.next(at)))
-  if left.kind is not :number or right.kind is not :number { return false }
-
-  is_tight = not story.at(at - 1).is_space() and not story.at(at + 1).is_space()
-  size = story.at(at).size()
-  (size == 1 or (size == 2 and is_tight)) and are_alike(left, right)
-}
-
-// Whether two hyphens between these figures are a range, as in 10--12, and not a break in the
-// sentence, as in 1990--20 years on.
-fn are_alike(left: Token, right: Token) -> Bool {
-  if digits(left) == 4 and digits(right) == 2 { return value(right) == (value(left) + 1) % 100 }
-  (left.size() - right.size()).abs() <= 1
-}
-
-// The word before the group, looking past the period of No. or the colon of Phone:.
-fn word_before(story: Passage, group: Group) -> Token {
-  at = story.previous(group.first)
-  story.at(if story.at(at).is_one_of(".:") { at - 1 } else { at })
-}
+pub fn has_leading_zero(token: Token) -> Bool { token.size() > 1 and token.text[0] == '0' }
 
 // The first token of the figure that ends with the number at `last`, as in 6, .75, 3/4 or 2 1/2.
 pub fn start_of(story: Passage, last: Int) -> Int {
@@ -181,13 +38,18 @@ pub fn part_before(story: Passage, at: Int) -> Int {
   if story.at(at - 1).spells("-") { at - 2 } else { story.previous(at) }
 }
 
-// How many digits a token has, if it has nothing else.
-pub fn digits(token: Token) -> Int? {
-  if token.kind is :number and token.text.all(c => c is '0'..='9') { token.size() } else { none }
+// Whether the figure that ends with the number at `last` is below zero, as in -20 but not A-20.
+pub fn has_minus_sign(story: Passage, roles: [Role], last: Int) -> Bool {
+  sign = start_of(story, last) - 1
+  story.at(sign).is_one_of("-−") and stands_apart(story, roles, sign)
 }
 
-fn value(token: Token) -> Int {
-  token.string().to_int() else panic("only a few digits are ever read as a number")
+// Whether a token starts a line, or follows a space, an em dash, or an opening bracket or mark.
+pub fn stands_apart(story: Passage, roles: [Role], at: Int) -> Bool {
+  // A space that's about to be closed up doesn't count, since a second pass wouldn't find it.
+  is_closed_up = roles.get(story.previous(at)) is some(:range_dash | :range_hyphen)
+  before = story.at(at - 1)
+  (before.is_blank() and not is_closed_up)
+    or before.is_one_of("([\{«‹—")
+    or roles.get(at - 1) is some(:opening | :em_dash)
 }
-
-fn has_leading_zero(token: Token) -> Bool { token.size() > 1 and token.text[0] == '0' }

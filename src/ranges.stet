@@ -1,10 +1,11 @@
-// Finds the hyphens that mark a range of times, dates or amounts. figures.stet has the rules for
+// Finds the hyphens that mark a range of times, dates or amounts. scores.stet has the rules for
 // bare figures.
 
 import ./chars { word_set }
 import ./entries { Entries }
-import ./figures
+import ./figures { digits, stands_apart, value }
 import ./galley { Role }
+import ./scores
 import ./style { DashStyle, Sheet }
 import ./tokens { Passage, Side, Token }
 
@@ -74,8 +75,8 @@ fn Finder.starts_hours(self, hour: Int) -> Bool {
 
   // These are ranges by the rules for figures, even if another time is linked to them.
   mark = @story.at(at)
-  if mark.spells("–") or figures.group_at(@story, hour) is not none { return true }
-  if mark.kind is :hyphens and figures.spans_figures(@story, at) { return true }
+  if mark.spells("–") or scores.group_at(@story, hour) is not none { return true }
+  if mark.kind is :hyphens and spans_figures(@story, at) { return true }
 
   mark.spells("-")
     and @is_spaced_as_range(at)
@@ -92,16 +93,6 @@ fn Finder.are_hours(self, roles: [Role], hour: Int, time: Int, is_tight: Bool) -
 
 fn Finder.is_bare_hour(self, roles: [Role], at: Int) -> Bool {
   is_hour(@story.at(at)) and stands_apart(@story, roles, at) and not @is_labeled(roles, at)
-}
-
-// Whether a token starts a line, or follows a space, an em dash, or an opening bracket or mark.
-pub fn stands_apart(story: Passage, roles: [Role], at: Int) -> Bool {
-  // A space that's about to be closed up doesn't count, since a second pass wouldn't find it.
-  is_closed_up = roles.get(story.previous(at)) is some(:range_dash | :range_hyphen)
-  before = story.at(at - 1)
-  (before.is_blank() and not is_closed_up)
-    or before.is_one_of("([\{«‹—")
-    or roles.get(at - 1) is some(:opening | :em_dash)
 }
 
 // From 1 to 12, with or without minutes.
@@ -259,7 +250,7 @@ fn Finder.year_of(self, day: Int) -> Int? {
   if has_own_year(@story.at(day)) { return day }
 
   year = @beside(day + 1, :after)
-  if @story.at(day + 1).spells(",") and figures.digits(@story.at(year)) == 4 { year } else { none }
+  if @story.at(day + 1).spells(",") and digits(@story.at(year)) == 4 { year } else { none }
 }
 
 // With no space after its comma, 3,1941 is one token.
@@ -305,4 +296,21 @@ fn Finder.beside(self, at: Int, side: Side) -> Int {
 
   is_one_space = far == near + side.step() and @story.at(near).text is [' ' | '\u{a0}']
   if is_one_space or is_wrapped { far } else { near }
+}
+
+// As in 10--12 or 9 - 5.
+pub fn spans_figures(story: Passage, at: Int) -> Bool {
+  (left, right) = (story.at(story.previous(at)), story.at(story.next(at)))
+  if left.kind is not :number or right.kind is not :number { return false }
+
+  is_tight = not story.at(at - 1).is_space() and not story.at(at + 1).is_space()
+  size = story.at(at).size()
+  (size == 1 or (size == 2 and is_tight)) and are_alike(left, right)
+}
+
+// Whether two hyphens between these figures are a range, as in 10--12, and not a break in the
+// sentence, as in 1990--20 years on.
+fn are_alike(left: Token, right: Token) -> Bool {
+  if digits(left) == 4 and digits(right) == 2 { return value(right) == (value(left) + 1) % 100 }
+  (left.size() - right.size()).abs() <= 1
 }

@@ -3,8 +3,8 @@
 
 import ./chars { word_set }
 import ./entries { Entries }
-import ./figures
 import ./galley { Role }
+import ./scores
 import ./style { Sheet }
 import ./tokens { Passage, Token }
 
@@ -29,8 +29,7 @@ pub fn choose(story: Passage, sheet: Sheet, edit roles: [Role]) {
     is_tie = (begins_name(after) and titles.has_beside(story, at, :before))
       or (before.kind is :number and units.has_beside(story, at, :after))
       or (after.kind is :number and labels.has_beside(story, at, :before))
-      or (figures.group_at(story, at + 1) is some(group)
-        and figures.follows_area_code(story, group))
+      or (scores.group_at(story, at + 1) is some(group) and scores.follows_area_code(story, group))
     if is_tie { roles[at] = :tie }
   }
 }
