@@ -2,9 +2,9 @@
 
 import ./figures
 import ./galley { Role, is_short_enough }
+import ./hidden_letters
 import ./ranges
 import ./scores
-import ./spelling
 import ./style { DashStyle, ScoreMark, Sheet }
 import ./tokens { Passage, Token }
 
@@ -76,7 +76,7 @@ fn is_dash(story: Passage, roles: [Role], at: Int) -> Bool {
   match story.at(at).size() {
     1 => is_spaced(story, at) and not starts_line
     2 | 3 => not (starts_line and ends_line)
-      and not hides_letters(story, at)
+      and not hidden_letters.are_at(story, at)
       and not may_hold_minus_sign(story, roles, at)
     else => false
   }
@@ -100,19 +100,4 @@ fn spans_amounts(story: Passage, at: Int) -> Bool {
 
 fn is_spaced(story: Passage, at: Int) -> Bool {
   story.at(at - 1).is_space() and story.at(at + 1).is_blank()
-}
-
-// Whether a dash stands for the letters of a word that the paper won't print, as in d--n.
-pub fn hides_letters(story: Passage, at: Int) -> Bool {
-  initial = story.at(at - 1)
-  if initial.kind is not :word or initial.size() != 1 { return false }
-
-  // Before two hyphens, other letters are likelier to be themselves, as in x--the unknown.
-  is_triple = story.at(at).size() == 3
-  may_be_initial = if is_triple { not initial.is_one_of("I") } else { initial.is_one_of("bcdfhps") }
-  if not may_be_initial { return false }
-
-  // A slash may also part two words, as in d--n/s--t.
-  is_second_word = story.at(at - 2).spells("/") and story.at(at + 1).is_one_of("klnt")
-  is_second_word or not spelling.ends_longer_word(story, at - 1)
 }

@@ -2,9 +2,9 @@
 
 import unicode
 import ./addresses
-import ./dashes
 import ./galley { Role }
 import ./gaps { are_beside_dashes, is_gap_beside }
+import ./hidden_letters
 import ./respacing { Change }
 import ./style { DashStyle }
 import ./tags
@@ -79,7 +79,7 @@ fn is_wrapped_at(story: Passage, mark: Int, side: Side) -> Bool {
 
 // Whether both sides of a dash stay as they were typed, in every style.
 fn keeps_spacing(story: Passage, roles: [Role], dash: Int) -> Bool {
-  if is_at_edge(story, dash) or dashes.hides_letters(story, dash) { return true }
+  if is_at_edge(story, dash) or hidden_letters.are_at(story, dash) { return true }
 
   (left, right) = (story.past_word_spaces(dash, :before), story.past_word_spaces(dash, :after))
   roles[left] is :opening
