@@ -71,11 +71,9 @@ fn choose_between_figures(story: Passage, edit roles: [Role], at: Int) {
 
 // Whether the hyphens were typed as a dash: doubled, tripled, or with a space on each side.
 fn is_dash(story: Passage, roles: [Role], at: Int) -> Bool {
-  starts_line = story.has_line_end(story.previous(at), at)
-  ends_line = story.has_line_end(at, story.next(at))
   match story.at(at).size() {
-    1 => is_spaced(story, at) and not starts_line
-    2 | 3 => not (starts_line and ends_line)
+    1 => is_spaced(story, at) and not story.starts_line(at)
+    2 | 3 => not (story.starts_line(at) and story.ends_line(at))
       and not hidden_letters.are_at(story, at)
       and not may_hold_minus_sign(story, roles, at)
     else => false

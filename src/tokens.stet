@@ -164,7 +164,31 @@ pub fn Passage.past_word_spaces(self, index: Int, side: Side) -> Int {
   at
 }
 
-pub fn Passage.has_line_end(self, first: Int, last: Int) -> Bool {
+// The next token on one side, looking past one space. A wrapped line's end counts as one, along
+// with any spaces around it.
+pub fn Passage.beside(self, at: Int, side: Side) -> Int {
+  near = at + side.step()
+  var far = near, is_wrapped = false
+  while @at(far).is_space() {
+    if @at(far).kind is :wrap { is_wrapped = true }
+    far += side.step()
+  }
+
+  is_one_space = far == near + side.step() and @at(near).text is [' ' | '\u{a0}']
+  if is_one_space or is_wrapped { far } else { near }
+}
+
+pub fn Passage.figure_beside(self, at: Int, side: Side) -> Int? {
+  figure = @beside(at, side)
+  if @at(figure).kind is :number { figure } else { none }
+}
+
+// Whether only spaces come before the token on its line.
+pub fn Passage.starts_line(self, at: Int) -> Bool { @has_line_end(@previous(at), at) }
+
+pub fn Passage.ends_line(self, at: Int) -> Bool { @has_line_end(at, @next(at)) }
+
+fn Passage.has_line_end(self, first: Int, last: Int) -> Bool {
   for at in first..=last {
     if @at(at).kind is :wrap | :line_break | :paragraph_end { return true }
   }
