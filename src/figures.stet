@@ -15,6 +15,13 @@ pub fn value(token: Token) -> Int {
 
 pub fn has_leading_zero(token: Token) -> Bool { token.size() > 1 and token.text[0] == '0' }
 
+// Whether `hyphen` is a single one with a number right against each side.
+pub fn are_joined(story: Passage, hyphen: Int) -> Bool {
+  story.at(hyphen - 1).kind is :number
+    and story.at(hyphen).spells("-")
+    and story.at(hyphen + 1).kind is :number
+}
+
 // The first token of the figure that ends with the number at `last`, as in 6, .75, 3/4 or 2 1/2.
 pub fn start_of(story: Passage, last: Int) -> Int {
   if story.at(last - 1).spells(".") { return last - 1 }

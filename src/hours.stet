@@ -34,8 +34,8 @@ fn Finder.starts_hours(self, hour: Int) -> Bool {
 
   // These are ranges by the rules for figures, even if another time is linked to them.
   mark = @story.at(at)
-  if mark.spells("–") or scores.group_at(@story, hour) is not none { return true }
-  if mark.kind is :hyphens and spans_figures(@story, at) { return true }
+  if mark.spells("–") or figures.are_joined(@story, hour + 1) { return true }
+  if mark.kind is :hyphens and joins_like_figures(@story, at) { return true }
 
   mark.spells("-")
     and @is_spaced_as_range(at)

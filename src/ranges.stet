@@ -1,5 +1,5 @@
-// Finds the hyphens that mark a range of times, dates or amounts. scores.stet has the rules for
-// bare figures.
+// Recognizes ranges. dashes.stet says in what order they're looked for, and what mark each gets.
+// scores.stet has the bare figures that a tight hyphen joins, such as 10-12.
 
 part hours, chains
 
@@ -7,7 +7,6 @@ import ./chars { word_set }
 import ./entries { Entries }
 import ./figures { digits, stands_apart, value }
 import ./galley { Role }
-import ./scores
 import ./style { DashStyle, Sheet }
 import ./terms { Term, is_hour }
 import ./tokens { Passage, Side, Token }
@@ -23,8 +22,9 @@ pub fn Finder.new(story: Passage, sheet: Sheet) -> Finder {
   }
 }
 
-// `at` is a single hyphen. `roles` has to hold what was chosen for the marks before it.
-pub fn Finder.is_range(self, roles: [Role], at: Int) -> Bool {
+// Whether a single hyphen is between two terms of a kind, or between a bare hour and a time, and
+// they're no part of a chain. `roles` has to hold what was chosen for the marks before it.
+pub fn Finder.joins_terms(self, roles: [Role], at: Int) -> Bool {
   if not @is_spaced_as_range(at) { return false }
 
   (left, right) = (@story.beside(at, :before), @story.beside(at, :after))
@@ -56,8 +56,18 @@ pub fn Finder.is_pair_of_figures(self, roles: [Role], at: Int) -> Bool {
     and not @has_third_figure(roles, right, :after)
 }
 
+// Whether a tight hyphen has a sign beside it, and figures beyond. This and `joins_terms` both find
+// $5-$10 and 5%-10%. Only this finds 5°-10°, 5%-10 or the links of $5-$10-$15, since it reads no
+// further than the two figures. Only `joins_terms` finds $5 - $10, 50¢-75¢ or $5 million-$9
+// million.
+pub fn joins_signed_figures(story: Passage, at: Int) -> Bool {
+  left = if story.at(at - 1).is_one_of("%°") { at - 2 } else { at - 1 }
+  right = if story.at(at + 1).is_currency() { at + 2 } else { at + 1 }
+  right - left > 2 and story.at(left).kind is :number and story.at(right).kind is :number
+}
+
 // As in 10--12 or 9 - 5.
-pub fn spans_figures(story: Passage, at: Int) -> Bool {
+pub fn joins_like_figures(story: Passage, at: Int) -> Bool {
   (left, right) = (story.at(story.previous(at)), story.at(story.next(at)))
   if left.kind is not :number or right.kind is not :number { return false }
 

@@ -58,6 +58,11 @@ test "a range has one hyphen, with no space or one on each side" {
   expect set("Monday\u{a0}-<i> </i>Friday") == "Monday\u{a0}–<i> </i>Friday"
 }
 
+test "figures with signs are a range by their shape if they're tight, and else as two of a kind" {
+  printed = each("5°–10°", "5%–10", "$5–$10–$15", "$5 – $10", "50¢–75¢", "$5 million–$9 million")
+  expect set(printed.replace("–", "-")) == printed
+}
+
 test "the next figure's currency sign makes no range" {
   expect set("$40 million - 2 $20 million grants") == "$40 million — 2 $20 million grants"
 }

@@ -2,7 +2,7 @@
 // their hyphens.
 
 import ./chars { word_set }
-import ./figures { digits, has_leading_zero, value }
+import ./figures { are_joined, digits, has_leading_zero, value }
 import ./tokens { Passage, Token }
 
 const phone_words = word_set("call calling dial dialed phone telephone tel fax text hotline")
@@ -19,29 +19,36 @@ const code_words = word_set(
   "No Bill Case Form Ordinance Resolution Rule Section Sec Order Flight Model Room Suite Boeing Airbus"
 )
 
-// Numbers that single hyphens join, such as 21-14 or 1-800-555-0199. These are tokens' indexes.
-pub data Group { first: Int, last: Int }
+const longest_record = 4  // in figures
 
-// The group that starts at `at`, if one does.
-pub fn group_at(story: Passage, at: Int) -> Group? {
-  claim if result is some(group) {
-    every hyphen in group.first + 1..group.last by 2 { story.at(hyphen).text is ['-'] }
+// Numbers that single hyphens join, such as 21-14 or 1-800-555-0199. These are tokens' indexes.
+type Group { first: Int, last: Int }
+
+fn Group.figure_count(self) -> Int { (@last - @first) / 2 + 1 }
+
+// Whether a hyphen is in a score, a vote, a team's record or a range of bare figures.
+pub fn is_in_score(story: Passage, hyphen: Int) -> Bool {
+  group = group_around(story, hyphen) else return false
+  if is_part_of_code(story, group) or is_announced_as_phone(story, group) { return false }
+  if group.figure_count() == 2 { is_pair(story, group) } else { is_record(story, group) }
+}
+
+// The whole group that a hyphen is in, unless it's too long to be a record.
+fn group_around(story: Passage, hyphen: Int) -> Group? {
+  if not are_joined(story, hyphen) { return none }
+
+  var group = Group { first: hyphen - 1, last: hyphen + 1 }
+  while group.figure_count() <= longest_record {
+    if are_joined(story, group.first - 1) {
+      group.first -= 2
+    } else if are_joined(story, group.last + 1) {
+      group.last += 2
+    } else {
+      return group
+    }
   }
 
-  if not is_joined(story, at) or is_joined(story, at - 2) { return none }
-
-  var last = at + 2
-  while is_joined(story, last) { last += 2 }
-  Group { first: at, last }
-}
-
-fn is_joined(story: Passage, at: Int) -> Bool {
-  story.at(at).kind is :number and story.at(at + 1).spells("-") and story.at(at + 2).kind is :number
-}
-
-pub fn is_score_or_range(story: Passage, group: Group) -> Bool {
-  if is_part_of_code(story, group) or is_announced_as_phone(story, group) { return false }
-  if group.last == group.first + 2 { is_pair(story, group) } else { is_record(story, group) }
+  none
 }
 
 // As in F-16-2, #4-12, Ordinance 26-14, 1-800-FLOWERS or 4-12B.
@@ -57,7 +64,7 @@ fn is_part_of_code(story: Passage, group: Group) -> Bool {
 }
 
 fn is_announced_as_phone(story: Passage, group: Group) -> Bool {
-  if follows_area_code(story, group) { return true }
+  if follows_area_code(story, group.first) { return true }
 
   (left, right) = (story.at(group.first), story.at(group.first + 2))
   if digits(right) == 4 {
@@ -69,15 +76,17 @@ fn is_announced_as_phone(story: Passage, group: Group) -> Bool {
   }
 
   // A close call, 5-4, is still a vote.
-  is_short_pair = group.last == group.first + 2 and digits(story.at(group.last)) != 4
+  is_short_pair = group.figure_count() == 2 and digits(story.at(group.last)) != 4
   not is_short_pair and word_before(story, group).is_in(phone_words)
 }
 
-// As in (312) 555-0147.
-pub fn follows_area_code(story: Passage, group: Group) -> Bool {
-  bracket = story.previous(group.first)
-  digits(story.at(group.first)) == 3
-    and digits(story.at(group.first + 2)) == 4
+// Whether a local number starts at `first`, after a code in brackets, as in (312) 555-0147.
+pub fn follows_area_code(story: Passage, first: Int) -> Bool {
+  if not are_joined(story, first + 1) { return false }
+
+  bracket = story.previous(first)
+  digits(story.at(first)) == 3
+    and digits(story.at(first + 2)) == 4
     and story.at(bracket).spells(")")
     and digits(story.at(bracket - 1)) == 3
     and story.at(bracket - 2).spells("(")
@@ -130,8 +139,7 @@ fn is_wide_range(story: Passage, group: Group) -> Bool {
 // A team's wins, losses and ties, as in 10-2-1.
 fn is_record(story: Passage, group: Group) -> Bool {
   parts = story.tokens[group.first..=group.last].filter(token => token.kind is :number)
-  parts.size <= 4
-    and parts.all(part => digits(part) is some(1 | 2) and not has_leading_zero(part))
+  parts.all(part => digits(part) is some(1 | 2) and not has_leading_zero(part))
     and parts.map(part => value(part)) != [9, 1, 1]
     and not word_before(story, group).is_in(date_words)
 }

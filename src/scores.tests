@@ -17,6 +17,10 @@ test "scores, votes, records and ranges take an en dash" {
   expect set(printed.replace("–", "-")) == printed
 }
 
+test "a record has at most four figures" {
+  expect set("10-2-1-3 and 10-2-1-3-4") == "10–2–1–3 and 10-2-1-3-4"
+}
+
 test "phone numbers keep their hyphens" {
   expect is_unchanged(
     each(

@@ -29,7 +29,7 @@ pub fn choose(story: Passage, sheet: Sheet, edit roles: [Role]) {
     is_tie = (begins_name(after) and titles.has_beside(story, at, :before))
       or (before.kind is :number and units.has_beside(story, at, :after))
       or (after.kind is :number and labels.has_beside(story, at, :before))
-      or (scores.group_at(story, at + 1) is some(group) and scores.follows_area_code(story, group))
+      or scores.follows_area_code(story, at + 1)
     if is_tie { roles[at] = :tie }
   }
 }
