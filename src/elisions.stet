@@ -50,7 +50,7 @@ fn read_year(story: Passage, at: Int) -> Reading {
   if may_end_title(story, at) { return :opens_or_elides }
 
   is_no_year = story.at(at + 2).is_in(ordinal_endings)
-    or measurements.starts_at(story, at + 1)
+    or measurements.starts_size(story, at + 1)
     or is_short_title(story, at)
   if is_no_year { :opens } else { :may_open }
 }

@@ -2,7 +2,6 @@
 // players', or a measurement, as in 12".
 
 import ./chars { word_set }
-import ./figures
 import ./galley { Role }
 import ./measurements
 import ./readings { Reading }
@@ -13,7 +12,9 @@ const abbreviations = word_set("s bros cos mrs mass miss wis")
 const articles = word_set("a an another")
 const before_amounts = word_set("a the that this about nearly almost only just over")
 const attributions = word_set("he she they said says")
-const dimensions = word_set("tall high wide long deep thick across apart square of by x")
+
+// Words that often follow a measurement, as in 12" of snow, and seldom follow a closing mark.
+const after_measurements = word_set("tall high wide long deep thick across apart square of by x")
 
 // Words that often follow a closing mark, and seldom follow a possessive.
 const linking_words =
@@ -46,35 +47,8 @@ pub fn may_be_abbreviated_possessive(story: Passage, at: Int) -> Bool {
 
 // For either mark after a figure.
 pub fn read_after_number(story: Passage, roles: [Role], at: Int) -> Reading {
-  is_single = readings.weight_of(story.at(at)) == :single
-  is_measurement =
-    measurements.is_certain(story, at) or (not is_single and follows_feet(story, roles, at))
-  if is_measurement or story.at(at + 1).kind is :number or story.at(at + 1).is_one_of("x×") {
-    return :is_only(:prime)
-  }
-
-  if may_be_length(story, roles, at - 1) { :may_close(:prime) } else { :closes }
-}
-
-// Whether the mark before this one's figure is printed as a prime for feet.
-fn follows_feet(story: Passage, roles: [Role], at: Int) -> Bool {
-  feet = figures.part_before(story, figures.start_of(story, at - 1))
-  story.at(feet).spells("′") or (story.at(feet).kind is :single_quote and roles[feet] is :prime)
-}
-
-// A year, a price, a time or the end of a name such as COVID-19 isn't a length.
-fn may_be_length(story: Passage, roles: [Role], at: Int) -> Bool {
-  (number, before) = (story.at(at), story.at(at - 1))
-  not (is_year(number)
-    or number.text.has(':')
-    or before.is_currency()
-    or (before.kind is :word and not before.is_one_of("xX"))
-    or (before.spells("-") and story.at(at - 2).is_capitalized())
-    or (readings.weight_of(before) == :single and roles[at - 1] is :apostrophe))
-}
-
-fn is_year(number: Token) -> Bool {
-  figures.digits(number) == 4 and number.text is ['1', '6'..='9', ..] | ['2', '0', ..]
+  if measurements.is_certain(story, roles, at) { return :is_only(:prime) }
+  if measurements.is_possible(story, roles, at) { :may_close(:prime) } else { :closes }
 }
 
 // How well a mark that may close a quotation would do so, if no other mark does.
@@ -99,5 +73,5 @@ pub fn fit_as_closing(story: Passage, start: Int, at: Int) -> Fit {
   }
 
   if before.is_capitalized() and not before.is_in(before_amounts) { return :good }
-  if next.is_in(dimensions) { :poor } else { :fair }
+  if next.is_in(after_measurements) { :poor } else { :fair }
 }
