@@ -14,7 +14,12 @@ pub type Role =
   | closing
   | apostrophe
   | prime
-  | tie
+
+// A nonbreaking space that's wanted at a token. It's made only if the column has room.
+pub type Tie =
+  | full_space   // in place of an ordinary space
+  | thin_space   // the same, but narrow
+  | thin_before  // a narrow one that's added before a quote mark
 
 // The character that's printed in a token's place. Every other token is printed as it was typed.
 pub table mark_for(kind: Kind, role: Role) -> Char? {
@@ -36,6 +41,14 @@ const thin_space = '\u{202f}'
 // thin space is added between its tags and its text.
 pub data Piece { token: read Token, mark: Char?, is_parted: Bool = false }
 
+fn Piece.with_tie(self, tie: Tie) -> Piece {
+  match tie {
+    :full_space => Piece { ..self, mark: no_break_space }
+    :thin_space => Piece { ..self, mark: thin_space }
+    :thin_before => Piece { ..self, is_parted: true }
+  }
+}
+
 // In characters. Only a tag that stands for one takes room.
 fn Piece.width(self) -> Int {
   own = if @mark is none and @token.kind is not :coded { @token.text.size } else { 1 }
@@ -55,20 +68,26 @@ pub spec fn is_faithful(piece: Piece) -> Bool {
   }
 }
 
-// A dash takes the place of up to three hyphens, and a tie of one space.
+// A dash takes the place of up to three hyphens.
 pub spec fn is_short_enough(token: Token, role: Role) -> Bool {
   match role {
     :em_dash | :en_dash => token.text is ['-'] | ['-', '-'] | ['-', '-', '-']
     :range_dash | :range_hyphen => token.text is ['-']
-    :tie => token.text is [' ']
     :as_typed | :opening | :closing | :apostrophe | :prime => true
   }
 }
 
-// A thin space takes the place of one space, or goes before a mark.
-pub spec fn may_take_thin_space(token: Token) -> Bool {
-  (token.kind is :space and token.text is [' '])
-    or token.kind is :single_quote | :double_quote | :symbol
+// A tie takes the place of one space, or goes before a mark.
+pub spec fn may_take(token: Token, tie: Tie?) -> Bool {
+  match tie {
+    some(:full_space | :thin_space) => token.kind is :space and token.text is [' ']
+    some(:thin_before) => token.kind is :single_quote | :double_quote | :symbol
+    none => true
+  }
+}
+
+pub spec fn may_take_all(story: [Token], ties: [Tie?]) -> Bool {
+  ties.size == story.size and every at, token in story { may_take(token, ties[at]) }
 }
 
 // Tags are always printed as they were typed.
@@ -81,6 +100,14 @@ spec fn added_text(piece: Piece) -> [Char] {
 }
 
 pub spec fn has_thin_space(piece: Piece) -> Bool { piece.is_parted or piece.mark == '\u{202f}' }
+
+spec fn shows_tie(piece: Piece, tie: Tie) -> Bool {
+  match tie {
+    :full_space => piece.mark == '\u{a0}'
+    :thin_space => piece.mark == '\u{202f}'
+    :thin_before => piece.is_parted
+  }
+}
 
 // The width of the run that the pieces end with.
 spec fn last_run_width(pieces: [Piece]) -> Int {
@@ -120,7 +147,7 @@ spec fn is_break(piece: Piece) -> Bool {
   piece.mark is none and piece.token.kind is :space | :wrap | :line_break | :paragraph_end
 }
 
-// Wherever you stop reading, a run that has a tie or a thin space in it hasn't outgrown the column.
+// Wherever you stop reading, a run that has a tie in it hasn't outgrown the column.
 pub spec fn tied_runs_fit(pieces: [Piece], column: Int) -> Bool {
   every end in 0..=pieces.size {
     if last_run_is_tied(pieces[..end]) { last_run_width(pieces[..end]) <= column }
@@ -128,39 +155,25 @@ pub spec fn tied_runs_fit(pieces: [Piece], column: Int) -> Bool {
 }
 
 // A tie that's asked for is refused only if its run would be too wide.
-pub spec fn ties_all_that_fit(pieces: [Piece], roles: [Role], column: Int) -> Bool {
-  roles.size == pieces.size and every at, piece in pieces {
-    if roles[at] is :tie and piece.token.kind is :space and piece.mark != '\u{a0}' {
-      last_run_width(pieces[..at]) + 1 + next_run_width(pieces[at + 1..]) > column
+pub spec fn ties_all_that_fit(pieces: [Piece], ties: [Tie?], column: Int) -> Bool {
+  ties.size == pieces.size and every at, piece in pieces {
+    if ties[at] is some(tie) and not shows_tie(piece, tie) {
+      last_run_width(pieces[..at]) + 1 + next_run_width(pieces[after_tie(tie, at)..]) > column
     }
   }
 }
 
-// The same goes for a thin space, which is added before a mark or takes a space's place.
-pub spec fn thins_all_that_fit(pieces: [Piece], wants_thin: [Bool], column: Int) -> Bool {
-  wants_thin.size == pieces.size and every at, piece in pieces {
-    if wants_thin[at] and lacks_tie(piece) {
-      last_run_width(pieces[..at]) + 1 + next_run_width(pieces[after_tie(piece, at)..]) > column
-    }
-  }
+// The index of the first piece whose text follows a tie at `at`.
+spec fn after_tie(tie: Tie, at: Int) -> Int {
+  if tie is :thin_before { at } else { at + 1 }
 }
 
-spec fn lacks_tie(piece: Piece) -> Bool {
-  if piece.token.kind is :space { piece.mark is none } else { not piece.is_parted }
-}
-
-spec fn after_tie(piece: Piece, at: Int) -> Int {
-  if piece.token.kind is :space { at + 1 } else { at }
-}
-
-// Gives each token its mark. Ties and thin spaces are made from left to right, wherever the run
-// that results is no wider than the column.
-pub fn compose(story: [Token], roles: [Role], wants_thin: [Bool], column: Int) -> List<Piece> {
-  require roles.size == wants_thin.size == story.size
+// Gives each token its mark. Ties are made from left to right, wherever the run that results is no
+// wider than the column.
+pub fn compose(story: [Token], roles: [Role], ties: [Tie?], column: Int) -> List<Piece> {
+  require roles.size == ties.size == story.size
   proved require every at in 0..story.size { is_short_enough(story[at], roles[at]) }
-  proved require every at in 0..story.size {
-    if wants_thin[at] { may_take_thin_space(story[at]) }
-  }
+  proved require may_take_all(story, ties)
 
   claim result.size == story.size
   claim every at in 0..story.size { result[at].token == story[at] and is_faithful(result[at]) }
@@ -168,14 +181,12 @@ pub fn compose(story: [Token], roles: [Role], wants_thin: [Bool], column: Int) -
     only_adds_wanted(
       Piece { token: story[at], mark: mark_for(story[at].kind, roles[at]) },
       result[at],
-      roles[at],
-      wants_thin[at],
+      ties[at],
     )
   }
 
   claim tied_runs_fit(result, column)
-  claim ties_all_that_fit(result, roles, column)
-  claim thins_all_that_fit(result, wants_thin, column)
+  claim ties_all_that_fit(result, ties, column)
 
   untied = List.filled_by(story.size, at => Piece {
     token: story[at],
@@ -187,33 +198,21 @@ pub fn compose(story: [Token], roles: [Role], wants_thin: [Bool], column: Int) -
   for at, piece in untied {
     invariant pieces.size == at and run == last_run_width(pieces) + next_run_width(untied[at..])
     invariant if last_run_is_tied(pieces) { run <= column }
+    invariant every i in 0..at { only_adds_wanted(untied[i], pieces[i], ties[i]) }
     invariant every i in 0..at {
-      only_adds_wanted(untied[i], pieces[i], roles[i], wants_thin[i])
-    }
-
-    invariant every i in 0..at {
-      if roles[i] is :tie and story[i].kind is :space and pieces[i].mark != '\u{a0}' {
-        last_run_width(pieces[..i]) + 1 + next_run_width(untied[i + 1..]) > column
+      if ties[i] is some(tie) and not shows_tie(pieces[i], tie) {
+        last_run_width(pieces[..i]) + 1 + next_run_width(untied[after_tie(tie, i)..]) > column
       }
     }
 
-    invariant every i in 0..at {
-      if wants_thin[i] and lacks_tie(pieces[i]) {
-        last_run_width(pieces[..i]) + 1 + next_run_width(untied[after_tie(pieces[i], i)..]) > column
-      }
-    }
-
-    if piece.ends_run() {
-      next = first_run_width(untied[at + 1..])
-      is_wanted = (roles[at] is :tie or wants_thin[at]) and piece.token.kind is :space
-      is_tied = is_wanted and run + 1 + next <= column
-      tie = if roles[at] is :tie { no_break_space } else { thin_space }
-      pieces.push(if is_tied { Piece { ..piece, mark: tie } } else { piece })
-      run = if is_tied { run + 1 + next } else { next }
+    // A tie in place of a space joins the next run to this one.
+    next_run = if piece.ends_run() { first_run_width(untied[at + 1..]) } else { 0 }
+    if ties[at] is some(tie) and run + 1 + next_run <= column {
+      pieces.push(piece.with_tie(tie))
+      run += 1 + next_run
     } else {
-      is_parted = wants_thin[at] and run + 1 <= column
-      pieces.push(Piece { ..piece, is_parted })
-      if is_parted { run += 1 }
+      pieces.push(piece)
+      if piece.ends_run() { run = next_run }
     }
   }
 
@@ -226,14 +225,13 @@ pub fn compose(story: [Token], roles: [Role], wants_thin: [Bool], column: Int) -
   pieces
 }
 
-spec fn only_adds_wanted(before: Piece, after: Piece, role: Role, wants_thin: Bool) -> Bool {
-  after == before
-    or if before.token.kind is :space {
-      (role is :tie and after == Piece { ..before, mark: '\u{a0}' })
-        or (wants_thin and after == Piece { ..before, mark: '\u{202f}' })
-    } else {
-      wants_thin and after == Piece { ..before, is_parted: true }
-    }
+spec fn only_adds_wanted(before: Piece, after: Piece, tie: Tie?) -> Bool {
+  after == before or match tie {
+    some(:full_space) => after == Piece { ..before, mark: '\u{a0}' }
+    some(:thin_space) => after == Piece { ..before, mark: '\u{202f}' }
+    some(:thin_before) => after == Piece { ..before, is_parted: true }
+    none => false
+  }
 }
 
 spec fn is_no_narrower(before: Piece, after: Piece) -> Bool {

@@ -1,7 +1,7 @@
 // What respacing a story may change, and what it must leave alone. These terms are for claims, and
 // no code uses them.
 
-import ./galley { Role, is_short_enough }
+import ./galley { Role, Tie, is_short_enough }
 import ./readings { is_mark, may_have_role }
 import ./respacing { Change }
 import ./tokens { Kind, Token }
@@ -41,15 +41,15 @@ pub spec fn are_beside_dashes(story: [Token], roles: [Role], changes: [Change]) 
 }
 
 // A story as a flat list, in which it doesn't matter which token carries a tag.
-pub spec type Element = in_tag(Char) | token(Kind, List<Char>, Role)
+pub spec type Element = in_tag(Char) | token(Kind, List<Char>, Role, Tie?)
 
 pub spec fn tag_elements(tags: [Char]) -> [Element] { tags.map(c => Element.in_tag(c)) }
 
-pub spec fn elements(story: [Token], roles: [Role]) -> [Element] {
-  (some(token), some(role)) = (story.last(), roles.last()) else return []
-  elements(story[..story.size - 1], roles[..roles.size - 1])
+pub spec fn elements(story: [Token], roles: [Role], ties: [Tie?]) -> [Element] {
+  (some(token), some(role), some(tie)) = (story.last(), roles.last(), ties.last()) else return []
+  elements(story[..story.size - 1], roles[..roles.size - 1], ties[..ties.size - 1])
     + tag_elements(token.tags)
-    + [Element.token(token.kind, token.text, role)]
+    + [Element.token(token.kind, token.text, role, tie)]
 }
 
 // The story with its changes made. Every tag stays in its place.
@@ -62,8 +62,9 @@ pub spec fn changed_elements(story: [Token], roles: [Role], changes: [Change]) -
 }
 
 pub spec fn changed(token: Token, role: Role, change: Change) -> [Element] {
-  element = Element.token(token.kind, token.text, role)
-  (tie, space) = (Element.token(:space, [' '], :tie), Element.token(:space, [' '], :as_typed))
+  element = Element.token(token.kind, token.text, role, none)
+  tie = Element.token(:space, [' '], :as_typed, :full_space)
+  space = Element.token(:space, [' '], :as_typed, none)
   match change {
     :removed => []
     :cut_to_one(is_tie) => [if is_tie { tie } else { space }]

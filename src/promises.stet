@@ -3,8 +3,8 @@
 
 import ./faults { Fault, Problem }
 import ./galley {
-  Piece, Role, is_faithful, page_text, printed_text, has_thin_space, thins_all_that_fit,
-  tied_runs_fit, ties_all_that_fit,
+  Piece, Role, Tie, is_faithful, page_text, printed_text, has_thin_space, tied_runs_fit,
+  ties_all_that_fit,
 }
 import ./gaps { are_beside_dashes, changed_elements, elements, suit }
 import ./pairing { accounts_for_all }
@@ -25,9 +25,8 @@ pub spec data Working {
   layout: Layout,
 }
 
-// For each token of the respaced story: its piece, its role once the ties have been asked for, and
-// whether a thin space was.
-pub spec data Layout { pieces: List<Piece>, roles: List<Role>, wants_thin: List<Bool> }
+// For each token of the respaced story: its piece, and the tie that was asked for there.
+pub spec data Layout { pieces: List<Piece>, ties: List<Tie?> }
 
 // A story of the copy, and what became of it.
 pub spec data Part { story: Story, set: SetStory }
@@ -40,7 +39,8 @@ pub spec fn only_respaces_dashes(set: SetStory, tokens: [Token], dashes: DashSty
 
   suit(tokens, roles)
     and are_beside_dashes(tokens, roles, changes)
-    and elements(respaced.tokens, respaced.roles) == changed_elements(tokens, roles, changes)
+    and elements(respaced.tokens, respaced.roles, respaced.ties)
+      == changed_elements(tokens, roles, changes)
 }
 
 // The printed text is the respaced tokens in order, each after its tags as they were typed. Only a
@@ -53,15 +53,14 @@ pub spec fn keeps_tags_and_addresses(set: SetStory) -> Bool {
     and every at, piece in pieces { piece.token == tokens[at] and is_faithful(piece) }
 }
 
+// The ties that are asked for include those before spaced dashes.
 pub spec fn respects_column(set: SetStory, column: Int) -> Bool {
-  pieces = set.working.layout.pieces
+  (pieces, ties) = (set.working.layout.pieces, set.working.layout.ties)
   set.printed == page_text(pieces)
     and tied_runs_fit(pieces, column)
-    and ties_all_that_fit(pieces, set.working.layout.roles, column)
-    and thins_all_that_fit(pieces, set.working.layout.wants_thin, column)
-    and every at, role in set.working.respaced.roles {
-      if role is :tie { set.working.layout.roles.get(at) == :tie }
-    }
+    and ties_all_that_fit(pieces, ties, column)
+    and set.working.respaced.ties.size == ties.size
+    and every at, tie in set.working.respaced.ties { tie is none or ties[at] == tie }
 }
 
 // A thin space is added only between a single and a double curly mark, and replaces a space only
@@ -83,8 +82,10 @@ pub spec fn only_parts_marks(pieces: [Piece], quotes: QuoteStyle) -> Bool {
 // word in which they may.
 pub spec fn parts_all_marks(layout: Layout, sheet: Sheet) -> Bool {
   if sheet.quotes is :thin and has_no_word_with_marks(sheet) {
-    layout.wants_thin.size == layout.pieces.size and every at in 1..layout.pieces.size {
-      if are_unlike_marks(layout.pieces[at - 1], layout.pieces[at]) { layout.wants_thin[at] }
+    layout.ties.size == layout.pieces.size and every at in 1..layout.pieces.size {
+      if are_unlike_marks(layout.pieces[at - 1], layout.pieces[at]) {
+        layout.ties[at] == :thin_before
+      }
     }
   }
 }

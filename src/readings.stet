@@ -37,7 +37,7 @@ pub spec fn may_have_role(mark: Token, role: Role) -> Bool {
     :opening => is_mark(mark) and (is_curled_open or mark.kind is not :symbol)
     :closing | :prime => is_mark(mark) and not is_curled_open
     :apostrophe => is_mark_of(mark, :single) and not is_curled_open
-    :as_typed | :em_dash | :en_dash | :range_dash | :range_hyphen | :tie => false
+    :as_typed | :em_dash | :en_dash | :range_dash | :range_hyphen => false
   }
 }
 

@@ -2,52 +2,58 @@
 // that the column has room for.
 
 import ./entries { Entries }
-import ./galley { Role }
+import ./galley { Role, Tie }
 import ./promises
 import ./quotes
 import ./respacing
 import ./style { Sheet }
 import ./tokens { Passage, Token }
 
-// For each token, whether a thin space should go right before its text, or in its place if it's a
-// space.
-pub fn choose(story: Passage, sheet: Sheet, roles: [Role]) -> List<Bool> {
-  proved require roles.size == story.tokens.size and story.tokens.last()?.kind == :paragraph_end
-  claim result.size == roles.size
+// `ties` may already have full spaces, which are kept.
+pub fn choose(story: Passage, sheet: Sheet, roles: [Role], edit ties: [Tie?]) {
+  proved require roles.size == ties.size == story.tokens.size
+  proved require story.tokens.last()?.kind == :paragraph_end
   claim every at in 0..roles.size {
-    if result[at] {
-      touches_mark(story, roles, at) or is_between_marks(story, roles, at)
-    }
+    ties[at] == (old ties)[at]
+      or ((old ties)[at] is none and is_thin_at(story, roles, at, ties[at]))
   }
 
   claim if promises.has_no_word_with_marks(sheet) {
     every at in 0..roles.size {
-      if touches_mark(story, roles, at) { result[at] }
+      if touches_mark(story, roles, at) and (old ties)[at] is none { ties[at] == :thin_before }
     }
   }
 
   words = range_words_with_marks(sheet)
   whole = Entries(words)
-  var wanted = List.filled(roles.size, false), doubtful = List<Int>()
+  var doubtful = List<Int>()
   for at in 0..roles.size {
-    invariant every i in doubtful { is_between_marks(story, roles, i) }
+    invariant every i in doubtful {
+      0 <= i < at and (old ties)[i] is none and is_between_marks(story, roles, i)
+    }
+
+    if ties[at] is not none { continue }
 
     if touches_mark(story, roles, at) {
-      wanted[at] = not whole.spans(story, at)
+      if not whole.spans(story, at) { ties[at] = :thin_before }
     } else if is_between_marks(story, roles, at) {
-      if opens(story, roles, at - 1) { wanted[at] = true } else { doubtful.push(at) }
+      if opens(story, roles, at - 1) { ties[at] = :thin_space } else { doubtful.push(at) }
     }
   }
 
-  if doubtful.is_empty() { return wanted }
+  if doubtful.is_empty() { return }
 
   // Either mark may be an apostrophe or a measurement.
   as_printed = read_as_printed(story, roles)
   for at in doubtful {
-    if as_printed[at - 1] is :closing and as_printed[at + 1] is :closing { wanted[at] = true }
+    if as_printed[at - 1] is :closing and as_printed[at + 1] is :closing { ties[at] = :thin_space }
   }
+}
 
-  wanted
+// Whether `tie` is the thin one that suits the marks at `at`.
+spec fn is_thin_at(story: Passage, roles: [Role], at: Int, tie: Tie?) -> Bool {
+  (tie == :thin_before and touches_mark(story, roles, at))
+    or (tie == :thin_space and is_between_marks(story, roles, at))
 }
 
 // Whether a single and a double mark meet right before `at`.

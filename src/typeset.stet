@@ -7,7 +7,7 @@ import ./gaps
 import ./promises { Layout, Part, Working }
 import ./punctuation { is_set_from, wording }
 import ./quotes
-import ./respacing { Respaced }
+import ./respacing { Change, Respaced }
 import ./scan
 import ./spacing
 import ./stories
@@ -51,7 +51,7 @@ pub fn set_copy(typed: [Char], sheet: Sheet, is_wrapped: Bool = false) -> Outcom
       and promises.parts_all_marks(part.set.working.layout, sheet)
   }
 
-  // No tie or thin space overfills the column, and none is refused for another reason.
+  // No tie, full or thin, overfills the column, and none is refused for another reason.
   claim every part in result.parts { promises.respects_column(part.set, sheet.column) }
 
   // Each opening mark that's printed is closed, or goes on in the next paragraph, or is reported.
@@ -104,29 +104,24 @@ fn set_story(story: [Char], sheet: Sheet, is_wrapped: Bool) -> SetStory {
   claim promises.reports_unclosed(result, story, scan.scan(story, is_wrapped))
   claim are_at_marks(result.faults, story)
 
-  passage = Passage { tokens: scan.scan(story, is_wrapped) }
-  var roles = List.filled(passage.tokens.size, Role.as_typed)
+  scanned = scan.scan(story, is_wrapped)
+  passage = Passage { tokens: scanned }
+  var roles = List.filled(scanned.size, Role.as_typed)
   found = quotes.choose(passage, edit roles)
   dashes.choose(passage, sheet, edit roles)
-  if sheet.dashes is :as_typed {
-    page = tie_and_print(passage, roles, sheet)
-    spec same = Respaced { tokens: passage.tokens, roles }
-    spec working = Working {
-      roles,
-      ends: found.ends,
-      changes: [],
-      respaced: same,
-      layout: page.layout,
-    }
 
-    return SetStory { printed: page.printed, faults: found.faults, working: proof_only(working) }
+  spec chosen = roles
+  var changes = List<Change>(), tags = List<Char>()
+  respaced = if sheet.dashes is :as_typed {
+    respacing.unchanged(scanned, roles)
+  } else {
+    changes = spacing.choose(passage, roles, sheet.dashes)
+    tags = respacing.all_tags(scanned)
+    respacing.apply(scanned, roles, changes, tags)
   }
 
-  changes = spacing.choose(passage, roles, sheet.dashes)
-  tags = respacing.all_tags(passage.tokens)
-  respaced = respacing.apply(passage.tokens, roles, changes, tags)
-  page = tie_and_print(Passage { tokens: respaced.tokens }, respaced.roles, sheet)
-  spec working = Working { roles, ends: found.ends, changes, respaced, layout: page.layout }
+  page = tie_and_print(respaced, sheet)
+  spec working = Working { roles: chosen, ends: found.ends, changes, respaced, layout: page.layout }
   SetStory { printed: page.printed, faults: found.faults, working: proof_only(working) }
 }
 
@@ -139,38 +134,35 @@ pub proof fn faults_ignore_sheet(story: [Char], one: Sheet, other: Sheet, is_wra
 
 data Page { printed: List<Char>, layout: ProofOnly<Layout> }
 
-fn tie_and_print(passage: Passage, chosen: [Role], sheet: Sheet) -> Page {
-  proved require gaps.suit(passage.tokens, chosen)
-  proved require passage.tokens.last()?.kind == :paragraph_end
-  claim if sheet.quotes is :as_typed { is_set_from(typed_text(passage.tokens), result.printed) }
-  claim wording(result.printed) == wording(typed_text(passage.tokens))
+fn tie_and_print(story: Respaced, sheet: Sheet) -> Page {
+  proved require gaps.suit(story.tokens, story.roles) and respacing.has_only_full_ties(story)
+  proved require story.tokens.last()?.kind == :paragraph_end
+  claim if sheet.quotes is :as_typed { is_set_from(typed_text(story.tokens), result.printed) }
+  claim wording(result.printed) == wording(typed_text(story.tokens))
   claim result.printed == galley.page_text(result.layout.pieces)
   claim galley.tied_runs_fit(result.layout.pieces, sheet.column)
-  claim galley.ties_all_that_fit(result.layout.pieces, result.layout.roles, sheet.column)
-  claim galley.thins_all_that_fit(result.layout.pieces, result.layout.wants_thin, sheet.column)
+  claim galley.ties_all_that_fit(result.layout.pieces, result.layout.ties, sheet.column)
   claim promises.only_parts_marks(result.layout.pieces, sheet.quotes)
   claim promises.parts_all_marks(result.layout, sheet)
-  claim result.layout.pieces.size == chosen.size and every at, piece in result.layout.pieces {
-    piece.token == passage.tokens[at]
+  claim result.layout.pieces.size == story.roles.size and every at, piece in result.layout.pieces {
+    piece.token == story.tokens[at]
       and galley.is_faithful(piece)
-      and promises.shows_role(piece, chosen[at])
-      and if chosen[at] is :tie { result.layout.roles[at] is :tie }
+      and promises.shows_role(piece, story.roles[at])
+      and (story.ties[at] is none or result.layout.ties[at] == story.ties[at])
   }
 
-  var roles = copy chosen
-  ties.choose(passage, sheet, edit roles)
-  wants_thin = match sheet.quotes {
-    :as_typed => List.filled(roles.size, false)
-    :thin => thin_spaces.choose(passage, sheet, roles)
-  }
+  passage = Passage { tokens: story.tokens }
+  var wanted = copy story.ties
+  ties.choose(passage, sheet, edit wanted)
+  if sheet.quotes is :thin { thin_spaces.choose(passage, sheet, story.roles, edit wanted) }
 
-  pieces = galley.compose(passage.tokens, roles, wants_thin, sheet.column)
-  proof galley.page_keeps_wording(passage.tokens, pieces)
+  pieces = galley.compose(story.tokens, story.roles, wanted, sheet.column)
+  proof galley.page_keeps_wording(story.tokens, pieces)
   prove if sheet.quotes is :as_typed {
-    is_set_from(typed_text(passage.tokens), galley.page_text(pieces))
+    is_set_from(typed_text(story.tokens), galley.page_text(pieces))
   } by {
-    galley.page_is_set_from(passage.tokens, pieces)
+    galley.page_is_set_from(story.tokens, pieces)
   }
 
-  Page { printed: galley.print(pieces), layout: proof_only(Layout { pieces, roles, wants_thin }) }
+  Page { printed: galley.print(pieces), layout: proof_only(Layout { pieces, ties: wanted }) }
 }
