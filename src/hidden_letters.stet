@@ -2,7 +2,8 @@
 
 import html
 import ./chars
-import ./tokens { Passage, Token }
+import ./tags/codes
+import ./tokens { Passage }
 
 // The first letters of the common swear words, such as the d of damn and the h of hell. Before two
 // hyphens, any other letter is likelier to be itself, as in x--the unknown or Plan B--a flop. So is
@@ -64,7 +65,7 @@ fn character_before(story: Passage, at: Int) -> Character {
     :single_quote => '\''
     :double_quote => '"'
     :symbol if token.spells(".") and story.at(at - 2).spells(".") => '…'
-    :coded => decoded(token)
+    :coded => codes.last_decoded(token.tags)
     else => token.text.last()
   }
 
@@ -78,17 +79,4 @@ fn entity_ending_at(story: Passage, last: Int) -> Character? {
 
   entity = story.tokens[first..=last].map(token => token.string()).join("")
   Character { value: html.unescape(entity).char_list().last(), first }
-}
-
-// InDesign writes é as <0x00E9>, and XPress as <\#233>. XPress's other codes are no letters.
-fn decoded(token: Token) -> Char? {
-  tags = Text.from_chars(token.tags)
-  code = (try tags.cut_last('<').1).trim_suffix(">")
-  number = if code.strip_prefix("0x") is some(hex) {
-    try hex.parse_digits(16)
-  } else {
-    try (try code.strip_prefix(`\#`)).parse_digits(10)
-  }
-
-  Char.of(try u32.of(number))
 }

@@ -1,6 +1,7 @@
 // Finds style tags: HTML, InDesign tagged text and XPress Tags.
 
 import ./chars { has_at, is_at, skip }
+import ./tags/codes
 
 // What a tag does to the text around it. One that `embeds` is a whole script or style sheet.
 pub type Effect = styles | embeds | allows_break | prints_character | ends_line | ends_paragraph
@@ -111,9 +112,9 @@ fn has_name(story: [Char], at: Int, name: Str) -> Bool {
 // XPress Tags have codes such as <$>, <@Bold>, <*C>, <\n> and <-z8>. InDesign has codes for
 // characters.
 fn begins_tag(story: [Char], at: Int) -> Bool {
-  is_at(story, at, c => c is '/' | '!' | '?' | '_' | '$' | '@' | '*' | '\\' | '+' | '&')
+  is_at(story, at, c => c is '/' | '!' | '?' | '_' | '$' | '@' | '*' | '+' | '&')
     or is_at(story, if has_at(story, at, "-") { at + 1 } else { at }, chars.is_letter)
-    or has_at(story, at, "0x")
+    or codes.begins_name(story, at)
 }
 
 // A tag such as <o:p …> could be XML's or InDesign's, and the longer reading is the safe one.
@@ -270,9 +271,7 @@ fn indesign_text_end(story: [Char], start: Int) -> Int {
   var at = start
   while story.get(at) is some(c) and c != '>' and not chars.is_line_end(c) {
     if c == '<' {
-      end = skip(story, at + 1, chars.is_letter_or_figure)
-      if not has_at(story, at, "<0x") or not has_at(story, end, ">") { break }
-      at = end + 1
+      at = codes.indesign_end(story, at) else break
     } else {
       at += if c == '\\' and is_at(story, at + 1, next => next is '<' | '>' | '\\') { 2 } else { 1 }
     }
@@ -300,10 +299,11 @@ fn effect_of(tag: [Char], is_xpress: Bool) -> Effect {
   start = if has_at(tag, 1, "/") { 2 } else { 1 }
   end = skip(tag, if has_at(tag, 1, `\`) { 2 } else { start }, chars.is_letter_or_figure)
   name = Text.from_chars(tag[start..end]).lower_ascii()
+  if codes.effect_of(name) is some(effect) { return effect }
+
   match name {
-    "br" | "0x000a" | `\n` => :ends_line
-    "wbr" | "0x200b" | "0x00ad" | `\d` | `\h` => :allows_break
-    _ if name.starts_with("0x") or name.starts_with(`\`) => :prints_character
+    "br" => :ends_line
+    "wbr" => :allows_break
     _ if paragraph_tags.has(name) => :ends_paragraph
     else => :styles
   }
