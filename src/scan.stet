@@ -4,6 +4,7 @@ import ./addresses
 import ./chars { is_at, skip }
 import ./indents
 import ./tags
+import ./tags/xpress
 import ./tokens { Kind, Token, are_in_place, holds_only }
 import ./untagged { Untagged }
 
@@ -115,7 +116,7 @@ fn Scanner.quote_at(edit self, at: Int) -> (Kind, Int) {
 fn Scanner.starts_paragraph(self, line: Int) -> Bool {
   not @is_wrapped
     or indents.is_blank(@story, line)
-    or tags.paragraph_style_end(@story, line) is not none
+    or xpress.paragraph_style_end(@story, line) is not none
     or @deeper_lines.get(@deeper_lines.partition_point(start => start < line)) == line
 }
 

@@ -2,18 +2,19 @@
 
 import ./chars { has_at, is_at, skip }
 import ./tags/codes
+import ./tags/indesign
+import ./tags/xpress
 
 // What a tag does to the text around it. One that `embeds` is a whole script or style sheet.
 pub type Effect = styles | embeds | allows_break | prints_character | ends_line | ends_paragraph
 
 pub data Tag { start: Int, end: Int, effect: Effect }
 
-// HTML's block elements, and InDesign's paragraph styles.
+// HTML's block elements.
 const paragraph_tags = chars.word_set("""
   html head title body main article section header footer aside nav address hgroup
   h1 h2 h3 h4 h5 h6 p div center pre blockquote hr figure figcaption details summary dialog
   ul ol menu li dl dt dd table caption thead tbody tfoot tr td th form fieldset legend
-  parastyle pstyle
   """)
 
 // The elements that hold code and not copy.
@@ -23,11 +24,16 @@ pub const embedding_names: List<Text> = ["script", "style"]
 // time stays in proportion to the story's length.
 type Finder {
   story: [Char],
+  indesign: indesign.Reader,
+  xpress: xpress.Reader,
   has_comment_end: Bool = true,
   unclosed_names: Set<Text> = Set(),
   value_ends: Set<Int> = Set(),
-  no_indesign_before: Int = 0,
   no_doctype_before: Int = 0,
+}
+
+fn Finder.new(story: [Char]) -> Finder {
+  Finder { story, indesign: indesign.Reader.new(story), xpress: xpress.Reader.new(story) }
 }
 
 spec fn may_start_tag(c: Char) -> Bool { c is '<' | '@' | '\u{feff}' }
@@ -35,17 +41,11 @@ spec fn may_start_tag(c: Char) -> Bool { c is '<' | '@' | '\u{feff}' }
 pub fn find_all(story: [Char]) -> List<Tag> {
   claim every tag in result { story.get(tag.start) is some(c) and may_start_tag(c) }
 
-  var finder = Finder { story }, found = List<Tag>(), at = 0
-  var is_xpress = false  // whether the story has had a paragraph style
+  var finder = Finder.new(story), found = List<Tag>(), at = 0
   while at < story.size {
-    tag_end = finder.tag_end(at)
-    if story[at] == '<' and finder.embedded_end(at, tag_end) is some(end) {
-      found.push(Tag { start: at, end, effect: :embeds })
-      at = end
-    } else if tag_end is some(end) {
-      if story[at] == '@' { is_xpress = true }
-      found.push(Tag { start: at, end, effect: effect_of(story[at..end], is_xpress) })
-      at = end
+    if story[at] is '<' | '@' | '\u{feff}' and finder.tag_at(at) is some(tag) {
+      found.push(tag)
+      at = tag.end
     } else {
       at += 1
     }
@@ -69,17 +69,32 @@ pub fn blanked(text: [Char]) -> List<Char> {
   shown
 }
 
-// The end of the tag that starts at `at`, if one does.
-fn Finder.tag_end(edit self, at: Int) -> Int? {
-  first = @story[at]
-  match first {
-    '\u{feff}' => at + 1  // A byte-order mark prints nothing, and has to be kept too.
-    '@' => paragraph_style_end(@story, at)
-    '<' if has_at(@story, at, "<!--") and @comment_end(at) is some(end) => end
-    '<' if has_at(@story, at, "<!") and @doctype_end(at) is some(end) => end
-    '<' if begins_tag(@story, at + 1) => @bracketed_end(at)
-    else => none
-  }
+// The tag that starts at `start`, if one does. Call it with positions in increasing order.
+fn Finder.tag_at(edit self, start: Int) -> Tag? {
+  claim if result is some(tag) { tag.start == start }
+
+  // A byte-order mark prints nothing, and has to be kept too.
+  if @story[start] == '\u{feff}' { return Tag { start, end: start + 1, effect: :styles } }
+  if @xpress.style_end(start) is some(end) { return Tag { start, end, effect: :styles } }
+  if @story[start] != '<' { return none }
+
+  tag_end = @bracketed_end(start)
+  if @embedded_end(start, tag_end) is some(end) { return Tag { start, end, effect: :embeds } }
+
+  end = try tag_end
+  Tag { start, end, effect: effect_of(@story[start..end]) }
+}
+
+// The end of the one tag in angle brackets that starts at `start`, if one does.
+fn Finder.bracketed_end(edit self, start: Int) -> Int? {
+  if has_at(@story, start, "<!--") and @comment_end(start) is some(end) { return end }
+  if has_at(@story, start, "<!") and @doctype_end(start) is some(end) { return end }
+  if not begins_name(@story, start + 1) { return none }
+
+  // A tag such as <o:p …> could be XML's or InDesign's, and the longer reading is the safe one.
+  as_html = @html_end(start)
+  as_indesign = @indesign.tag_end(start) else return as_html
+  max(as_indesign, as_html else as_indesign)
 }
 
 // The end of the script or style sheet that starts at `start`, if one does. `tag_end` is that of
@@ -92,7 +107,7 @@ fn Finder.embedded_end(edit self, start: Int, tag_end: Int?) -> Int? {
   for at in contents..@story.size {
     if not has_at(@story, at, "</") or not has_name(@story, at + 2, name) { continue }
 
-    end = @bracketed_end(at) else next_bracket_end(@story, at, may_wrap: true)
+    end = @html_end(at) else next_bracket_end(@story, at, may_wrap: true)
     if end is not none { return end }
   }
 
@@ -109,41 +124,14 @@ fn has_name(story: [Char], at: Int, name: Str) -> Bool {
   is_at(story, at + name.size, c => c.is_space() or c is '/' | '>')
 }
 
-// XPress Tags have codes such as <$>, <@Bold>, <*C>, <\n> and <-z8>. InDesign has codes for
-// characters.
-fn begins_tag(story: [Char], at: Int) -> Bool {
-  is_at(story, at, c => c is '/' | '!' | '?' | '_' | '$' | '@' | '*' | '+' | '&')
-    or is_at(story, if has_at(story, at, "-") { at + 1 } else { at }, chars.is_letter)
+fn begins_name(story: [Char], at: Int) -> Bool {
+  is_at(story, at, c => c is '/' | '!' | '?' | '_' or chars.is_letter(c))
+    or xpress.begins_name(story, at)
     or codes.begins_name(story, at)
 }
 
-// A tag such as <o:p …> could be XML's or InDesign's, and the longer reading is the safe one.
-fn Finder.bracketed_end(edit self, start: Int) -> Int? {
-  usual = @end_with_values(start) else plain_end(@story, start)
-  indesign = @indesign_end(start) else return usual
-  max(indesign, usual else indesign)
-}
-
-// An XPress paragraph style, such as `@Body Text:`, starts its line. So does a style's definition,
-// such as `@Body Text=[S"","Normal"]` or `@Lead In=<B>`.
-pub fn paragraph_style_end(story: [Char], at: Int) -> Int? {
-  starts_line = at == 0 or chars.is_line_end(story[at - 1]) or story[at - 1] == '\u{feff}'
-  if not starts_line or not has_at(story, at, "@") { return none }
-
-  end = skip(story, at + 1, may_be_in_name)
-  if has_at(story, end, "=[") {
-    bracket = skip(story, end + 2, c => c != ']' and (c == '"' or may_be_in_name(c)))
-    return if has_at(story, bracket, "]") { bracket + 1 } else { none }
-  }
-
-  is_applied = has_at(story, end, ":") and not has_at(story, end, "://")
-  if is_applied or has_at(story, end, "=<") { end + 1 } else { none }
-}
-
-// XPress bars only a straight double mark and `:=@` from a style's name. The marks that a straight
-// one may become are barred here too, so that setting a line can't turn it into a tag.
-fn may_be_in_name(c: Char) -> Bool {
-  c is not ':' | '=' | '@' | '<' | '"' | '“' | '”' | '\u{2033}' and not chars.is_line_end(c)
+fn Finder.html_end(edit self, start: Int) -> Int? {
+  @end_with_values(start) else plain_end(@story, start)
 }
 
 fn Finder.comment_end(edit self, start: Int) -> Int? {
@@ -236,50 +224,6 @@ fn may_be_in_attribute_name(c: Char) -> Bool {
     or c is '-' | ':' | '_' | '.' | '@' | '#' | '*' | '(' | ')' | '[' | ']'
 }
 
-// A definition, such as <DefineParaStyle:Body=<cFont:Times>>, is one tag with all of its entries.
-// If it's never closed, it's read as far as the first of them.
-fn Finder.indesign_end(edit self, start: Int) -> Int? {
-  colon = skip(@story, start + 1, chars.is_ascii_letter)
-  if start < @no_indesign_before or not has_at(@story, colon, ":") { return none }
-
-  at = indesign_text_end(@story, colon)
-  if has_at(@story, at, ">") { return at + 1 }
-
-  is_definition = @story[colon..at].last_where(c => not chars.is_plain_space(c)) == '='
-  if is_definition and entries_end(@story, at) is some(end) { return end }
-  if has_at(@story, at - 1, "=<") { return at }
-
-  @no_indesign_before = at
-  none
-}
-
-// An entry may start with anything, since a color's starts with its name.
-fn entries_end(story: [Char], start: Int) -> Int? {
-  var at = skip(story, start, c => c.is_space())
-  while has_at(story, at, "<") {
-    end = indesign_text_end(story, at + 1)
-    if not has_at(story, end, ">") { return none }
-    at = skip(story, end + 1, c => c.is_space())
-  }
-
-  if has_at(story, at, ">") { at + 1 } else { none }
-}
-
-// The next bracket or line end. A name may have a bracket that's escaped with a backslash, or a
-// character's code.
-fn indesign_text_end(story: [Char], start: Int) -> Int {
-  var at = start
-  while story.get(at) is some(c) and c != '>' and not chars.is_line_end(c) {
-    if c == '<' {
-      at = codes.indesign_end(story, at) else break
-    } else {
-      at += if c == '\\' and is_at(story, at + 1, next => next is '<' | '>' | '\\') { 2 } else { 1 }
-    }
-  }
-
-  at
-}
-
 // Reads a tag without regard to its quotes, which may be unbalanced. It has to be on one line,
 // unless it's a declaration such as <!DOCTYPE …>.
 fn plain_end(story: [Char], start: Int) -> Int? {
@@ -292,14 +236,11 @@ fn next_bracket_end(story: [Char], start: Int, may_wrap: Bool) -> Int? {
   if has_at(story, end, ">") { end + 1 } else { none }
 }
 
-fn effect_of(tag: [Char], is_xpress: Bool) -> Effect {
-  if not has_at(tag, 0, "<") { return :styles }
-  if is_xpress and has_at(tag, 0, "<P>") { return :styles }  // It goes back to plain type.
-
+fn effect_of(tag: [Char]) -> Effect {
   start = if has_at(tag, 1, "/") { 2 } else { 1 }
   end = skip(tag, if has_at(tag, 1, `\`) { 2 } else { start }, chars.is_letter_or_figure)
   name = Text.from_chars(tag[start..end]).lower_ascii()
-  if codes.effect_of(name) is some(effect) { return effect }
+  if (codes.effect_of(name) else indesign.effect_of(name)) is some(effect) { return effect }
 
   match name {
     "br" => :ends_line
