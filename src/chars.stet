@@ -36,6 +36,15 @@ pub fn has_at(text: [Char], at: Int, part: Str) -> Bool {
   true
 }
 
+// Where the first `closer` from `start` on ends.
+pub fn after_next(story: [Char], start: Int, closer: Str) -> Int? {
+  for at in start..story.size {
+    if has_at(story, at, closer) { return at + closer.size }
+  }
+
+  none
+}
+
 // Where the characters that pass the test end, starting at `start`.
 pub fn skip(text: [Char], start: Int, test: fn(Char) -> Bool) -> Int {
   claim result >= start and every at in start..result { 0 <= at < text.size and test(text[at]) }

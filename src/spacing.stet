@@ -7,7 +7,7 @@ import ./gaps { are_beside_dashes, is_gap_beside }
 import ./hidden_letters
 import ./respacing { Change }
 import ./style { DashStyle }
-import ./tags
+import ./tags/scripts
 import ./tokens { Passage, Side, Token }
 
 pub fn choose(story: Passage, roles: [Role], wanted: DashStyle) -> List<Change> {
@@ -125,8 +125,7 @@ fn would_join_path(story: Passage, last: Int) -> Bool {
 // With a space after it, a stray <script or </style could be a tag on a second pass.
 fn space_could_make_tag(story: Passage, dash: Int) -> Bool {
   bracket = if story.at(dash - 2).spells("/") { dash - 3 } else { dash - 2 }
-  story.at(bracket).spells("<")
-    and tags.embedding_names.has(story.at(dash - 1).string().lower_ascii())
+  story.at(bracket).spells("<") and scripts.names.has(story.at(dash - 1).string().lower_ascii())
 }
 
 // Right after a byte-order mark, an @ could start a paragraph style on a second pass.

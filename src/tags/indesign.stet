@@ -6,7 +6,7 @@ import ./codes
 
 pub type Reader {
   story: [Char],
-  no_tag_before: Int = 0,  // where the latest search gave up, as any that starts before it would
+  no_tag_before: Int = 0,  // where the latest search gave up, so that none starts again before it
 }
 
 pub fn Reader.new(story: [Char]) -> Reader { Reader { story } }
