@@ -1,4 +1,4 @@
-import ./helpers { Scrap, is_unchanged, joined, reports, set }
+import ./helpers { Scrap, is_unchanged, joined, picked, reports, set }
 
 test "an address comes out as it went in, and the text around it is set" {
   address = each(
@@ -134,7 +134,7 @@ const in_mailboxes = "abZ09-._+'&=%"
 // Picks a character from `choices` for each number, or else something that the rules would set.
 fn spelled(picks: [u8], choices: Str) -> Text {
   parts = choices.char_list().map(c => "{c}") + ["--", "---", "21-14", "'s", "6'2", "''"]
-  picks.map(pick => parts[Int(pick) % parts.size]).join("")
+  picks.map(pick => picked(parts, pick)).join("")
 }
 
 type Sample =

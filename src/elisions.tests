@@ -1,7 +1,7 @@
-import ./helpers { check, reports, set, typed_form }
+import ./helpers { check_marks, reports, set, typed_form }
 
 test "a shortened year takes an apostrophe" {
-  check(
+  check_marks(
     each(
       "In the ’90s, the mid-’80s and ’08-’09 (’10 too), ’08’s crash hurt.",
       "’90S MUSIC IS BACK",
@@ -13,7 +13,7 @@ test "a shortened year takes an apostrophe" {
 }
 
 test "a quotation may start with two digits" {
-  check(
+  check_marks(
     each(
       "He was on ‘24’ and in the ‘60 Minutes’ report, before ‘12 Monkeys’ opened.",
       "She saw ‘42nd Street’ and gave it a ‘10 out of 10’ review.",
@@ -23,7 +23,7 @@ test "a quotation may start with two digits" {
 }
 
 test "a clipped word takes an apostrophe" {
-  check(
+  check_marks(
     each(
       "’Tis the season to get ’em, ’cause it’s on ’til May.",
       "“’Twas rock ’n’ roll,” he said of Guns N’ Roses.",
@@ -33,7 +33,7 @@ test "a clipped word takes an apostrophe" {
 }
 
 test "the same words may start a quotation" {
-  check(
+  check_marks(
     each(
       "The form has ‘cause of death’ and ‘round trip’ on it.",
       "“He said, ‘Cause and “effect” are one.’”",
@@ -43,7 +43,9 @@ test "the same words may start a quotation" {
 }
 
 test "a shortened year may end a single quotation" {
-  check(each("‘Spirit of ’76’ and ‘Woodstock ’99’ ran.", "“I love ‘Summer of ’69’,” he said."))
+  check_marks(
+    each("‘Spirit of ’76’ and ‘Woodstock ’99’ ran.", "“I love ‘Summer of ’69’,” he said.")
+  )
 }
 
 test "a title after an article doesn't close an earlier quotation" {
@@ -58,7 +60,7 @@ test "a decade that starts a paragraph doesn't hide an unclosed quotation" {
 }
 
 test "a shortened year or word may come right after punctuation" {
-  check(each("“Well...’til then,” he said.", "in the ’80s,’90s and later"))
+  check_marks(each("“Well...’til then,” he said.", "in the ’80s,’90s and later"))
 }
 
 test "what's shortened keeps its apostrophe wherever it stands" {
@@ -68,7 +70,9 @@ test "what's shortened keeps its apostrophe wherever it stands" {
   rest = each(" and more", ",", "")
 
   // Only the word before it shows that '69' isn't a title.
-  if rest != "" or lead.ends_with(" ") { check("{opening}{lead}{short}{rest}{closing} he said.") }
+  if rest != "" or lead.ends_with(" ") {
+    check_marks("{opening}{lead}{short}{rest}{closing} he said.")
+  }
 }
 
 test "a decade never continues a speech" {
@@ -79,7 +83,7 @@ test "a decade never continues a speech" {
 }
 
 test "years, possessives, clipped words and heights are told apart in one story" {
-  check(
+  check_marks(
     "In the ’90s, the players’ union played rock ’n’ roll.\n"
       + "“Let ’em play,” said O’Brien, who is 6′2\u{2033} and was on ‘60 Minutes’ in ’08.\n"
   )

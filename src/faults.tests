@@ -1,5 +1,5 @@
 // Tries the marks and the reports on generated speeches, whose faults are known.
-import ./helpers { reports, set, typed_form }
+import ./helpers { places, reports, set, typed_form }
 
 // A writer who knows what each mark means, and so knows how it has to be printed.
 table Phrase  | text: Str {
@@ -108,8 +108,7 @@ fn Writer.check(self) {
   typed = typed_form(@text)
   expect set(typed, is_wrapped: @is_wrapped) == @text
 
-  starts = reports(typed, @is_wrapped).map(report => report.split(':').list()[..3].join(":"))
-  expect starts
+  expect places(typed, @is_wrapped)
     == @expected.sorted_by(fault => fault.typed_before.size).map(fault => fault.start_of_report())
 }
 

@@ -1,4 +1,4 @@
-import ./faults
+import ./faults { Problem }
 import ./style { DashStyle, QuoteStyle, ScoreMark }
 import ./typeset
 
@@ -13,16 +13,33 @@ pub fn reports(typed: Str, is_wrapped: Bool = false) -> List<Text> {
   faults.describe(characters, typeset.set_copy(characters, style.built_in(), is_wrapped).faults)
 }
 
+// Each report without its excerpt: the line, the column and what's wrong.
+pub fn places(typed: Str, is_wrapped: Bool = false) -> List<Text> {
+  reports(typed, is_wrapped).map(report => report.split(':').list()[..3].join(":"))
+}
+
+// What's wrong in each report, wherever that is.
+pub fn problems(typed: Str, is_wrapped: Bool = false) -> List<Problem> {
+  outcome = typeset.set_copy(typed.char_list(), style.built_in(), is_wrapped)
+  outcome.faults.map(fault => fault.problem)
+}
+
+// Lets a generated number choose from a list of any size.
+pub fn picked(choices: [Text], pick: u8) -> Text { choices[Int(pick) % choices.size] }
+
 type Width = Int where 1 <= it <= 24
 
 // The settings of a sheet that's generated.
 pub data Settings { column: Width, dashes: DashStyle, scores: ScoreMark, quotes: QuoteStyle }
 
 pub fn Settings.sheet(self) -> Text {
-  "column = {@column}\ndashes = {@dashes.name}\nscores = {@scores.name}\nquotes = {@quotes.name}".replace(
-    "_",
-    "-",
-  )
+  lines = """
+    column = {@column}
+    dashes = {@dashes.name}
+    scores = {@scores.name}
+    quotes = {@quotes.name}
+    """
+  lines.replace("_", "-")
 }
 
 pub fn is_unchanged(typed: Str) -> Bool { set(typed) == typed }
@@ -44,11 +61,23 @@ pub fn typed_form(printed: Str) -> Text {
 }
 
 // Expects the typed form of `printed` to be set as `printed`, and that to stay so, with no reports.
-pub fn check(printed: Str) {
+pub fn check_marks(printed: Str) {
   expect set(typed_form(printed)) == printed
   expect reports(typed_form(printed)) == []
   expect set(printed) == printed
   expect reports(printed) == []
+}
+
+// Like `set`, but in both texts a ~ stands for a nonbreaking space, and a ^ for a thin one.
+pub fn set_visibly(typed: Str, sheet: Str, is_wrapped: Bool = false) -> Text {
+  text = typed.replace("~", "\u{a0}").replace("^", "\u{202f}")
+  set(text, sheet, is_wrapped).replace("\u{a0}", "~").replace("\u{202f}", "^")
+}
+
+// Expects `typed` to be set as `printed`, and that to stay so. Both may have a ~ or a ^.
+pub fn check_setting(sheet: Str, typed: Str, printed: Str, is_wrapped: Bool = false) {
+  expect set_visibly(typed, sheet, is_wrapped) == printed
+  expect set_visibly(printed, sheet, is_wrapped) == printed
 }
 
 // Scraps that are put together at random, to make copy that's as awkward as can be.

@@ -1,4 +1,4 @@
-import ./helpers { Settings, is_unchanged, set, typed_form }
+import ./helpers { Settings, is_unchanged, picked, set, typed_form }
 
 test "hyphens that hide a word's letters stay" {
   expect is_unchanged("d--n that s--- and the F---ing rest")
@@ -84,8 +84,6 @@ const word_breaks: List<Text> = [
   `so<\t>`,
   `so<\_>`,
 ]
-
-fn picked(choices: [Text], pick: u8) -> Text { choices[Int(pick) % choices.size] }
 
 table Dash | text: Str {
   double   | "--"

@@ -1,28 +1,22 @@
-// Tries the dashes in listings and obituaries. A ~ stands for a nonbreaking space.
-import ./helpers { Settings, set }
-
-// The printed copy has to stay as it is on a second pass.
-fn check(sheet: Str, typed: Str, printed: Str, is_wrapped: Bool = false) {
-  for text in [typed, printed] {
-    expect set(text.replace("~", "\u{a0}"), sheet, is_wrapped).replace("\u{a0}", "~") == printed
-  }
-}
+// Tries the dashes in listings and obituaries, where the rules for terms, hours and chains meet.
+// A ~ stands for a nonbreaking space.
+import ./helpers { Settings, check_setting, set, set_visibly }
 
 test "an event's hours are a range" {
-  check(
+  check_setting(
     "",
     "Bingo, 6:30 - 8 p.m. Story time, Sat. 9 - 10:30 a.m.\nBrunch (10:30 - noon) or 10-noon.\n",
     "Bingo, 6:30 – 8~p.m. Story time, Sat. 9 – 10:30~a.m.\nBrunch (10:30 – noon) or 10–noon.\n",
   )
 
-  check(
+  check_setting(
     "",
     "Clinic, 9 a.m. - 12 noon and 8 p.m.-12 midnight.\n",
     "Clinic, 9~a.m. – 12 noon and 8~p.m.–12 midnight.\n",
   )
 
-  check("dashes = spaced", "Bingo - 6:30 - 8 p.m. - free\n", "Bingo~— 6:30–8~p.m.~— free\n")
-  check(
+  check_setting("dashes = spaced", "Bingo - 6:30 - 8 p.m. - free\n", "Bingo~— 6:30–8~p.m.~— free\n")
+  check_setting(
     "dashes = closed\nscores = hyphen\ncolumn = 10",
     "Bingo, 6:30 - 8 p.m.\nYoga, 9 - 10 a.m.\n",
     "Bingo, 6:30-8 p.m.\nYoga, 9-10~a.m.\n",
@@ -30,13 +24,13 @@ test "an event's hours are a range" {
 }
 
 test "a figure that's no bare hour starts no range of hours, and nor does a chain" {
-  check(
+  check_setting(
     "",
     "Tickets $5 - 7:30 p.m.\nAges 3-5 - 10:30 a.m.\nShows 1:30 - 4 - 7:30 p.m.\n",
     "Tickets $5 — 7:30~p.m.\nAges 3–5 — 10:30~a.m.\nShows 1:30 — 4 — 7:30~p.m.\n",
   )
 
-  check(
+  check_setting(
     "",
     "Game 2 -- 6:30 p.m.\nRoom 21 - 6:30 p.m.\n",
     "Game 2 — 6:30~p.m.\nRoom 21 — 6:30~p.m.\n",
@@ -129,12 +123,12 @@ test "any hour and any time are a range, wherever they stand" (
   typed = "{start.text()}{hyphen.typed}{end.text()}"
   printed = "{start.text()}{hyphen.as_range(settings)}{end.text()}"
   for lead in hour_leads {
-    check(sheet, "{lead}{typed}", set("{lead}X", sheet, true).replace("X", printed), true)
+    check_setting(sheet, "{lead}{typed}", set("{lead}X", sheet, true).replace("X", printed), true)
   }
 }
 
 test "any two times are a range" (start: Time, hyphen: Hyphen, end: Time, settings: Settings) {
-  check(
+  check_setting(
     untied(settings),
     "{start.text()}{hyphen.typed}{end.text()}",
     "{start.text()}{hyphen.as_range(settings)}{end.text()}",
@@ -150,7 +144,7 @@ test "a price, an age, a date or any other figure starts no range of hours" (
   leads = ["$", "#", "B", "K-", "3–", "1/", "’", "<0x00E9>", "Jan. ", "No.~", "August\n", "2,00"]
   for figure in leads.map(lead => "{lead}{hour.text()}")
       + ["0", "13", "6:60", "6:5", "6.30", "6½"] {
-    check(
+    check_setting(
       untied(settings),
       "{figure}{hyphen.typed}noon",
       "{figure}{hyphen.as_no_range(settings)}noon",
@@ -169,21 +163,25 @@ test "a chain of hours is set as it would be with no time at its end" (
 ) {
   (sheet, start) = (untied(settings), "{first.text()}{if is_first_a_time { " am" } else { "" }}")
   chain = "{start}{links.0.typed}{second.text()}{links.1.typed}{last.text()}"
-  plain = set("{chain} px".replace("~", "\u{a0}"), sheet, true).replace("\u{a0}", "~")
-  check(sheet, "{chain} pm", plain.replace("px", "pm"), true)
+  plain = set_visibly("{chain} px", sheet, true)
+  check_setting(sheet, "{chain} pm", plain.replace("px", "pm"), true)
 }
 
 test "an hour is chained to another, to a time, or to a figure that an en dash joins it to" {
-  check("", "6:30 - 8 p.m. - 9 p.m.", "6:30 — 8~p.m. – 9~p.m.")
-  check("", "9 - 10:30 a.m. - 1 - 2:30 p.m.", "9 — 10:30~a.m. — 1 — 2:30~p.m.")
-  check("", "1:30 - 4-noon, 20 - 4 - 7:30 p.m.", "1:30 — 4-noon, 20 – 4 — 7:30~p.m.")
-  check("", "$5 - 6:30 - 8 p.m. - 12 games", "$5 — 6:30 – 8~p.m. — 12 games")
-  check("", "Ages 3-5 - 10:30 - noon, 1:30 -- 4-noon", "Ages 3–5 — 10:30 – noon, 1:30 — 4–noon")
+  check_setting("", "6:30 - 8 p.m. - 9 p.m.", "6:30 — 8~p.m. – 9~p.m.")
+  check_setting("", "9 - 10:30 a.m. - 1 - 2:30 p.m.", "9 — 10:30~a.m. — 1 — 2:30~p.m.")
+  check_setting("", "1:30 - 4-noon, 20 - 4 - 7:30 p.m.", "1:30 — 4-noon, 20 – 4 — 7:30~p.m.")
+  check_setting("", "$5 - 6:30 - 8 p.m. - 12 games", "$5 — 6:30 – 8~p.m. — 12 games")
+  check_setting(
+    "",
+    "Ages 3-5 - 10:30 - noon, 1:30 -- 4-noon",
+    "Ages 3–5 — 10:30 – noon, 1:30 — 4–noon",
+  )
 }
 
 test "respacing makes no range of hours for a second pass to find" {
-  check("dashes = closed", "2:00 - 1:30 — 4-noon", "2:00–1:30—4–noon")
-  check(
+  check_setting("dashes = closed", "2:00 - 1:30 — 4-noon", "2:00–1:30—4–noon")
+  check_setting(
     "dashes = spaced\nlabels = A-B\ncolumn = 1",
     "A--B 4-noon, A-B 4-noon",
     "A — B 4–noon, A-B 4-noon",
@@ -191,26 +189,26 @@ test "respacing makes no range of hours for a second pass to find" {
 }
 
 test "a date isn't run into its time" {
-  check(
+  check_setting(
     "dashes = spaced",
     "Jan. 8 - 7 p.m.\nJanuary 8 - 9 a.m.-5 p.m.\n",
     "Jan.~8~— 7~p.m.\nJanuary 8~— 9~a.m.–5~p.m.\n",
   )
 
   sheet = "dashes = closed\nlabels += Room"
-  check(
+  check_setting(
     sheet,
     "Jan. 8 - 7-9 p.m.\nJan. 8 - 6 - 8:30 p.m.\nRoom 4 - 6 p.m.\n",
     "Jan.~8—7–9~p.m.\nJan.~8—6–8:30~p.m.\nRoom~4—6~p.m.\n",
   )
 
-  check(
+  check_setting(
     sheet,
     "Game 2 - 6:30 p.m.\nJan. 8 - 10\nSat. 9 - 11 a.m.\n",
     "Game 2–6:30~p.m.\nJan.~8–10\nSat. 9–11~a.m.\n",
   )
 
-  check(
+  check_setting(
     "dashes = closed",
     "Bingo is <b>6:30</b> -\n8 p.m. on <i>Jan. 8</i> - 7 p.m. for members.\n",
     "Bingo is <b>6:30</b>–\n8~p.m. on <i>Jan.~8</i>—7~p.m. for members.\n",
@@ -249,7 +247,7 @@ test "an em dash parts any labeled figure from its time or its hours" (
 
   (typed, printed) = schedule.texts(settings)
   for label in labels {
-    check(
+    check_setting(
       "{untied(settings)}\nlabels += Room",
       "{label}{day}{hyphen.typed}{typed}",
       "{label}{day}{hyphen.as_no_range(settings)}{printed}",
@@ -259,7 +257,7 @@ test "an em dash parts any labeled figure from its time or its hours" (
 }
 
 test "two days are still a range" (first: Day, hyphen: Hyphen, last: Day, settings: Settings) {
-  check(
+  check_setting(
     untied(settings),
     "Jan. {first}{hyphen.typed}{last}, 7 p.m.",
     "Jan. {first}{hyphen.as_range(settings)}{last}, 7 p.m.",
@@ -269,30 +267,38 @@ test "two days are still a range" (first: Day, hyphen: Hyphen, last: Day, settin
 
 test "a date is parted from any range of hours, but not from a chain or a range of days" {
   sheet = "dashes = closed\ncolumn = 1"
-  check(sheet, "Jan. 8  -  7 p.m., Jan. 8 - 7–9 p.m.", "Jan. 8—7 p.m., Jan. 8—7–9 p.m.")
-  check(sheet, "Jan. 8 - 7--9 p.m., Jan. 8 - 7  -  9 p.m.", "Jan. 8—7–9 p.m., Jan. 8—7–9 p.m.")
-  check(sheet, "Jan. 8 - 7 - 9 a.m. - 1 - 3 p.m.", "Jan. 8—7–9 a.m.—1–3 p.m.")
-  check(sheet, "Jan. 8 - 7-9:30 a.m. - 1-3 p.m.", "Jan. 8—7–9:30 a.m.—1–3 p.m.")
-  check(sheet, "Jan. 8 - 9 a.m.-noon-3 p.m.", "Jan. 8—9 a.m.-noon-3 p.m.")
-  check(sheet, "Jan. 8 - 1 - 4 - 7:30 p.m.", "Jan. 8 – 1 – 4—7:30 p.m.")
-  check(sheet, "Jan. 8 - 20 - 7:30 p.m., Jan. 8-7 p.m.", "Jan. 8 – 20—7:30 p.m., Jan. 8–7 p.m.")
-  check(sheet, "Jan. 8 - 10 -- 7 p.m.", "Jan. 8–10—7 p.m.")
+  check_setting(sheet, "Jan. 8  -  7 p.m., Jan. 8 - 7–9 p.m.", "Jan. 8—7 p.m., Jan. 8—7–9 p.m.")
+  check_setting(
+    sheet,
+    "Jan. 8 - 7--9 p.m., Jan. 8 - 7  -  9 p.m.",
+    "Jan. 8—7–9 p.m., Jan. 8—7–9 p.m.",
+  )
+  check_setting(sheet, "Jan. 8 - 7 - 9 a.m. - 1 - 3 p.m.", "Jan. 8—7–9 a.m.—1–3 p.m.")
+  check_setting(sheet, "Jan. 8 - 7-9:30 a.m. - 1-3 p.m.", "Jan. 8—7–9:30 a.m.—1–3 p.m.")
+  check_setting(sheet, "Jan. 8 - 9 a.m.-noon-3 p.m.", "Jan. 8—9 a.m.-noon-3 p.m.")
+  check_setting(sheet, "Jan. 8 - 1 - 4 - 7:30 p.m.", "Jan. 8 – 1 – 4—7:30 p.m.")
+  check_setting(
+    sheet,
+    "Jan. 8 - 20 - 7:30 p.m., Jan. 8-7 p.m.",
+    "Jan. 8 – 20—7:30 p.m., Jan. 8–7 p.m.",
+  )
+  check_setting(sheet, "Jan. 8 - 10 -- 7 p.m.", "Jan. 8–10—7 p.m.")
 }
 
 test "an obituary's dates are a range, but a dateline isn't" {
-  check(
+  check_setting(
     "",
     "Mary Li, March 3, 1941 - Jan. 5, 2027\nOpen Dec. 28, 2026-Jan. 3, 2027.\n",
     "Mary Li, March~3, 1941 – Jan.~5, 2027\nOpen Dec.~28, 2026–Jan.~3, 2027.\n",
   )
 
-  check(
+  check_setting(
     "",
     "ALTON, Jan. 8, 2027 - Monday's storm is over.\n",
     "ALTON, Jan.~8, 2027 — Monday’s storm is over.\n",
   )
 
-  check(
+  check_setting(
     "dashes = closed\nscores = hyphen\ncolumn = 10",
     "March 3, 1941 - Jan. 5, 2027\n",
     "March~3, 1941-Jan. 5, 2027\n",
@@ -325,7 +331,7 @@ test "any two full dates are a range" (
   last: FullDate,
   settings: Settings,
 ) {
-  check(
+  check_setting(
     untied(settings),
     "{first.text()}{hyphen.typed}{last.text()}",
     "{first.text()}{hyphen.as_range(settings)}{last.text()}",
@@ -353,7 +359,7 @@ test "one full date is no range, and nor are three" (
     ("Jan. 5, 27", full),
     ("Route 5, 2027", full),
   ] {
-    check(
+    check_setting(
       untied(settings),
       "{one}{links.0.typed}{other}",
       "{one}{links.0.as_no_range(settings)}{other}",
@@ -361,7 +367,7 @@ test "one full date is no range, and nor are three" (
     )
   }
 
-  check(
+  check_setting(
     untied(settings),
     "{full}{links.0.typed}{full}{links.1.typed}{full}",
     "{full}{links.0.as_no_range(settings)}{full}{links.1.as_no_range(settings)}{full}",
@@ -370,13 +376,13 @@ test "one full date is no range, and nor are three" (
 }
 
 test "a full date isn't run into its time" {
-  check(
+  check_setting(
     "",
     "Jan. 8, 2027 - 7:30 p.m.\nJan. 8, 2027 - 6:30 - 8 p.m.\nMarch 3, 1941 - Jan. 5, 2027\n",
     "Jan.~8, 2027 — 7:30~p.m.\nJan.~8, 2027 — 6:30 – 8~p.m.\nMarch~3, 1941 – Jan.~5, 2027\n",
   )
 
-  check(
+  check_setting(
     "dashes = closed\nlabels =",
     "Dec. 28, 2026 - Jan. 3, 2027 - 7:30 p.m.",
     "Dec. 28, 2026–Jan. 3, 2027—7:30~p.m.",
@@ -385,11 +391,11 @@ test "a full date isn't run into its time" {
 
 test "no other year is labeled, and nor is the end of a range of days" {
   sheet = "column = 1"
-  check(sheet, "In 2027 - 7:30 p.m.", "In 2027 – 7:30 p.m.")
-  check(sheet, "Route 5, 2027 - 7:30 p.m.", "Route 5, 2027 – 7:30 p.m.")
-  check(sheet, "Jan. 8, 2027 - 2028", "Jan. 8, 2027 – 2028")
-  check(sheet, "Jan. 8-10 - 7 p.m.", "Jan. 8–10 – 7 p.m.")
-  check(sheet, "Jan. 8-10, 2027 - 7:30 p.m.", "Jan. 8–10, 2027 – 7:30 p.m.")
+  check_setting(sheet, "In 2027 - 7:30 p.m.", "In 2027 – 7:30 p.m.")
+  check_setting(sheet, "Route 5, 2027 - 7:30 p.m.", "Route 5, 2027 – 7:30 p.m.")
+  check_setting(sheet, "Jan. 8, 2027 - 2028", "Jan. 8, 2027 – 2028")
+  check_setting(sheet, "Jan. 8-10 - 7 p.m.", "Jan. 8–10 – 7 p.m.")
+  check_setting(sheet, "Jan. 8-10, 2027 - 7:30 p.m.", "Jan. 8–10, 2027 – 7:30 p.m.")
 }
 
 test "an em dash parts any full date from its time or its hours" (
@@ -401,7 +407,7 @@ test "an em dash parts any full date from its time or its hours" (
   if hyphen is :tight { return }
 
   (typed, printed) = schedule.texts(settings)
-  check(
+  check_setting(
     untied(settings),
     "{date.text()}{hyphen.typed}{typed}",
     "{date.text()}{hyphen.as_no_range(settings)}{printed}",

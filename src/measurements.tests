@@ -1,7 +1,8 @@
-import ./helpers { check, reports, set, typed_form }
+import ./faults { Problem }
+import ./helpers { check_marks, picked, problems, reports, set, typed_form }
 
 test "feet and inches take primes" {
-  check(
+  check_marks(
     each(
       "He is 6′2\u{2033}, she is 5′ 10\u{2033}, and the door is 6′-8\u{2033} or 6′7 1/2\u{2033}.",
       "a 12\u{2033} pizza, a 3.5\u{2033} disk, ½\u{2033} pipe, 4–6\u{2033} of snow and a 10′ pole",
@@ -15,7 +16,7 @@ test "a mark after a year or a price is no measurement" {
 }
 
 test "sizes close no speech" {
-  check(
+  check_marks(
     "“We expect 6\u{2033}-8\u{2033} of snow.\n“We need a 12\u{2033}-wide pipe.\n"
       + "“Bring an 8.5\u{2033} x 11\u{2033} photo.\n“That is all,” he said.\n"
       + "It was an “Apollo 13”-style rescue.\n"
@@ -61,8 +62,6 @@ type Measure =
   | dimension(Figure, way: u8, is_feet: Bool)
   | height(Figure, joint: u8, Inches)
 
-fn picked(choices: [Text], pick: u8) -> Text { choices[Int(pick) % choices.size] }
-
 fn prime(is_feet: Bool) -> Str {
   if is_feet { "′" } else { "\u{2033}" }
 }
@@ -105,8 +104,7 @@ test "no measurement closes a quotation, or hides one that's never closed" (
   for (printed, faults) in [(open, nesting.depth), ("{open} So.{nesting.closing}", 0)] {
     for typed in [printed, if is_curly { printed } else { typed_form(printed) }] {
       expect set(typed) == printed
-      expect reports(typed).map(report => report.contains("is never closed"))
-        == List.filled(faults, true)
+      expect problems(typed) == List.filled(faults, Problem.never_closed)
     }
   }
 }
@@ -117,7 +115,7 @@ test "a straight, a curly and a prime mark of one weight are the same mark" {
 }
 
 test "any other mark after a figure may still close a quotation" {
-  check(
+  check_marks(
     each(
       "an “Apollo 13”-style, “Top 40”-wider, “Route 66”—long, “Top 10”-“Top 20” list",
       "the “Top 10” x “Top 20”, “Route 66”-8′, “Route 66”—8\u{2033} and “Route 66” by 8\u{2033}",

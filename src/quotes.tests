@@ -1,7 +1,7 @@
-import ./helpers { check, reports, set }
+import ./helpers { check_marks, reports, set }
 
 test "quotations open and close" {
-  check(
+  check_marks(
     each(
       "“We won,” she said. “It’s over.”",
       "He called it “a disgrace”, and (“at best”) a “so-so”/“poor” plan.",
@@ -15,19 +15,19 @@ test "quotations open and close" {
 }
 
 test "a quotation may start with a bracket right after a dash" {
-  check("He was blunt—“[The mayor] lied.”")
+  check_marks("He was blunt—“[The mayor] lied.”")
 }
 
 test "a quotation opens after any lead, and closes before any sequel" {
   (opening, closing) = each(("“", "”"), ("‘", "’"))
   lead = each(" ", "—", ",", ":", "/", " (")
   start = each("We", "[We]", "(We)", "...we", "…we", "$5", "100")
-  check("He said{lead}{opening}{start} won,{closing} and left.")
-  check("He said {opening}We won{each(",", "!", ".")}{closing}{start} left.")
+  check_marks("He said{lead}{opening}{start} won,{closing} and left.")
+  check_marks("He said {opening}We won{each(",", "!", ".")}{closing}{start} left.")
 }
 
 test "quotations nest" {
-  check(
+  check_marks(
     each(
       "“She said, ‘He yelled “Stop!” at me.’”",
       "“‘Hamlet’ is long,” he said.",
@@ -38,7 +38,7 @@ test "quotations nest" {
 }
 
 test "quotations are followed through tags and around addresses" {
-  check(
+  check_marks(
     each(
       "“<i>Hamlet</i>” and <b>“</b>Lear<b>”</b>, <i>Jaws</i>’s shark",
       "“See example.com/a,” he said, or ‘https://example.com/b’. It’s example.com’s.",
@@ -50,11 +50,13 @@ test "quotations are followed through tags and around addresses" {
 
 test "a coded character beside a mark may be a letter or a dash" {
   (letter, dash) = each((`<\#201>`, `<\_>`), ("<0x00C9>", "<0x2014>"))
-  check("He said{dash}‘L’{letter}mile is at the CAF{letter}’s door’{dash}and—“{letter}mile left.”")
+  check_marks(
+    "He said{dash}‘L’{letter}mile is at the CAF{letter}’s door’{dash}and—“{letter}mile left.”"
+  )
 }
 
 test "an apostrophe in a word or after it is no quotation mark" {
-  check(
+  check_marks(
     each(
       "O’Brien didn’t mind the 1990’s, rock’n’roll or Zoë’s café.",
       "King Jr.’s dream, Yahoo!’s loss and “Jaws”’s shark",
@@ -91,7 +93,7 @@ test "a closing mark with nothing to close is reported" {
 }
 
 test "a speech goes on over several paragraphs" {
-  check(
+  check_marks(
     each(
       "“First.\n“Second.\n“Last,” he said.\n“New.”",
       "“First.\r\n\r\n  “Second.”",
@@ -116,7 +118,7 @@ test "a partial quotation can't go on in the next paragraph" {
 }
 
 test "any other quotation that starts in a sentence may go on" {
-  check(
+  check_marks(
     "“We lost,” he said, “and it hurts.\n“We will be back.”\n"
       + "She added “We tried.\n“It was not enough.”\n"
   )

@@ -1,4 +1,4 @@
-import ./helpers { check, reports, set, typed_form }
+import ./helpers { check_marks, picked, problems, reports, set, typed_form }
 
 test "a phrase may be wrapped" {
   printed = each(
@@ -66,28 +66,24 @@ table Gap     | text: Str {
   after_space | " \n"
 }
 
-fn problems(typed: Str) -> List<Bool> {
-  reports(typed, true).map(report => report.contains("is never closed"))
-}
-
 test "where a paragraph is wrapped changes none of its marks or faults" (
   picks: List<(u8, [Gap; 5])>,
 ) {
   var flat = "", wrapped = ""
   for (pick, gaps) in picks {
-    for index, word in phrases[Int(pick) % phrases.size].words().list() {
+    for index, word in picked(phrases, pick).words().list() {
       flat.add("{word} ")
       wrapped.add("{word}{gaps[index].text}")
     }
   }
 
   expect set(wrapped, is_wrapped: true).words().list() == set(flat).words().list()
-  expect problems(wrapped) == problems(flat)
+  expect problems(wrapped, true) == problems(flat, true)
 }
 
 test "a headline doesn't run into the text after it" {
-  check("<header>Mayor quits</header><article>‘No regrets,’ he says.</article>")
-  check("“One.\u{2029}“Two.”")
+  check_marks("<header>Mayor quits</header><article>‘No regrets,’ he says.</article>")
+  check_marks("“One.\u{2029}“Two.”")
 }
 
 // The elements that HTML's own style sheet sets apart from the text around them.
@@ -101,14 +97,14 @@ test "every end of a paragraph ends its quotations, and lets a speech go on" {
   var endings: List<Text> = ["\n", "\r", "\u{2029}"]
   for name in blocks.words() { endings.append(["<{name} id=a>", "</{name.upper_ascii()}>"]) }
   for ending in endings {
-    check("News{ending}‘One.{ending}‘Two.’")
+    check_marks("News{ending}‘One.{ending}‘Two.’")
     expect reports("\"One.{ending}Two.\"").size == 2
   }
 }
 
 test "every forced line break parts words and runs, and no quotation" {
   ending = each("<br>", `<\n>`, "<0x000A>", "\u{b}", "\u{85}", "\u{2028}")
-  check("“He said{ending}‘no,’{ending}twice.”")
+  check_marks("“He said{ending}‘no,’{ending}twice.”")
   expect set("Mr. Lee{ending}left", "column = 7") == "Mr.\u{a0}Lee{ending}left"
 }
 
@@ -144,12 +140,12 @@ test "a byte-order mark changes no mark or report" (lines: List<(Indent, u8?)>) 
   var typed = ""
   for (indent, pick) in lines {
     typed.add(indent.text)
-    if pick is some(index) { typed.add(phrases[Int(index) % phrases.size]) }
+    if pick is some(index) { typed.add(picked(phrases, index)) }
     typed.add("\n")
   }
 
   expect set("\u{feff}{typed}", "", true) == "\u{feff}{set(typed, "", true)}"
-  expect problems("\u{feff}{typed}") == problems(typed)
+  expect problems("\u{feff}{typed}", true) == problems(typed, true)
 }
 
 // The line between two blocks.
@@ -166,7 +162,7 @@ test "a line starts a paragraph just if it's indented deeper than its block's le
   var flat = "", wrapped = ""
   for (lines, bound) in blocks_of_lines {
     for (indent, pick) in lines {
-      phrase = phrases[Int(pick) % phrases.size]
+      phrase = picked(phrases, pick)
       is_deeper = lines.any(((other, _)) => other.text.size < indent.text.size)
       flat.add("{if is_deeper { "\n" } else { " " }}{phrase}")
       wrapped.add("{indent.text}{phrase}{ending}")
@@ -177,7 +173,7 @@ test "a line starts a paragraph just if it's indented deeper than its block's le
   }
 
   expect set(wrapped, is_wrapped: true).words().list() == set(flat).words().list()
-  expect problems(wrapped) == problems(flat.replace("\n", "\n\n"))
+  expect problems(wrapped, true) == problems(flat.replace("\n", "\n\n"), true)
 }
 
 test "the line on which a tag ends counts in its block, and the lines inside the tag don't" {

@@ -1,27 +1,21 @@
-import ./helpers { set }
-
-// A ~ stands for a nonbreaking space. The printed copy has to stay as it is on a second pass.
-fn check(sheet: Str, typed: Str, printed: Str, is_wrapped: Bool = false) {
-  for text in [typed, printed] {
-    expect set(text.replace("~", "\u{a0}"), sheet, is_wrapped).replace("\u{a0}", "~") == printed
-  }
-}
+// A ~ stands for a nonbreaking space, and a ^ for a thin one.
+import ./helpers { check_setting, set_visibly }
 
 const spaced = "dashes = spaced"
 const closed = "dashes = closed"
 
 test "a spaced dash has one space on each side, and is tied to what's before it" {
-  check(
+  check_setting(
     spaced,
     "The plan--a big one - passed  —  at last.",
     "The plan~— a big one~— passed~— at last.",
   )
-  check(
+  check_setting(
     spaced,
     "\"We lost\"--he paused--\"and we were going to--\"",
     "“We lost”~— he paused~— “and we were going to—”",
   )
-  check(
+  check_setting(
     spaced,
     "Plan B--'tis at example.com--<0x00E0> la mode",
     "Plan B~— ’tis at example.com~— <0x00E0> la mode",
@@ -29,31 +23,31 @@ test "a spaced dash has one space on each side, and is tied to what's before it"
 }
 
 test "a space is added right against the dash, and of several the nearest stays" {
-  check(spaced, "We<i>--all</i> knew.", "We<i>~— all</i> knew.")
-  check(spaced, "We--<i>all</i> knew.", "We~— <i>all</i> knew.")
-  check(spaced, "We <i> <b>--</b> </i> all", "We<i>~<b>—</b> </i>all")
-  check("{spaced}\ncolumn = 1", "We ~--~ all~ -- ~knew", "We~—~all — knew")
+  check_setting(spaced, "We<i>--all</i> knew.", "We<i>~— all</i> knew.")
+  check_setting(spaced, "We--<i>all</i> knew.", "We~— <i>all</i> knew.")
+  check_setting(spaced, "We <i> <b>--</b> </i> all", "We<i>~<b>—</b> </i>all")
+  check_setting("{spaced}\ncolumn = 1", "We ~--~ all~ -- ~knew", "We~—~all — knew")
 }
 
 test "the tie before a dash takes its turn from the left" {
   sheet = "{spaced}\ncolumn = 9"
-  check(sheet, "Ask Mr. Lee--he knows.", "Ask Mr.~Lee~— he knows.")
-  check(sheet, "Ask Mr. Leeds--he knows.", "Ask Mr.~Leeds — he knows.")
-  check(sheet, "Ask the treasurer--he knows.", "Ask the treasurer — he knows.")
-  check(sheet, "Ask--~Mr. Lee or--~Mayor Lee", "Ask~—~Mr. Lee or —~Mayor Lee")
+  check_setting(sheet, "Ask Mr. Lee--he knows.", "Ask Mr.~Lee~— he knows.")
+  check_setting(sheet, "Ask Mr. Leeds--he knows.", "Ask Mr.~Leeds — he knows.")
+  check_setting(sheet, "Ask the treasurer--he knows.", "Ask the treasurer — he knows.")
+  check_setting(sheet, "Ask--~Mr. Lee or--~Mayor Lee", "Ask~—~Mr. Lee or —~Mayor Lee")
 }
 
 test "a closed dash loses the spaces on both sides, whatever tags are among them" {
-  check(
+  check_setting(
     closed,
     "The plan -- a big one~— passed <b> - </b> at last.",
     "The plan—a big one—passed<b>—</b>at last.",
   )
-  check(closed, "\"We lost\"  ~--- 'tis true -- (so far)", "“We lost”—’tis true—(so far)")
+  check_setting(closed, "\"We lost\"  ~--- 'tis true -- (so far)", "“We lost”—’tis true—(so far)")
 }
 
 test "a character's code is a letter" {
-  check(
+  check_setting(
     closed,
     "pie -- <0x00E0> la mode, or <0x00E0> -- no",
     "pie—<0x00E0> la mode, or <0x00E0>—no",
@@ -61,10 +55,14 @@ test "a character's code is a letter" {
 }
 
 test "a dash isn't closed up to an address" {
-  check(closed, "See example.com/a -- it is free.", "See example.com/a — it is free.")
-  check(closed, "Write -- <u>ed@example.com</u>-- today", "Write — <u>ed@example.com</u>— today")
-  check(closed, "(example.com/<wbr>a). -- No. 4-12", "(example.com/<wbr>a). — No.~4-12")
-  check(
+  check_setting(closed, "See example.com/a -- it is free.", "See example.com/a — it is free.")
+  check_setting(
+    closed,
+    "Write -- <u>ed@example.com</u>-- today",
+    "Write — <u>ed@example.com</u>— today",
+  )
+  check_setting(closed, "(example.com/<wbr>a). -- No. 4-12", "(example.com/<wbr>a). — No.~4-12")
+  check_setting(
     closed,
     "(example.com) -- or \"example.com/a\" -- so",
     "(example.com)—or “example.com/a”—so",
@@ -82,63 +80,84 @@ test "some dashes keep their typed spacing in every style" {
     "so (-- a --) [--b--] «-- c--» on",
     "so --. so--, so --; so--: so -- ? so--! on",
     "so -- -- on, so——on, so -- -5, so—– on, pre- -- on",
-    "so\t-- on, so-- \ton, so \u{2009}-- on, so--\u{202f}on",
+    "so\t-- on, so-- \ton, so \u{2009}-- on, so--^on",
     "10--12 and 9 – 5",
     `<a title="x -- y—z">example.com/x—y</a>`,
   )
 
-  check(each(spaced, closed), typed, set(typed))
+  check_setting(each(spaced, closed), typed, set_visibly(typed, "column = 1"))
 }
 
 test "a tie has to fit the run that a closed dash makes" {
-  check("{closed}\ncolumn = 10", "Mr. Lee -- he or Ms. Lee -- she", "Mr.~Lee—he or Ms. Lee—she")
+  check_setting(
+    "{closed}\ncolumn = 10",
+    "Mr. Lee -- he or Ms. Lee -- she",
+    "Mr.~Lee—he or Ms. Lee—she",
+  )
 }
 
 test "a sheet's word is tied if closing a dash spells it" {
-  check("{closed}\ntitles += Mayor-elect", "Mayor<i> -- </i>elect Lee", "Mayor<i>—</i>elect~Lee")
+  check_setting(
+    "{closed}\ntitles += Mayor-elect",
+    "Mayor<i> -- </i>elect Lee",
+    "Mayor<i>—</i>elect~Lee",
+  )
 }
 
 test "a wrapped line's end keeps only its own side of a dash" {
-  check(
+  check_setting(
     closed,
     "\u{feff}  \"We knew --\n  all of us\n  -- that it was over,\" he said.\n",
     "\u{feff}  “We knew—\n  all of us\n  —that it was over,” he said.\n",
     true,
   )
 
-  check(closed, "\tWe -- \r\n\tall\r\n\t-- knew", "\tWe— \r\n\tall\r\n\t—knew", true)
-  check(spaced, " We--\n all--  \n of us\n --knew", " We~—\n all~—  \n of us\n — knew", true)
+  check_setting(closed, "\tWe -- \r\n\tall\r\n\t-- knew", "\tWe— \r\n\tall\r\n\t—knew", true)
+  check_setting(
+    spaced,
+    " We--\n all--  \n of us\n --knew",
+    " We~—\n all~—  \n of us\n — knew",
+    true,
+  )
 }
 
 test "a dash that starts or ends a wrapped paragraph keeps both sides" {
   typed =
     each("We --\n\n-- all--\n\n--so", "<p>\n-- We--\n</p>", "We --\n<br>\n--all", "We--\n -- all")
-  check(each(spaced, closed), typed, typed.replace("--", "—"), true)
+  check_setting(each(spaced, closed), typed, typed.replace("--", "—"), true)
 }
 
 test "a spaced range loses its spaces, and gets the mark that scores gives" {
-  check(
+  check_setting(
     "{spaced}\nscores = hyphen\ncalendar += spring fall",
     "Open 9 a.m. - 5 p.m. Monday-Friday and 7 - 9 p.m. spring - fall - for $5 - $10.",
     "Open 9~a.m.-5~p.m. Monday-Friday and 7-9~p.m. spring-fall~— for $5-$10.",
   )
 
-  check(each(spaced, closed), "9 - 5, 9~<b> - </b> 5, May~-~June", "9–5, 9<b>–</b>5, May–June")
+  check_setting(
+    each(spaced, closed),
+    "9 - 5, 9~<b> - </b> 5, May~-~June",
+    "9–5, 9<b>–</b>5, May–June",
+  )
 }
 
 test "a range keeps its line end and its indent" {
   sheet = each(spaced, closed)
-  check(sheet, " 9 - \n 5 Monday -\n Friday", " 9– \n 5 Monday–\n Friday", true)
-  check("{sheet}\nscores = hyphen", "Monday -\nFriday", "Monday-\nFriday", true)
+  check_setting(sheet, " 9 - \n 5 Monday -\n Friday", " 9– \n 5 Monday–\n Friday", true)
+  check_setting("{sheet}\nscores = hyphen", "Monday -\nFriday", "Monday-\nFriday", true)
 }
 
 test "figures that are no spaced range keep their spaces and their en dash" {
   sheet = "{each(spaced, closed)}\nscores = hyphen"
-  check(sheet, "1 - 2 - 3, 6-4 - 7-5, 9\t- 5, 10--12", "1 – 2 – 3, 6-4 – 7-5, 9\t– 5, 10–12")
+  check_setting(
+    sheet,
+    "1 - 2 - 3, 6-4 - 7-5, 9\t- 5, 10--12",
+    "1 – 2 – 3, 6-4 – 7-5, 9\t– 5, 10–12",
+  )
 }
 
 test "a phone number that's closed up is tied to its area code" {
-  check("{closed}\nscores = hyphen", "(312) 555<b> - 0147</b>", "(312)~555<b>-0147</b>")
+  check_setting("{closed}\nscores = hyphen", "(312) 555<b> - 0147</b>", "(312)~555<b>-0147</b>")
 }
 
 test "respacing makes no tag, which would leave room for a tie on a second pass" {
@@ -148,7 +167,7 @@ test "respacing makes no tag, which would leave room for a tie on a second pass"
     (spaced, "Mr. Lee<style></STYLE--x\n y>"),
   )
 
-  check("{sheet}\ncolumn = 10", typed, set(typed, "column = 10").replace("\u{a0}", "~"))
+  check_setting("{sheet}\ncolumn = 10", typed, set_visibly(typed, "column = 10"))
 }
 
 // Which of a dash's sides stay as typed, because of what's on one of them.
@@ -212,7 +231,7 @@ test "a dash is spaced by the rules, whatever is on its two sides" (
 
   typed_left = before.reversed().map(filler => filler.text).join("")
   typed_right = after.map(filler => filler.text).join("")
-  check(
+  check_setting(
     sheet,
     "{first.left}{typed_left}—{typed_right}{last.right}",
     "{first.left}{left}—{right}{last.right}",

@@ -1,4 +1,4 @@
-import ./helpers { Scrap, Settings, is_unchanged, joined, reports, set }
+import ./helpers { Scrap, Settings, is_unchanged, joined, picked, places, problems, reports, set }
 
 test "a tag comes out as it went in, and the text around it is set" {
   tag = each(
@@ -177,7 +177,7 @@ const name_parts: List<Text> = [
 data Name { first: u8, rest: List<u8> }
 
 fn Name.text(self) -> Text {
-  name = ([@first] + @rest).map(pick => name_parts[Int(pick) % name_parts.size]).join("")
+  name = ([@first] + @rest).map(pick => picked(name_parts, pick)).join("")
 
   // A line that holds only an end mark ends the story, even inside a tag.
   if name == "###" or name.ends_with(":###") { "{name}x" } else { name }
@@ -357,10 +357,6 @@ fn Embedded.text(self) -> Text {
   "<{opening}{attributes}>{lines.join("\n")}</{closing}{@gap?.text else ""}>"
 }
 
-fn problems(typed: Str, is_wrapped: Bool) -> List<Bool> {
-  reports(typed, is_wrapped).map(report => report.contains("is never closed"))
-}
-
 test "any script or style sheet is kept, and the copy is set as it is around one tag" (
   before: List<Scrap>,
   embedded: Embedded,
@@ -417,11 +413,6 @@ fn check_plain_type(typed: Str, model: Str, settings: Settings, is_wrapped: Bool
 }
 
 fn as_plain_type(printed: Str) -> Text { printed.replace("<$>", "<P>").replace("<p>", "<P>") }
-
-// The reports without their excerpts, which show the tags.
-fn places(typed: Str, is_wrapped: Bool) -> List<Text> {
-  reports(typed, is_wrapped).map(report => report.split(':').list()[..3].join(":"))
-}
 
 table XPressStyle | text: Str {
   applied         | "@Body:"

@@ -1,115 +1,115 @@
-import ./helpers { Settings, set }
+// A ^ stands for a thin space, and a ~ for a full nonbreaking one.
+import ./helpers { Settings, check_setting, set, set_visibly }
 
-// A ^ stands for a thin space, and a ~ for a nonbreaking one.
-fn set_thin(typed: Str, sheet: Str = "", is_wrapped: Bool = false) -> Text {
-  text = typed.replace("^", "\u{202f}").replace("~", "\u{a0}")
-  set(text, "quotes = thin\n{sheet}", is_wrapped).replace("\u{202f}", "^").replace("\u{a0}", "~")
-}
-
-// The printed copy has to stay as it is on a second pass.
-fn check(typed: Str, printed: Str, sheet: Str = "") {
-  expect set_thin(typed, sheet) == printed
-  expect set_thin(printed, sheet) == printed
-}
+const thin = "quotes = thin"
 
 test "a thin space parts a single and a double mark that touch" {
-  check(`"He told me, 'Go home.'"`, "“He told me, ‘Go home.’^”")
-  check(`"'Go home,' he told Mr. Lee," she said.`, "“^‘Go home,’ he told Mr.~Lee,” she said.")
-  check(`"She said, 'He yelled, "Run!"'"`, "“She said, ‘He yelled, “Run!”^’^”")
-  check("``He said `no.'''", "“He said ‘no.’^”")
+  check_setting(thin, `"He told me, 'Go home.'"`, "“He told me, ‘Go home.’^”")
+  check_setting(
+    thin,
+    `"'Go home,' he told Mr. Lee," she said.`,
+    "“^‘Go home,’ he told Mr.~Lee,” she said.",
+  )
+  check_setting(thin, `"She said, 'He yelled, "Run!"'"`, "“She said, ‘He yelled, “Run!”^’^”")
+  check_setting(thin, "``He said `no.'''", "“He said ‘no.’^”")
 }
 
 test "apostrophes and marks that were typed curly count, but primes and two of a kind don't" {
-  check(`"'Tis the season, so keep goin'"`, "“^’Tis the season, so keep goin’^”")
-  check("“He said, ‘No.’”", "“He said, ‘No.’^”")
-  check(`"Jaws"'s shark`, "“Jaws”^’s shark")
-  check(`"The wall is 8'"`, "“The wall is 8′”")
-  check("“The wall is 8’”", "“The wall is 8’^”")
-  check(`'He is 6'2"' and 'keep on truckin'' ""`, "‘He is 6′2\u{2033}’ and ‘keep on truckin’’ “”")
+  check_setting(thin, `"'Tis the season, so keep goin'"`, "“^’Tis the season, so keep goin’^”")
+  check_setting(thin, "“He said, ‘No.’”", "“He said, ‘No.’^”")
+  check_setting(thin, `"Jaws"'s shark`, "“Jaws”^’s shark")
+  check_setting(thin, `"The wall is 8'"`, "“The wall is 8′”")
+  check_setting(thin, "“The wall is 8’”", "“The wall is 8’^”")
+  check_setting(
+    thin,
+    `'He is 6'2"' and 'keep on truckin'' ""`,
+    "‘He is 6′2\u{2033}’ and ‘keep on truckin’’ “”",
+  )
 }
 
 test "a thin space goes after any tags, and never in a tag or an address" {
-  check(
+  check_setting(
+    "{thin}\ndashes = spaced",
     `"We saw--and loved--<i>'Jaws'</i>" he said.`,
     "“We saw~— and loved~— <i>‘Jaws’</i>^” he said.",
-    "dashes = spaced",
   )
 
-  check(
+  check_setting(
+    "{thin}\ndashes = spaced",
     `"<b>'Go,'</b> he said." <a title="'x'">More</a>`,
     `“<b>^‘Go,’</b> he said.” <a title="'x'">More</a>`,
-    "dashes = spaced",
   )
 
-  check(`"See 'example.com/a'"`, "“See ‘example.com/a’^”")
+  check_setting(thin, `"See 'example.com/a'"`, "“See ‘example.com/a’^”")
   kept = `<a title="‘“x”’"> <script>’”</script> example.com/?q="'x'"`
-  check(kept, kept)
+  check_setting(thin, kept, kept)
 }
 
 test "a character's code or a line's end keeps marks apart" {
   typed = "“He said, ‘No.’{each("<0x2009>", "<br>", "<p>", "\n", "\u{2028}")}”"
-  expect set_thin(typed, is_wrapped: each(false, true)) == typed
+  expect set_visibly(typed, thin, is_wrapped: each(false, true)) == typed
 }
 
 test "a thin space is left out if its run would be too wide" {
-  check(`"Say 'hello.'"`, "“Say ‘hello.’^”", "column = 10")
-  check(`"Say 'hello.'"`, "“Say ‘hello.’”", "column = 9")
-  check(`"'Hello,' I said."`, "“^‘Hello,’ I said.”", "column = 10")
-  check(`"'Hello,' I said."`, "“‘Hello,’ I said.”", "column = 9")
-  check(`"So--'no'"`, "“So—‘no’^”", "dashes = closed\ncolumn = 10")
-  check(`"So -- 'no'"`, "“So—‘no’”", "dashes = closed\ncolumn = 9")
+  check_setting("{thin}\ncolumn = 10", `"Say 'hello.'"`, "“Say ‘hello.’^”")
+  check_setting("{thin}\ncolumn = 9", `"Say 'hello.'"`, "“Say ‘hello.’”")
+  check_setting("{thin}\ncolumn = 10", `"'Hello,' I said."`, "“^‘Hello,’ I said.”")
+  check_setting("{thin}\ncolumn = 9", `"'Hello,' I said."`, "“‘Hello,’ I said.”")
+  check_setting("{thin}\ndashes = closed\ncolumn = 10", `"So--'no'"`, "“So—‘no’^”")
+  check_setting("{thin}\ndashes = closed\ncolumn = 9", `"So -- 'no'"`, "“So—‘no’”")
 }
 
 test "thin spaces and ties take their turns from the left" {
-  check(`"'Hi'"`, "“^‘Hi’”", "column = 7")
-  check(`"I 'saw Mr. Lee.'"`, "“I ‘saw Mr.~Lee.’^”", "column = 11")
-  check(`"I 'saw Mr. Lee.'"`, "“I ‘saw Mr.~Lee.’”", "column = 10")
-  check(`"I 'saw Mr. Lee.'"`, "“I ‘saw Mr. Lee.’^”", "column = 9")
-  check(`"'Mr. Lee is,' I said."`, "“^‘Mr.~Lee is,’ I said.”", "column = 10")
-  check(`"'Mr. Lee is,' I said."`, "“^‘Mr. Lee is,’ I said.”", "column = 9")
+  check_setting("{thin}\ncolumn = 7", `"'Hi'"`, "“^‘Hi’”")
+  check_setting("{thin}\ncolumn = 11", `"I 'saw Mr. Lee.'"`, "“I ‘saw Mr.~Lee.’^”")
+  check_setting("{thin}\ncolumn = 10", `"I 'saw Mr. Lee.'"`, "“I ‘saw Mr.~Lee.’”")
+  check_setting("{thin}\ncolumn = 9", `"I 'saw Mr. Lee.'"`, "“I ‘saw Mr. Lee.’^”")
+  check_setting("{thin}\ncolumn = 10", `"'Mr. Lee is,' I said."`, "“^‘Mr.~Lee is,’ I said.”")
+  check_setting("{thin}\ncolumn = 9", `"'Mr. Lee is,' I said."`, "“^‘Mr. Lee is,’ I said.”")
 }
 
 test "one space becomes thin between marks that both open or both close" {
-  check(
+  check_setting(
+    thin,
     `" 'Go,' he said, and then, 'Go home,' " she said.`,
     "“^‘Go,’ he said, and then, ‘Go home,’^” she said.",
   )
 
-  check(`"She said, 'He yelled, "Run!" ' "`, "“She said, ‘He yelled, “Run!”^’^”")
-  check("“ ‘Go,’ he said, ‘home.’ ”", "“^‘Go,’ he said, ‘home.’^”")
-  check(`"We saw 'Jaws' "`, "“We saw ‘Jaws’^”")
-  check(`"We saw <i>'Up'</i> <b>"</b>`, "“We saw <i>‘Up’</i>^<b>”</b>")
-  check("\"She wrote, 'First.\n\" 'Last.' \"", "“She wrote, ‘First.\n“^‘Last.’^”")
-  check("No,’ ” he said.", "No,’^” he said.")
+  check_setting(thin, `"She said, 'He yelled, "Run!" ' "`, "“She said, ‘He yelled, “Run!”^’^”")
+  check_setting(thin, "“ ‘Go,’ he said, ‘home.’ ”", "“^‘Go,’ he said, ‘home.’^”")
+  check_setting(thin, `"We saw 'Jaws' "`, "“We saw ‘Jaws’^”")
+  check_setting(thin, `"We saw <i>'Up'</i> <b>"</b>`, "“We saw <i>‘Up’</i>^<b>”</b>")
+  check_setting(thin, "\"She wrote, 'First.\n\" 'Last.' \"", "“She wrote, ‘First.\n“^‘Last.’^”")
+  check_setting(thin, "No,’ ” he said.", "No,’^” he said.")
 }
 
 test "any other spacing between marks stays as typed" {
-  check(`"Yes," 'Cats' fans said.`, "“Yes,” ‘Cats’ fans said.")
-  check(`" 'Tis the season, so keep goin' "`, "“ ’Tis the season, so keep goin’ ”")
-  check(`"The wall is 8' "`, "“The wall is 8′ ”")
+  check_setting(thin, `"Yes," 'Cats' fans said.`, "“Yes,” ‘Cats’ fans said.")
+  check_setting(thin, `" 'Tis the season, so keep goin' "`, "“ ’Tis the season, so keep goin’ ”")
+  check_setting(thin, `"The wall is 8' "`, "“The wall is 8′ ”")
 
   gap = each("  ", " <i> ", "\t", "~", "^", "\u{2009}", " ~", "\n", " \n", "\n ")
   typed = " “{gap}‘Go,’ he said, ‘home.’{gap}”"
-  expect set_thin(typed, is_wrapped: true) == typed
+  expect set_visibly(typed, thin, is_wrapped: true) == typed
 }
 
 test "a space stays ordinary if a thin one would make its run too wide" {
-  check(`"Say 'hello.' "`, "“Say ‘hello.’^”", "column = 10")
-  check(`"Say 'hello.' "`, "“Say ‘hello.’ ”", "column = 9")
-  check(`" 'Hi' "`, "“^‘Hi’ ”", "column = 7")
+  check_setting("{thin}\ncolumn = 10", `"Say 'hello.' "`, "“Say ‘hello.’^”")
+  check_setting("{thin}\ncolumn = 9", `"Say 'hello.' "`, "“Say ‘hello.’ ”")
+  check_setting("{thin}\ncolumn = 7", `" 'Hi' "`, "“^‘Hi’ ”")
 }
 
 test "marks open and close as they do in print, so a second pass finds no more" {
-  check("“She said, ‘He yelled, “Run!” ’”", "“She said, ‘He yelled, “Run!”^’^”")
-  check(`"The 'Rams,'69 Mets' "`, "“The ‘Rams,’69 Mets’^”")
-  check("“A ‘big “Run!”’x dogs’ ”", "“A ‘big “Run!”^’x dogs’^”")
+  check_setting(thin, "“She said, ‘He yelled, “Run!” ’”", "“She said, ‘He yelled, “Run!”^’^”")
+  check_setting(thin, `"The 'Rams,'69 Mets' "`, "“The ‘Rams,’69 Mets’^”")
+  check_setting(thin, "“A ‘big “Run!”’x dogs’ ”", "“A ‘big “Run!”^’x dogs’^”")
 }
 
 test "a word that ranges depend on is kept whole, or a second pass would set its hyphen" {
-  check(`"'A'" 4-noon`, "“^‘A’”~4-noon", `labels += A'"`)
-  check(`"'A'"-May-June`, "“^‘A’”-May-June", `calendar += A'"`)
-  check(`"'$1 A'"-$2 B-$3`, "“^‘$1~A’”-$2~B-$3", `units += A'" B`)
-  check(`"'B'" 4-noon`, "“^‘B’^” 4–noon", `labels += A'"`)
+  check_setting("{thin}\nlabels += A'\"", `"'A'" 4-noon`, "“^‘A’”~4-noon")
+  check_setting("{thin}\ncalendar += A'\"", `"'A'"-May-June`, "“^‘A’”-May-June")
+  check_setting("{thin}\nunits += A'\" B", `"'$1 A'"-$2 B-$3`, "“^‘$1~A’”-$2~B-$3")
+  check_setting("{thin}\nlabels += A'\"", `"'B'" 4-noon`, "“^‘B’^” 4–noon")
 }
 
 test "the built-in sheet leaves the spacing of marks as it was typed" {
@@ -142,7 +142,7 @@ test "quotations that open and close together are parted, however deep they're n
     printed = "{opening}{first.printed}{printed}{last.printed}{closing}"
   }
 
-  check(typed, printed, "{settings.sheet()}\nquotes = thin\ncolumn = 30")
+  check_setting("{settings.sheet()}\n{thin}\ncolumn = 30", typed, printed)
 }
 
 // What changes how a mark is read. There are few kinds, so that marks often meet.
@@ -173,7 +173,7 @@ test "in a wide column, thin spaces part all marks that touch, and a plain model
 ) {
   typed = chosen.map(part => parts[part]).join("")
   expected = parted(set(typed)).char_list()
-  found = set_thin(typed, "column = 1000000").char_list()
+  found = set_visibly(typed, "{thin}\ncolumn = 1000000").char_list()
   expect found.size == expected.size
   for at, c in found {
     if c == expected[at] { continue }
@@ -188,7 +188,7 @@ test "in a wide column, thin spaces part all marks that touch, and a plain model
 }
 
 test "copy that's thick with marks doesn't change again" (chosen: List<Part>, settings: Settings) {
-  sheet = "{settings.sheet()}\nquotes = thin"
-  once = set_thin(chosen.map(part => parts[part]).join(""), sheet)
-  expect set_thin(once, sheet) == once
+  sheet = "{settings.sheet()}\n{thin}"
+  once = set_visibly(chosen.map(part => parts[part]).join(""), sheet)
+  expect set_visibly(once, sheet) == once
 }

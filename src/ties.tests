@@ -1,25 +1,28 @@
-import ./helpers { set }
+import ./helpers { set, set_visibly }
 
 // A ~ in `printed` is a nonbreaking space that has to be added.
-fn check(printed: Str, sheet: Str = "") {
-  expect set(printed.replace("~", " "), sheet).replace("\u{a0}", "~") == printed
+fn check_ties(printed: Str, sheet: Str = "") {
+  expect set_visibly(printed.replace("~", " "), sheet) == printed
 }
 
 test "a title stays with its name" {
-  check("Mr.~Smith, ex-Gov.~Émile Roy, Lt.~Gov.~Ann Lee and (Mayor~de Blasio)")
-  check("<b>Dr.</b>~<i>Jones</i>")
-  check("on Lake Shore Dr. The Mayor said so to Mr.\nSmith, and to AMr. Jones.")
+  check_ties("Mr.~Smith, ex-Gov.~Émile Roy, Lt.~Gov.~Ann Lee and (Mayor~de Blasio)")
+  check_ties("<b>Dr.</b>~<i>Jones</i>")
+  check_ties("on Lake Shore Dr. The Mayor said so to Mr.\nSmith, and to AMr. Jones.")
 }
 
 test "a figure stays with its unit, and a label with its figure" {
-  check("5~feet, $3.2~million, 1,200~km, 2½~miles, 20~°C and 9:30~a.m. on Jan.~8, at No.~1")
-  check("5 men, 2 in all, five feet, 5\tfeet and 5   feet")
+  check_ties("5~feet, $3.2~million, 1,200~km, 2½~miles, 20~°C and 9:30~a.m. on Jan.~8, at No.~1")
+  check_ties("5 men, 2 in all, five feet, 5\tfeet and 5   feet")
 }
 
-test "an area code stays with its number" { check("(312)~555-0147, but (12) 21–14") }
+test "an area code stays with its number" { check_ties("(312)~555-0147, but (12) 21–14") }
 
 test "the paper's sheet says what's tied" {
-  check("Ald.~Ray, Mr. Fox, 5~km/h, 5 feet, Ward~5", "titles = Ald.\nunits = km/h\nlabels += Ward")
+  check_ties(
+    "Ald.~Ray, Mr. Fox, 5~km/h, 5 feet, Ward~5",
+    "titles = Ald.\nunits = km/h\nlabels += Ward",
+  )
 }
 
 test "a sheet's word matches whether its marks or the copy's are straight or set" {
@@ -29,17 +32,17 @@ test "a sheet's word matches whether its marks or the copy's are straight or set
 }
 
 test "a run may fill the column, but not exceed it" {
-  check("Mr.~Smith", "column = 9")
-  check("Mr. Smith", "column = 8")
-  check("Lt.~Gov.~Lee", "column = 12")
-  check("Lt.~Gov. Lee", "column = 11")
-  check("Lt. Gov. Lee", "column = 7")
+  check_ties("Mr.~Smith", "column = 9")
+  check_ties("Mr. Smith", "column = 8")
+  check_ties("Lt.~Gov.~Lee", "column = 12")
+  check_ties("Lt.~Gov. Lee", "column = 11")
+  check_ties("Lt. Gov. Lee", "column = 7")
 }
 
 test "a run is measured as it's printed" {
-  check("<b>Mr.</b>~<i>Émile</i><br>more", "column = 9")
-  check("(Mr. Smith),", "column = 11")
-  check("Mr. Smith-Jones", "column = 14")
+  check_ties("<b>Mr.</b>~<i>Émile</i><br>more", "column = 9")
+  check_ties("(Mr. Smith),", "column = 11")
+  check_ties("Mr. Smith-Jones", "column = 14")
   expect set("\"Mr. Lee--no\"", "column = 12") == "“Mr.\u{a0}Lee—no”"
   expect set("\"Mr. Lee--no\"", "column = 11") == "“Mr. Lee—no”"
 }
@@ -51,6 +54,6 @@ test "a nonbreaking space that was typed is kept, and counts in its run" {
 
 test "a code that prints a character takes room in its run" {
   code = each(`<\#233>`, "<0x00E9>")
-  check("Mr. Jos{code} left", "column = 7")
-  check("Mr.~Jos{code} left", "column = 8")
+  check_ties("Mr. Jos{code} left", "column = 7")
+  check_ties("Mr.~Jos{code} left", "column = 8")
 }

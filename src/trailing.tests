@@ -1,7 +1,7 @@
-import ./helpers { check, reports, set }
+import ./helpers { check_marks, reports, set }
 
 test "a measurement doesn't close the quotation that it's in" {
-  check(
+  check_marks(
     each(
       "“He is 6′2\u{2033},” she said. “He is 6′2\u{2033}” was all.",
       "“I ate a 12\u{2033} pizza and a 6\u{2033} sub,” he said.",
@@ -14,7 +14,7 @@ test "a measurement doesn't close the quotation that it's in" {
 }
 
 test "a quotation may end with a figure" {
-  check(
+  check_marks(
     each(
       "He sang “Route 66” on a 12\u{2033} record, then “Summer of ’69” and “Catch-22”.",
       "He sang “Route 66” twice.\n“It was fine,” he said.",
@@ -30,7 +30,7 @@ test "a quotation may end with a figure" {
 }
 
 test "a possessive doesn't close the quotation that it's in, but a plural may" {
-  check(
+  check_marks(
     each(
       "“He said, ‘The players’ union is runnin’ Warner Bros.’ lot.’”",
       "The ‘wolves’ met the ‘sheep’ and the ‘dogs’ at the players’ gate.",
@@ -42,10 +42,12 @@ test "a possessive doesn't close the quotation that it's in, but a plural may" {
   )
 }
 
-test "an abbreviation's possessive may come before a title" { check("Warner Bros.’ “Barbie” won.") }
+test "an abbreviation's possessive may come before a title" {
+  check_marks("Warner Bros.’ “Barbie” won.")
+}
 
 test "a sentence that ends with a name is no abbreviation" {
-  check("‘Go Cats.’ ‘60 people came,’ he said.")
+  check_marks("‘Go Cats.’ ‘60 people came,’ he said.")
   expect reports(`We love Texas.' "Yes."`).size == 1
 }
 
@@ -54,7 +56,7 @@ test "any owner may own anything, in any quotation" {
   owned =
     each("plan", "2020 plan", "$5 bid", "“Barbie” film", "(new) plan", "example.com", "#1 hit")
   (opening, closing) = each(("", ""), ("‘", "’"), ("“So ‘", "’”"))
-  check("{opening}We like {owner} {owned} a lot,{closing} he said.")
+  check_marks("{opening}We like {owner} {owned} a lot,{closing} he said.")
 }
 
 test "a measurement or a possessive doesn't hide an unclosed quotation" {
