@@ -134,3 +134,39 @@ pub table Scrap    | text: Str {
 }
 
 pub fn joined(scraps: [Scrap]) -> Text { scraps.map(scrap => "{scrap.text}").join("") }
+
+// Each rule that looks past a space has a phrase here. No word is a lone hyphen, which is a bullet
+// at the start of a line.
+pub const phrases: List<Text> = [
+  `"We`,
+  `'We`,
+  `"we`,
+  `so,"`,
+  `so,'`,
+  `"`,
+  `'`,
+  `a 12" pizza`,
+  `got 12" of`,
+  `Route 66" twice`,
+  `6' 2" and`,
+  `6' 2 1/2" and`,
+  `8" x 10 1/2" he`,
+  "6’ 2” he",
+  "-2 1/2--3",
+  "players' union",
+  "Bros.' film",
+  "rock 'n' roll",
+  "said, 'Cause",
+  "'10 out of 10' ran",
+  "the '69 Mets' win",
+  "Call 800-1200",
+  "(312) 800-1200",
+  "from 814-1066",
+  "No. 4-12",
+  "born 1-8-27",
+  "10-- 12",
+  "yes --no",
+  "9 a.m.-5 p.m.",
+  "Jan. 28-Feb. 3",
+  "$5 million-$10",
+]
