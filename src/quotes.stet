@@ -49,8 +49,10 @@ pub fn choose(story: Passage, edit roles: [Role]) -> Findings {
 
   var tracker = Tracker { story, ends: proof_only(story.tokens.map(_ => none)) }, at = 0
   while at < story.tokens.size {
-    // Each opening mark so far is answered, reported or still open, and none is open at the end.
+    // Each opening mark so far is answered, reported or still open.
     invariant tracker.is_sound(roles) and tracker.is_pending_at(at)
+
+    // None is open at the end, so by then all are answered or reported.
     invariant at < story.tokens.size or tracker.open.is_empty()
 
     token = story.tokens[at]

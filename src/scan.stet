@@ -31,6 +31,7 @@ pub fn scan(story: [Char], is_wrapped: Bool) -> List<Token> {
   var found = List<Token>(), tags_read = 0
   var start = 0, at = 0  // The tags that no token has taken yet are between these.
   while at < story.size {
+    // The tokens so far spell the story up to the tags that are waiting.
     invariant are_in_place(found, story[..start])
 
     next_tag = all_tags.get(tags_read)
