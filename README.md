@@ -153,7 +153,7 @@ mistakes come with no warning.
 | `'Bama` | A clipped word that isn't on the program's list is reported as an open quotation. | `’Bama` |
 | `'Cats' and 'Round Midnight'`, `'25 Acts of Kindness' drive` | Two digits, or a word that could be clipped, get an apostrophe unless a closing mark needs them. | `‘Round`, `‘25` |
 | `Tell 'em we gon' win` | The two apostrophes become a quotation. | `’em` |
-| `"Run!" '"` | The last two marks open quotations, and are reported. | Put a space in both places, or in neither. |
+| `"Run!" '"`, where three quotations end | The last two marks open quotations, and are reported. | Put a space in both gaps between the marks, or in neither. |
 | `'Go home.' "--Jane Doe` | The last mark opens a quotation. | Leave out the space before it. |
 | `''We lost,''` | The pairs are read as single marks, and are reported. | `"We lost,"` |
 
