@@ -49,6 +49,8 @@ pub fn apply(story: [Token], roles: [Role], changes: [Change], tags: [Char]) -> 
   claim wording(typed_text(result.tokens)) == wording(typed_text(story))
 
   var respaced = Respaced { tokens: [], roles: [], ties: [] }
+  respaced.tokens.reserve(story.size)
+
   var start = 0, end = 0  // The tags that no token has taken yet are between these.
   for at, token in story {
     invariant 0 <= start <= end and end == story[..at].flat_map(each => each.tags).size

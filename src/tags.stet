@@ -88,8 +88,10 @@ fn Finder.tag_at(edit self, start: Int) -> Tag? {
 
 // The end of the one tag in angle brackets that starts at `start`, if one does.
 fn Finder.bracketed_end(edit self, start: Int) -> Int? {
-  if @html.comment_end(start) is some(end) { return end }
-  if @doctypes.tag_end(edit @html, start) is some(end) { return end }
+  if @story.get(start + 1) == '!' {
+    if @html.comment_end(start) is some(end) { return end }
+    if @doctypes.tag_end(edit @html, start) is some(end) { return end }
+  }
 
   has_name = html.begins_name(@story, start + 1)
     or xpress.begins_name(@story, start + 1)

@@ -22,11 +22,12 @@ pub fn indesign_end(story: [Char], start: Int) -> Int? {
 
 // `name` is a tag's, in lower case. It has no effect here unless it's a code.
 pub fn effect_of(name: Str) -> Effect? {
+  if not name.starts_with(indesign_prefix) and not name.starts_with(xpress_prefix) { return none }
+
   match name {
     "0x000a" | `\n` => :ends_line
     "0x200b" | "0x00ad" | `\d` | `\h` => :allows_break
-    _ if name.starts_with(indesign_prefix) or name.starts_with(xpress_prefix) => :prints_character
-    else => none
+    else => :prints_character
   }
 }
 

@@ -12,7 +12,9 @@ pub fn Reader.new(story: [Char]) -> Reader { Reader { story } }
 // The end of the paragraph style that starts at `at`, or of a <P> that goes back to plain type.
 // Until the story's first style, a <P> is HTML's. Call it with positions in increasing order.
 pub fn Reader.style_end(edit self, at: Int) -> Int? {
-  if @has_style and has_at(@story, at, "<P>") { return at + 3 }
+  if @story[at] == '<' {
+    return if @has_style and has_at(@story, at, "<P>") { at + 3 } else { none }
+  }
 
   end = try paragraph_style_end(@story, at)
   @has_style = true
